@@ -1,0 +1,91 @@
+import ./samples { action, argument, describe, shutter, thermostat, variable }
+import ./xml { Unreadable, Xml }
+
+test "a variable's flags and domain are read" {
+  variables = thermostat().variables.values()
+  expect variables.map(v => (v.name, v.sends_events, v.changes_on_its_own))
+    == [("Target", true, false), ("Mode", false, false), ("Temperature", true, true)]
+  expect variables[0].domain.judge("20.2")
+    == :forbidden("isn't a whole number of steps of 0.5 from 5")
+  expect variables[1].domain.choices?.keys() == ["Off", "Heat", "Eco"]
+}
+
+test "events are promised unless the description says otherwise" {
+  device = describe(variable("V", "ui1", "<X_vendor/>") + variable("A_ARG_TYPE_V", "ui1"))
+  expect device.variables.map((_, v) => v.sends_events) == [true, false]
+}
+
+fn effects(device: Description, name: Str) -> List<(Text, NewValue)> {
+  found = device.actions.get(name) else panic("a test's action exists")
+  found.effects.map(effect => (effect.variable.name, effect.new_value))
+}
+
+test "an action changes what its inputs and effects say, or anything if they don't" {
+  device = shutter()
+  expect effects(device, "GetPosition") == []
+  expect effects(device, "SetPosition") == [("Position", :input("NewPosition"))]
+  expect effects(device, "Open") == [("Position", :constant("100"))]
+  expect effects(device, "MoveBy") == [("Position", :anything)]
+  expect effects(device, "Reset") == [("Position", :anything), ("Locked", :anything)]
+}
+
+const effect_on_v = "<effect><variable>V</variable></effect>"
+
+test "an input that isn't a variable's new value doesn't set it" {
+  device = describe(
+    variable("V", "ui1") + variable("W", "ui1") + variable("A_ARG_TYPE_N", "ui1"),
+    action("Limits", argument("Low", "in", "V") + argument("High", "in", "V"))
+      + action("Fade", argument("To", "in", "V") + argument("Time", "in", "A_ARG_TYPE_N"))
+      + action("Add", argument("More", "in", "V"), "<effectList>{effect_on_v}</effectList>")
+      + action("Beep", "", "<effectList/>"),
+  )
+  expect effects(device, "Limits") == [("V", :anything), ("W", :anything)]
+  expect effects(device, "Fade") == [("V", :input("To")), ("W", :anything)]
+  expect effects(device, "Add") == [("V", :anything)]
+  expect effects(device, "Beep") == []
+}
+
+fn problem(variables: Str, actions: Str = "") -> Text {
+  _ = describe(variables, actions) catch e { return e.reason }
+  "none"
+}
+
+fn range(minimum: Str, maximum: Str, step: Str) -> Text {
+  "<allowedValueRange><minimum>{minimum}</minimum><maximum>{maximum}</maximum><step>{step}</step>"
+    + "</allowedValueRange>"
+}
+
+test "a variable that makes no sense is refused" {
+  expect problem(variable("V", "ui1") + variable("V", "ui2")) == "V is declared twice"
+  expect problem(variable("", "ui1")) == "<name> is empty"
+  expect problem(variable("V", "byte")) == "byte isn't a data type"
+  expect problem(variable("V", "ui1", "", "sendEvents='si'")) == "sendEvents has to be yes or no"
+  expect problem(variable("V", "ui1", range("9", "1", "1"))) == "the maximum is below the minimum"
+  expect problem(variable("V", "ui1", range("1", "9", "0"))) == "the step has to be above 0"
+  expect problem(variable("V", "ui1", range("1", "256", "1")))
+    == "the maximum isn't a number of type ui1"
+  expect problem(variable("V", "string", range("1", "9", "1")))
+    == "the minimum isn't a number of type string"
+  expect problem(variable("V", "string", "<allowedValueList/>"))
+    == "<allowedValueList> has no <allowedValue>"
+}
+
+test "an action that makes no sense is refused" {
+  v = variable("V", "ui1")
+  expect problem(v, action("A", "") + action("A", "")) == "A is declared twice"
+  expect problem(v, action("A", argument("X", "in", "V").repeat(2))) == "X is declared twice"
+  expect problem(v, action("A", argument("X", "up", "V"))) == "the direction has to be in or out"
+  expect problem(v, action("A", argument("X", "in", "W"))) == "there is no state variable named W"
+  expect problem(v, action("A", "", "<effectList>{effect_on_v}{effect_on_v}</effectList>"))
+    == "V has two effects"
+
+  too_large = "<effectList><effect><variable>V</variable><value>256</value></effect></effectList>"
+  expect problem(v, action("A", "", too_large)) == "\"256\" isn't a valid ui1"
+}
+
+test "another kind of document is refused" {
+  expect Description.read(Xml.parse("<session/>")) fails Unreadable {
+    line: 1,
+    reason: "a description is an <scpd>, not <session>",
+  }
+}
