@@ -1,5 +1,6 @@
 // Descriptions and messages that several modules' tests use.
 import ./description { Description }
+import ./session { Session }
 import ./xml { Xml }
 
 pub const shutter_xml: [u8] = embed "../examples/shutter.xml"
@@ -26,3 +27,35 @@ pub fn argument(name: Str, direction: Str, related: Str) -> Text {
   "<argument><name>{name}</name><direction>{direction}</direction>"
     + "<relatedStateVariable>{related}</relatedStateVariable></argument>"
 }
+
+// Each message is on a line of its own, from line 1.
+pub fn session_of(messages: [Text]) -> Session {
+  Session.read(Xml.parse("<session>{messages.join("\n")}</session>"))
+}
+
+// Turns "A=1 B=2" into <A>1</A><B>2</B>.
+fn fields(assignments: Str) -> Text {
+  var xml = ""
+  for assignment in assignments.words() {
+    (name, value) = assignment.cut('=')
+    xml.add("<{name}>{value else ""}</{name}>")
+  }
+
+  xml
+}
+
+pub fn request(name: Str, inputs: Str = "") -> Text {
+  "<request><{name}>{fields(inputs)}</{name}></request>"
+}
+
+pub fn reply(name: Str, outputs: Str = "") -> Text {
+  "<reply><{name}Response>{fields(outputs)}</{name}Response></reply>"
+}
+
+pub fn refusal(code: Int) -> Text {
+  "<reply><Fault><errorCode>{code}</errorCode></Fault></reply>"
+}
+
+pub fn event(variables: Str) -> Text { "<event>{fields(variables)}</event>" }
+pub fn initial_event(variables: Str) -> Text { "<event seq='0'>{fields(variables)}</event>" }
+pub const quiet: Text = "<quiet/>"

@@ -1,0 +1,148 @@
+// Reads a session that the test bench saved, and pairs each request with its reply.
+import ./xml { Element, Line }
+
+pub data Session { device: Text?, messages: List<Message> }
+
+// A message's index in its session.
+pub type Position = Size
+
+pub data Message { line: Line, content: Content }
+
+// A request and its reply share one Exchange, so that the outcome is known from the request on.
+pub type Content =
+  | request(Frozen<Exchange>)
+  | reply(Frozen<Exchange>)
+  | event(Event)
+  | quiet  // the bench waited until no more events came
+
+pub data Exchange {
+  request: Call,
+  answer: Answer = :missing,
+  request_at: Position,
+  reply_at: Position? = none,
+}
+
+pub type Answer = accepted(Call) | refused(error_code: Text?) | missing
+
+pub data Call { name: Text, fields: List<Field> }
+
+// An argument, or a variable in an event. It has no text if it holds elements.
+pub data Field { name: Text, text: Text?, is_padded: Bool = false }
+
+pub data Event {
+  fields: List<Field>,
+  is_initial: Bool = false,  // the one that a device sends to a new subscriber
+  is_before_reply: Bool = false,
+}
+
+pub fn Session.read(root: Element) -> Session {
+  if root.name != "session" {
+    fail root.unreadable("a session is a <session>, not <{root.name}>")
+  }
+
+  refuse_text(root)
+
+  var messages = List<Message>()
+  for at, element in root.children {
+    content: Content = match element.name {
+      "request" =>
+        :request(Frozen.of(Exchange { request: read_call(payload(element)), request_at: at }))
+      "reply" => read_reply(edit messages, root.children[..at], element)
+      "event" => :event(read_event(element))
+      "quiet" => :quiet
+      else => fail element.unreadable("<{element.name}> isn't a kind of message")
+    }
+
+    messages.push(Message { line: element.line, content })
+  }
+
+  Session { device: root.attribute("device"), messages }
+}
+
+// Also completes the request that the reply answers, and marks the events between the two.
+fn read_reply(edit messages: List<Message>, earlier: [Element], reply: Element) -> Content {
+  unexpected = reply.unreadable("no request is waiting for this reply")
+  request_at =
+    messages.find_last_where(message => message.content is not :event(_)) else fail unexpected
+  :request(waiting) = messages[request_at].content else fail unexpected
+  if reply.attribute("id") is some(id) and earlier[request_at].attribute("id") != id {
+    fail reply.unreadable("this reply's id isn't that of the latest request")
+  }
+
+  exchange = Frozen.of(Exchange {
+    request: waiting.request,
+    answer: read_answer(payload(reply)),
+    request_at,
+    reply_at: messages.size,
+  })
+
+  messages[request_at].content = :request(exchange)
+  for edit message in messages[request_at + 1..] {
+    if edit message.content is :event(event) { event.is_before_reply = true }
+  }
+
+  :reply(exchange)
+}
+
+// Returns what a request or a reply says, which may be in a SOAP envelope.
+fn payload(message: Element) -> read Element {
+  content = only_child(message)
+  if content.name == "Envelope" { only_child(content.child("Body")) } else { content }
+}
+
+fn only_child(parent: Element) -> read Element {
+  refuse_text(parent)
+  if parent.children.size != 1 {
+    fail parent.unreadable("<{parent.name}> has to hold one element")
+  }
+
+  parent.children[0]
+}
+
+// Passing over text could hide a whole message that was saved as escaped XML.
+fn refuse_text(parent: Element) {
+  if not parent.text.is_empty() { fail parent.unreadable("<{parent.name}> can't hold text") }
+}
+
+fn read_answer(element: Element) -> Answer {
+  if element.name is "Fault" | "UPnPError" { return :refused(error_code(element)) }
+  if element.name.ends_with("Response") { return :accepted(read_call(element)) }
+  fail element.unreadable("<{element.name}> is neither a response nor a fault")
+}
+
+fn error_code(element: Element) -> Text? {
+  if element.name == "errorCode" { return element.text }
+  for child in element.children {
+    if error_code(child) is some(code) { return code }
+  }
+
+  none
+}
+
+fn read_call(element: Element) -> Call { Call { name: element.name, fields: read_fields(element) } }
+
+fn read_fields(parent: Element) -> List<Field> {
+  refuse_text(parent)
+  parent.children.map(child => Field {
+    name: child.name,
+    text: if child.children.is_empty() { child.text } else { none },
+    is_padded: child.is_padded,
+  })
+}
+
+fn read_event(element: Element) -> Event {
+  is_initial = element.attribute("seq") == "0"
+  if not element.children.any(child => child.name == "propertyset") {
+    return Event { fields: read_fields(element), is_initial }
+  }
+
+  properties = only_child(element)
+  refuse_text(properties)
+  var fields = List<Field>()
+  for property in properties.children {
+    if property.name != "property" { fail property.unreadable("expected a <property>") }
+    fields.append(read_fields(property))
+  }
+
+  Event { fields, is_initial }
+}
