@@ -139,3 +139,11 @@ pub fn boolean(text: Str) -> Value? {
     else => none
   }
 }
+
+// Quotes any text that couldn't be told from the words around it in a report.
+pub fn shown(text: Str) -> Text {
+  is_word = not text.is_empty() and text.find_in(separators) is none
+  if is_word { text } else { "\"{text.replace("\\", "\\\\").replace("\"", "\\\"")}\"" }
+}
+
+const separators = ascii_set(" \t\r\n,()=\"")

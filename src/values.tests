@@ -73,3 +73,8 @@ test "a list allows only its values, in their own case" {
   expect mode.judge("Heat") == plain("Heat")
   expect mode.judge(each("heat", "")) == :forbidden("isn't one of the allowed values")
 }
+
+test "only a value that isn't one word is quoted" {
+  expect ["-20.5", "", "20,5", `a "\"`].map(text => shown(text))
+    == ["-20.5", `""`, `"20,5"`, `"a \"\\\""`]
+}

@@ -1,0 +1,80 @@
+import ./samples { action, argument, describe, event, refusal, reply, request, session_of }
+import ./samples { shutter, thermostat, variable }
+
+fn verdict(device: Description, lines: [Text]) -> (Position, Breach)? {
+  found = try first_contradiction(device, session_of(lines))
+  (found.at, found.breach)
+}
+
+const invalid_requests: List<(Text, Text)> = [
+  (request("Boost"), "Boost isn't advertised"),
+  (request("SetTarget"), "NewTarget is missing"),
+  (request("SetTarget", "NewTarget=20 NewTarget=20"), "NewTarget is given twice"),
+  (request("SetTarget", "NewTarget=20 Zone=1"), "Zone isn't an advertised argument"),
+  (request("GetTarget", "CurrentTarget=20"), "CurrentTarget isn't an advertised argument"),
+  (request("SetTarget", "NewTarget=20,5"), `NewTarget="20,5" isn't a valid r4`),
+  (request("SetTarget", "NewTarget=31"), "NewTarget=31 is above the maximum of 30"),
+  (
+    request("SetTarget", "NewTarget=20.2"),
+    "NewTarget=20.2 isn't a whole number of steps of 0.5 from 5",
+  ),
+  (request("SetMode", "NewMode=Cool"), "NewMode=Cool isn't one of the allowed values"),
+  (request("SetMode", "NewMode=<Off/>"), "NewMode holds elements in place of a value"),
+]
+
+test "an invalid request may be refused with any code or go unanswered, but not be accepted" {
+  (sent, reason) = each(invalid_requests)
+  expect verdict(thermostat(), [sent, refusal(each(401, 501, 601, 899))]) is none
+  expect verdict(thermostat(), [sent]) is none
+  expect verdict(thermostat(), [sent, reply("SetTarget")]) == (1, :accepted_invalid(reason))
+}
+
+test "a valid request may be refused, but not called invalid" {
+  sent = request("SetTarget", "NewTarget=30.0")
+  expect verdict(thermostat(), [sent, refusal(each(501, 603, 701))]) is none
+  expect verdict(thermostat(), [sent, refusal(each(401, 402, 600, 601, 602))])
+    is some((1, :refused_valid(_)))
+}
+
+test "a request that's only arguably valid may be accepted or refused" {
+  device = describe(
+    variable("N", "ui1") + variable("M", "ui1") + variable("T", "time"),
+    action("Set", argument("A", "in", "N") + argument("B", "in", "M"))
+      + action("Wake", argument("At", "in", "T")),
+  )
+  (name, sent) = each(
+    ("Set", request("Set", "B=1 A=1")),
+    ("Set", request("Set", "A=+1 B=1")),
+    ("Set", "<request><Set><A> 1 </A><B>1</B></Set></request>"),
+    ("Wake", request("Wake", "At=25:61")),
+  )
+  expect verdict(device, [sent, each(reply(name), refusal(402))]) is none
+  expect verdict(device, [request("Set", "A=1 B=1"), refusal(402)]) is not none
+}
+
+test "a reply has to have the advertised outputs" {
+  (answer, reason) = each(
+    (reply("GetTarget", "CurrentTarget=20"), "GetTargetResponse doesn't answer GetTemperature"),
+    (reply("GetTemperature"), "CurrentTemperature is missing"),
+    (reply("GetTemperature", "CurrentTemperature=9 Unit=C"), "Unit isn't an advertised argument"),
+    (
+      reply("GetTemperature", "CurrentTemperature=61"),
+      "CurrentTemperature=61 is above the maximum of 60",
+    ),
+  )
+  expect verdict(thermostat(), [request("GetTemperature"), answer]) == (1, :invalid_reply(reason))
+}
+
+test "an event has to be advertised" {
+  (variables, reason) = each(
+    ("Humidity=40", "Humidity isn't advertised"),
+    ("Target=20 Mode=Off", "Mode is advertised as sending no events"),
+    ("Temperature=-21", "Temperature=-21 is below the minimum of -20"),
+  )
+  expect verdict(thermostat(), [event(variables)]) == (0, :invalid_event(reason))
+}
+
+test "only the first contradiction is reported" {
+  expect verdict(shutter(), [event("Position=5"), event("Position=7"), event("Tilt=1")])
+    is some((1, _))
+}

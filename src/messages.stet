@@ -1,0 +1,75 @@
+// Holds one message against the description, with no regard to what came before it.
+import ./description { Action, Argument, Description, Variable }
+import ./session { Call, Event, Field }
+import ./values { Allowed, Value }
+
+// What in a message goes against the description.
+pub data Invalid { reason: Text }
+
+pub data Binding { argument: Argument, value: Value }
+
+// A plain request is spelled and ordered so that a device has no excuse to misread it.
+pub data Command { action: read Action, inputs: List<Binding>, is_plain: Bool }
+
+pub data Reading { variable: Frozen<Variable>, value: Value }
+
+pub type Request = valid(Command) | invalid(reason: Text)
+
+pub fn judge_request(device: Description, call: Call) -> Request {
+  action = device.actions.get(call.name) else return :invalid("{call.name} isn't advertised")
+  (inputs, is_plain) = bind(action.inputs, call.fields) catch e { return :invalid(e.reason) }
+  :valid(Command { action, inputs, is_plain })
+}
+
+// Returns a successful reply's outputs.
+pub fn read_outputs(action: Action, response: Call) -> List<Binding> {
+  if response.name != "{action.name}Response" {
+    fail Invalid { reason: "{response.name} doesn't answer {action.name}" }
+  }
+
+  bind(action.outputs, response.fields).0
+}
+
+pub fn read_event(device: Description, event: Event) -> List<Reading> {
+  event.fields.map(field => {
+    variable = device.variables.get(field.name)
+      else fail Invalid { reason: "{field.name} isn't advertised" }
+    if not variable.sends_events {
+      fail Invalid { reason: "{field.name} is advertised as sending no events" }
+    }
+
+    Reading { variable, value: read_field(field, variable).value }
+  })
+}
+
+// Gives each argument its value, and says whether the fields were all plain and in order.
+fn bind(arguments: [Argument], fields: [Field]) -> (List<Binding>, Bool) {
+  for field in fields {
+    if not arguments.any(argument => argument.name == field.name) {
+      fail Invalid { reason: "{field.name} isn't an advertised argument" }
+    }
+  }
+
+  var bindings = List<Binding>(), is_plain = true
+  for expected_at, argument in arguments {
+    at = fields.find_where(field => field.name == argument.name)
+      else fail Invalid { reason: "{argument.name} is missing" }
+    if fields[at + 1..].any(field => field.name == argument.name) {
+      fail Invalid { reason: "{argument.name} is given twice" }
+    }
+
+    allowed = read_field(fields[at], argument.variable)
+    if at != expected_at or fields[at].is_padded or not allowed.is_plain { is_plain = false }
+    bindings.push(Binding { argument, value: allowed.value })
+  }
+
+  (bindings, is_plain)
+}
+
+fn read_field(field: Field, variable: Variable) -> Allowed {
+  text = field.text else fail Invalid { reason: "{field.name} holds elements in place of a value" }
+  match variable.domain.judge(text) {
+    :allowed(allowed) => allowed
+    :forbidden(reason) => fail Invalid { reason: "{field.name}={values.shown(text)} {reason}" }
+  }
+}
