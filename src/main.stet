@@ -1,27 +1,112 @@
-// promises FILE...
+// promises -d DESCRIPTION... SESSION...
 //
-// Checks that each file is well-formed XML.
+// Exits with 0 if no session has a contradiction, 1 if one has, 2 if an input couldn't be used, and
+// 3 if output was lost.
 import cli
 import io
 import system
-import ./xml { Xml }
+import ./checker
+import ./description { Description }
+import ./report
+import ./session { Session }
+import ./xml { Element, Xml }
 
-// Checks that each file is well-formed XML.
-data Options { files: List<cli.File> }
+// Checks recorded sessions with devices against what their descriptions advertise.
+data Options {
+  descriptions: Files,  // a device's description; repeat it for each kind of device
+  sessions: Files,
+}
 
-Options is cli.Cli { files as "FILE" }
+type Files = List<cli.File> where it.size > 0
+
+Options is cli.Cli {
+  descriptions as "-d --description FILE", sessions as "SESSION"
+}
+
+// Why an input can't be used, starting with the file's name.
+data BadInput { message: Text }
+
+data Tally { passed: Size = 0, contradicted: Size = 0, unreadable: Size = 0 }
+
+fn load<T: Owned>(file: cli.File, interpret: fn(Element) -> T fails xml.Unreadable) -> T {
+  interpret(Xml.parse(io.read(file.path()))) catch e {
+    fail BadInput {
+      message: match e {
+        xml.Unreadable(problem) => "{file.text()}:{problem.line}: {problem.reason}"
+        io.Error(problem) => "{problem.unquoted()}"
+      },
+    }
+  }
+}
+
+// A device is named after its description's file, so models/shutter.xml describes "shutter".
+fn device_name(path: Str) -> Str {
+  (before, after) = path.cut_last('/')
+  (after else before).trim_suffix(".xml")
+}
+
+fn load_devices(files: [cli.File]) -> Map<Text, Description> {
+  var devices = Map<Text, Description>()
+  for file in files {
+    name = device_name(file.text())
+    if devices.has(name) {
+      fail BadInput { message: "{file.text()}: another description is also named {name}" }
+    }
+
+    devices[name] = load(file, root => Description.read(root))
+  }
+
+  devices
+}
+
+fn choose_device(names: [Text], recorded: Session, file: Str) -> Text {
+  if recorded.device is some(name) {
+    if names.has(name) { return name }
+    fail BadInput { message: "{file}: no description is named {name}" }
+  }
+
+  [only] = names else fail BadInput { message: "{file}: the session doesn't name its device" }
+  only
+}
+
+// Returns the session's part of the report.
+fn check_session(file: cli.File, devices: Map<Text, Description>, edit tally: Tally) -> Text {
+  recorded = load(file, root => Session.read(root))
+  device = devices.get(choose_device(devices.keys(), recorded, file.text()))
+    else panic("the device was chosen from these")
+  if checker.first_contradiction(device, recorded) is some(found) {
+    tally.contradicted += 1
+    return report.contradicted(file.text(), recorded, found)
+  }
+
+  tally.passed += 1
+  report.passed(file.text(), recorded)
+}
+
+fn complain(problem: BadInput) -> u8 {
+  io.report(2, "promises: {system.unquoted_line(problem.message)}")
+}
+
+fn run(options: Options) -> u8 {
+  devices = load_devices(options.descriptions) catch e { return complain(e) }
+  var tally = Tally {}
+  for file in options.sessions {
+    text = check_session(file, devices, edit tally) catch e {
+      _ = complain(e)
+      tally.unreadable += 1
+      continue
+    }
+
+    io.write_stdout(text)
+  }
+
+  io.write_stdout(
+    "\nSessions: {tally.passed} passed, {tally.contradicted} contradicted, {tally.unreadable} unreadable\n"
+  )
+  if tally.unreadable > 0 { 2 } else if tally.contradicted > 0 { 1 } else { 0 }
+}
 
 fn main() -> u8 {
   options = cli.read<Options>("promises") catch e { return cli.report(e) }
-  for file in options.files {
-    _ = Xml.parse(io.read(file.path())) catch e {
-      return match e {
-        xml.Unreadable(problem) =>
-          io.report(2, "promises: {file}:{problem.line}: {system.unquoted_line(problem.reason)}")
-        io.Error(problem) => io.report(2, "promises: {problem}")
-      }
-    }
-  }
-
-  0
+  run(options) catch e { io.report(3, "promises: the report is incomplete: {e}") }
 }

@@ -18,14 +18,16 @@ expect_text() {
   grep -qF -- "$2" "$1" || { echo "expected '$2' in $1, but got: $(cat "$1")"; exit 1; }
 }
 
-echo '<a/>' > good.xml
-expect_exit 0 "$PROGRAM" good.xml
+examples=$(dirname "$0")/../examples
 
-echo '<a>' > bad.xml
-expect_exit 2 "$PROGRAM" bad.xml
-expect_text err 'unexpected EOF'
+echo '<session><event><Position>5</Position></event></session>' > good.xml
+expect_exit 0 "$PROGRAM" -d "$examples/shutter.xml" good.xml
 
-expect_exit 2 "$PROGRAM" missing
+echo '<session><event><Position>7</Position></event></session>' > bad.xml
+expect_exit 1 "$PROGRAM" -d "$examples/shutter.xml" bad.xml
+expect_text out "Position=7 isn't a whole number of steps of 5 from 0"
+
+expect_exit 2 "$PROGRAM" -d missing good.xml
 expect_text err 'no such file or folder'
 
 expect_exit 0 "$PROGRAM" --help

@@ -1,0 +1,115 @@
+// These tests run the real main, and the real Go code, on a simulated machine.
+import server/scenarios { CommandResult, run_command, start_command, write_file }
+import ./samples { event, refusal, reply, request }
+
+fn with_tool(scene: fn()) {
+  files: [(Str, [u8]); 2] = [
+    ("shutter.xml", samples.shutter_xml),
+    ("thermostat.xml", samples.thermostat_xml),
+  ]
+  scenarios.run(main, autostart: false, files: files, scene)
+}
+
+// The first message is on line 2.
+fn save_session(path: Str, attributes: Str, lines: [Text]) {
+  write_file(path, "<session {attributes}>\n{lines.join("\n")}\n</session>")
+}
+
+// Checks one session of the thermostat, and returns that session's part of the report.
+fn report_on(lines: [Text]) -> Text {
+  save_session("s.xml", "", lines)
+  run_command("-d thermostat.xml s.xml").stdout.cut_text("\n\n").0
+}
+
+test "each session is checked against its own device" with scenarios {
+  with_tool(() => {
+    save_session("a.xml", "device='shutter'", [request("Open"), refusal(701), request("Open")])
+    save_session("b.xml", "device='thermostat'", [request("Open"), reply("Open"), event("X=1")])
+    expect run_command("-d shutter.xml --description ./thermostat.xml a.xml b.xml")
+      == CommandResult {
+        exit_code: 1,
+        stdout: """
+          a.xml: no contradiction in 3 messages (2 requests, 1 refused, 1 unanswered)
+          b.xml:3: contradiction: an invalid request was accepted: Open isn't advertised
+              line 2: request Open()
+            > line 3: reply OpenResponse()
+              1 later message was not checked
+
+          Sessions: 1 passed, 1 contradicted, 0 unreadable
+
+          """,
+      }
+
+    expect run_command("-d shutter.xml a.xml").exit_code == 0
+  })
+}
+
+test "a refusal and an invalid reply are shown with their requests" with scenarios {
+  with_tool(() => {
+    expect report_on([request("SetMode", "NewMode=Eco"), refusal(600)]) == """
+      s.xml:3: contradiction: a valid request was refused with 600 Argument Value Invalid
+          line 2: request SetMode(NewMode=Eco)
+        > line 3: refusal with error 600
+      """
+    expect report_on([request("GetMode"), reply("GetMode", "A=<b/> C=")]) == """
+      s.xml:3: contradiction: the reply isn't as advertised: A isn't an advertised argument
+          line 2: request GetMode()
+        > line 3: reply GetModeResponse(A=<…>, C="")
+      """
+  })
+}
+
+test "a device's text can't forge a line of the report" with scenarios {
+  with_tool(() => {
+    expect report_on([event("Target=a&#10;b")]) == """
+      s.xml:2: contradiction: the event isn't as advertised: Target="a\u{fffd}b" isn't a valid r4
+        > line 2: event Target="a\u{fffd}b"
+      """
+  })
+}
+
+test "a session that can't be used is nobody's pass, and doesn't stop the others" with scenarios {
+  with_tool(() => {
+    write_file("cut.xml", "<session device='shutter'>\n<request>")
+    save_session("unnamed.xml", "", [])
+    save_session("other.xml", "device='lamp'", [])
+    save_session("bad.xml", "device='shutter'", [event("Tilt=1")])
+    result =
+      run_command("-d shutter.xml -d thermostat.xml gone.xml cut.xml unnamed.xml other.xml bad.xml")
+    expect result.exit_code == 2
+    expect result.stdout.ends_with("Sessions: 0 passed, 1 contradicted, 4 unreadable\n")
+    expect result.stderr == """
+      promises: gone.xml: no such file or folder
+      promises: cut.xml:2: unexpected EOF
+      promises: unnamed.xml: the session doesn't name its device
+      promises: other.xml: no description is named lamp
+
+      """
+    expect run_command("-d shutter.xml other.xml").exit_code == 2
+  })
+}
+
+test "nothing is checked without usable descriptions" with scenarios {
+  with_tool(() => {
+    save_session("s.xml", "", [])
+    expect run_command(each("s.xml", "-d shutter.xml")).exit_code == 2
+    expect run_command("-d s.xml s.xml") == CommandResult {
+      exit_code: 2,
+      stderr: "promises: s.xml:1: a description is an <scpd>, not <session>\n",
+    }
+
+    expect run_command("-d shutter.xml -d ./shutter.xml s.xml") == CommandResult {
+      exit_code: 2,
+      stderr: "promises: ./shutter.xml: another description is also named shutter\n",
+    }
+  })
+}
+
+test "lost output has its own exit code" with scenarios {
+  with_tool(() => {
+    save_session("s.xml", "", [])
+    process = start_command("-d shutter.xml s.xml")
+    process.close_output()
+    expect process.wait_for_exit(1m) == 3
+  })
+}

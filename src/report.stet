@@ -1,0 +1,94 @@
+// Words the results for an engineer.
+import printf
+import ./checker { Breach, Contradiction }
+import ./session { Answer, Content, Field, Position, Session }
+import ./values
+
+pub fn passed(file: Str, recorded: Session) -> Text {
+  answers = recorded.messages.filter_map(message => {
+    :request(exchange) = message.content else return none
+    exchange.answer
+  })
+
+  refused = answers.count(answer => answer is :refused(_))
+  unanswered = answers.count(answer => answer is :missing)
+  requests =
+    "{answers.size.with_noun("request", "requests")}, {refused} refused, {unanswered} unanswered"
+  line(
+    "{file}: no contradiction in {recorded.messages.size.with_noun("message", "messages")} ({requests})"
+  )
+}
+
+pub fn contradicted(file: Str, recorded: Session, found: Contradiction) -> Text {
+  var text =
+    line("{file}:{recorded.messages[found.at].line}: contradiction: {explain(found.breach)}")
+  for at in with_whole_exchanges(recorded, [found.at]) {
+    message = recorded.messages[at]
+    marker = if at == found.at { ">" } else { " " }
+    text.add(line("  {marker} line {message.line}: {summarize(message.content)}"))
+  }
+
+  unchecked = recorded.messages.size - found.at - 1
+  if unchecked > 0 {
+    text.add(
+      line("    {unchecked.with_noun("later message was", "later messages were")} not checked")
+    )
+  }
+
+  text
+}
+
+// Whatever a device sent, it can't start a line of its own or control the terminal.
+fn line(text: Str) -> Text { printf.replace_control_chars(text) + "\n" }
+
+// Adds each reply's request and each request's reply, and puts them all in order.
+fn with_whole_exchanges(recorded: Session, positions: [Position]) -> List<Position> {
+  var all: List<Position> = copy positions
+  for at in positions {
+    if recorded.messages[at].content is :request(exchange) | :reply(exchange) {
+      all.push(exchange.request_at)
+      if exchange.reply_at is some(reply_at) { all.push(reply_at) }
+    }
+  }
+
+  all.sort()
+  all.dedup()
+  all
+}
+
+fn explain(breach: Breach) -> Text {
+  match breach {
+    :accepted_invalid(reason) => "an invalid request was accepted: {reason}"
+    :refused_valid(objection) =>
+      "a valid request was refused with {objection.code} {objection.title}"
+    :invalid_reply(reason) => "the reply isn't as advertised: {reason}"
+    :invalid_event(reason) => "the event isn't as advertised: {reason}"
+  }
+}
+
+fn summarize(content: Content) -> Text {
+  match content {
+    :request(exchange) => {
+      outcome = if exchange.answer is :missing { ", never answered" } else { "" }
+      "request {exchange.request.name}({list(exchange.request.fields)}){outcome}"
+    }
+    :reply(exchange) => summarize_answer(exchange.answer)
+    :event(event) => "event {list(event.fields)}"
+    :quiet => "quiet"
+  }
+}
+
+fn summarize_answer(answer: Answer) -> Text {
+  match answer {
+    :accepted(response) => "reply {response.name}({list(response.fields)})"
+    :refused(some(code)) => "refusal with error {values.shown(code)}"
+    :refused(none) => "refusal"
+    :missing => panic("a reply has an answer")
+  }
+}
+
+fn list(fields: [Field]) -> Text {
+  fields
+    .map(field => "{field.name}={field.text.map(text => values.shown(text)) else "<…>"}")
+    .join(", ")
+}
