@@ -1,15 +1,22 @@
 // Goes through a session, and finds the first message that contradicts the description.
-import ./description { Description }
-import ./messages
-import ./session { Exchange, Message, Position, Session }
+import ./description { Description, Effect, Variable }
+import ./history { Entry, History }
+import ./messages { Command }
+import ./session { Call, Exchange, Message, Position, Session }
+import ./values { Value }
 
-pub data Contradiction { at: Position, breach: Breach }
+// `evidence` has the earlier messages that show why the one at `at` is wrong.
+pub data Contradiction { at: Position, breach: Breach, evidence: List<Position> }
 
 pub type Breach =
   | accepted_invalid(reason: Text)
   | refused_valid(Objection)
   | invalid_reply(reason: Text)
   | invalid_event(reason: Text)
+  | wrong_value(Mismatch)
+
+// The device gave a variable's value as `reported`, which is none of those that it could have.
+pub data Mismatch { variable: Frozen<Variable>, reported: Value, expected: List<Entry> }
 
 // UPnP's error codes that find fault with the request. Any other, such as 501 Action Failed or a
 // maker's own, says that the device couldn't do it just then.
@@ -21,26 +28,64 @@ pub table Objection | code: Str | title: Str {
   not_implemented   | "602"     | "Optional Action Not Implemented"
 }
 
+// What's expected of each variable, by name.
+type State { histories: Map<Text, History> = Map() }
+
 pub fn first_contradiction(device: Description, recorded: Session) -> Contradiction? {
+  var state = State {}
   for at, message in recorded.messages {
-    if check(device, message) is some(breach) { return Contradiction { at, breach } }
+    if state.check(device, message, at) is some(breach) {
+      return Contradiction {
+        at,
+        breach,
+        evidence: evidence(device, recorded.messages[..at], breach),
+      }
+    }
   }
 
   none
 }
 
-fn check(device: Description, message: Message) -> Breach? {
+fn State.check(edit self, device: Description, message: Message, at: Position) -> Breach? {
   match message.content {
-    :request(_) | :quiet => none
-    :reply(exchange) => check_reply(device, exchange)
+    :request(exchange) => {
+      @apply(device, exchange, at)
+      none
+    }
+    :reply(exchange) => @check_reply(device, exchange, at)
     :event(event) => {
       _ = messages.read_event(device, event) catch e { return :invalid_event(e.reason) }
       none
     }
+    :quiet => none
   }
 }
 
-fn check_reply(device: Description, exchange: Exchange) -> Breach? {
+// A command counts from its request on, since the device may act on it well before it replies.
+fn State.apply(edit self, device: Description, exchange: Exchange, at: Position) {
+  if exchange.answer is :refused(_) { return }
+  :valid(command) = messages.judge_request(device, exchange.request) else return
+  for effect in command.action.effects {
+    if not is_tracked(effect.variable) { continue }
+    value = new_value(effect, command)
+    edit history = @history_of(effect.variable)
+    if exchange.answer is :missing { history.maybe_set(value, at) } else { history.set(value, at) }
+  }
+}
+
+fn new_value(effect: Effect, command: Command) -> Value? {
+  match effect.new_value {
+    :input(name) => {
+      input = command.inputs.first_where(input => input.argument.name == name)
+        else panic("a valid request has all of its inputs")
+      input.value
+    }
+    :constant(value) => value
+    :anything => none
+  }
+}
+
+fn State.check_reply(edit self, device: Description, exchange: Exchange, at: Position) -> Breach? {
   match (messages.judge_request(device, exchange.request), exchange.answer) {
     (:invalid(_), :refused(_)) | (_, :missing) => none
     (:invalid(reason), :accepted(_)) => :accepted_invalid(reason)
@@ -48,12 +93,62 @@ fn check_reply(device: Description, exchange: Exchange) -> Breach? {
       objection = try Objection.all.first_where(objection => code == objection.code)
       if command.is_plain { :refused_valid(objection) } else { none }
     }
-    (:valid(command), :accepted(response)) => {
-      _ = messages.read_outputs(command.action, response) catch e {
-        return :invalid_reply(e.reason)
-      }
+    (:valid(command), :accepted(response)) => @check_outputs(command, response, at)
+  }
+}
 
-      none
+fn State.check_outputs(edit self, command: Command, response: Call, at: Position) -> Breach? {
+  outputs = messages.read_outputs(command.action, response) catch e {
+    return :invalid_reply(e.reason)
+  }
+
+  for output in outputs {
+    variable = output.argument.variable
+    if not output.argument.carries_state or not is_tracked(variable) { continue }
+    edit history = @history_of(variable)
+    if not history.observe(output.value, at) {
+      return :wrong_value(Mismatch {
+        variable,
+        reported: output.value,
+        expected: history.current(),
+      })
     }
   }
+
+  none
+}
+
+// An opaque value may come back in another spelling, so it can't be compared.
+fn is_tracked(variable: Variable) -> Bool {
+  not variable.changes_on_its_own
+    and not variable.is_only_a_type()
+    and variable.domain.data_type is not :opaque
+}
+
+fn State.history_of(edit self, variable: Variable) -> edit History {
+  @histories.get_or_insert_by(variable.name, () => History.new())
+}
+
+// Returns the messages that the expected values come from. It adds the refused commands since then
+// that would have changed the variable, as the device may have carried one out all the same.
+fn evidence(device: Description, earlier: [Message], breach: Breach) -> List<Position> {
+  :wrong_value(mismatch) = breach else return []
+  var positions = List<Position>()
+  for entry in mismatch.expected {
+    if entry.cause is some(cause) { positions.push(cause) }
+    if entry.seen_at is some(seen_at) { positions.push(seen_at) }
+  }
+
+  since = positions.max() else 0
+  for at, message in earlier {
+    if at >= since and is_refused_change(device, message, mismatch.variable) { positions.push(at) }
+  }
+
+  positions
+}
+
+fn is_refused_change(device: Description, message: Message, variable: Variable) -> Bool {
+  :request(exchange) = message.content else return false
+  action = device.actions.get(exchange.request.name) else return false
+  exchange.answer is :refused(_) and description.affects(action.effects, variable)
 }

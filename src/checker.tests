@@ -78,3 +78,73 @@ test "only the first contradiction is reported" {
   expect verdict(shutter(), [event("Position=5"), event("Position=7"), event("Tilt=1")])
     is some((1, _))
 }
+
+fn set(position: Int) -> Text { request("SetPosition", "NewPosition={position}") }
+fn sets(position: Int) -> List<Text> { [set(position), reply("SetPosition")] }
+
+fn reads(position: Int) -> List<Text> {
+  [request("GetPosition"), reply("GetPosition", "CurrentPosition={position}")]
+}
+
+// The positions, in steps of 10, that the shutter could report after these messages.
+fn possible_after(lines: List<Text>) -> List<Int> {
+  expect verdict(shutter(), lines) is none
+  List.filled_by(11, n => n * 10).filter(n => verdict(shutter(), lines + reads(n)) is none)
+}
+
+test "a reading has to follow from the commands and readings before it" {
+  expect possible_after([]).size == 11
+  expect possible_after(reads(10)) == [10]
+  expect possible_after(reads(10) + sets(20)) == [20]
+  expect possible_after(sets(20) + [request("Open"), reply("Open")]) == [100]
+  expect possible_after(sets(20) + [request("SetLock", "NewLocked=1"), reply("SetLock")]) == [20]
+  expect possible_after(sets(20) + [request("Reset"), reply("Reset")]).size == 11
+}
+
+test "a refused command changes nothing" {
+  expect possible_after(reads(10) + [each(set(20), set(21), request("Reset")), refusal(701)])
+    == [10]
+}
+
+test "an unanswered command may have been carried out, if it was valid" {
+  expect possible_after(reads(10) + [set(20), set(30)]) == [10, 20, 30]
+  expect possible_after(reads(10) + [set(20), set(30)] + reads(20)) == [20]
+  expect possible_after(reads(10) + [request("SetPosition", "NewPosition=20 Speed=1")]) == [10]
+}
+
+test "a value is the same however it's spelled" {
+  lines = [
+    request("SetTarget", "NewTarget=20.50"),
+    reply("SetTarget"),
+    request("GetTarget"),
+    reply("GetTarget", "CurrentTarget=2.05e1"),
+  ]
+  expect verdict(thermostat(), lines) is none
+}
+
+test "what changes on its own, isn't state or can't be compared is never held to a value" {
+  (name, data_type, attributes) =
+    each(("V", "ui1", "changesOnItsOwn='yes'"), ("A_ARG_TYPE_V", "ui1", ""), ("V", "bin.hex", ""))
+  device = describe(
+    variable(name, data_type, "", attributes),
+    action("Set", argument("X", "in", name)) + action("Get", argument("X", "out", name)),
+  )
+  get = request("Get")
+  lines = [
+    request("Set", "X=10"),
+    reply("Set"),
+    get,
+    reply("Get", "X=20"),
+    get,
+    reply("Get", "X=30"),
+  ]
+  expect verdict(device, lines) is none
+}
+
+test "two outputs that share a variable aren't readings of it" {
+  device = describe(
+    variable("V", "ui1"),
+    action("Limits", argument("Low", "out", "V") + argument("High", "out", "V")),
+  )
+  expect verdict(device, [request("Limits"), reply("Limits", "Low=1 High=9")]) is none
+}

@@ -173,7 +173,7 @@ fn explains_itself(inputs: [Argument], outputs: [Argument]) -> Bool {
   if inputs.is_empty() { not outputs.is_empty() } else { inputs.all(input => input.carries_state) }
 }
 
-fn affects(effects: [Effect], variable: Variable) -> Bool {
+pub fn affects(effects: [Effect], variable: Variable) -> Bool {
   effects.any(effect => effect.variable.name == variable.name)
 }
 

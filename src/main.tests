@@ -113,3 +113,31 @@ test "lost output has its own exit code" with scenarios {
     expect process.wait_for_exit(1m) == 3
   })
 }
+
+test "a wrong value is shown with the messages that rule it out, and no others" with scenarios {
+  with_tool(() => {
+    lines = [
+      request("SetTarget", "NewTarget=18"),
+      reply("SetTarget"),
+      request("SetTarget", "NewTarget=19"),
+      reply("SetTarget"),
+      request("SetTarget", "NewTarget=20"),
+      request("SetMode", "NewMode=Cool"),
+      refusal(600),
+      request("SetTarget", "NewTarget=21"),
+      refusal(501),
+      request("GetTarget"),
+      reply("GetTarget", "CurrentTarget=21.0"),
+    ]
+    expect report_on(lines) == """
+      s.xml:12: contradiction: Target is reported as 21, but should be 19 or 20
+          line 4: request SetTarget(NewTarget=19)
+          line 5: reply SetTargetResponse()
+          line 6: request SetTarget(NewTarget=20), never answered
+          line 9: request SetTarget(NewTarget=21)
+          line 10: refusal with error 501
+          line 11: request GetTarget()
+        > line 12: reply GetTargetResponse(CurrentTarget=21.0)
+      """
+  })
+}

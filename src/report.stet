@@ -1,6 +1,6 @@
 // Words the results for an engineer.
 import printf
-import ./checker { Breach, Contradiction }
+import ./checker { Breach, Contradiction, Mismatch }
 import ./session { Answer, Content, Field, Position, Session }
 import ./values
 
@@ -22,7 +22,7 @@ pub fn passed(file: Str, recorded: Session) -> Text {
 pub fn contradicted(file: Str, recorded: Session, found: Contradiction) -> Text {
   var text =
     line("{file}:{recorded.messages[found.at].line}: contradiction: {explain(found.breach)}")
-  for at in with_whole_exchanges(recorded, [found.at]) {
+  for at in with_whole_exchanges(recorded, found.evidence + [found.at]) {
     message = recorded.messages[at]
     marker = if at == found.at { ">" } else { " " }
     text.add(line("  {marker} line {message.line}: {summarize(message.content)}"))
@@ -63,7 +63,13 @@ fn explain(breach: Breach) -> Text {
       "a valid request was refused with {objection.code} {objection.title}"
     :invalid_reply(reason) => "the reply isn't as advertised: {reason}"
     :invalid_event(reason) => "the event isn't as advertised: {reason}"
+    :wrong_value(mismatch) => "{mismatch.variable.name} is reported as {values.shown(mismatch.reported)}, but should be {alternatives(mismatch)}"
   }
+}
+
+fn alternatives(mismatch: Mismatch) -> Text {
+  expected = mismatch.expected.map(entry => entry.value else panic("an unknown value matches any"))
+  Set.of(expected).map(value => values.shown(value)).join(" or ")
 }
 
 fn summarize(content: Content) -> Text {
