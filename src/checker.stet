@@ -2,7 +2,7 @@
 import ./description { Description, Effect, Variable }
 import ./history { Entry, History }
 import ./messages { Command }
-import ./session { Call, Exchange, Message, Position, Session }
+import ./session { Call, Event, Exchange, Message, Position, Session }
 import ./values { Value }
 
 // `evidence` has the earlier messages that show why the one at `at` is wrong.
@@ -16,7 +16,12 @@ pub type Breach =
   | wrong_value(Mismatch)
 
 // The device gave a variable's value as `reported`, which is none of those that it could have.
-pub data Mismatch { variable: Frozen<Variable>, reported: Value, expected: List<Entry> }
+pub data Mismatch {
+  variable: Frozen<Variable>,
+  reported: Value,
+  expected: List<Entry>,
+  last_event: Position?,  // the event that ruled out its older values, if that matters
+}
 
 // UPnP's error codes that find fault with the request. Any other, such as 501 Action Failed or a
 // maker's own, says that the device couldn't do it just then.
@@ -53,10 +58,7 @@ fn State.check(edit self, device: Description, message: Message, at: Position) -
       none
     }
     :reply(exchange) => @check_reply(device, exchange, at)
-    :event(event) => {
-      _ = messages.read_event(device, event) catch e { return :invalid_event(e.reason) }
-      none
-    }
+    :event(event) => @check_event(device, event, at)
     :quiet => none
   }
 }
@@ -107,15 +109,33 @@ fn State.check_outputs(edit self, command: Command, response: Call, at: Position
     if not output.argument.carries_state or not is_tracked(variable) { continue }
     edit history = @history_of(variable)
     if not history.observe(output.value, at) {
-      return :wrong_value(Mismatch {
-        variable,
-        reported: output.value,
-        expected: history.current(),
-      })
+      return :wrong_value(Mismatch(variable, output.value, history, none))
     }
   }
 
   none
+}
+
+fn State.check_event(edit self, device: Description, event: Event, at: Position) -> Breach? {
+  readings = messages.read_event(device, event) catch e { return :invalid_event(e.reason) }
+  for reading in readings {
+    if not is_tracked(reading.variable) { continue }
+    edit history = @history_of(reading.variable)
+    if not history.announce(reading.value, at, event.is_initial or event.is_before_reply) {
+      return :wrong_value(Mismatch(reading.variable, reading.value, history, history.last_event))
+    }
+  }
+
+  none
+}
+
+fn Mismatch.new(
+  variable: Frozen<Variable>,
+  reported: Str,
+  history: History,
+  last_event: Position?,
+) -> Mismatch {
+  Mismatch { variable, reported, expected: history.current(), last_event }
 }
 
 // An opaque value may come back in another spelling, so it can't be compared.
@@ -140,6 +160,7 @@ fn evidence(device: Description, earlier: [Message], breach: Breach) -> List<Pos
   }
 
   since = positions.max() else 0
+  if mismatch.last_event is some(last_event) { positions.push(last_event) }
   for at, message in earlier {
     if at >= since and is_refused_change(device, message, mismatch.variable) { positions.push(at) }
   }

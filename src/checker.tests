@@ -1,5 +1,5 @@
 import ./samples { action, argument, describe, event, refusal, reply, request, session_of }
-import ./samples { shutter, thermostat, variable }
+import ./samples { initial_event, shutter, thermostat, variable }
 
 fn verdict(device: Description, lines: [Text]) -> (Position, Breach)? {
   found = try first_contradiction(device, session_of(lines))
@@ -147,4 +147,47 @@ test "two outputs that share a variable aren't readings of it" {
     action("Limits", argument("Low", "out", "V") + argument("High", "out", "V")),
   )
   expect verdict(device, [request("Limits"), reply("Limits", "Low=1 High=9")]) is none
+}
+
+fn announces(position: Int) -> List<Text> { [event("Position={position}")] }
+
+// The positions, in steps of 10, that an event could have after these messages.
+fn announceable_after(lines: List<Text>) -> List<Int> {
+  List.filled_by(11, n => n * 10).filter(n => verdict(shutter(), lines + announces(n)) is none)
+}
+
+test "events may be late, repeat or skip a value, but not go back" {
+  moves = announces(10) + sets(20) + sets(30) + sets(40)
+  expect announceable_after(moves) == [10, 20, 30, 40]
+  expect announceable_after(moves + announces(30)) == [30, 40]
+  expect possible_after(moves + announces(30)) == [40]
+}
+
+test "an event may come before its command's reply" {
+  expect verdict(shutter(), announces(10) + [set(20)] + announces(20) + [reply("SetPosition")])
+    is none
+}
+
+test "an event shows what an unanswered or open-ended command did" {
+  expect possible_after(announces(10) + [set(20)] + announces(20)) == [20]
+  expect possible_after(announces(10) + [set(20)] + announces(10)) == [10, 20]
+  expect possible_after(announces(10) + [request("Reset"), reply("Reset")] + announces(70)) == [70]
+  expect announceable_after(announces(10) + [set(20)] + reads(10)) == [10]
+}
+
+test "an event can't announce a refused command, even ahead of the refusal" {
+  expect announceable_after(announces(10) + [set(20), refusal(501)]) == [10]
+  expect verdict(shutter(), announces(10) + [set(20)] + announces(20) + [refusal(501)])
+    is some((2, :wrong_value(_)))
+}
+
+test "only an event that could predate the first command may have a value that nothing showed" {
+  expect announceable_after(sets(20)) == [20]
+  expect verdict(shutter(), sets(20) + [initial_event("Position=90")] + announces(20)) is none
+  expect verdict(shutter(), [set(20)] + announces(90) + [reply("SetPosition")]) is none
+}
+
+test "the room's temperature is free to change from event to event" {
+  lines = [event("Temperature=19"), event("Temperature=25.3"), event("Temperature=19")]
+  expect verdict(thermostat(), lines) is none
 }

@@ -13,8 +13,15 @@ fn Entry.could_be(self, value: Str) -> Bool { @value is none or @value == value 
 
 // The entries are in the order of their causes. Each from `current_from` on could be the current
 // one: the first is known to have happened, and the others come from unanswered requests.
-pub type History { entries: List<Entry> = [Entry {}], current_from: Size = 0 }
-  where current_from < entries.size
+//
+// Events keep their order, but may be late and may skip values. So the next one can have any entry
+// from `announced` on.
+pub type History {
+  entries: List<Entry> = [Entry {}],
+  announced: Size = 0,
+  current_from: Size = 0,
+  pub readonly last_event: Position? = none,
+} where announced <= current_from < entries.size
 
 pub fn History.new() -> History { History {} }
 
@@ -39,5 +46,22 @@ pub fn History.observe(edit self, value: Str, at: Position) -> Bool {
   // Any later command would have replaced the value, so none of them was carried out.
   @entries.truncate(@current_from + 1)
   @entries[@current_from] = Entry { ..@entries[@current_from], value, seen_at: at }
+  true
+}
+
+// An event has this value. Returns false if the variable can't have had it since the last event.
+//
+// If the value from before the session was replaced before anything showed it, it would excuse any
+// event at all. So it only counts if the event `may_predate` the session's commands.
+pub fn History.announce(edit self, value: Str, at: Position, may_predate: Bool) -> Bool {
+  is_start_lost = @announced == 0 and @current_from > 0 and @entries[0].value is none
+  first = if is_start_lost and not may_predate { 1 } else { @announced }
+
+  // The earliest match rules out the least.
+  index = first + (@entries[first..].find_where(entry => entry.could_be(value)) else return false)
+  @current_from = max(@current_from, index)
+  @announced = index
+  @entries[index] = Entry { ..@entries[index], value, seen_at: at }
+  @last_event = at
   true
 }
