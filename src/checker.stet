@@ -14,13 +14,14 @@ pub type Breach =
   | invalid_reply(reason: Text)
   | invalid_event(reason: Text)
   | wrong_value(Mismatch)
+  | missing_event(Mismatch)
 
-// The device gave a variable's value as `reported`, which is none of those that it could have.
+// The device's latest word on a variable is `reported`, which is none of the values it could have.
 pub data Mismatch {
   variable: Frozen<Variable>,
   reported: Value,
   expected: List<Entry>,
-  last_event: Position?,  // the event that ruled out its older values, if that matters
+  announced_at: Position?,  // the message that later events had to follow on from, if that matters
 }
 
 // UPnP's error codes that find fault with the request. Any other, such as 501 Action Failed or a
@@ -59,7 +60,7 @@ fn State.check(edit self, device: Description, message: Message, at: Position) -
     }
     :reply(exchange) => @check_reply(device, exchange, at)
     :event(event) => @check_event(device, event, at)
-    :quiet => none
+    :quiet => @check_quiet(device, at)
   }
 }
 
@@ -122,7 +123,21 @@ fn State.check_event(edit self, device: Description, event: Event, at: Position)
     if not is_tracked(reading.variable) { continue }
     edit history = @history_of(reading.variable)
     if not history.announce(reading.value, at, event.is_initial or event.is_before_reply) {
-      return :wrong_value(Mismatch(reading.variable, reading.value, history, history.last_event))
+      return :wrong_value(
+        Mismatch(reading.variable, reading.value, history, history.announced_at())
+      )
+    }
+  }
+
+  none
+}
+
+fn State.check_quiet(edit self, device: Description, at: Position) -> Breach? {
+  for _, variable in device.variables {
+    if not variable.sends_events or not is_tracked(variable) { continue }
+    edit history = @history_of(variable)
+    if history.settle(at) is some(stale) {
+      return :missing_event(Mismatch(variable, stale, history, history.announced_at()))
     }
   }
 
@@ -133,9 +148,9 @@ fn Mismatch.new(
   variable: Frozen<Variable>,
   reported: Str,
   history: History,
-  last_event: Position?,
+  announced_at: Position?,
 ) -> Mismatch {
-  Mismatch { variable, reported, expected: history.current(), last_event }
+  Mismatch { variable, reported, expected: history.current(), announced_at }
 }
 
 // An opaque value may come back in another spelling, so it can't be compared.
@@ -152,15 +167,20 @@ fn State.history_of(edit self, variable: Variable) -> edit History {
 // Returns the messages that the expected values come from. It adds the refused commands since then
 // that would have changed the variable, as the device may have carried one out all the same.
 fn evidence(device: Description, earlier: [Message], breach: Breach) -> List<Position> {
-  :wrong_value(mismatch) = breach else return []
+  mismatch = match breach {
+    :wrong_value(mismatch) | :missing_event(mismatch) => mismatch
+    :accepted_invalid(_) | :refused_valid(_) | :invalid_reply(_) | :invalid_event(_) => return []
+  }
+
   var positions = List<Position>()
   for entry in mismatch.expected {
     if entry.cause is some(cause) { positions.push(cause) }
     if entry.seen_at is some(seen_at) { positions.push(seen_at) }
+    if entry.settled_at is some(settled_at) { positions.push(settled_at) }
   }
 
   since = positions.max() else 0
-  if mismatch.last_event is some(last_event) { positions.push(last_event) }
+  if mismatch.announced_at is some(announced_at) { positions.push(announced_at) }
   for at, message in earlier {
     if at >= since and is_refused_change(device, message, mismatch.variable) { positions.push(at) }
   }

@@ -1,5 +1,5 @@
 import ./samples { action, argument, describe, event, refusal, reply, request, session_of }
-import ./samples { initial_event, shutter, thermostat, variable }
+import ./samples { initial_event, quiet, shutter, thermostat, variable }
 
 fn verdict(device: Description, lines: [Text]) -> (Position, Breach)? {
   found = try first_contradiction(device, session_of(lines))
@@ -190,4 +190,32 @@ test "only an event that could predate the first command may have a value that n
 test "the room's temperature is free to change from event to event" {
   lines = [event("Temperature=19"), event("Temperature=25.3"), event("Temperature=19")]
   expect verdict(thermostat(), lines) is none
+}
+
+test "a change has to be announced by the time the bench has waited for events" {
+  before = each(announces(10), reads(10), sets(10) + [quiet])
+  expect verdict(shutter(), before + sets(20)) is none
+  expect verdict(shutter(), before + sets(20) + announces(20) + [quiet]) is none
+  expect verdict(shutter(), before + sets(20) + [quiet]) is some((_, :missing_event(_)))
+  expect verdict(shutter(), before + sets(20) + announces(10) + [quiet])
+    is some((_, :missing_event(_)))
+}
+
+test "no event is owed unless an evented variable is known to differ" {
+  expect verdict(shutter(), sets(20) + [quiet]) is none
+  expect verdict(shutter(), announces(10) + sets(20) + sets(10) + [quiet]) is none
+  expect verdict(shutter(), announces(10) + [set(20), refusal(501), quiet]) is none
+
+  modes =
+    ["Off", "Eco"].flat_map(mode => [request("SetMode", "NewMode={mode}"), reply("SetMode"), quiet])
+  expect verdict(thermostat(), modes) is none
+
+  warmer = [request("GetTemperature"), reply("GetTemperature", "CurrentTemperature=25"), quiet]
+  expect verdict(thermostat(), [event("Temperature=19")] + warmer) is none
+}
+
+test "a quiet spell shows that nothing changed, and that no late event is left" {
+  expect possible_after(announces(10) + [set(20), quiet]) == [10]
+  expect possible_after(announces(10) + [request("Reset"), reply("Reset"), quiet]) == [10]
+  expect announceable_after(announces(10) + sets(20) + sets(10) + [quiet]) == [10]
 }

@@ -4,9 +4,10 @@ import ./values { Value }
 
 // A value that the variable had, or may have had.
 pub data Entry {
-  value: Value? = none,       // none while it could be anything
-  cause: Position? = none,    // the request that set it, or none if it's from before the session
-  seen_at: Position? = none,  // the latest message that showed it
+  value: Value? = none,          // none while it could be anything
+  cause: Position? = none,       // the request that set it, or none if it's from before the session
+  seen_at: Position? = none,     // the latest message that showed it
+  settled_at: Position? = none,  // the quiet spell that ruled out any other value
 }
 
 fn Entry.could_be(self, value: Str) -> Bool { @value is none or @value == value }
@@ -20,7 +21,7 @@ pub type History {
   entries: List<Entry> = [Entry {}],
   announced: Size = 0,
   current_from: Size = 0,
-  pub readonly last_event: Position? = none,
+  last_event: Position? = none,
 } where announced <= current_from < entries.size
 
 pub fn History.new() -> History { History {} }
@@ -64,4 +65,24 @@ pub fn History.announce(edit self, value: Str, at: Position, may_predate: Bool) 
   @entries[index] = Entry { ..@entries[index], value, seen_at: at }
   @last_event = at
   true
+}
+
+// The last event, or if there's been none, the message that gave the value before any change.
+pub fn History.announced_at(self) -> Position? {
+  entry = @entries[@announced]
+  @last_event else entry.seen_at else entry.cause
+}
+
+// No event is on its way, so the value that was last announced has to be the current one. Returns
+// that value if it can't be.
+pub fn History.settle(edit self, at: Position) -> Value? {
+  announced = copy @entries[@announced].value
+  if announced is some(heard) and not @current().all(entry => entry.value == heard) {
+    if not @observe(heard, @announced_at() else at) { return heard }
+    @entries[@current_from].settled_at = at
+  }
+
+  // With no event so far, and several values possible, it isn't known what would be a change.
+  if announced is not none or @current().size == 1 { @announced = @current_from }
+  none
 }

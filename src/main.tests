@@ -1,6 +1,6 @@
 // These tests run the real main, and the real Go code, on a simulated machine.
 import server/scenarios { CommandResult, run_command, start_command, write_file }
-import ./samples { event, refusal, reply, request }
+import ./samples { event, quiet, refusal, reply, request }
 
 fn with_tool(scene: fn()) {
   files: [(Str, [u8]); 2] = [
@@ -138,6 +138,31 @@ test "a wrong value is shown with the messages that rule it out, and no others" 
           line 10: refusal with error 501
           line 11: request GetTarget()
         > line 12: reply GetTargetResponse(CurrentTarget=21.0)
+      """
+  })
+}
+
+test "a missing event is shown with the last one that came" with scenarios {
+  with_tool(() => {
+    lines = [event("Target=18"), request("SetTarget", "NewTarget=19"), reply("SetTarget"), quiet]
+    expect report_on(lines) == """
+      s.xml:5: contradiction: no event announced that Target went from 18 to 19
+          line 2: event Target=18
+          line 3: request SetTarget(NewTarget=19)
+          line 4: reply SetTargetResponse()
+        > line 5: quiet
+      """
+  })
+}
+
+test "a value that a quiet spell ruled out is shown with that spell" with scenarios {
+  with_tool(() => {
+    lines = [event("Target=18"), request("SetTarget", "NewTarget=19"), quiet, event("Target=19")]
+    expect report_on(lines) == """
+      s.xml:5: contradiction: Target is reported as 19, but should be 18
+          line 2: event Target=18
+          line 4: quiet
+        > line 5: event Target=19
       """
   })
 }

@@ -63,7 +63,14 @@ fn explain(breach: Breach) -> Text {
       "a valid request was refused with {objection.code} {objection.title}"
     :invalid_reply(reason) => "the reply isn't as advertised: {reason}"
     :invalid_event(reason) => "the event isn't as advertised: {reason}"
-    :wrong_value(mismatch) => "{mismatch.variable.name} is reported as {values.shown(mismatch.reported)}, but should be {alternatives(mismatch)}"
+    :wrong_value(mismatch) => {
+      reported = values.shown(mismatch.reported)
+      "{mismatch.variable.name} is reported as {reported}, but should be {alternatives(mismatch)}"
+    }
+    :missing_event(mismatch) => {
+      change = "from {values.shown(mismatch.reported)} to {alternatives(mismatch)}"
+      "no event announced that {mismatch.variable.name} went {change}"
+    }
   }
 }
 
