@@ -6,6 +6,7 @@ import cli
 import io
 import system
 import ./checker
+import ./coverage { Coverage }
 import ./description { Description }
 import ./report
 import ./session { Session }
@@ -26,6 +27,8 @@ Options is cli.Cli {
 // Why an input can't be used, starting with the file's name.
 data BadInput { message: Text }
 
+data Device { description: Description, coverage: Coverage }
+
 data Tally { passed: Size = 0, contradicted: Size = 0, unreadable: Size = 0 }
 
 fn load<T: Owned>(file: cli.File, interpret: fn(Element) -> T fails xml.Unreadable) -> T {
@@ -45,15 +48,16 @@ fn device_name(path: Str) -> Str {
   (after else before).trim_suffix(".xml")
 }
 
-fn load_devices(files: [cli.File]) -> Map<Text, Description> {
-  var devices = Map<Text, Description>()
+fn load_devices(files: [cli.File]) -> Map<Text, Device> {
+  var devices = Map<Text, Device>()
   for file in files {
     name = device_name(file.text())
     if devices.has(name) {
       fail BadInput { message: "{file.text()}: another description is also named {name}" }
     }
 
-    devices[name] = load(file, root => Description.read(root))
+    advertised = load(file, root => Description.read(root))
+    devices[name] = Device { description: advertised, coverage: Coverage.new(advertised) }
   }
 
   devices
@@ -70,15 +74,17 @@ fn choose_device(names: [Text], recorded: Session, file: Str) -> Text {
 }
 
 // Returns the session's part of the report.
-fn check_session(file: cli.File, devices: Map<Text, Description>, edit tally: Tally) -> Text {
+fn check_session(file: cli.File, edit devices: Map<Text, Device>, edit tally: Tally) -> Text {
   recorded = load(file, root => Session.read(root))
-  device = devices.get(choose_device(devices.keys(), recorded, file.text()))
+  edit device = devices.get(choose_device(devices.keys(), recorded, file.text()))
     else panic("the device was chosen from these")
-  if checker.first_contradiction(device, recorded) is some(found) {
+  if checker.first_contradiction(device.description, recorded) is some(found) {
+    device.coverage.record(device.description, recorded.messages[..found.at])
     tally.contradicted += 1
     return report.contradicted(file.text(), recorded, found)
   }
 
+  device.coverage.record(device.description, recorded.messages)
   tally.passed += 1
   report.passed(file.text(), recorded)
 }
@@ -88,16 +94,20 @@ fn complain(problem: BadInput) -> u8 {
 }
 
 fn run(options: Options) -> u8 {
-  devices = load_devices(options.descriptions) catch e { return complain(e) }
+  var devices = load_devices(options.descriptions) catch e { return complain(e) }
   var tally = Tally {}
   for file in options.sessions {
-    text = check_session(file, devices, edit tally) catch e {
+    text = check_session(file, edit devices, edit tally) catch e {
       _ = complain(e)
       tally.unreadable += 1
       continue
     }
 
     io.write_stdout(text)
+  }
+
+  for name, device in devices {
+    io.write_stdout("\n" + report.unexercised(name, device.coverage))
   }
 
   io.write_stdout(

@@ -25,21 +25,50 @@ test "each session is checked against its own device" with scenarios {
   with_tool(() => {
     save_session("a.xml", "device='shutter'", [request("Open"), refusal(701), request("Open")])
     save_session("b.xml", "device='thermostat'", [request("Open"), reply("Open"), event("X=1")])
-    expect run_command("-d shutter.xml --description ./thermostat.xml a.xml b.xml")
-      == CommandResult {
-        exit_code: 1,
-        stdout: """
-          a.xml: no contradiction in 3 messages (2 requests, 1 refused, 1 unanswered)
-          b.xml:3: contradiction: an invalid request was accepted: Open isn't advertised
-              line 2: request Open()
-            > line 3: reply OpenResponse()
-              1 later message was not checked
+    result = run_command("-d shutter.xml --description ./thermostat.xml a.xml b.xml")
+    expect result.exit_code == 1 and result.stderr == ""
+    expect result.stdout == """
+      a.xml: no contradiction in 3 messages (2 requests, 1 refused, 1 unanswered)
+      b.xml:3: contradiction: an invalid request was accepted: Open isn't advertised
+          line 2: request Open()
+        > line 3: reply OpenResponse()
+          1 later message was not checked
 
-          Sessions: 1 passed, 1 contradicted, 0 unreadable
+      shutter: 14 of 14 advertised behaviors never exercised
+          action SetPosition
+          action GetPosition
+          action Open
+          action MoveBy
+          action SetLock
+          action Reset
+          value Position=0
+          value Position=100
+          event Position
+          value Locked=0
+          value Locked=1
+          event Locked
+          value A_ARG_TYPE_Distance=-100
+          value A_ARG_TYPE_Distance=100
 
-          """,
-      }
+      thermostat: 14 of 14 advertised behaviors never exercised
+          action SetTarget
+          action SetMode
+          action GetTarget
+          action GetMode
+          action GetTemperature
+          value Target=5
+          value Target=30
+          event Target
+          value Mode=Off
+          value Mode=Heat
+          value Mode=Eco
+          value Temperature=-20
+          value Temperature=60
+          event Temperature
 
+      Sessions: 1 passed, 1 contradicted, 0 unreadable
+
+      """
     expect run_command("-d shutter.xml a.xml").exit_code == 0
   })
 }
@@ -164,5 +193,15 @@ test "a value that a quiet spell ruled out is shown with that spell" with scenar
           line 4: quiet
         > line 5: event Target=19
       """
+  })
+}
+
+test "coverage adds up over sessions, each as far as its first contradiction" with scenarios {
+  with_tool(() => {
+    save_session("a.xml", "", [event("Position=0")])
+    save_session("b.xml", "", [event("Locked=0"), event("Locked=1"), event("Position=100")])
+    report = run_command("-d shutter.xml a.xml b.xml").stdout
+    expect report.contains("shutter: 10 of 14 advertised behaviors never exercised\n")
+    expect report.contains("Reset\n    value Position=100\n    value Locked=1\n    value A_ARG")
   })
 }

@@ -1,6 +1,7 @@
 // Words the results for an engineer.
 import printf
 import ./checker { Breach, Contradiction, Mismatch }
+import ./coverage { Coverage }
 import ./session { Answer, Content, Field, Position, Session }
 import ./values
 
@@ -33,6 +34,21 @@ pub fn contradicted(file: Str, recorded: Session, found: Contradiction) -> Text 
     text.add(
       line("    {unchecked.with_noun("later message was", "later messages were")} not checked")
     )
+  }
+
+  text
+}
+
+pub fn unexercised(device: Str, coverage: Coverage) -> Text {
+  promises = coverage.unexercised()
+  total = coverage.promise_count().with_noun("advertised behavior", "advertised behaviors")
+  var text = line("{device}: {promises.size} of {total} never exercised")
+  for promise in promises {
+    text.add(line(match promise {
+      :action(name) => "    action {name}"
+      :value(variable, value) => "    value {variable}={values.shown(value)}"
+      :event(variable) => "    event {variable}"
+    }))
   }
 
   text
