@@ -150,7 +150,10 @@ fn Mismatch.new(
   history: History,
   announced_at: Position?,
 ) -> Mismatch {
-  Mismatch { variable, reported, expected: history.current(), announced_at }
+  // One reason for each value is enough, however many unanswered requests asked for it.
+  var by_value = Map<Value?, Entry>()
+  for entry in history.current() { _ = by_value.get_or_insert(entry.value, entry) }
+  Mismatch { variable, reported, expected: by_value.values(), announced_at }
 }
 
 // An opaque value may come back in another spelling, so it can't be compared.

@@ -77,7 +77,7 @@ pub fn History.announced_at(self) -> Position? {
 // that value if it can't be.
 pub fn History.settle(edit self, at: Position) -> Value? {
   announced = copy @entries[@announced].value
-  if announced is some(heard) and not @current().all(entry => entry.value == heard) {
+  if announced is some(heard) and (@current().size > 1 or @entries[@current_from].value != heard) {
     if not @observe(heard, @announced_at() else at) { return heard }
     @entries[@current_from].settled_at = at
   }

@@ -11,8 +11,8 @@ pub fn passed(file: Str, recorded: Session) -> Text {
     exchange.answer
   })
 
-  refused = answers.count(answer => answer is :refused(_))
-  unanswered = answers.count(answer => answer is :missing)
+  refused = answers.count(answer => answer is :refused(_)).with_commas()
+  unanswered = answers.count(answer => answer is :missing).with_commas()
   requests =
     "{answers.size.with_noun("request", "requests")}, {refused} refused, {unanswered} unanswered"
   line(
@@ -92,7 +92,7 @@ fn explain(breach: Breach) -> Text {
 
 fn alternatives(mismatch: Mismatch) -> Text {
   expected = mismatch.expected.map(entry => entry.value else panic("an unknown value matches any"))
-  Set.of(expected).map(value => values.shown(value)).join(" or ")
+  expected.map(value => values.shown(value)).join(" or ")
 }
 
 fn summarize(content: Content) -> Text {

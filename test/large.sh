@@ -1,0 +1,35 @@
+#!/bin/sh
+# Runs the built program, $PROGRAM, on long sessions of the shapes that could make it slow.
+set -eu
+thermostat=$(dirname "$0")/../examples/thermostat.xml
+
+# Checks a session whose messages are printed by an awk loop, and looks for a line of the report.
+check() {
+  awk "
+    function set(n) { print \"<request><SetTarget><NewTarget>\" n \"</NewTarget></SetTarget></request>\" }
+    function accept() { print \"<reply><SetTargetResponse/></reply>\" }
+    function announce(n) { print \"<event><Target>\" n \"</Target></event>\" }
+    BEGIN { print \"<session>\"; n = 100000; $1; print \"</session>\" }" > session.xml
+  code=0
+  "$PROGRAM" -d "$thermostat" session.xml > out || code=$?
+  [ "$code" = "$2" ] && grep -qF -- "$3" out || { echo "exit code $code: $(head -5 out)"; exit 1; }
+}
+
+# Each command is announced at once.
+check 'for (i = 0; i < n; i++) { set(5 + i % 25); accept(); announce(5 + i % 25); print "<quiet/>" }' \
+  0 'no contradiction in 400,000 messages'
+
+# Every event is late, and the last one is false.
+check 'for (i = 0; i < n; i++) { set(5 + i % 25); accept() }
+       for (i = 0; i < n; i++) announce(5 + i % 25)
+       announce(30)' \
+  1 'session.xml:300002: contradiction: Target is reported as 30, but should be 29'
+
+# The device never replies, so the possible values pile up.
+check 'for (i = 0; i < n; i++) { set(5 + i % 25); print "<quiet/>" }' \
+  0 '100,000 unanswered'
+check 'announce(5); for (i = 0; i < n; i++) { set(5); print "<quiet/>" }' \
+  0 '100,000 unanswered'
+check 'announce(30); for (i = 0; i < n; i++) set(5 + i % 25); announce(29.5)' \
+  1 'Target is reported as 29.5, but should be 30 or 5 or 6'
+[ "$(wc -l < out)" -lt 100 ] || { echo "the report repeats its evidence"; exit 1; }
