@@ -37,7 +37,28 @@ pub table Objection | code: Str | title: Str {
 // What's expected of each variable, by name.
 type State { histories: Map<Text, History> = Map() }
 
+// Whether the message is either half of an exchange in which an invalid request was refused.
+spec fn is_proper_refusal(device: Description, message: Message) -> Bool {
+  message.content is :request(exchange) | :reply(exchange)
+    and exchange.answer is :refused(_)
+    and messages.judge_request(device, exchange.request) is :invalid(_)
+}
+
+// Whether the breach holds a variable that changes on its own to an earlier value.
+spec fn holds_free_variable(breach: Breach) -> Bool {
+  match breach {
+    :wrong_value(mismatch) | :missing_event(mismatch) => mismatch.variable.changes_on_its_own
+    :accepted_invalid(_) | :refused_valid(_) | :invalid_reply(_) | :invalid_event(_) => false
+  }
+}
+
 pub fn first_contradiction(device: Description, recorded: Session) -> Contradiction? {
+  claim if result is some(found) {
+    found.at < recorded.messages.size
+      and not is_proper_refusal(device, recorded.messages[found.at])
+      and not holds_free_variable(found.breach)
+  }
+
   var state = State {}
   for at, message in recorded.messages {
     if state.check(device, message, at) is some(breach) {
@@ -53,6 +74,21 @@ pub fn first_contradiction(device: Description, recorded: Session) -> Contradict
 }
 
 fn State.check(edit self, device: Description, message: Message, at: Position) -> Breach? {
+  claim if is_proper_refusal(device, message) { result is none }
+  claim if result is some(breach) { not holds_free_variable(breach) }
+
+  // A refused command never changes the expected state, whether or not it was valid.
+  claim if message.content is :request(exchange) | :reply(exchange)
+      and exchange.answer is :refused(_) {
+    identical(self, old self)
+  }
+
+  // A device that accepts an invalid request never gets away with it.
+  claim if message.content is :reply(exchange) and exchange.answer is :accepted(_) {
+    messages.judge_request(device, exchange.request) is :valid(_)
+      or result is some(:accepted_invalid(_))
+  }
+
   match message.content {
     :request(exchange) => {
       @apply(device, exchange, at)

@@ -28,19 +28,36 @@ pub fn History.new() -> History { History {} }
 
 pub fn History.current(self) -> [Entry] { @entries[@current_from..] }
 
+pub spec fn History.allows(self, value: Str) -> Bool {
+  any at in @current_from..@entries.size {
+    @entries[at].value is none or @entries[at].value == value
+  }
+}
+
 // A command was carried out. It has no value if it may have left any.
 pub fn History.set(edit self, take value: Value?, cause: Position) {
+  claim every other: Text { @allows(other) == (old value is none or old value == other) }
+
   @entries.push(Entry { value, cause })
   @current_from = @entries.size - 1
 }
 
 // A command may or may not have been carried out.
 pub fn History.maybe_set(edit self, take value: Value?, cause: Position) {
+  claim every other: Text {
+    @allows(other) == ((old self).allows(other) or old value is none or old value == other)
+  }
+
   @entries.push(Entry { value, cause })
 }
 
 // The device says that this is the current value. Returns false if it can't be.
 pub fn History.observe(edit self, value: Str, at: Position) -> Bool {
+  claim result == (old self).allows(value)
+  claim if result {
+    every other: Text { @allows(other) == (other == value) }
+  }
+
   offset = @current().find_last_where(entry => entry.could_be(value)) else return false
   @current_from += offset
 
@@ -55,6 +72,9 @@ pub fn History.observe(edit self, value: Str, at: Position) -> Bool {
 // If the value from before the session was replaced before anything showed it, it would excuse any
 // event at all. So it only counts if the event `may_predate` the session's commands.
 pub fn History.announce(edit self, value: Str, at: Position, may_predate: Bool) -> Bool {
+  // An event that tells the truth about the present is never blamed.
+  claim if (old self).allows(value) { result }
+
   is_start_lost = @announced == 0 and @current_from > 0 and @entries[0].value is none
   first = if is_start_lost and not may_predate { 1 } else { @announced }
 

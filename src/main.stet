@@ -2,6 +2,8 @@
 //
 // Exits with 0 if no session has a contradiction, 1 if one has, 2 if an input couldn't be used, and
 // 3 if output was lost.
+must only panic explicitly
+
 import cli
 import io
 import system

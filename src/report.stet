@@ -22,9 +22,9 @@ pub fn passed(file: Str, recorded: Session) -> Text {
 
 pub fn contradicted(file: Str, recorded: Session, found: Contradiction) -> Text {
   var text =
-    line("{file}:{recorded.messages[found.at].line}: contradiction: {explain(found.breach)}")
+    line("{file}:{recorded.message_at(found.at).line}: contradiction: {explain(found.breach)}")
   for at in with_whole_exchanges(recorded, found.evidence + [found.at]) {
-    message = recorded.messages[at]
+    message = recorded.message_at(at)
     marker = if at == found.at { ">" } else { " " }
     text.add(line("  {marker} line {message.line}: {summarize(message.content)}"))
   }
@@ -61,7 +61,7 @@ fn line(text: Str) -> Text { printf.replace_control_chars(text) + "\n" }
 fn with_whole_exchanges(recorded: Session, positions: [Position]) -> List<Position> {
   var all: List<Position> = copy positions
   for at in positions {
-    if recorded.messages[at].content is :request(exchange) | :reply(exchange) {
+    if recorded.message_at(at).content is :request(exchange) | :reply(exchange) {
       all.push(exchange.request_at)
       if exchange.reply_at is some(reply_at) { all.push(reply_at) }
     }

@@ -59,8 +59,14 @@ pub fn Session.read(root: Element) -> Session {
   Session { device: root.attribute("device"), messages }
 }
 
+pub fn Session.message_at(self, at: Position) -> read Message {
+  @messages.get(at) else panic("a position is one of its session's")
+}
+
 // Also completes the request that the reply answers, and marks the events between the two.
 fn read_reply(edit messages: List<Message>, earlier: [Element], reply: Element) -> Content {
+  require earlier.size == messages.size
+
   unexpected = reply.unreadable("no request is waiting for this reply")
   request_at =
     messages.find_last_where(message => message.content is not :event(_)) else fail unexpected
