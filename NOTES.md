@@ -5,7 +5,8 @@ SPEC.md gives no file formats, so each of these is a decision that the owner may
 
 1. **Are the descriptions UPnP service descriptions?** They're taken to be, since actions, state
    variables, ranges with steps and events are UPnP's terms. UPnP can't say that a variable changes
-   on its own, or what a command such as Open does, so `changesOnItsOwn` and `<effectList>` are ours.
+   on its own, or what a command such as Open does, so `changesOnItsOwn` and `<effectList>` are
+   ours.
 2. **What does the test bench save?** The `<session>` format is ours. It takes the bench to send one
    request at a time, and the device to be done with a request before it starts on the next.
 3. **What are "allowed steps"?** They're taken to be the `<step>` of a range, counted from its
@@ -20,6 +21,30 @@ SPEC.md gives no file formats, so each of these is a decision that the owner may
 2. A refused command never changes the expected state.
 3. A variable that's declared to change on its own is never held to its previous reading.
 4. A device that keeps its promises is never blamed, even if replies are lost or events are late.
-5. The contradiction that's reported is the session's first, and no session that has one passes.
+5. The contradiction that's reported is the first that can be shown from the session.
 6. Behavior is listed as never exercised exactly when no checked message showed it.
 7. A file that can't be understood is never reported as a pass, or as the device's fault.
+
+## Other rules
+- Nothing is assumed about a variable when a session starts, not even its `<defaultValue>`.
+- An action changes a variable at most once, by the time of its reply, and its outputs show the
+  state after that. An unanswered request that's invalid changes nothing.
+- Two inputs, or two outputs, that share a variable only borrow its type and range.
+- An event can't have a value that was replaced before anything showed it, unless it has `seq="0"`
+  or comes while a reply is awaited.
+- Until a variable's first event, a `<quiet/>` expects the value that it had when the session began,
+  or at an earlier `<quiet/>`. If that isn't known, no event is called missing.
+- A request is judged by its name and arguments alone. Namespaces and SOAP headers are ignored.
+- A device may accept or refuse a request whose arguments are out of order or oddly spelled, such as
+  `+5`, `05`, `2e1`, `True` or a value with white space around it.
+- Numbers are compared exactly, as decimals, once an r4 or r8 is rounded to its precision. `int` has
+  the range of i8. Strings are compared without the white space at either end, and case matters.
+- Dates, times, URIs, UUIDs and binary values aren't examined or tracked, and refusing one is never
+  blamed.
+- The advertised behaviors are each action, each variable's events, each value of a list or a
+  boolean, and the ends of each range. A refused or unanswered request exercises none of them, and
+  nor does a contradiction or anything after it.
+- A session whose requests overlap, or that has an unknown kind of message, is unreadable. So is a
+  file that's nested over 100 deep, uses entities of its own, or isn't in UTF-8, US-ASCII,
+  ISO-8859-1 or Windows-1252.
+- A description that can't be read stops the run before any session is checked.

@@ -27,6 +27,11 @@ echo '<session><event><Position>7</Position></event></session>' > bad.xml
 expect_exit 1 "$PROGRAM" -d "$examples/shutter.xml" bad.xml
 expect_text out "Position=7 isn't a whole number of steps of 5 from 0"
 
+# README.md's example prints just what it says.
+cp -R "$examples" examples
+expect_exit 1 "$PROGRAM" -d examples/thermostat.xml examples/morning.xml examples/refused.xml
+sed -n '/^\$ tmp/,/^Sessions:/p' "$examples/../README.md" | sed 1d | diff - out
+
 expect_exit 2 "$PROGRAM" -d missing good.xml
 expect_text err 'no such file or folder'
 
