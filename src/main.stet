@@ -112,9 +112,8 @@ fn run(options: Options) -> u8 {
     io.write_stdout("\n" + report.unexercised(name, device.coverage))
   }
 
-  io.write_stdout(
-    "\nSessions: {tally.passed} passed, {tally.contradicted} contradicted, {tally.unreadable} unreadable\n"
-  )
+  checked = "{tally.passed} passed, {tally.contradicted} contradicted"
+  io.write_stdout("\nSessions: {checked}, {tally.unreadable} unreadable\n")
   if tally.unreadable > 0 { 2 } else if tally.contradicted > 0 { 1 } else { 0 }
 }
 

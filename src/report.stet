@@ -13,11 +13,10 @@ pub fn passed(file: Str, recorded: Session) -> Text {
 
   refused = answers.count(answer => answer is :refused(_)).with_commas()
   unanswered = answers.count(answer => answer is :missing).with_commas()
-  requests =
-    "{answers.size.with_noun("request", "requests")}, {refused} refused, {unanswered} unanswered"
-  line(
-    "{file}: no contradiction in {recorded.messages.size.with_noun("message", "messages")} ({requests})"
-  )
+  requests = answers.size.with_noun("request", "requests")
+  total = recorded.messages.size.with_noun("message", "messages")
+  outcomes = "{refused} refused, {unanswered} unanswered"
+  line("{file}: no contradiction in {total} ({requests}, {outcomes})")
 }
 
 pub fn contradicted(file: Str, recorded: Session, found: Contradiction) -> Text {
