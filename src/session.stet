@@ -49,7 +49,8 @@ pub fn Session.read(root: Element) -> Session {
         :request(Frozen.of(Exchange { request: read_call(payload(element)), request_at: at }))
       "reply" => read_reply(edit messages, root.children[..at], element)
       "event" => :event(read_event(element))
-      "quiet" => :quiet
+      "quiet" if element.children.is_empty() and element.text.is_empty() => :quiet
+      "quiet" => fail element.unreadable("<quiet> has to be empty")
       else => fail element.unreadable("<{element.name}> isn't a kind of message")
     }
 

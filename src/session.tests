@@ -72,6 +72,7 @@ test "a reply that can't be paired is refused" {
 
 test "nothing that might be a message is passed over" {
   expect problem(["<replay/>"]) == "1: <replay> isn't a kind of message"
+  expect problem(["<quiet>{event("A=1")}</quiet>"]) == "1: <quiet> has to be empty"
   expect problem(["<request/>"]) == "1: <request> has to hold one element"
   expect problem(["<request><A/><B/></request>"]) == "1: <request> has to hold one element"
   expect problem(["<request><A>5</A></request>"]) == "1: <A> can't hold text"
