@@ -15,6 +15,8 @@ SPEC.md gives no file formats, so each of these is a decision that the owner may
    not with an error code that calls the request invalid.
 5. **How soon is an event due?** No deadline is given. So events may be late, and one is only called
    missing where the bench has recorded, with `<quiet/>`, that it waited for them.
+6. **Can an event be left over from before the session?** It's taken that none is, except with the
+   value that the session began with. Otherwise no event could be blamed until the first `<quiet/>`.
 
 ## Rules that must always hold
 1. A device that properly refuses an invalid request is never blamed.
@@ -30,8 +32,8 @@ SPEC.md gives no file formats, so each of these is a decision that the owner may
 - An action changes a variable at most once, by the time of its reply, and its outputs show the
   state after that. An unanswered request that's invalid changes nothing.
 - Two inputs, or two outputs, that share a variable only borrow its type and range.
-- An event can't have a value that was replaced before anything showed it, unless it has `seq="0"`
-  or comes while a reply is awaited.
+- A late event may have the value that the variable had when the session began, even if nothing else
+  showed that value. An event's `seq` is ignored.
 - Until a variable's first event, a `<quiet/>` expects the value that it had when the session began,
   or at an earlier `<quiet/>`. If that isn't known, no event is called missing.
 - A request is judged by its name and arguments alone. Namespaces and SOAP headers are ignored.

@@ -59,7 +59,7 @@ follow in the order that the bench saw them, as in examples/morning.xml:
 |-|-|
 | `<request>` | `<SetTarget>`, with an element for each input |
 | `<reply>` | `<SetTargetResponse>` with its outputs, or a `<Fault>` with an `<errorCode>` inside |
-| `<event>` | An element for each variable. The first event of a subscription has `seq="0"` |
+| `<event>` | An element for each variable |
 | `<quiet/>` | Nothing. The bench was subscribed, and waited until no more events came |
 
 SOAP envelopes and UPnP's `<propertyset>` may be left in. A reply answers the latest request, and a

@@ -158,7 +158,7 @@ fn State.check_event(edit self, device: Description, event: Event, at: Position)
   for reading in readings {
     if not is_tracked(reading.variable) { continue }
     edit history = @history_of(reading.variable)
-    if not history.announce(reading.value, at, event.is_initial or event.is_before_reply) {
+    if not history.announce(reading.value, at) {
       return :wrong_value(
         Mismatch(reading.variable, reading.value, history, history.announced_at())
       )

@@ -181,8 +181,13 @@ test "an event can't announce a refused command, even ahead of the refusal" {
     is some((2, :wrong_value(_)))
 }
 
-test "only an event that could predate the first command may have a value that nothing showed" {
-  expect announceable_after(sets(20)) == [20]
+test "a late event may have the value that the session began with" {
+  expect verdict(shutter(), sets(20) + announces(10) + announces(20) + [quiet]) is none
+  expect announceable_after(sets(20)).size == 11
+  expect announceable_after(sets(20) + announces(10)) == [10, 20]
+  expect announceable_after(reads(10) + sets(20)) == [10, 20]
+  expect announceable_after(sets(20) + [quiet]) == [20]
+  expect verdict(shutter(), sets(20) + announces(10) + [quiet]) is some((3, :missing_event(_)))
   expect verdict(shutter(), sets(20) + [initial_event("Position=90")] + announces(20)) is none
   expect verdict(shutter(), [set(20)] + announces(90) + [reply("SetPosition")]) is none
 }

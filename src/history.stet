@@ -68,18 +68,13 @@ pub fn History.observe(edit self, value: Str, at: Position) -> Bool {
 }
 
 // An event has this value. Returns false if the variable can't have had it since the last event.
-//
-// If the value from before the session was replaced before anything showed it, it would excuse any
-// event at all. So it only counts if the event `may_predate` the session's commands.
-pub fn History.announce(edit self, value: Str, at: Position, may_predate: Bool) -> Bool {
+pub fn History.announce(edit self, value: Str, at: Position) -> Bool {
   // An event that tells the truth about the present is never blamed.
   claim if (old self).allows(value) { result }
 
-  is_start_lost = @announced == 0 and @current_from > 0 and @entries[0].value is none
-  first = if is_start_lost and not may_predate { 1 } else { @announced }
-
   // The earliest match rules out the least.
-  index = first + (@entries[first..].find_where(entry => entry.could_be(value)) else return false)
+  offset = @entries[@announced..].find_where(entry => entry.could_be(value)) else return false
+  index = @announced + offset
   @current_from = max(@current_from, index)
   @announced = index
   @entries[index] = Entry { ..@entries[index], value, seen_at: at }

@@ -96,7 +96,7 @@ fn as_xml(step: Step, announce: fn(Str) -> Text) -> List<Text> {
 }
 
 // Takes each step that an honest shutter could. Before each, it also tries every observation.
-fn compare(start: Level?, steps: Steps) {
+fn compare(start: Level?, steps: Steps, is_new_subscription: Bool) {
   device = shutter()
   var runs = Level.all.map(level => moved([], level)), lines = List<Text>()
   var opening = List<Step>()
@@ -108,7 +108,7 @@ fn compare(start: Level?, steps: Steps) {
     probes =
       Level.all.flat_map(level => [Step.reading(level), Step.event(level)]) + [Step.quiet, next]
     for probe in probes {
-      added = as_xml(probe, variables => if has_heard {
+      added = as_xml(probe, variables => if has_heard or not is_new_subscription {
         event(variables)
       } else {
         initial_event(variables)
@@ -124,7 +124,7 @@ fn compare(start: Level?, steps: Steps) {
 
     if after(runs, next).is_empty() { continue }
     runs = after(runs, next)
-    lines.append(as_xml(next, variables => if has_heard {
+    lines.append(as_xml(next, variables => if has_heard or not is_new_subscription {
       event(variables)
     } else {
       initial_event(variables)
@@ -138,10 +138,14 @@ fn compare(start: Level?, steps: Steps) {
 test "a device is blamed exactly when no honest one could have done the same" (
   start: Level,
   steps: Steps,
+  is_new_subscription: Bool,
 ) {
-  compare(start, steps)
+  compare(start, steps, is_new_subscription)
 }
 
-test "an honest device isn't blamed if the session starts with nothing known" (steps: Steps) {
-  compare(none, steps)
+test "an honest device isn't blamed if the session starts with nothing known" (
+  steps: Steps,
+  is_new_subscription: Bool,
+) {
+  compare(none, steps, is_new_subscription)
 }

@@ -29,11 +29,7 @@ pub data Call { name: Text, fields: List<Field> }
 // An argument, or a variable in an event. It has no text if it holds elements.
 pub data Field { name: Text, text: Text?, is_padded: Bool = false }
 
-pub data Event {
-  fields: List<Field>,
-  is_initial: Bool = false,  // the one that a device sends to a new subscriber
-  is_before_reply: Bool = false,
-}
+pub data Event { fields: List<Field> }
 
 pub fn Session.read(root: Element) -> Session {
   if root.name != "session" {
@@ -64,7 +60,7 @@ pub fn Session.message_at(self, at: Position) -> read Message {
   @messages.get(at) else panic("a position is one of its session's")
 }
 
-// Also completes the request that the reply answers, and marks the events between the two.
+// Also completes the request that the reply answers.
 fn read_reply(edit messages: List<Message>, earlier: [Element], reply: Element) -> Content {
   require earlier.size == messages.size
 
@@ -84,10 +80,6 @@ fn read_reply(edit messages: List<Message>, earlier: [Element], reply: Element) 
   })
 
   messages[request_at].content = :request(exchange)
-  for edit message in messages[request_at + 1..] {
-    if edit message.content is :event(event) { event.is_before_reply = true }
-  }
-
   :reply(exchange)
 }
 
@@ -138,9 +130,8 @@ fn read_fields(parent: Element) -> List<Field> {
 }
 
 fn read_event(element: Element) -> Event {
-  is_initial = element.attribute("seq") == "0"
   if not element.children.any(child => child.name == "propertyset") {
-    return Event { fields: read_fields(element), is_initial }
+    return Event { fields: read_fields(element) }
   }
 
   properties = only_child(element)
@@ -151,5 +142,5 @@ fn read_event(element: Element) -> Event {
     fields.append(read_fields(property))
   }
 
-  Event { fields, is_initial }
+  Event { fields }
 }

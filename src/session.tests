@@ -13,9 +13,9 @@ test "a request knows its answer, even with events between them" {
 
   expect messages.map(message => message.line) == [1, 2, 3, 4]
   expect messages.map(message => message.content) == [
-    :event(Event { fields: [Field { name: "A", text: "1" }], is_initial: true }),
+    :event(Event { fields: [Field { name: "A", text: "1" }] }),
     :request(exchange),
-    :event(Event { fields: [Field { name: "A", text: "2" }], is_before_reply: true }),
+    :event(Event { fields: [Field { name: "A", text: "2" }] }),
     :reply(exchange),
   ]
 }
