@@ -34,8 +34,8 @@ SPEC.md gives no file formats, so each of these is a decision that the owner may
 - Two inputs, or two outputs, that share a variable only borrow its type and range.
 - A late event may have the value that the variable had when the session began, even if nothing else
   showed that value. An event's `seq` is ignored.
-- Until a variable's first event, a `<quiet/>` expects the value that it had when the session began,
-  or at an earlier `<quiet/>`. If that isn't known, no event is called missing.
+- Until a variable's first event, a `<quiet/>` expects the value that it had when the session began.
+  An event is called missing if nothing that this value could be is still possible.
 - A request is judged by its name and arguments alone. Namespaces and SOAP headers are ignored.
 - A device may accept or refuse a request whose arguments are out of order or oddly spelled, such as
   `+5`, `05`, `2e1`, `True` or a value with white space around it.

@@ -1,6 +1,6 @@
 // Goes through a session, and finds the first message that contradicts the description.
 import ./description { Description, Effect, Variable }
-import ./history { Entry, History }
+import ./history { Candidates, History }
 import ./messages { Command }
 import ./session { Call, Event, Exchange, Message, Position, Session }
 import ./values { Value }
@@ -16,13 +16,9 @@ pub type Breach =
   | wrong_value(Mismatch)
   | missing_event(Mismatch)
 
-// The device's latest word on a variable is `reported`, which is none of the values it could have.
-pub data Mismatch {
-  variable: Frozen<Variable>,
-  reported: Value,
-  expected: List<Entry>,
-  announced_at: Position?,  // the message that later events had to follow on from, if that matters
-}
+// The device's latest word on a variable is none of the values that it could have. That word is one
+// value, except for a missing event that had none before it.
+pub data Mismatch { variable: Frozen<Variable>, reported: Candidates, expected: Candidates }
 
 // UPnP's error codes that find fault with the request. Any other, such as 501 Action Failed or a
 // maker's own, says that the device couldn't do it just then.
@@ -146,7 +142,7 @@ fn State.check_outputs(edit self, command: Command, response: Call, at: Position
     if not output.argument.carries_state or not is_tracked(variable) { continue }
     edit history = @history_of(variable)
     if not history.observe(output.value, at) {
-      return :wrong_value(Mismatch(variable, output.value, history, none))
+      return :wrong_value(Mismatch(variable, just(output.value, []), history))
     }
   }
 
@@ -159,9 +155,8 @@ fn State.check_event(edit self, device: Description, event: Event, at: Position)
     if not is_tracked(reading.variable) { continue }
     edit history = @history_of(reading.variable)
     if not history.announce(reading.value, at) {
-      return :wrong_value(
-        Mismatch(reading.variable, reading.value, history, history.announced_at())
-      )
+      reported = just(reading.value, last_announced(history).grounds)
+      return :wrong_value(Mismatch(reading.variable, reported, history))
     }
   }
 
@@ -172,8 +167,8 @@ fn State.check_quiet(edit self, device: Description, at: Position) -> Breach? {
   for _, variable in device.variables {
     if not variable.sends_events or not is_tracked(variable) { continue }
     edit history = @history_of(variable)
-    if history.settle(at) is some(stale) {
-      return :missing_event(Mismatch(variable, stale, history, history.announced_at()))
+    if not history.settle(at) {
+      return :missing_event(Mismatch(variable, last_announced(history), history))
     }
   }
 
@@ -182,14 +177,21 @@ fn State.check_quiet(edit self, device: Description, at: Position) -> Breach? {
 
 fn Mismatch.new(
   variable: Frozen<Variable>,
-  reported: Str,
+  take reported: Candidates,
   history: History,
-  announced_at: Position?,
 ) -> Mismatch {
-  // One reason for each value is enough, however many unanswered requests asked for it.
-  var by_value = Map<Value?, Entry>()
-  for entry in history.current() { _ = by_value.get_or_insert(entry.value, entry) }
-  Mismatch { variable, reported, expected: by_value.values(), announced_at }
+  expected = history.candidates() else panic("an unknown value matches any")
+  Mismatch { variable, reported, expected }
+}
+
+fn just(value: Str, take grounds: List<Position>) -> Candidates {
+  var values = Set<Value>()
+  values.add(value)
+  Candidates { values, grounds }
+}
+
+fn last_announced(history: History) -> Candidates {
+  history.last_announced() else panic("an unknown value matches any")
 }
 
 // An opaque value may come back in another spelling, so it can't be compared.
@@ -211,15 +213,8 @@ fn evidence(device: Description, earlier: [Message], breach: Breach) -> List<Pos
     :accepted_invalid(_) | :refused_valid(_) | :invalid_reply(_) | :invalid_event(_) => return []
   }
 
-  var positions = List<Position>()
-  for entry in mismatch.expected {
-    if entry.cause is some(cause) { positions.push(cause) }
-    if entry.seen_at is some(seen_at) { positions.push(seen_at) }
-    if entry.settled_at is some(settled_at) { positions.push(settled_at) }
-  }
-
-  since = positions.max() else 0
-  if mismatch.announced_at is some(announced_at) { positions.push(announced_at) }
+  since = mismatch.expected.grounds.max() else 0
+  var positions = mismatch.expected.grounds + mismatch.reported.grounds
   for at, message in earlier {
     if at >= since and is_refused_change(device, message, mismatch.variable) { positions.push(at) }
   }

@@ -224,3 +224,22 @@ test "a quiet spell shows that nothing changed, and that no late event is left" 
   expect possible_after(announces(10) + [request("Reset"), reply("Reset"), quiet]) == [10]
   expect announceable_after(announces(10) + sets(20) + sets(10) + [quiet]) == [10]
 }
+
+test "a quiet spell before any event leaves one value, even if it isn't known which" {
+  before = each([set(20), quiet], sets(10) + [set(20), quiet])
+  expect announceable_after(before + announces(10)) == [10]
+  expect possible_after(before + announces(10)) == [10]
+  expect announceable_after(before + reads(20)) == [20]
+  expect verdict(shutter(), [set(20), quiet] + announces(10) + announces(20))
+    is some((3, :wrong_value(_)))
+}
+
+test "each quiet spell before any event narrows that value down" {
+  unsure = sets(10) + [set(20), set(30), quiet]
+  expect possible_after(unsure) == [10, 20, 30]
+  expect possible_after(unsure + [set(40), quiet]) == [10, 20, 30]
+  expect possible_after(unsure + [request("Reset"), reply("Reset"), quiet]) == [10, 20, 30]
+  expect possible_after(unsure + sets(40) + [set(20), set(30), quiet]) == [20, 30]
+  expect announceable_after(unsure + sets(40)) == [10, 20, 30, 40]
+  expect verdict(shutter(), unsure + sets(40) + [quiet]) is some((7, :missing_event(_)))
+}

@@ -2,43 +2,97 @@
 import ./session { Position }
 import ./values { Value }
 
+// What's known of one value. Only a quiet spell that comes before any event leaves `one_of`.
+type Known = nothing | exactly(Value) | one_of(Set<Value>)
+
 // A value that the variable had, or may have had.
-pub data Entry {
-  value: Value? = none,          // none while it could be anything
-  cause: Position? = none,       // the request that set it, or none if it's from before the session
-  seen_at: Position? = none,     // the latest message that showed it
-  settled_at: Position? = none,  // the quiet spell that ruled out any other value
+data Entry {
+  known: Known = :nothing,
+  cause: Position? = none,           // the request that set it, or none if none did
+  seen_at: Position? = none,         // the latest message that showed it
+  settled_at: Position? = none,      // the latest quiet spell that ruled out a change from it
+  narrowed_by: List<Position> = [],  // the messages by which quiet spells ruled out other values
 }
 
-fn Entry.could_be(self, value: Str) -> Bool { @value is none or @value == value }
+fn Entry.could_be(self, value: Str) -> Bool {
+  match @known {
+    :nothing => true
+    :exactly(only) => only == value
+    :one_of(several) => several.has(value)
+  }
+}
+
+fn Entry.values(self) -> List<Value> {
+  match @known {
+    :nothing => []
+    :exactly(only) => [only]
+    :one_of(several) => several.keys()
+  }
+}
+
+fn Entry.grounds(self) -> List<Position> {
+  [@cause, @seen_at, @settled_at].filter_map(position => position) + @narrowed_by
+}
+
+fn Entry.show(edit self, value: Str, at: Position) {
+  @known = :exactly(value)
+  @seen_at = at
+}
+
+// Some values, and the messages that they come from.
+pub data Candidates { values: Set<Value> = Set(), grounds: List<Position> = [] }
 
 // The entries are in the order of their causes. Each from `current_from` on could be the current
 // one: the first is known to have happened, and the others come from unanswered requests.
 //
 // Events keep their order, but may be late and may skip values. So the next one can have any entry
-// from `announced` on.
+// from `announced` on. Until there's been an event, the first entry stands in for the last one.
 pub type History {
   entries: List<Entry> = [Entry {}],
   announced: Size = 0,
   current_from: Size = 0,
   last_event: Position? = none,
+  last_quiet: Position? = none,  // the latest since that event to rule out some late ones
 } where announced <= current_from < entries.size
 
 pub fn History.new() -> History { History {} }
 
-pub fn History.current(self) -> [Entry] { @entries[@current_from..] }
+fn History.current(self) -> [Entry] { @entries[@current_from..] }
 
 pub spec fn History.allows(self, value: Str) -> Bool {
-  any at in @current_from..@entries.size {
-    @entries[at].value is none or @entries[at].value == value
+  any at in @current_from..@entries.size { @entries[at].could_be(value) }
+}
+
+// What the variable could currently be. Returns none if that's anything.
+pub fn History.candidates(self) -> Candidates? {
+  var found = Candidates {}
+  for entry in @current() {
+    if entry.known is :nothing { return none }
+
+    // One reason for each value is enough, however many unanswered requests asked for it.
+    count = found.values.size
+    found.values.extend(entry.values())
+    if found.values.size > count { found.grounds.append(entry.grounds()) }
   }
+
+  found
+}
+
+// The value that later events have to follow on from. Returns none if it could be anything.
+pub fn History.last_announced(self) -> Candidates? {
+  entry = @entries[@announced]
+  if entry.known is :nothing { return none }
+
+  var grounds = if @last_event is some(event) { [event] } else { entry.grounds() }
+  if @last_quiet is some(quiet) { grounds.push(quiet) }
+  Candidates { values: Set.of(entry.values()), grounds }
 }
 
 // A command was carried out. It has no value if it may have left any.
 pub fn History.set(edit self, take value: Value?, cause: Position) {
   claim every other: Text { @allows(other) == (old value is none or old value == other) }
 
-  @entries.push(Entry { value, cause })
+  @maybe_set(value, cause)
   @current_from = @entries.size - 1
 }
 
@@ -48,7 +102,8 @@ pub fn History.maybe_set(edit self, take value: Value?, cause: Position) {
     @allows(other) == ((old self).allows(other) or old value is none or old value == other)
   }
 
-  @entries.push(Entry { value, cause })
+  known: Known = if take value is some(given) { :exactly(given) } else { :nothing }
+  @entries.push(Entry { known, cause })
 }
 
 // The device says that this is the current value. Returns false if it can't be.
@@ -63,7 +118,7 @@ pub fn History.observe(edit self, value: Str, at: Position) -> Bool {
 
   // Any later command would have replaced the value, so none of them was carried out.
   @entries.truncate(@current_from + 1)
-  @entries[@current_from] = Entry { ..@entries[@current_from], value, seen_at: at }
+  @entries[@current_from].show(value, at)
   true
 }
 
@@ -75,29 +130,47 @@ pub fn History.announce(edit self, value: Str, at: Position) -> Bool {
   // The earliest match rules out the least.
   offset = @entries[@announced..].find_where(entry => entry.could_be(value)) else return false
   index = @announced + offset
+  if offset > 0 { @last_quiet = none }
   @current_from = max(@current_from, index)
   @announced = index
-  @entries[index] = Entry { ..@entries[index], value, seen_at: at }
+  @entries[index].show(value, at)
   @last_event = at
   true
 }
 
-// The last event, or if there's been none, the message that gave the value before any change.
-pub fn History.announced_at(self) -> Position? {
-  entry = @entries[@announced]
-  @last_event else entry.seen_at else entry.cause
-}
-
 // No event is on its way, so the value that was last announced has to be the current one. Returns
-// that value if it can't be.
-pub fn History.settle(edit self, at: Position) -> Value? {
-  announced = copy @entries[@announced].value
-  if announced is some(heard) and (@current().size > 1 or @entries[@current_from].value != heard) {
-    if not @observe(heard, @announced_at() else at) { return heard }
+// false if it can't be.
+pub fn History.settle(edit self, at: Position) -> Bool {
+  if @announced == @entries.size - 1 { return true }
+
+  if @current() is [only] and only.known is :exactly(value) {
+    if not @entries[@announced].could_be(value) { return false }
+  } else {
+    if @announced < @current_from and @candidates() is some(current) {
+      if not @entries[@announced].narrow(current, at) { return false }
+    }
+
+    // Whatever the commands since then did, they left the value as it was.
+    @current_from = @announced
+    @entries.truncate(@current_from + 1)
     @entries[@current_from].settled_at = at
   }
 
-  // With no event so far, and several values possible, it isn't known what would be a change.
-  if announced is not none or @current().size == 1 { @announced = @current_from }
-  none
+  @announced = @current_from
+  @last_quiet = at
+  true
+}
+
+// Keeps only the values that are among the candidates. Returns false if there are none.
+fn Entry.narrow(edit self, candidates: Candidates, quiet: Position) -> Bool {
+  left = candidates.values.filter(value => @could_be(value))
+  if left.is_empty() { return false }
+  if @known is :exactly(_) { return true }
+
+  if not (@known is :one_of(before) and before.size == left.size) {
+    @narrowed_by.append(candidates.grounds + [quiet])
+  }
+
+  @known = :one_of(left)
+  true
 }

@@ -1,10 +1,10 @@
-fn candidates(history: History) -> List<Value?> { history.current().map(entry => entry.value) }
+fn candidates(history: History) -> List<Value>? { history.candidates()?.values.keys() }
 
 test "the first reading may be anything, and the next has to agree" {
   var history = History.new()
   expect history.observe("a", 0) and history.observe("a", 1)
   expect not history.observe("b", 2)
-  expect history.current() == [Entry { value: "a", seen_at: 1 }]
+  expect history.current() == [Entry { known: :exactly("a"), seen_at: 1 }]
 }
 
 test "a command replaces the value, with an unknown one if need be" {
@@ -13,7 +13,7 @@ test "a command replaces the value, with an unknown one if need be" {
   expect not history.observe("b", 1)
   history.set(none, 2)
   expect history.observe("b", 3)
-  expect history.current() == [Entry { value: "b", cause: 2, seen_at: 3 }]
+  expect history.current() == [Entry { known: :exactly("b"), cause: 2, seen_at: 3 }]
 }
 
 test "unanswered commands leave several values, until a reading picks one" {

@@ -184,6 +184,23 @@ test "a missing event is shown with the last one that came" with scenarios {
   })
 }
 
+test "a missing event is shown with every value that it could have left" with scenarios {
+  with_tool(() => {
+    set = [18, 19, 20].map(target => request("SetTarget", "NewTarget={target}"))
+    lines = [set[0], reply("SetTarget"), set[1], quiet, set[2], reply("SetTarget"), quiet]
+    expect report_on(lines) == """
+      s.xml:8: contradiction: no event announced that Target went from 18 or 19 to 20
+          line 2: request SetTarget(NewTarget=18)
+          line 3: reply SetTargetResponse()
+          line 4: request SetTarget(NewTarget=19), never answered
+          line 5: quiet
+          line 6: request SetTarget(NewTarget=20)
+          line 7: reply SetTargetResponse()
+        > line 8: quiet
+      """
+  })
+}
+
 test "a value that a quiet spell ruled out is shown with that spell" with scenarios {
   with_tool(() => {
     lines = [event("Target=18"), request("SetTarget", "NewTarget=19"), quiet, event("Target=19")]

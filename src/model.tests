@@ -102,8 +102,7 @@ fn compare(start: Level?, steps: Steps, is_new_subscription: Bool) {
   var opening = List<Step>()
   if start is some(level) { opening.push(:event(level)) }
 
-  // Until there's been an event, the checker may miss a contradiction that rests on a quiet spell.
-  var is_exact = true, has_heard = false
+  var has_heard = false
   for next in opening + steps {
     probes =
       Level.all.flat_map(level => [Step.reading(level), Step.event(level)]) + [Step.quiet, next]
@@ -117,7 +116,7 @@ fn compare(start: Level?, steps: Steps, is_new_subscription: Bool) {
       found = checker.first_contradiction(device, session_of(lines + added))
       if found is some(contradiction) {
         expect after(runs, probe).is_empty() and contradiction.at >= lines.size
-      } else if is_exact {
+      } else {
         expect not after(runs, probe).is_empty()
       }
     }
@@ -130,7 +129,6 @@ fn compare(start: Level?, steps: Steps, is_new_subscription: Bool) {
       initial_event(variables)
     }))
 
-    if next is :quiet and not has_heard { is_exact = false }
     if next is :event(_) | :command(_, _, some(_)) { has_heard = true }
   }
 }
@@ -143,7 +141,7 @@ test "a device is blamed exactly when no honest one could have done the same" (
   compare(start, steps, is_new_subscription)
 }
 
-test "an honest device isn't blamed if the session starts with nothing known" (
+test "the same holds if the session starts with nothing known" (
   steps: Steps,
   is_new_subscription: Bool,
 ) {

@@ -1,7 +1,8 @@
 // Words the results for an engineer.
 import printf
-import ./checker { Breach, Contradiction, Mismatch }
+import ./checker { Breach, Contradiction }
 import ./coverage { Coverage }
+import ./history { Candidates }
 import ./session { Answer, Content, Field, Position, Session }
 import ./values
 
@@ -79,19 +80,18 @@ fn explain(breach: Breach) -> Text {
     :invalid_reply(reason) => "the reply isn't as advertised: {reason}"
     :invalid_event(reason) => "the event isn't as advertised: {reason}"
     :wrong_value(mismatch) => {
-      reported = values.shown(mismatch.reported)
-      "{mismatch.variable.name} is reported as {reported}, but should be {alternatives(mismatch)}"
+      (reported, expected) = (alternatives(mismatch.reported), alternatives(mismatch.expected))
+      "{mismatch.variable.name} is reported as {reported}, but should be {expected}"
     }
     :missing_event(mismatch) => {
-      change = "from {values.shown(mismatch.reported)} to {alternatives(mismatch)}"
+      change = "from {alternatives(mismatch.reported)} to {alternatives(mismatch.expected)}"
       "no event announced that {mismatch.variable.name} went {change}"
     }
   }
 }
 
-fn alternatives(mismatch: Mismatch) -> Text {
-  expected = mismatch.expected.map(entry => entry.value else panic("an unknown value matches any"))
-  expected.map(value => values.shown(value)).join(" or ")
+fn alternatives(candidates: Candidates) -> Text {
+  candidates.values.map(value => values.shown(value)).join(" or ")
 }
 
 fn summarize(content: Content) -> Text {
