@@ -17,6 +17,9 @@ SPEC.md gives no file formats, so each of these is a decision that the owner may
    missing where the bench has recorded, with `<quiet/>`, that it waited for them.
 6. **Can an event be left over from before the session?** It's taken that none is, except with the
    value that the session began with. Otherwise no event could be blamed until the first `<quiet/>`.
+7. **Is a command with several effects all or nothing?** If it's answered, it is. One that's never
+   answered is taken to have perhaps stopped partway, as when the device restarts. So seeing one of
+   its effects doesn't show that the others happened, and half of such a command isn't blamed.
 
 ## Rules that must always hold
 1. A device that properly refuses an invalid request is never blamed.
@@ -31,6 +34,9 @@ SPEC.md gives no file formats, so each of these is a decision that the owner may
 - Nothing is assumed about a variable when a session starts, not even its `<defaultValue>`.
 - An action changes a variable at most once, by the time of its reply, and its outputs show the
   state after that. An unanswered request that's invalid changes nothing.
+- Each variable is followed alone, so only the events of one variable have to keep their order.
+- An event that comes before a reply is judged knowing that reply. So if it announces a command
+  that's then refused, the event is the contradiction.
 - Two inputs, or two outputs, that share a variable only borrow its type and range.
 - A late event may have the value that the variable had when the session began, even if nothing else
   showed that value. An event's `seq` is ignored.

@@ -112,6 +112,16 @@ test "an unanswered command may have been carried out, if it was valid" {
   expect possible_after(reads(10) + [request("SetPosition", "NewPosition=20 Speed=1")]) == [10]
 }
 
+test "an unanswered command may have been carried out in part, but an accepted one in full" {
+  device = describe(
+    variable("V", "ui1") + variable("W", "ui1"),
+    action("Set", argument("V", "in", "V") + argument("W", "in", "W")),
+  )
+  sent = [event("V=1 W=1"), request("Set", "V=2 W=2")]
+  expect verdict(device, sent + [event("V=2"), quiet]) is none
+  expect verdict(device, sent + [reply("Set"), event("V=2"), quiet]) is some((4, :missing_event(_)))
+}
+
 test "a value is the same however it's spelled" {
   lines = [
     request("SetTarget", "NewTarget=20.50"),

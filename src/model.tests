@@ -1,149 +1,332 @@
-// Compares the checker with a slow model, which follows every run that an honest shutter could have
+// Compares the checker with a slow model, which follows every run that an honest blind could have
 // made. A message is a contradiction when no run is left. The model calls none of the checker's
 // code.
 import ./checker
-import ./samples { event, initial_event, quiet, refusal, reply, request, session_of, shutter }
+import ./samples { action, argument, event, initial_event, quiet, refusal, reply, request }
+import ./samples { session_of, variable }
 
-table Level | percent: Int {
-  low       | 0
-  middle    | 50
-  high      | 100
+pub table Level | percent: Int {
+  low           | 0
+  middle        | 50
+  high          | 100
 }
 
-type Command = set(Level) | open | reset | off_step
-type Outcome = accepted | refused | unanswered
+// The blind's variables.
+pub table Part | sends_events: Bool | changes_on_its_own: Bool {
+  position     | true               | false
+  tilt         | true               | false
+  speed        | false              | false
+  wind         | true               | true
+}
 
-type Step =
-  | command(Command, Outcome, event_meanwhile: Level?)
-  | reading(Level)
-  | event(Level)
-  | quiet
+pub data Reading { part: Part, level: Level }
 
-type Steps = List<Step> where it.size <= 12
+pub type Command =
+  | set(Reading)
+  | get(Part)
+  | move(position: Level, speed: Level)  // also shuts the slats, and returns the tilt and the wind
+  | open                                 // the position and the tilt go to the top
+  | nudge                                // may leave any position, and returns it
+  | reset                                // may change anything
+  | off_step(Part)                       // invalid
 
-// The levels that the shutter has had, from the one that it last announced to the current one.
-type Run = List<Level>
+// Every output of an accepted command has the same level.
+pub type Outcome = accepted(output: Level) | refused | called_invalid | unanswered
+
+pub data Event { first: Reading, second: Reading? = none, is_initial: Bool = false }
+
+pub type Step = command(Command, Outcome, meanwhile: Event?) | event(Event) | quiet
+pub type Steps = List<Step> where it.size <= 12
+
+pub fn blind_xml() -> Text {
+  range = "<allowedValueRange><minimum>0</minimum><maximum>100</maximum><step>50</step>"
+    + "</allowedValueRange>"
+  var variables = "", actions = ""
+  for part in Part.all {
+    flags = "sendEvents='{part.sends_events}' changesOnItsOwn='{part.changes_on_its_own}'"
+    variables.add(variable(part.name, "ui1", range, flags))
+    actions.add(action("set_{part.name}", arguments("in", [part])))
+    actions.add(action("get_{part.name}", arguments("out", [part])))
+  }
+
+  moves = arguments("in", [:position, :speed]) + arguments("out", [:tilt, :wind])
+  actions.add(action("move", moves, effects([(:tilt, 0)])))
+  actions.add(action("open", "", effects([(:position, 100), (:tilt, 100)])))
+  actions.add(action("nudge", arguments("out", [:position]), effects([(:position, none)])))
+  actions.add(action("reset", ""))
+  samples.description_xml(variables, actions)
+}
+
+fn arguments(direction: Str, parts: [Part]) -> Text {
+  parts.map(part => argument(part.name, direction, part.name)).join("")
+}
+
+fn effects(changes: [(Part, Int?)]) -> Text {
+  items = changes.map(((part, percent)) => {
+    value = percent.map(given => "<value>{given}</value>") else ""
+    "<effect><variable>{part.name}</variable>{value}</effect>"
+  })
+
+  "<effectList>{items.join("")}</effectList>"
+}
+
+pub fn Command.action_name(self) -> Text {
+  match self {
+    :set(reading) => "set_{reading.part.name}"
+    :get(part) => "get_{part.name}"
+    :move(_, _) => "move"
+    :open => "open"
+    :nudge => "nudge"
+    :reset => "reset"
+    :off_step(part) => "set_{part.name}"
+  }
+}
+
+pub fn Command.outputs(self) -> List<Part> {
+  match self {
+    :get(part) => [part]
+    :move(_, _) => [:tilt, :wind]
+    :nudge => [:position]
+    :set(_) | :open | :reset | :off_step(_) => []
+  }
+}
+
+// The levels that the command may leave the part at. There are none if it leaves the part alone.
+pub fn Command.targets(self, part: Part) -> List<Level> {
+  match (self, part) {
+    (:set(reading), _) if reading.part == part => [reading.level]
+    (:move(level, _), :position) | (:move(_, level), :speed) => [level]
+    (:move(_, _), :tilt) => [:low]
+    (:open, :position | :tilt) => [:high]
+    (:nudge, :position) | (:reset, _) => Level.all
+    else => []
+  }
+}
+
+pub fn Event.readings(self) -> List<Reading> {
+  if @second is some(second) { [@first, second] } else { [@first] }
+}
+
+fn assignments(readings: [Reading]) -> Text {
+  readings.map(reading => "{reading.part.name}={reading.level.percent}").join(" ")
+}
+
+fn Event.xml(self) -> Text {
+  variables = assignments(@readings())
+  if @is_initial { initial_event(variables) } else { event(variables) }
+}
+
+pub fn Step.xml(self) -> List<Text> {
+  match self {
+    :command(command, outcome, meanwhile) => {
+      inputs: Text = match command {
+        :set(reading) => assignments([reading])
+        :move(position, speed) => "position={position.percent} speed={speed.percent}"
+        :off_step(part) => "{part.name}=51"
+        :get(_) | :open | :nudge | :reset => ""
+      }
+
+      var lines: List<Text> = [request(command.action_name(), inputs)]
+      if meanwhile is some(heard) { lines.push(heard.xml()) }
+      match outcome {
+        :accepted(level) => {
+          outputs = assignments(command.outputs().map(part => Reading { part, level }))
+          lines.push(reply(command.action_name(), outputs))
+        }
+        :refused => lines.push(refusal(501))
+        :called_invalid => lines.push(refusal(601))
+        :unanswered => {}
+      }
+
+      lines
+    }
+    :event(heard) => [heard.xml()]
+    :quiet => [quiet]
+  }
+}
+
+pub fn as_xml(steps: [Step]) -> List<Text> { steps.flat_map(step => step.xml()) }
+
+// The levels that a part has had, from the one that it last announced to the current one.
+pub type Run = List<Level>
+
+pub fn any_start() -> List<Run> { Level.all.map(level => moved([], level)) }
 
 fn moved(run: Run, level: Level) -> Run {
   if run.last() == level { run } else { run + [level] }
 }
 
-fn carried_out(runs: [Run], command: Command) -> List<Run> {
-  levels: List<Level> = match command {
-    :set(level) => [level]
-    :open => [:high]
-    :reset => Level.all
-    :off_step => []
-  }
-
-  runs.flat_map(run => levels.map(level => moved(run, level)))
+fn carried_out(runs: [Run], targets: [Level]) -> List<Run> {
+  if targets.is_empty() { return runs }
+  runs.flat_map(run => targets.map(level => moved(run, level)))
 }
 
-fn announced(runs: [Run], heard: Level?) -> List<Run> {
-  level = heard else return runs
-  var left = List<Run>()
-  for run in runs {
-    for at, had in run {
-      if had == level { left.push(run[at..]) }
-    }
+fn announced(runs: [Run], part: Part, heard: Event?) -> List<Run> {
+  var left: List<Run> = copy runs
+  for reading in heard?.readings() else [] {
+    if reading.part != part { continue }
+    if not part.sends_events { return [] }
+    if not part.changes_on_its_own { left = left.flat_map(run => tails_from(run, reading.level)) }
   }
 
   left
 }
 
-fn after(runs: [Run], step: Step) -> List<Run> {
-  left: List<Run> = match step {
-    :command(command, outcome, heard) => {
-      done =
-        carried_out(announced(runs, heard), command) + announced(carried_out(runs, command), heard)
-      match outcome {
-        :accepted => done
-        :refused => announced(runs, heard)
-        :unanswered => done + announced(runs, heard)
-      }
-    }
-    :reading(level) => runs.filter(run => run.last() == level)
-    :event(level) => announced(runs, level)
-    :quiet => runs.filter(run => run.first() == run.last()).map(run => copy run.last_items(1))
+fn tails_from(run: Run, level: Level) -> List<Run> {
+  var tails = List<Run>()
+  for at, had in run {
+    if had == level { tails.push(run[at..]) }
   }
 
-  Set.of(left).keys()
+  tails
 }
 
-fn as_xml(step: Step, announce: fn(Str) -> Text) -> List<Text> {
+// The runs that are left after each of the step's messages. An event that comes before a reply is
+// judged knowing that reply. Each part is followed alone, so an unanswered command may have been
+// carried out for some parts and not for others.
+fn stages(runs: [Run], part: Part, step: Step) -> List<List<Run>> {
   match step {
-    :command(command, outcome, heard) => {
-      (name, inputs): (Str, Text) = match command {
-        :set(level) => ("SetPosition", "NewPosition={level.percent}")
-        :open => ("Open", "")
-        :reset => ("Reset", "")
-        :off_step => ("SetPosition", "NewPosition=51")
+    :command(command, outcome, meanwhile) => {
+      targets = command.targets(part)
+      undone = announced(runs, part, meanwhile)
+      done = carried_out(undone, targets) + announced(carried_out(runs, targets), part, meanwhile)
+      left: List<Run> = match outcome {
+        :accepted(_) => done
+        :refused | :called_invalid => undone
+        :unanswered => done + undone
       }
 
-      var lines: List<Text> = [request(name, inputs)]
-      if heard is some(level) { lines.push(announce("Position={level.percent}")) }
-      if outcome is :accepted { lines.push(reply(name)) }
-      if outcome is :refused { lines.push(refusal(501)) }
-      lines
+      is_valid = command is not :off_step(_)
+      is_read = command.outputs().has(part) and not part.changes_on_its_own
+      var all: List<List<Run>> = if meanwhile is none { [left] } else { [runs, left] }
+      match outcome {
+        :accepted(level) =>
+          all.push(left.filter(run => is_valid and (not is_read or run.last() == level)))
+        :refused => all.push(left)
+        :called_invalid => all.push(left.filter(_ => not is_valid))
+        :unanswered => {}
+      }
+
+      all
     }
-    :reading(level) => [
-      request("GetPosition"),
-      reply("GetPosition", "CurrentPosition={level.percent}"),
-    ]
-    :event(level) => [announce("Position={level.percent}")]
-    :quiet => [quiet]
+    :event(heard) => [announced(runs, part, heard)]
+    :quiet if part.changes_on_its_own or not part.sends_events => [runs]
+    :quiet => [runs.filter(run => run.first() == run.last()).map(run => copy run.last_items(1))]
   }
 }
 
-// Takes each step that an honest shutter could. Before each, it also tries every observation.
-fn compare(start: Level?, steps: Steps, is_new_subscription: Bool) {
-  device = shutter()
-  var runs = Level.all.map(level => moved([], level)), lines = List<Text>()
-  var opening = List<Step>()
-  if start is some(level) { opening.push(:event(level)) }
+pub fn after(runs: [Run], part: Part, step: Step) -> List<Run> {
+  left = stages(runs, part, step).last() else panic("a step has a message")
+  if part.changes_on_its_own and not left.is_empty() { return any_start() }
+  Set.of(left.map(run => if part.sends_events { run } else { copy run.last_items(1) })).keys()
+}
 
-  var has_heard = false
-  for next in opening + steps {
-    probes =
-      Level.all.flat_map(level => [Step.reading(level), Step.event(level)]) + [Step.quiet, next]
-    for probe in probes {
-      added = as_xml(probe, variables => if has_heard or not is_new_subscription {
-        event(variables)
-      } else {
-        initial_event(variables)
-      })
+// Every run of every part that fits the steps so far, which took `length` messages.
+pub type Blind { runs: List<List<Run>> = Part.all.map(_ => any_start()), length: Size = 0 }
 
-      found = checker.first_contradiction(device, session_of(lines + added))
-      if found is some(contradiction) {
-        expect after(runs, probe).is_empty() and contradiction.at >= lines.size
-      } else {
-        expect not after(runs, probe).is_empty()
-      }
+// Returns the position of the step's first message that no honest blind could have sent.
+pub fn Blind.objection(self, step: Step) -> Int? {
+  offsets = Part.all.filter_map(part => {
+    stages(@runs[Int(part)], part, step).find_where(runs => runs.is_empty())
+  })
+
+  @length + try offsets.min()
+}
+
+pub fn Blind.new() -> Blind { Blind {} }
+
+pub fn Blind.advance(edit self, step: Step) {
+  @runs = Part.all.map(part => after(@runs[Int(part)], part, step))
+  @length += step.xml().size
+}
+
+pub fn first_objection(steps: [Step]) -> Int? {
+  var blind = Blind.new()
+  for step in steps {
+    if blind.objection(step) is some(at) { return at }
+    blind.advance(step)
+  }
+
+  none
+}
+
+// Leaves out each step that an honest blind couldn't take.
+pub fn honest(steps: [Step]) -> List<Step> {
+  var blind = Blind.new(), kept = List<Step>()
+  for step in steps {
+    if blind.objection(step) is not none { continue }
+    blind.advance(step)
+    kept.push(step)
+  }
+
+  kept
+}
+
+// Every reading, every event with one variable, and a quiet spell.
+pub fn observations() -> List<Step> {
+  var all: List<Step> = [:quiet]
+  for part in Part.all {
+    for level in Level.all {
+      all.push(:command(:get(part), :accepted(level), none))
+      all.push(:event(Event { first: Reading { part, level } }))
     }
+  }
 
-    if after(runs, next).is_empty() { continue }
-    runs = after(runs, next)
-    lines.append(as_xml(next, variables => if has_heard or not is_new_subscription {
-      event(variables)
-    } else {
-      initial_event(variables)
-    }))
+  all
+}
 
-    if next is :event(_) | :command(_, _, some(_)) { has_heard = true }
+// With four parts, few steps are about the same one. These are all about the position.
+pub type Move =
+  | set(Level, is_answered: Bool)
+  | reset(is_answered: Bool)
+  | reading(Level)
+  | event(Level)
+  | quiet
+
+pub type Moves = List<Move> where it.size <= 12
+
+pub fn Move.step(self) -> Step {
+  match self {
+    :set(level, is_answered) =>
+      :command(:set(Reading { part: :position, level }), answer(is_answered), none)
+    :reset(is_answered) => :command(:reset, answer(is_answered), none)
+    :reading(level) => :command(:get(:position), :accepted(level), none)
+    :event(level) => :event(Event { first: Reading { part: :position, level } })
+    :quiet => :quiet
   }
 }
 
-test "a device is blamed exactly when no honest one could have done the same" (
-  start: Level,
-  steps: Steps,
-  is_new_subscription: Bool,
-) {
-  compare(start, steps, is_new_subscription)
+fn answer(is_answered: Bool) -> Outcome {
+  if is_answered { :accepted(:low) } else { :unanswered }
 }
 
-test "the same holds if the session starts with nothing known" (
-  steps: Steps,
-  is_new_subscription: Bool,
-) {
-  compare(none, steps, is_new_subscription)
+// Takes each step that an honest blind could. Before each, it also tries every observation.
+fn compare(steps: [Step]) {
+  device = samples.read_description(blind_xml())
+  var blind = Blind.new(), lines = List<Text>()
+  for next in steps {
+    for probe in observations() + [next] {
+      found = checker.first_contradiction(device, session_of(lines + probe.xml()))
+      expect found?.at == blind.objection(probe)
+    }
+
+    if blind.objection(next) is not none { continue }
+    blind.advance(next)
+    lines.append(next.xml())
+  }
+}
+
+test "a message is blamed exactly when no honest device could have sent it" (steps: Steps) {
+  compare(steps)
+}
+
+test "the same holds when every step is about one variable" (moves: Moves) {
+  compare(moves.map(move => move.step()))
+}
+
+test "what comes after a contradiction doesn't move it" (good: Steps, rest: Steps) {
+  steps = honest(good) + rest
+  device = samples.read_description(blind_xml())
+  expect checker.first_contradiction(device, session_of(as_xml(steps)))?.at
+    == first_objection(steps)
 }

@@ -6,12 +6,18 @@ import ./xml { Xml }
 pub const shutter_xml: [u8] = embed "../examples/shutter.xml"
 pub const thermostat_xml: [u8] = embed "../examples/thermostat.xml"
 
-pub fn shutter() -> Description { Description.read(Xml.parse(shutter_xml)) }
-pub fn thermostat() -> Description { Description.read(Xml.parse(thermostat_xml)) }
+pub fn read_description(document: [u8]) -> Description { Description.read(Xml.parse(document)) }
+
+pub fn shutter() -> Description { read_description(shutter_xml) }
+pub fn thermostat() -> Description { read_description(thermostat_xml) }
+
+pub fn description_xml(variables: Str, actions: Str) -> Text {
+  table = "<serviceStateTable>{variables}</serviceStateTable>"
+  "<scpd><actionList>{actions}</actionList>{table}</scpd>"
+}
 
 pub fn describe(variables: Str, actions: Str = "") -> Description {
-  table = "<serviceStateTable>{variables}</serviceStateTable>"
-  Description.read(Xml.parse("<scpd><actionList>{actions}</actionList>{table}</scpd>"))
+  read_description(description_xml(variables, actions))
 }
 
 pub fn variable(name: Str, data_type: Str, more: Str = "", attributes: Str = "") -> Text {
