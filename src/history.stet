@@ -11,7 +11,7 @@ data Entry {
   cause: Position? = none,           // the request that set it, or none if none did
   seen_at: Position? = none,         // the latest message that showed it
   settled_at: Position? = none,      // the latest quiet spell that ruled out a change from it
-  narrowed_by: List<Position> = [],  // the messages by which quiet spells ruled out other values
+  narrowed_by: List<Position> = [],  // what else it took to rule out its other values
 }
 
 fn Entry.could_be(self, value: Str) -> Bool {
@@ -35,6 +35,8 @@ fn Entry.grounds(self) -> List<Position> {
 }
 
 fn Entry.show(edit self, value: Str, at: Position) {
+  // A command that doesn't give the value is no use without the first message that did.
+  if @known is :nothing and @cause is not none { @narrowed_by.push(at) }
   @known = :exactly(value)
   @seen_at = at
 }
@@ -82,10 +84,13 @@ pub fn History.candidates(self) -> Candidates? {
 pub fn History.last_announced(self) -> Candidates? {
   entry = @entries[@announced]
   if entry.known is :nothing { return none }
+  Candidates { values: Set.of(entry.values()), grounds: @announced_by() }
+}
 
-  var grounds = if @last_event is some(event) { [event] } else { entry.grounds() }
+fn History.announced_by(self) -> List<Position> {
+  var grounds = if @last_event is some(event) { [event] } else { @entries[@announced].grounds() }
   if @last_quiet is some(quiet) { grounds.push(quiet) }
-  Candidates { values: Set.of(entry.values()), grounds }
+  grounds
 }
 
 // A command was carried out. It has no value if it may have left any.
@@ -130,7 +135,12 @@ pub fn History.announce(edit self, value: Str, at: Position) -> Bool {
   // The earliest match rules out the least.
   offset = @entries[@announced..].find_where(entry => entry.could_be(value)) else return false
   index = @announced + offset
-  if offset > 0 { @last_quiet = none }
+  if offset > 0 {
+    // It takes the previous event to show that this one isn't just late.
+    if @entries[index].known is :nothing { @entries[index].narrowed_by = @announced_by() }
+    @last_quiet = none
+  }
+
   @current_from = max(@current_from, index)
   @announced = index
   @entries[index].show(value, at)

@@ -15,7 +15,8 @@ test "a command replaces the value, with an unknown one if need be" {
   expect not history.observe("b", 1)
   history.set(none, 2)
   expect history.observe("b", 3)
-  expect history.current() == [Entry { known: :exactly("b"), cause: 2, seen_at: 3 }]
+  expect history.current()
+    == [Entry { known: :exactly("b"), cause: 2, seen_at: 3, narrowed_by: [3] }]
 }
 
 test "unanswered commands leave several values, until a reading picks one" {
