@@ -1,5 +1,6 @@
 // These tests run the real main, and the real Go code, on a simulated machine.
 import server/scenarios { CommandResult, run_command, start_command, write_file }
+import ./model { Level, Part, Reading, Step, Steps }
 import ./samples { event, quiet, refusal, reply, request }
 
 fn with_tool(scene: fn()) {
@@ -220,5 +221,97 @@ test "coverage adds up over sessions, each as far as its first contradiction" wi
     report = run_command("-d shutter.xml a.xml b.xml").stdout
     expect report.contains("shutter: 10 of 14 advertised behaviors never exercised\n")
     expect report.contains("Reset\n    value Position=100\n    value Locked=1\n    value A_ARG")
+  })
+}
+
+// The blind's promises, as the report words them and in its order.
+fn blind_promises() -> List<Text> {
+  actions = Part.all.flat_map(part => ["set_{part.name}", "get_{part.name}"])
+  var all = (actions + ["move", "open", "nudge", "reset"]).map(name => "action {name}")
+  for part in Part.all {
+    all.append(["value {part.name}=0", "value {part.name}=100"])
+    if part.sends_events { all.push("event {part.name}") }
+  }
+
+  all
+}
+
+fn value_promise(reading: Reading) -> Text { "value {reading.part.name}={reading.level.percent}" }
+
+fn shown_by_event(heard: model.Event) -> List<Text> {
+  heard.readings().flat_map(reading => ["event {reading.part.name}", value_promise(reading)])
+}
+
+fn shown_by_success(command: model.Command, output: Level) -> List<Text> {
+  var readings = command.outputs().map(part => Reading { part, level: output })
+  for part in Part.all {
+    if command.targets(part) is [level] { readings.push(Reading { part, level }) }
+  }
+
+  readings.map(reading => value_promise(reading)) + ["action {command.action_name()}"]
+}
+
+// What each of the step's messages shows.
+fn shown_by(step: Step) -> List<List<Text>> {
+  match step {
+    :command(command, outcome, meanwhile) => {
+      var shown: List<List<Text>> = [[]]
+      if meanwhile is some(heard) { shown.push(shown_by_event(heard)) }
+      match outcome {
+        :accepted(output) => shown.push(shown_by_success(command, output))
+        :refused | :called_invalid => shown.push([])
+        :unanswered => {}
+      }
+
+      shown
+    }
+    :event(heard) => [shown_by_event(heard)]
+    :quiet => [[]]
+  }
+}
+
+// A session that starts honestly, goes on anyhow, and may end with something unreadable.
+data Drawn { good: Steps, rest: Steps, is_damaged: Bool }
+type DrawnSessions = List<Drawn> where 1 <= it.size <= 3
+
+test "the verdicts, the unexercised behavior and the exit code are the model's" (
+  sessions: DrawnSessions,
+) with scenarios {
+  with_tool(() => {
+    write_file("blind.xml", model.blind_xml())
+    var files = "", verdicts = List<Text>(), unexercised = blind_promises(), exit_code = 0
+    for number, drawn in sessions {
+      steps = model.honest(drawn.good) + drawn.rest
+      file = "{number}.xml"
+      files.add(" {file}")
+      damage: List<Text> = if drawn.is_damaged { ["<noise/>"] } else { [] }
+      save_session(file, "", model.as_xml(steps) + damage)
+      if drawn.is_damaged {
+        exit_code = 2
+        continue
+      }
+
+      var checked = steps.flat_map(step => shown_by(step))
+      if model.first_objection(steps) is some(at) {
+        checked.truncate(at)
+        verdicts.push("{file}:{at + 2}: contradiction")
+        exit_code = max(exit_code, 1)
+      } else {
+        verdicts.push("{file}: no contradiction")
+      }
+
+      unexercised.retain(promise => not checked.any(shown => shown.has(promise)))
+    }
+
+    result = run_command("-d blind.xml{files}")
+    expect result.exit_code == exit_code
+
+    headlines = result.stdout.lines().filter(line => line.contains(".xml"))
+    expect headlines.size == verdicts.size
+    for at, verdict in verdicts { expect headlines[at].starts_with(verdict) }
+
+    listed = unexercised.map(promise => "    {promise}\n").join("")
+    title = "blind: {unexercised.size} of 23 advertised behaviors never exercised"
+    expect result.stdout.contains("\n{title}\n{listed}\nSessions: ")
   })
 }

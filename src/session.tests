@@ -70,6 +70,16 @@ test "a reply that can't be paired is refused" {
     == "3: this reply's id isn't that of the latest request"
 }
 
+fn read_document(document: Str) -> Session { Session.read(Xml.parse(document)) }
+
+test "a session that was cut off anywhere is unreadable" {
+  whole = "<session>{request("A", "X=1")}{reply("A")}{event("X=1")}{quiet}</session>"
+  expect read_document(whole).messages.size == 4
+  for size in 0..whole.size {
+    expect read_document(whole.first_bytes(size)) fails Unreadable { .. }
+  }
+}
+
 test "nothing that might be a message is passed over" {
   expect problem(["<replay/>"]) == "1: <replay> isn't a kind of message"
   expect problem(["<quiet>{event("A=1")}</quiet>"]) == "1: <quiet> has to be empty"
