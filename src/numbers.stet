@@ -28,13 +28,24 @@ pub fn Number.sign(self) -> Int { @digits.sign() }
 
 pub fn Number.places(self) -> Size { max(-@exponent, 0) }
 
+// The number as a count of the finest unit, 10^-400.
+pub spec fn Number.exact(self) -> Int { @digits.value() * big.power(10, @exponent + 400) }
+
 pub fn Number.is_below(self, other: Number) -> Bool {
+  claim result == (@exact() < other.exact())
+
   unit = min(@exponent, other.exponent)
   @in_units(unit).compare(other.in_units(unit)) < 0
 }
 
+pub spec fn is_multiple(distance: Int, step: Int) -> Bool {
+  if step == 0 { distance == 0 } else { distance % step == 0 }
+}
+
 // Whether a whole number of steps leads from `start` to this number.
 pub fn Number.is_on_step(self, start: Number, step: Number) -> Bool {
+  claim result == is_multiple(@exact() - start.exact(), step.exact())
+
   unit = min(@exponent, min(start.exponent, step.exponent))
   distance = @in_units(unit).sub(start.in_units(unit))
   division = distance.div_rem_floor(step.in_units(unit)) else return distance.is_zero()
@@ -44,8 +55,10 @@ pub fn Number.is_on_step(self, start: Number, step: Number) -> Bool {
 // Counts the number in units of 10^`unit`.
 fn Number.in_units(self, unit: Exponent) -> Integer {
   require unit <= @exponent
+  claim result.value() * big.power(10, unit + 400) == @exact()
 
   if unit == @exponent { return @digits }
+  proof big.exponents_add(10, @exponent - unit, unit + 400)
   @digits.mul(Integer.from_int(10).pow(@exponent - unit))
 }
 

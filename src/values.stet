@@ -63,9 +63,19 @@ fn Bounds.has(self, number: Number) -> Bool {
   not number.is_below(@minimum) and not @maximum.is_below(number)
 }
 
+spec fn is_integer_within(text: Str, bounds: Bounds) -> Bool {
+  Number.read(text) is some(number)
+    and bounds.minimum.exact() <= number.exact() <= bounds.maximum.exact()
+    and every byte in text.trim_chars(signs) { '0' <= byte <= '9' }
+}
+
 // Returns none if the text isn't a number of this type. A float is rounded as the device would
 // store it, so an r4 that's set to 21.1 may read back as 21.100000381.
 pub fn DataType.number(self, text: Str) -> Number? {
+  claim if self is :integer(bounds) {
+    result == if is_integer_within(text, bounds) { Number.read(text) } else { none }
+  }
+
   match self {
     :integer(bounds) => {
       number = try Number.read(text)
@@ -85,7 +95,40 @@ pub fn DataType.number(self, text: Str) -> Number? {
 
 const signs = ascii_set("+-")
 
+// The value that the text spells, if it's one of this type.
+pub spec fn DataType.spelled(self, text: Str) -> Value? {
+  match self {
+    :integer(_) | :single_float | :double_float | :fixed_point => (try @number(text)).text()
+    :boolean => match text.lower_ascii() {
+      "1" | "true" | "yes" => "1"
+      "0" | "false" | "no" => "0"
+      else => none
+    }
+    :character => if text.char_count() == 1 { text } else { none }
+    :string | :opaque => text
+  }
+}
+
+// Whether the text is of the variable's type, in its range, on a step and in its list.
+pub spec fn Domain.permits(self, text: Str) -> Bool {
+  value = @data_type.spelled(text) else return false
+  if @data_type.number(text) is some(number) and not @spans(number) { return false }
+  choices = @choices else return true
+  choices.has(value)
+}
+
+spec fn Domain.spans(self, number: Number) -> Bool {
+  range = @range else return true
+  (minimum, maximum) = (range.bounds.minimum.exact(), range.bounds.maximum.exact())
+  if not (minimum <= number.exact() <= maximum) { return false }
+  step = range.step else return true
+  numbers.is_multiple(number.exact() - minimum, step.exact())
+}
+
 pub fn Domain.judge(self, text: Str) -> Judgment {
+  claim (result is :allowed(_)) == @permits(text)
+  claim if result is :allowed(allowed) { @data_type.spelled(text) == allowed.value }
+
   allowed = match @data_type {
     :integer(_) | :single_float | :double_float | :fixed_point => {
       number = @data_type.number(text) else return @wrong_type()
