@@ -15,7 +15,71 @@ pub data Reading { variable: Frozen<Variable>, value: Value }
 
 pub type Request = valid(Command) | invalid(reason: Text)
 
+// Whether the action is advertised, and has just its advertised inputs.
+pub spec fn is_valid_request(device: Description, call: Call) -> Bool {
+  device.actions.get(call.name) is some(action) and fits(action.inputs, call.fields)
+}
+
+pub spec fn is_valid_response(action: Action, response: Call) -> Bool {
+  response.name.bytes == action.name.bytes + "Response".bytes
+    and fits(action.outputs, response.fields)
+}
+
+pub spec fn is_valid_event(device: Description, event: Event) -> Bool {
+  every field in event.fields {
+    device.variables.get(field.name) is some(variable)
+      and variable.sends_events
+      and is_permitted(field, variable)
+  }
+}
+
+// Whether there's one field for each argument, with a value that it permits, and no other field.
+spec fn fits(arguments: [Argument], fields: [Field]) -> Bool {
+  every field in fields { is_advertised(field, arguments) }
+    and every argument in arguments { is_given_once(argument, fields) }
+}
+
+spec fn is_advertised(field: Field, arguments: [Argument]) -> Bool {
+  any argument in arguments { argument.name == field.name }
+}
+
+spec fn is_given_once(argument: Argument, fields: [Field]) -> Bool {
+  any at, field in fields {
+    field.name == argument.name
+      and is_permitted(field, argument.variable)
+      and every other_at, other in fields { other_at == at or other.name != argument.name }
+  }
+}
+
+spec fn is_permitted(field: Field, variable: Variable) -> Bool {
+  field.text is some(text) and variable.domain.permits(text)
+}
+
+// Whether a field with this name holds this value of the variable.
+pub spec fn gives(fields: [Field], name: Str, variable: Variable, value: Str) -> Bool {
+  any field in fields { field.name == name and spells(field, variable, value) }
+}
+
+spec fn spells(field: Field, variable: Variable, value: Str) -> Bool {
+  field.text is some(text) and variable.domain.data_type.spelled(text) == value
+}
+
+// Whether the bindings are the arguments, each with the value that the fields give it.
+pub spec fn binds(bindings: [Binding], arguments: [Argument], fields: [Field]) -> Bool {
+  bindings.size == arguments.size and every at, argument in arguments {
+    identical(bindings[at].argument, argument)
+      and gives(fields, argument.name, argument.variable, bindings[at].value)
+  }
+}
+
 pub fn judge_request(device: Description, call: Call) -> Request {
+  claim (result is :valid(_)) == is_valid_request(device, call)
+  claim if result is :valid(command) {
+    device.actions.get(call.name) is some(action)
+      and identical(command.action, action)
+      and binds(command.inputs, action.inputs, call.fields)
+  }
+
   action = device.actions.get(call.name) else return :invalid("{call.name} isn't advertised")
   (inputs, is_plain) = bind(action.inputs, call.fields) catch e { return :invalid(e.reason) }
   :valid(Command { action, inputs, is_plain })
@@ -23,6 +87,9 @@ pub fn judge_request(device: Description, call: Call) -> Request {
 
 // Returns a successful reply's outputs.
 pub fn read_outputs(action: Action, response: Call) -> List<Binding> {
+  claim succeeds == is_valid_response(action, response)
+  claim if succeeds { binds(result, action.outputs, response.fields) }
+
   if response.name != "{action.name}Response" {
     fail Invalid { reason: "{response.name} doesn't answer {action.name}" }
   }
@@ -31,6 +98,8 @@ pub fn read_outputs(action: Action, response: Call) -> List<Binding> {
 }
 
 pub fn read_event(device: Description, event: Event) -> List<Reading> {
+  claim succeeds == is_valid_event(device, event)
+
   event.fields.map(field => {
     variable = device.variables.get(field.name)
       else fail Invalid { reason: "{field.name} isn't advertised" }
@@ -44,7 +113,12 @@ pub fn read_event(device: Description, event: Event) -> List<Reading> {
 
 // Gives each argument its value, and says whether the fields were all plain and in order.
 fn bind(arguments: [Argument], fields: [Field]) -> (List<Binding>, Bool) {
-  for field in fields {
+  claim succeeds == fits(arguments, fields)
+  claim if succeeds { binds(result.0, arguments, fields) }
+
+  for at, field in fields {
+    invariant every known in fields[..at] { is_advertised(known, arguments) }
+
     if not arguments.any(argument => argument.name == field.name) {
       fail Invalid { reason: "{field.name} isn't an advertised argument" }
     }
@@ -52,6 +126,9 @@ fn bind(arguments: [Argument], fields: [Field]) -> (List<Binding>, Bool) {
 
   var bindings = List<Binding>(), is_plain = true
   for expected_at, argument in arguments {
+    invariant every done in arguments[..expected_at] { is_given_once(done, fields) }
+    invariant binds(bindings, arguments[..expected_at], fields)
+
     at = fields.find_where(field => field.name == argument.name)
       else fail Invalid { reason: "{argument.name} is missing" }
     if fields[at + 1..].any(field => field.name == argument.name) {
@@ -67,6 +144,9 @@ fn bind(arguments: [Argument], fields: [Field]) -> (List<Binding>, Bool) {
 }
 
 fn read_field(field: Field, variable: Variable) -> Allowed {
+  claim succeeds == is_permitted(field, variable)
+  claim if succeeds { spells(field, variable, result.value) }
+
   text = field.text else fail Invalid { reason: "{field.name} holds elements in place of a value" }
   match variable.domain.judge(text) {
     :allowed(allowed) => allowed
