@@ -23,6 +23,8 @@ fn Entry.could_be(self, value: Str) -> Bool {
 }
 
 fn Entry.values(self) -> List<Value> {
+  claim @known is :nothing or every value: Text { result.has(value) == @could_be(value) }
+
   match @known {
     :nothing => []
     :exactly(only) => [only]
@@ -65,10 +67,29 @@ pub spec fn History.allows(self, value: Str) -> Bool {
   any at in @current_from..@entries.size { @entries[at].could_be(value) }
 }
 
+// Whether the next event may have this value.
+pub spec fn History.may_announce(self, value: Str) -> Bool {
+  any at in @announced..@entries.size { @entries[at].could_be(value) }
+}
+
+// Whether this could be the value that was last announced.
+pub spec fn History.may_have_announced(self, value: Str) -> Bool {
+  @entries[@announced].could_be(value)
+}
+
 // What the variable could currently be. Returns none if that's anything.
 pub fn History.candidates(self) -> Candidates? {
+  claim every value: Text {
+    @allows(value) == (result is none or result?.values.has(value) == true)
+  }
+
   var found = Candidates {}
-  for entry in @current() {
+  for at in @current_from..@entries.size {
+    invariant every value: Text {
+      found.values.has(value) == any done in @current_from..at { @entries[done].could_be(value) }
+    }
+
+    entry = @entries[at]
     if entry.known is :nothing { return none }
 
     // One reason for each value is enough, however many unanswered requests asked for it.
@@ -131,6 +152,10 @@ pub fn History.observe(edit self, value: Str, at: Position) -> Bool {
 pub fn History.announce(edit self, value: Str, at: Position) -> Bool {
   // An event that tells the truth about the present is never blamed.
   claim if (old self).allows(value) { result }
+  claim result == (old self).may_announce(value)
+  claim if result {
+    every other: Text { @may_have_announced(other) == (other == value) }
+  }
 
   // The earliest match rules out the least.
   offset = @entries[@announced..].find_where(entry => entry.could_be(value)) else return false
@@ -151,6 +176,21 @@ pub fn History.announce(edit self, value: Str, at: Position) -> Bool {
 // No event is on its way, so the value that was last announced has to be the current one. Returns
 // false if it can't be.
 pub fn History.settle(edit self, at: Position) -> Bool {
+  claim every value: Text {
+    if (old self).allows(value) and (old self).may_have_announced(value) {
+      result and @allows(value)
+    }
+  }
+
+  claim every value: Text {
+    if result and @may_announce(value) {
+      (old self).allows(value) and (old self).may_have_announced(value)
+    }
+  }
+
+  // Nothing is left for an event to announce.
+  claim if result { @announced == @entries.size - 1 }
+
   if @announced == @entries.size - 1 { return true }
 
   if @current() is [only] and only.known is :exactly(value) {
@@ -173,6 +213,10 @@ pub fn History.settle(edit self, at: Position) -> Bool {
 
 // Keeps only the values that are among the candidates. Returns false if there are none.
 fn Entry.narrow(edit self, candidates: Candidates, quiet: Position) -> Bool {
+  claim every value: Text {
+    (result and @could_be(value)) == ((old self).could_be(value) and candidates.values.has(value))
+  }
+
   left = candidates.values.filter(value => @could_be(value))
   if left.is_empty() { return false }
   if @known is :exactly(_) { return true }
