@@ -1,4 +1,6 @@
 // Tracks what one state variable could currently be.
+part proofs/history
+
 import ./session { Position }
 import ./values { Value }
 
