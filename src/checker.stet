@@ -33,11 +33,47 @@ pub table Objection | code: Str | title: Str {
 // What's expected of each variable, by name.
 type State { histories: Map<Text, History> = Map() }
 
-// Whether the message is either half of an exchange in which an invalid request was refused.
+// Whether the message is either half of an exchange in which a request was refused.
+spec fn is_refused(message: Message) -> Bool {
+  message.content is :request(exchange) | :reply(exchange) and exchange.answer is :refused(_)
+}
+
+// The same, for a request that's invalid.
 spec fn is_proper_refusal(device: Description, message: Message) -> Bool {
   message.content is :request(exchange) | :reply(exchange)
     and exchange.answer is :refused(_)
-    and messages.judge_request(device, exchange.request) is :invalid(_)
+    and not messages.is_valid_request(device, exchange.request)
+}
+
+// Whether the message is a refusal with a code that finds fault with a valid request.
+spec fn is_unfair_refusal(device: Description, message: Message) -> Bool {
+  message.content is :reply(exchange)
+    and exchange.answer is :refused(some(code))
+    and code is "401" | "402" | "600" | "601" | "602"
+    and messages.is_valid_request(device, exchange.request)
+}
+
+// Whether the message accepts an invalid request, or is a reply or an event that isn't advertised.
+pub spec fn breaks_description(device: Description, message: Message) -> Bool {
+  match message.content {
+    :reply(exchange) => exchange.answer is :accepted(response)
+      and not (messages.is_valid_request(device, exchange.request)
+        and device.actions.get(exchange.request.name) is some(action)
+        and messages.is_valid_response(action, response))
+    :event(event) => not messages.is_valid_event(device, event)
+    :request(_) | :quiet => false
+  }
+}
+
+// Whether the message is guilty of this kind of breach, as far as it shows that by itself.
+spec fn is_grounded(device: Description, message: Message, breach: Breach) -> Bool {
+  match breach {
+    :accepted_invalid(_) | :invalid_reply(_) | :invalid_event(_) =>
+      breaks_description(device, message)
+    :refused_valid(_) => is_unfair_refusal(device, message)
+    :wrong_value(_) | :missing_event(_) =>
+      not is_refused(message) and not breaks_description(device, message)
+  }
 }
 
 // Whether the breach holds a variable that changes on its own to an earlier value.
@@ -53,10 +89,18 @@ pub fn first_contradiction(device: Description, recorded: Session) -> Contradict
     found.at < recorded.messages.size
       and not is_proper_refusal(device, recorded.messages[found.at])
       and not holds_free_variable(found.breach)
+      and is_grounded(device, recorded.messages[found.at], found.breach)
+  }
+
+  // Nothing that breaks the description is passed over.
+  claim every message in recorded.messages[..result?.at else recorded.messages.size] {
+    not breaks_description(device, message)
   }
 
   var state = State {}
   for at, message in recorded.messages {
+    invariant every passed in recorded.messages[..at] { not breaks_description(device, passed) }
+
     if state.check(device, message, at) is some(breach) {
       return Contradiction {
         at,
@@ -71,18 +115,18 @@ pub fn first_contradiction(device: Description, recorded: Session) -> Contradict
 
 fn State.check(edit self, device: Description, message: Message, at: Position) -> Breach? {
   claim if is_proper_refusal(device, message) { result is none }
-  claim if result is some(breach) { not holds_free_variable(breach) }
+  claim if result is some(breach) {
+    not holds_free_variable(breach) and is_grounded(device, message, breach)
+  }
+
+  claim if breaks_description(device, message) { result is not none }
 
   // A refused command never changes the expected state, whether or not it was valid.
-  claim if message.content is :request(exchange) | :reply(exchange)
-      and exchange.answer is :refused(_) {
-    identical(self, old self)
-  }
+  claim if is_refused(message) { identical(self, old self) }
 
   // A device that accepts an invalid request never gets away with it.
   claim if message.content is :reply(exchange) and exchange.answer is :accepted(_) {
-    messages.judge_request(device, exchange.request) is :valid(_)
-      or result is some(:accepted_invalid(_))
+    messages.is_valid_request(device, exchange.request) or result is some(:accepted_invalid(_))
   }
 
   match message.content {
@@ -133,6 +177,13 @@ fn State.check_reply(edit self, device: Description, exchange: Exchange, at: Pos
 }
 
 fn State.check_outputs(edit self, command: Command, response: Call, at: Position) -> Breach? {
+  claim if messages.is_valid_response(command.action, response) {
+    result is none
+      or result is some(:wrong_value(mismatch)) and not mismatch.variable.changes_on_its_own
+  } else {
+    result is some(:invalid_reply(_))
+  }
+
   outputs = messages.read_outputs(command.action, response) catch e {
     return :invalid_reply(e.reason)
   }
@@ -150,6 +201,13 @@ fn State.check_outputs(edit self, command: Command, response: Call, at: Position
 }
 
 fn State.check_event(edit self, device: Description, event: Event, at: Position) -> Breach? {
+  claim if messages.is_valid_event(device, event) {
+    result is none
+      or result is some(:wrong_value(mismatch)) and not mismatch.variable.changes_on_its_own
+  } else {
+    result is some(:invalid_event(_))
+  }
+
   readings = messages.read_event(device, event) catch e { return :invalid_event(e.reason) }
   for reading in readings {
     if not is_tracked(reading.variable) { continue }
@@ -164,6 +222,10 @@ fn State.check_event(edit self, device: Description, event: Event, at: Position)
 }
 
 fn State.check_quiet(edit self, device: Description, at: Position) -> Breach? {
+  claim if result is some(breach) {
+    breach is :missing_event(mismatch) and not mismatch.variable.changes_on_its_own
+  }
+
   for _, variable in device.variables {
     if not variable.sends_events or not is_tracked(variable) { continue }
     edit history = @history_of(variable)
