@@ -1,4 +1,6 @@
 // Goes through a session, and finds the first message that contradicts the description.
+part proofs/checker
+
 import ./description { Description, Effect, Variable }
 import ./history { Candidates, History }
 import ./messages { Command }
@@ -53,6 +55,10 @@ spec fn is_unfair_refusal(device: Description, message: Message) -> Bool {
     and messages.is_valid_request(device, exchange.request)
 }
 
+spec fn is_fair_refusal(device: Description, message: Message) -> Bool {
+  is_refused(message) and not is_unfair_refusal(device, message)
+}
+
 // Whether the message accepts an invalid request, or is a reply or an event that isn't advertised.
 pub spec fn breaks_description(device: Description, message: Message) -> Bool {
   match message.content {
@@ -84,6 +90,11 @@ spec fn holds_free_variable(breach: Breach) -> Bool {
   }
 }
 
+// How many of the session's messages come before its contradiction, if it has one.
+pub spec fn passed_count(recorded: Session, verdict: Contradiction?) -> Int {
+  verdict?.at else recorded.messages.size
+}
+
 pub fn first_contradiction(device: Description, recorded: Session) -> Contradiction? {
   claim if result is some(found) {
     found.at < recorded.messages.size
@@ -93,12 +104,25 @@ pub fn first_contradiction(device: Description, recorded: Session) -> Contradict
   }
 
   // Nothing that breaks the description is passed over.
-  claim every message in recorded.messages[..result?.at else recorded.messages.size] {
+  claim every message in recorded.messages[..passed_count(recorded, result)] {
     not breaks_description(device, message)
+  }
+
+  // The verdict is a replay's, from which proofs/checker.stet shows that it's the first, and that
+  // refused commands have no part in it.
+  claim if result is some(found) {
+    ends_with(device, recorded.messages, found.at + 1, found.breach)
+  }
+
+  claim every count in 0..=passed_count(recorded, result) {
+    ends_with(device, recorded.messages, count, none)
   }
 
   var state = State {}
   for at, message in recorded.messages {
+    invariant replay(device, recorded.messages, at) is some(progress)
+      and identical(progress.state, state)
+    invariant every count in 0..=at { ends_with(device, recorded.messages, count, none) }
     invariant every passed in recorded.messages[..at] { not breaks_description(device, passed) }
 
     if state.check(device, message, at) is some(breach) {
