@@ -1,7 +1,7 @@
 // Goes through a session, and finds the first message that contradicts the description.
 part proofs/checker
 
-import ./description { Description, Effect, Variable }
+import ./description { Action, Description, Effect, Variable }
 import ./history { Candidates, History }
 import ./messages { Command }
 import ./session { Call, Event, Exchange, Message, Position, Session }
@@ -90,6 +90,30 @@ spec fn holds_free_variable(breach: Breach) -> Bool {
   }
 }
 
+// Whether the message has a bearing on the variable with this name.
+spec fn concerns(device: Description, message: Message, name: Str) -> Bool {
+  match message.content {
+    :request(exchange) =>
+      device.actions.get(exchange.request.name) is some(action) and changes(action, name)
+    :reply(exchange) =>
+      device.actions.get(exchange.request.name) is some(action) and reports(action, name)
+    :event(event) => announces(device, event, name)
+    :quiet => true
+  }
+}
+
+spec fn changes(action: Action, name: Str) -> Bool {
+  any effect in action.effects { effect.variable.name == name }
+}
+
+spec fn reports(action: Action, name: Str) -> Bool {
+  any output in action.outputs { output.variable.name == name }
+}
+
+spec fn announces(device: Description, event: Event, name: Str) -> Bool {
+  any field in event.fields { device.variables.get(field.name)?.name == name }
+}
+
 // How many of the session's messages come before its contradiction, if it has one.
 pub spec fn passed_count(recorded: Session, verdict: Contradiction?) -> Int {
   verdict?.at else recorded.messages.size
@@ -101,6 +125,15 @@ pub fn first_contradiction(device: Description, recorded: Session) -> Contradict
       and not is_proper_refusal(device, recorded.messages[found.at])
       and not holds_free_variable(found.breach)
       and is_grounded(device, recorded.messages[found.at], found.breach)
+  }
+
+  // Each supporting message is about the variable in question, and none comes later.
+  claim if result is some(found) {
+    every at in found.evidence {
+      at <= found.at
+        and mismatch_of(found.breach) is some(mismatch)
+        and concerns(device, recorded.messages[at], mismatch.variable.name)
+    }
   }
 
   // Nothing that breaks the description is passed over.
@@ -123,6 +156,14 @@ pub fn first_contradiction(device: Description, recorded: Session) -> Contradict
     invariant replay(device, recorded.messages, at) is some(progress)
       and identical(progress.state, state)
     invariant every count in 0..=at { ends_with(device, recorded.messages, count, none) }
+    invariant every name: Text {
+      every cited: Position {
+        if state.cites(name, cited) {
+          cited < at and concerns(device, recorded.messages[cited], name)
+        }
+      }
+    }
+
     invariant every passed in recorded.messages[..at] { not breaks_description(device, passed) }
 
     if state.check(device, message, at) is some(breach) {
@@ -139,6 +180,11 @@ pub fn first_contradiction(device: Description, recorded: Session) -> Contradict
 
 fn State.check(edit self, device: Description, message: Message, at: Position) -> Breach? {
   claim if is_proper_refusal(device, message) { result is none }
+  claim @supports(result)
+  claim every name: Text {
+    @cites_only(old self, name, at, concerns(device, message, name))
+  }
+
   claim if result is some(breach) {
     not holds_free_variable(breach) and is_grounded(device, message, breach)
   }
@@ -166,9 +212,22 @@ fn State.check(edit self, device: Description, message: Message, at: Position) -
 
 // A command counts from its request on, since the device may act on it well before it replies.
 fn State.apply(edit self, device: Description, exchange: Exchange, at: Position) {
+  claim every name: Text {
+    @cites_only(
+      old self,
+      name,
+      at,
+      device.actions.get(exchange.request.name) is some(action) and changes(action, name),
+    )
+  }
+
   if exchange.answer is :refused(_) { return }
   :valid(command) = messages.judge_request(device, exchange.request) else return
   for effect in command.action.effects {
+    invariant every name: Text {
+      @cites_only(old self, name, at, changes(command.action, name))
+    }
+
     if not is_tracked(effect.variable) { continue }
     value = new_value(effect, command)
     edit history = @history_of(effect.variable)
@@ -201,6 +260,11 @@ fn State.check_reply(edit self, device: Description, exchange: Exchange, at: Pos
 }
 
 fn State.check_outputs(edit self, command: Command, response: Call, at: Position) -> Breach? {
+  claim @supports(result)
+  claim every name: Text {
+    @cites_only(old self, name, at, reports(command.action, name))
+  }
+
   claim if messages.is_valid_response(command.action, response) {
     result is none
       or result is some(:wrong_value(mismatch)) and not mismatch.variable.changes_on_its_own
@@ -213,6 +277,10 @@ fn State.check_outputs(edit self, command: Command, response: Call, at: Position
   }
 
   for output in outputs {
+    invariant every name: Text {
+      @cites_only(old self, name, at, reports(command.action, name))
+    }
+
     variable = output.argument.variable
     if not output.argument.carries_state or not is_tracked(variable) { continue }
     edit history = @history_of(variable)
@@ -225,6 +293,11 @@ fn State.check_outputs(edit self, command: Command, response: Call, at: Position
 }
 
 fn State.check_event(edit self, device: Description, event: Event, at: Position) -> Breach? {
+  claim @supports(result)
+  claim every name: Text {
+    @cites_only(old self, name, at, announces(device, event, name))
+  }
+
   claim if messages.is_valid_event(device, event) {
     result is none
       or result is some(:wrong_value(mismatch)) and not mismatch.variable.changes_on_its_own
@@ -234,6 +307,10 @@ fn State.check_event(edit self, device: Description, event: Event, at: Position)
 
   readings = messages.read_event(device, event) catch e { return :invalid_event(e.reason) }
   for reading in readings {
+    invariant every name: Text {
+      @cites_only(old self, name, at, announces(device, event, name))
+    }
+
     if not is_tracked(reading.variable) { continue }
     edit history = @history_of(reading.variable)
     if not history.announce(reading.value, at) {
@@ -246,11 +323,15 @@ fn State.check_event(edit self, device: Description, event: Event, at: Position)
 }
 
 fn State.check_quiet(edit self, device: Description, at: Position) -> Breach? {
+  claim @supports(result)
+  claim every name: Text { @cites_only(old self, name, at, true) }
   claim if result is some(breach) {
     breach is :missing_event(mismatch) and not mismatch.variable.changes_on_its_own
   }
 
   for _, variable in device.variables {
+    invariant every name: Text { @cites_only(old self, name, at, true) }
+
     if not variable.sends_events or not is_tracked(variable) { continue }
     edit history = @history_of(variable)
     if not history.settle(at) {
@@ -291,17 +372,31 @@ fn State.history_of(edit self, variable: Variable) -> edit History {
   @histories.get_or_insert_by(variable.name, () => History.new())
 }
 
+fn mismatch_of(breach: Breach) -> read Mismatch? {
+  match breach {
+    :wrong_value(mismatch) | :missing_event(mismatch) => mismatch
+    :accepted_invalid(_) | :refused_valid(_) | :invalid_reply(_) | :invalid_event(_) => none
+  }
+}
+
 // Returns the messages that the expected values come from. It adds the refused commands since then
 // that would have changed the variable, as the device may have carried one out all the same.
 fn evidence(device: Description, earlier: [Message], breach: Breach) -> List<Position> {
-  mismatch = match breach {
-    :wrong_value(mismatch) | :missing_event(mismatch) => mismatch
-    :accepted_invalid(_) | :refused_valid(_) | :invalid_reply(_) | :invalid_event(_) => return []
+  claim every at in result {
+    mismatch_of(breach) is some(mismatch)
+      and (mismatch.cites(at)
+        or at < earlier.size and concerns(device, earlier[at], mismatch.variable.name))
   }
 
+  mismatch = mismatch_of(breach) else return []
   since = mismatch.expected.grounds.max() else 0
   var positions = mismatch.expected.grounds + mismatch.reported.grounds
   for at, message in earlier {
+    invariant every shown in positions {
+      mismatch.cites(shown)
+        or shown < at and concerns(device, earlier[shown], mismatch.variable.name)
+    }
+
     if at >= since and is_refused_change(device, message, mismatch.variable) { positions.push(at) }
   }
 

@@ -34,7 +34,13 @@ fn Entry.values(self) -> List<Value> {
   }
 }
 
+spec fn Entry.cites(self, at: Position) -> Bool {
+  @cause == at or @seen_at == at or @settled_at == at or @narrowed_by.has(at)
+}
+
 fn Entry.grounds(self) -> List<Position> {
+  claim every at in result { @cites(at) }
+
   [@cause, @seen_at, @settled_at].filter_map(position => position) + @narrowed_by
 }
 
@@ -79,14 +85,29 @@ pub spec fn History.may_have_announced(self, value: Str) -> Bool {
   @entries[@announced].could_be(value)
 }
 
+// Whether the history keeps this message as evidence.
+pub spec fn History.cites(self, at: Position) -> Bool {
+  @last_event == at or @last_quiet == at or any entry in @entries { entry.cites(at) }
+}
+
+// Whether the only message that's become evidence since `before` is the one at `latest`.
+pub spec fn History.cites_only(self, before: History, latest: Position) -> Bool {
+  every at: Position { not @cites(at) or at == latest or before.cites(at) }
+}
+
 // What the variable could currently be. Returns none if that's anything.
 pub fn History.candidates(self) -> Candidates? {
+  claim if result is some(found) {
+    every at in found.grounds { @cites(at) }
+  }
+
   claim every value: Text {
     @allows(value) == (result is none or result?.values.has(value) == true)
   }
 
   var found = Candidates {}
   for at in @current_from..@entries.size {
+    invariant every ground in found.grounds { @cites(ground) }
     invariant every value: Text {
       found.values.has(value) == any done in @current_from..at { @entries[done].could_be(value) }
     }
@@ -105,12 +126,18 @@ pub fn History.candidates(self) -> Candidates? {
 
 // The value that later events have to follow on from. Returns none if it could be anything.
 pub fn History.last_announced(self) -> Candidates? {
+  claim if result is some(found) {
+    every at in found.grounds { @cites(at) }
+  }
+
   entry = @entries[@announced]
   if entry.known is :nothing { return none }
   Candidates { values: Set.of(entry.values()), grounds: @announced_by() }
 }
 
 fn History.announced_by(self) -> List<Position> {
+  claim every at in result { @cites(at) }
+
   var grounds = if @last_event is some(event) { [event] } else { @entries[@announced].grounds() }
   if @last_quiet is some(quiet) { grounds.push(quiet) }
   grounds
@@ -118,6 +145,7 @@ fn History.announced_by(self) -> List<Position> {
 
 // A command was carried out. It has no value if it may have left any.
 pub fn History.set(edit self, take value: Value?, cause: Position) {
+  claim @cites_only(old self, cause)
   claim every other: Text { @allows(other) == (old value is none or old value == other) }
 
   @maybe_set(value, cause)
@@ -126,6 +154,7 @@ pub fn History.set(edit self, take value: Value?, cause: Position) {
 
 // A command may or may not have been carried out.
 pub fn History.maybe_set(edit self, take value: Value?, cause: Position) {
+  claim @cites_only(old self, cause)
   claim every other: Text {
     @allows(other) == ((old self).allows(other) or old value is none or old value == other)
   }
@@ -136,6 +165,7 @@ pub fn History.maybe_set(edit self, take value: Value?, cause: Position) {
 
 // The device says that this is the current value. Returns false if it can't be.
 pub fn History.observe(edit self, value: Str, at: Position) -> Bool {
+  claim @cites_only(old self, at)
   claim result == (old self).allows(value)
   claim if result {
     every other: Text { @allows(other) == (other == value) }
@@ -152,6 +182,8 @@ pub fn History.observe(edit self, value: Str, at: Position) -> Bool {
 
 // An event has this value. Returns false if the variable can't have had it since the last event.
 pub fn History.announce(edit self, value: Str, at: Position) -> Bool {
+  claim @cites_only(old self, at)
+
   // An event that tells the truth about the present is never blamed.
   claim if (old self).allows(value) { result }
   claim result == (old self).may_announce(value)
@@ -178,6 +210,7 @@ pub fn History.announce(edit self, value: Str, at: Position) -> Bool {
 // No event is on its way, so the value that was last announced has to be the current one. Returns
 // false if it can't be.
 pub fn History.settle(edit self, at: Position) -> Bool {
+  claim @cites_only(old self, at)
   claim every value: Text {
     if (old self).allows(value) and (old self).may_have_announced(value) {
       result and @allows(value)
@@ -215,6 +248,10 @@ pub fn History.settle(edit self, at: Position) -> Bool {
 
 // Keeps only the values that are among the candidates. Returns false if there are none.
 fn Entry.narrow(edit self, candidates: Candidates, quiet: Position) -> Bool {
+  claim every at: Position {
+    not @cites(at) or at == quiet or (old self).cites(at) or candidates.grounds.has(at)
+  }
+
   claim every value: Text {
     (result and @could_be(value)) == ((old self).could_be(value) and candidates.values.has(value))
   }

@@ -60,7 +60,7 @@ pub spec fn gives(fields: [Field], name: Str, variable: Variable, value: Str) ->
   any field in fields { field.name == name and spells(field, variable, value) }
 }
 
-spec fn spells(field: Field, variable: Variable, value: Str) -> Bool {
+pub spec fn spells(field: Field, variable: Variable, value: Str) -> Bool {
   field.text is some(text) and variable.domain.data_type.spelled(text) == value
 }
 
@@ -99,6 +99,13 @@ pub fn read_outputs(action: Action, response: Call) -> List<Binding> {
 
 pub fn read_event(device: Description, event: Event) -> List<Reading> {
   claim succeeds == is_valid_event(device, event)
+  claim if succeeds {
+    result.size == event.fields.size and every at, field in event.fields {
+      device.variables.get(field.name) is some(variable)
+        and identical(result[at].variable, variable)
+        and spells(field, variable, result[at].value)
+    }
+  }
 
   event.fields.map(field => {
     variable = device.variables.get(field.name)

@@ -76,3 +76,24 @@ proof fn replays_agree(device: Description, one: [Message], other: [Message], co
 
   if count > 0 { replays_agree(device, one, other, count - 1) }
 }
+
+spec fn State.cites(self, name: Str, at: Position) -> Bool {
+  @histories.get(name) is some(history) and history.cites(at)
+}
+
+// Whether the variable's evidence is as it was `before`, but for the `latest` message if `may_add`.
+spec fn State.cites_only(self, before: State, name: Str, latest: Position, may_add: Bool) -> Bool {
+  every at: Position {
+    not @cites(name, at) or before.cites(name, at) or may_add and at == latest
+  }
+}
+
+spec fn Mismatch.cites(self, at: Position) -> Bool {
+  @reported.grounds.has(at) or @expected.grounds.has(at)
+}
+
+// Whether the grounds of the breach, if it has any, are all from its variable's history.
+spec fn State.supports(self, breach: Breach?) -> Bool {
+  some(:wrong_value(mismatch) | :missing_event(mismatch)) = breach else return true
+  every at: Position { not mismatch.cites(at) or @cites(mismatch.variable.name, at) }
+}
