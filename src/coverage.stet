@@ -1,8 +1,9 @@
 // Keeps the list of what a description advertises and no session has shown yet.
-import ./description { Description, Variable }
-import ./messages
-import ./session { Call, Message }
-import ./values { Value }
+import ./checker
+import ./description { Argument, Description, Effect, Variable }
+import ./messages { Binding }
+import ./session { Call, Field, Message }
+import ./values { Domain, Value }
 
 pub type Promise =
   | action(name: Text)                   // it can be carried out
@@ -11,19 +12,120 @@ pub type Promise =
 
 pub type Coverage { is_exercised: Map<Promise, Bool> }
 
+// Whether the promise is on the list of those that were never exercised.
+pub spec fn Coverage.lists(self, promise: Promise) -> Bool { @is_exercised.get(promise) == false }
+
+spec fn advertises(device: Description, promise: Promise) -> Bool {
+  match promise {
+    :action(name) => device.actions.has(name)
+    :value(name, value) =>
+      device.variables.get(name) is some(variable) and is_notable(variable.domain, value)
+    :event(name) => device.variables.get(name) is some(variable) and variable.sends_events
+  }
+}
+
+// Every value of a list or a boolean is, and so are the ends of a range.
+spec fn is_notable(domain: Domain, value: Str) -> Bool {
+  if domain.choices is some(choices) { return choices.has(value) }
+  if domain.data_type is :boolean { return value is "0" | "1" }
+  range = domain.range else return false
+  (value == range.bounds.minimum.text() or value == range.bounds.maximum.text())
+    and domain.permits(value)
+}
+
+pub spec fn any_shows(device: Description, passed: [Message], promise: Promise) -> Bool {
+  any message in passed { shows(device, message, promise) }
+}
+
+spec fn shows(device: Description, message: Message, promise: Promise) -> Bool {
+  match message.content {
+    :reply(exchange) => exchange.answer is :accepted(response)
+      and success_shows(device, exchange.request, response, promise)
+    :event(event) => any field in event.fields { announces(device, field, promise) }
+    :request(_) | :quiet => false
+  }
+}
+
+spec fn success_shows(
+  device: Description,
+  request: Call,
+  response: Call,
+  promise: Promise,
+) -> Bool {
+  action = device.actions.get(request.name) else return false
+  match promise {
+    :action(name) => name == action.name
+    :value(name, value) => carries(request, action.inputs, name, value)
+      or carries(response, action.outputs, name, value)
+      or any effect in action.effects {
+        effect.variable.name == name and effect.new_value is :constant(set) and set == value
+      }
+    :event(_) => false
+  }
+}
+
+// Whether one of the call's arguments is this value of the variable with this name.
+spec fn carries(call: Call, arguments: [Argument], name: Str, value: Str) -> Bool {
+  any argument in arguments {
+    argument.variable.name == name
+      and messages.gives(call.fields, argument.name, argument.variable, value)
+  }
+}
+
+spec fn announces(device: Description, field: Field, promise: Promise) -> Bool {
+  variable = device.variables.get(field.name) else return false
+  match promise {
+    :action(_) => false
+    :value(name, value) => name == variable.name and messages.spells(field, variable, value)
+    :event(name) => name == variable.name
+  }
+}
+
 pub fn Coverage.new(device: Description) -> Coverage {
+  claim every promise: Promise { result.lists(promise) == advertises(device, promise) }
+
   var is_exercised = Map<Promise, Bool>()
-  for name, _ in device.actions { is_exercised[:action(name)] = false }
+  for name, _ in device.actions {
+    invariant every promise: Promise {
+      is_exercised.get(promise)
+        == if promise is :action(done) and device.actions.has(done) and not _rest.has(done) {
+          false
+        } else {
+          none
+        }
+    }
+
+    is_exercised[:action(name)] = false
+  }
+
   for name, variable in device.variables {
-    for value in notable_values(variable) { is_exercised[:value(name, value)] = false }
+    invariant every promise: Promise {
+      (is_exercised.get(promise) == false)
+        == (advertises(device, promise)
+          and not (promise is :value(later, _) | :event(later) and _rest.has(later)))
+    }
+
+    spec before = is_exercised
+    notable = notable_values(variable)
+    for at, value in notable {
+      invariant every promise: Promise {
+        (is_exercised.get(promise) == false)
+          == (before.get(promise) == false
+            or promise is :value(owner, done) and owner == name and notable[..at].has(done))
+      }
+
+      is_exercised[:value(name, value)] = false
+    }
+
     if variable.sends_events { is_exercised[:event(name)] = false }
   }
 
   Coverage { is_exercised }
 }
 
-// Every value of a list or a boolean, and the ends of a range.
 fn notable_values(variable: Variable) -> List<Value> {
+  claim every value: Text { result.has(value) == is_notable(variable.domain, value) }
+
   domain = variable.domain
   if domain.choices is some(choices) { return choices.keys() }
   if domain.data_type is :boolean { return ["0", "1"] }
@@ -39,14 +141,30 @@ pub fn Coverage.promise_count(self) -> Size { @is_exercised.size }
 
 // They're in the description's order.
 pub fn Coverage.unexercised(self) -> List<Promise> {
+  claim every promise: Promise { result.has(promise) == @lists(promise) }
+
   @is_exercised.filter_map((promise, is_exercised) => if is_exercised { none } else { promise })
 }
 
-// The messages have to be ones that the checker passed.
 pub fn Coverage.record(edit self, device: Description, passed: [Message]) {
-  for message in passed {
+  proved require every message in passed { not checker.breaks_description(device, message) }
+  claim every promise: Promise {
+    @lists(promise) == ((old self).lists(promise) and not any_shows(device, passed, promise))
+  }
+
+  for at, message in passed {
+    invariant every promise: Promise {
+      @lists(promise)
+        == ((old self).lists(promise) and not any_shows(device, passed[..at], promise))
+    }
+
     promises = shown_by(device, message) catch _ { panic("a message that passed is valid") }
-    for promise in promises {
+    spec before = self
+    for done, promise in promises {
+      invariant every other: Promise {
+        @lists(other) == (before.lists(other) and not promises[..done].has(other))
+      }
+
       if edit @is_exercised.get(promise) is some(is_exercised) { is_exercised = true }
     }
   }
@@ -54,6 +172,11 @@ pub fn Coverage.record(edit self, device: Description, passed: [Message]) {
 
 // A request shows nothing until the device accepts it.
 fn shown_by(device: Description, message: Message) -> List<Promise> {
+  claim if not checker.breaks_description(device, message) { succeeds }
+  claim if succeeds {
+    every promise: Promise { result.has(promise) == shows(device, message, promise) }
+  }
+
   match message.content {
     :reply(exchange) => {
       :accepted(response) = exchange.answer else return []
@@ -68,16 +191,28 @@ fn shown_by(device: Description, message: Message) -> List<Promise> {
 }
 
 fn shown_by_success(device: Description, request: Call, response: Call) -> List<Promise> {
+  claim if succeeds {
+    every promise: Promise {
+      result.has(promise) == success_shows(device, request, response, promise)
+    }
+  }
+
   :valid(command) =
     messages.judge_request(device, request) else panic("an accepted request that passed is valid")
-  var promises: List<Promise> = [:action(command.action.name)]
-  for binding in command.inputs + messages.read_outputs(command.action, response) {
-    promises.push(:value(binding.argument.variable.name, binding.value))
-  }
+  outputs = messages.read_outputs(command.action, response)
+  [Promise.action(command.action.name)]
+    + values_in(command.inputs)
+    + values_in(outputs)
+    + constants_in(command.action.effects)
+}
 
-  for effect in command.action.effects {
-    if effect.new_value is :constant(value) { promises.push(:value(effect.variable.name, value)) }
-  }
+fn values_in(bindings: [Binding]) -> List<Promise> {
+  bindings.map(binding => Promise.value(binding.argument.variable.name, binding.value))
+}
 
-  promises
+fn constants_in(effects: [Effect]) -> List<Promise> {
+  effects.filter_map(effect => {
+    :constant(value) = effect.new_value else return none
+    Promise.value(effect.variable.name, value)
+  })
 }

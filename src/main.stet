@@ -7,8 +7,8 @@ must only panic explicitly
 import cli
 import io
 import system
-import ./checker
-import ./coverage { Coverage }
+import ./checker { Contradiction }
+import ./coverage { Coverage, Promise }
 import ./description { Description }
 import ./report
 import ./session { Session }
@@ -75,18 +75,38 @@ fn choose_device(names: [Text], recorded: Session, file: Str) -> Text {
   only
 }
 
+// Also takes what the session exercised off the device's list.
+fn Device.check(edit self, recorded: Session) -> Contradiction? {
+  claim identical(result, checker.first_contradiction(@description, recorded))
+  claim every promise: Promise {
+    @coverage.lists(promise)
+      == ((old @coverage).lists(promise)
+        and not coverage.any_shows(
+          @description,
+          recorded.messages[..checker.passed_count(recorded, result)],
+          promise,
+        ))
+  }
+
+  found = checker.first_contradiction(@description, recorded)
+  @coverage.record(@description, recorded.messages[..found?.at else recorded.messages.size])
+  found
+}
+
 // Returns the session's part of the report.
 fn check_session(file: cli.File, edit devices: Map<Text, Device>, edit tally: Tally) -> Text {
+  // A file that can't be used is neither a pass nor the device's fault, and exercises nothing.
+  claim if fails { tally == old tally and identical(devices, old devices) }
+  claim before report.passed(_, _) { Device.check returned none }
+
   recorded = load(file, root => Session.read(root))
   edit device = devices.get(choose_device(devices.keys(), recorded, file.text()))
     else panic("the device was chosen from these")
-  if checker.first_contradiction(device.description, recorded) is some(found) {
-    device.coverage.record(device.description, recorded.messages[..found.at])
+  if device.check(recorded) is some(found) {
     tally.contradicted += 1
     return report.contradicted(file.text(), recorded, found)
   }
 
-  device.coverage.record(device.description, recorded.messages)
   tally.passed += 1
   report.passed(file.text(), recorded)
 }
