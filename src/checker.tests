@@ -52,6 +52,14 @@ test "a request that's only arguably valid may be accepted or refused" {
   expect verdict(device, [request("Set", "A=1 B=1"), refusal(402)]) is not none
 }
 
+test "a space is a character, though the white space around a value is dropped" {
+  device = describe(variable("C", "char"), action("Set", argument("C", "in", "C")))
+  sent = "<request><Set><C> </C></Set></request>"
+  expect verdict(device, [sent, each(reply("Set"), refusal(600))]) is none
+  expect verdict(device, [sent, reply("Set"), "<event><C> </C></event>", quiet]) is none
+  expect verdict(device, [request("Set", "C="), reply("Set")]) is some((1, :accepted_invalid(_)))
+}
+
 test "a reply has to have the advertised outputs" {
   (answer, reason) = each(
     (reply("GetTarget", "CurrentTarget=20"), "GetTargetResponse doesn't answer GetTemperature"),

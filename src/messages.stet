@@ -52,7 +52,7 @@ spec fn is_given_once(argument: Argument, fields: [Field]) -> Bool {
 }
 
 spec fn is_permitted(field: Field, variable: Variable) -> Bool {
-  field.text is some(text) and variable.domain.permits(text)
+  written(field, variable) is some(text) and variable.domain.permits(text)
 }
 
 // Whether a field with this name holds this value of the variable.
@@ -61,7 +61,7 @@ pub spec fn gives(fields: [Field], name: Str, variable: Variable, value: Str) ->
 }
 
 pub spec fn spells(field: Field, variable: Variable, value: Str) -> Bool {
-  field.text is some(text) and variable.domain.data_type.spelled(text) == value
+  written(field, variable) is some(text) and variable.domain.data_type.spelled(text) == value
 }
 
 // Whether the bindings are the arguments, each with the value that the fields give it.
@@ -154,9 +154,20 @@ fn read_field(field: Field, variable: Variable) -> Allowed {
   claim succeeds == is_permitted(field, variable)
   claim if succeeds { spells(field, variable, result.value) }
 
-  text = field.text else fail Invalid { reason: "{field.name} holds elements in place of a value" }
+  text = written(field, variable)
+    else fail Invalid { reason: "{field.name} holds elements in place of a value" }
   match variable.domain.judge(text) {
     :allowed(allowed) => allowed
     :forbidden(reason) => fail Invalid { reason: "{field.name}={values.shown(text)} {reason}" }
   }
+}
+
+// A field's text has lost the white space at its ends, which is all of a `char` that's a space.
+fn written(field: Field, variable: Variable) -> Str? {
+  claim result == field.text
+    or variable.domain.data_type is :character and field.text == "" and result == " "
+
+  text = try field.text
+  is_space = text.is_empty() and field.is_padded and variable.domain.data_type is :character
+  if is_space { " " } else { text }
 }
