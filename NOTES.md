@@ -56,4 +56,5 @@ SPEC.md gives no file formats, so each of these is a decision that the owner may
 - A session whose requests overlap, or that has an unknown kind of message, is unreadable. So is a
   file that's nested over 100 deep, uses entities of its own, or isn't in UTF-8, US-ASCII,
   ISO-8859-1 or Windows-1252.
-- A description that can't be read stops the run before any session is checked.
+- A description that can't be read stops the run before any session is checked. Its unknown elements
+  are passed over, except directly in an `<effectList>`, where they make it unreadable.

@@ -141,7 +141,7 @@ fn read_action(element: Element, variables: Map<Text, Frozen<Variable>>) -> Acti
   }
 
   var effects = List<Effect>()
-  for item in items(element, "effectList", "effect") {
+  for item in effect_items(element) {
     effect = read_effect(item, variables)
     if affects(effects, effect.variable) {
       fail item.unreadable("{effect.variable.name} has two effects")
@@ -165,6 +165,17 @@ fn read_action(element: Element, variables: Map<Text, Frozen<Variable>>) -> Acti
   }
 
   Action { name: read_name(element), inputs, outputs, effects }
+}
+
+// This list is ours and not UPnP's. Passing over a mistake in it would get the device blamed for
+// the change that it was meant to declare.
+fn effect_items(action: Element) -> List<Element> {
+  list = action.optional_child("effectList") else return []
+  if not list.text.is_empty() or list.children.any(child => child.name != "effect") {
+    fail list.unreadable("<effectList> can only hold <effect>s")
+  }
+
+  list.children
 }
 
 // A plain query or setter is taken to do just what its arguments say. An action such as Stop or

@@ -83,6 +83,12 @@ test "an action that makes no sense is refused" {
   expect problem(v, action("A", "", too_large)) == "\"256\" isn't a valid ui1"
 }
 
+test "a mistake in an effect list isn't taken to mean that nothing changes" {
+  inside = each("<variable>V</variable>", "<efect><variable>V</variable></efect>", "V")
+  expect problem(variable("V", "ui1"), action("A", "", "<effectList>{inside}</effectList>"))
+    == "<effectList> can only hold <effect>s"
+}
+
 test "another kind of document is refused" {
   expect Description.read(Xml.parse("<session/>")) fails Unreadable {
     line: 1,
