@@ -392,11 +392,6 @@ fn evidence(device: Description, earlier: [Message], breach: Breach) -> List<Pos
   since = mismatch.expected.grounds.max() else 0
   var positions = mismatch.expected.grounds + mismatch.reported.grounds
   for at, message in earlier {
-    invariant every shown in positions {
-      mismatch.cites(shown)
-        or shown < at and concerns(device, earlier[shown], mismatch.variable.name)
-    }
-
     if at >= since and is_refused_change(device, message, mismatch.variable) { positions.push(at) }
   }
 

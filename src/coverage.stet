@@ -57,9 +57,7 @@ spec fn success_shows(
     :action(name) => name == action.name
     :value(name, value) => carries(request, action.inputs, name, value)
       or carries(response, action.outputs, name, value)
-      or any effect in action.effects {
-        effect.variable.name == name and effect.new_value is :constant(set) and set == value
-      }
+      or sets(action.effects, name, value)
     :event(_) => false
   }
 }
@@ -69,6 +67,12 @@ spec fn carries(call: Call, arguments: [Argument], name: Str, value: Str) -> Boo
   any argument in arguments {
     argument.variable.name == name
       and messages.gives(call.fields, argument.name, argument.variable, value)
+  }
+}
+
+spec fn sets(effects: [Effect], name: Str, value: Str) -> Bool {
+  any effect in effects {
+    effect.variable.name == name and effect.new_value is :constant(set) and set == value
   }
 }
 
@@ -200,19 +204,52 @@ fn shown_by_success(device: Description, request: Call, response: Call) -> List<
   :valid(command) =
     messages.judge_request(device, request) else panic("an accepted request that passed is valid")
   outputs = messages.read_outputs(command.action, response)
-  [Promise.action(command.action.name)]
-    + values_in(command.inputs)
-    + values_in(outputs)
-    + constants_in(command.action.effects)
+
+  // A field's name is given once, so no other value of it could have been carried.
+  proof values_are_carried(command.inputs, command.action.inputs, request)
+  proof values_are_carried(outputs, command.action.outputs, response)
+  var promises: List<Promise> = [:action(command.action.name)]
+  add_values(edit promises, command.inputs)
+  add_values(edit promises, outputs)
+  add_constants(edit promises, command.action.effects)
+  promises
 }
 
-fn values_in(bindings: [Binding]) -> List<Promise> {
-  bindings.map(binding => Promise.value(binding.argument.variable.name, binding.value))
+proof fn values_are_carried(bindings: [Binding], arguments: [Argument], call: Call) {
+  require messages.fits(arguments, call.fields), messages.binds(bindings, arguments, call.fields)
+  claim every name: Text {
+    every value: Text {
+      carries(call, arguments, name, value) == is_bound(bindings, name, value)
+    }
+  }
 }
 
-fn constants_in(effects: [Effect]) -> List<Promise> {
-  effects.filter_map(effect => {
-    :constant(value) = effect.new_value else return none
-    Promise.value(effect.variable.name, value)
-  })
+spec fn is_bound(bindings: [Binding], name: Str, value: Str) -> Bool {
+  any binding in bindings {
+    binding.argument.variable.name == name and binding.value == value
+  }
+}
+
+fn add_values(edit promises: List<Promise>, bindings: [Binding]) {
+  claim every promise: Promise {
+    promises.has(promise)
+      == ((old promises).has(promise)
+        or promise is :value(name, value) and is_bound(bindings, name, value))
+  }
+
+  for binding in bindings {
+    promises.push(:value(binding.argument.variable.name, binding.value))
+  }
+}
+
+fn add_constants(edit promises: List<Promise>, effects: [Effect]) {
+  claim every promise: Promise {
+    promises.has(promise)
+      == ((old promises).has(promise)
+        or promise is :value(name, value) and sets(effects, name, value))
+  }
+
+  for effect in effects {
+    if effect.new_value is :constant(value) { promises.push(:value(effect.variable.name, value)) }
+  }
 }

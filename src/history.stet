@@ -108,9 +108,6 @@ pub fn History.candidates(self) -> Candidates? {
   var found = Candidates {}
   for at in @current_from..@entries.size {
     invariant every ground in found.grounds { @cites(ground) }
-    invariant every value: Text {
-      found.values.has(value) == any done in @current_from..at { @entries[done].could_be(value) }
-    }
 
     entry = @entries[at]
     if entry.known is :nothing { return none }

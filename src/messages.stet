@@ -34,7 +34,7 @@ pub spec fn is_valid_event(device: Description, event: Event) -> Bool {
 }
 
 // Whether there's one field for each argument, with a value that it permits, and no other field.
-spec fn fits(arguments: [Argument], fields: [Field]) -> Bool {
+pub spec fn fits(arguments: [Argument], fields: [Field]) -> Bool {
   every field in fields { is_advertised(field, arguments) }
     and every argument in arguments { is_given_once(argument, fields) }
 }
@@ -134,7 +134,6 @@ fn bind(arguments: [Argument], fields: [Field]) -> (List<Binding>, Bool) {
   var bindings = List<Binding>(), is_plain = true
   for expected_at, argument in arguments {
     invariant every done in arguments[..expected_at] { is_given_once(done, fields) }
-    invariant binds(bindings, arguments[..expected_at], fields)
 
     at = fields.find_where(field => field.name == argument.name)
       else fail Invalid { reason: "{argument.name} is missing" }
@@ -165,7 +164,10 @@ fn read_field(field: Field, variable: Variable) -> Allowed {
 // A field's text has lost the white space at its ends, which is all of a `char` that's a space.
 fn written(field: Field, variable: Variable) -> Str? {
   claim result == field.text
-    or variable.domain.data_type is :character and field.text == "" and result == " "
+    or variable.domain.data_type is :character
+      and field.is_padded
+      and field.text == ""
+      and result == " "
 
   text = try field.text
   is_space = text.is_empty() and field.is_padded and variable.domain.data_type is :character
