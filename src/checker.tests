@@ -159,6 +159,19 @@ test "what changes on its own, isn't state or can't be compared is never held to
   expect verdict(device, lines) is none
 }
 
+test "a variable that isn't followed doesn't hide the one after it" {
+  device = describe(
+    variable("Free", "ui1", "", "changesOnItsOwn='yes'") + variable("V", "ui1"),
+    action("Set", argument("Free", "in", "Free") + argument("V", "in", "V"))
+      + action("Get", argument("Free", "out", "Free") + argument("V", "out", "V")),
+  )
+  changed = [event("V=1"), request("Set", "Free=2 V=2"), reply("Set")]
+  expect verdict(device, changed + [request("Get"), reply("Get", "Free=3 V=1")])
+    is some((4, :wrong_value(_)))
+  expect verdict(device, changed + [event("Free=3 V=3")]) is some((3, :wrong_value(_)))
+  expect verdict(device, changed + [quiet]) is some((3, :missing_event(_)))
+}
+
 test "two outputs that share a variable aren't readings of it" {
   device = describe(
     variable("V", "ui1"),
@@ -260,4 +273,25 @@ test "each quiet spell before any event narrows that value down" {
   expect possible_after(unsure + sets(40) + [set(20), set(30), quiet]) == [20, 30]
   expect announceable_after(unsure + sets(40)) == [10, 20, 30, 40]
   expect verdict(shutter(), unsure + sets(40) + [quiet]) is some((7, :missing_event(_)))
+}
+
+// The requests, readings and so on that support the session's contradiction.
+fn evidence_in(lines: [Text]) -> List<Position> {
+  found = first_contradiction(shutter(), session_of(lines)) else panic("it has a contradiction")
+  Set.of(found.evidence).keys().sorted()
+}
+
+test "a refused command is evidence only if nothing has shown the value since" {
+  refused = [set(30), refusal(501)]
+  expect evidence_in(sets(10) + refused + reads(10) + refused + reads(30)) == [0, 5, 6]
+}
+
+test "a quiet spell is evidence only while it rules something out" {
+  expect evidence_in(announces(10) + [set(20), quiet] + reads(20)) == [0, 2]
+  expect evidence_in(sets(10) + [quiet] + sets(20) + announces(20) + announces(10)) == [3, 5]
+
+  // Each spell that narrowed the value down is kept, with the commands that it went by.
+  unsure = sets(10) + [set(20), set(30), quiet]
+  narrowed = unsure + sets(20) + [set(30), quiet]
+  expect evidence_in(narrowed + [set(40), quiet] + reads(10)) == [0, 2, 3, 4, 5, 7, 8, 10]
 }

@@ -11,12 +11,13 @@ pub table Level | percent: Int {
   high          | 100
 }
 
-// The blind's variables.
+// The blind's variables. Those that a check passes over come first, so that it has to go on past
+// them.
 pub table Part | sends_events: Bool | changes_on_its_own: Bool {
+  wind         | true               | true
+  speed        | false              | false
   position     | true               | false
   tilt         | true               | false
-  speed        | false              | false
-  wind         | true               | true
 }
 
 pub data Reading { part: Part, level: Level }
@@ -24,7 +25,7 @@ pub data Reading { part: Part, level: Level }
 pub type Command =
   | set(Reading)
   | get(Part)
-  | move(position: Level, speed: Level)  // also shuts the slats, and returns the tilt and the wind
+  | move(position: Level, speed: Level)  // also shuts the slats, and returns the wind and the tilt
   | open                                 // the position and the tilt go to the top
   | nudge                                // may leave any position, and returns it
   | reset                                // may change anything
@@ -49,7 +50,7 @@ pub fn blind_xml() -> Text {
     actions.add(action("get_{part.name}", arguments("out", [part])))
   }
 
-  moves = arguments("in", [:position, :speed]) + arguments("out", [:tilt, :wind])
+  moves = arguments("in", [:position, :speed]) + arguments("out", [:wind, :tilt])
   actions.add(action("move", moves, effects([(:tilt, 0)])))
   actions.add(action("open", "", effects([(:position, 100), (:tilt, 100)])))
   actions.add(action("nudge", arguments("out", [:position]), effects([(:position, none)])))
@@ -85,7 +86,7 @@ pub fn Command.action_name(self) -> Text {
 pub fn Command.outputs(self) -> List<Part> {
   match self {
     :get(part) => [part]
-    :move(_, _) => [:tilt, :wind]
+    :move(_, _) => [:wind, :tilt]
     :nudge => [:position]
     :set(_) | :open | :reset | :off_step(_) => []
   }

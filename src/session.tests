@@ -52,6 +52,11 @@ test "a fault needn't have a code" {
   expect answers([request("A"), "<reply><Fault/></reply>"]) == [:refused(none)]
 }
 
+test "an error may be saved without its fault" {
+  error = "<reply><UPnPError><errorCode>601</errorCode></UPnPError></reply>"
+  expect answers([request("A"), error]) == [:refused("601")]
+}
+
 fn problem(messages: [Text]) -> Text {
   _ = session_of(messages) catch e { return "{e.line}: {e.reason}" }
   "none"
@@ -83,6 +88,10 @@ test "a session that was cut off anywhere is unreadable" {
 test "nothing that might be a message is passed over" {
   expect problem(["<replay/>"]) == "1: <replay> isn't a kind of message"
   expect problem(["<quiet>{event("A=1")}</quiet>"]) == "1: <quiet> has to be empty"
+  expect problem(["<quiet>5</quiet>"]) == "1: <quiet> has to be empty"
+  expect problem(["&lt;quiet/>"]) == "1: <session> can't hold text"
+  expect problem(["<event><propertyset>5</propertyset></event>"])
+    == "1: <propertyset> can't hold text"
   expect problem(["<request/>"]) == "1: <request> has to hold one element"
   expect problem(["<request><A/><B/></request>"]) == "1: <request> has to hold one element"
   expect problem(["<request><A>5</A></request>"]) == "1: <A> can't hold text"

@@ -21,6 +21,11 @@ test "each integer type ends where it should" {
   }
 }
 
+test "int is as wide as i8, and number and float are as precise as r8" {
+  expect DataType.named("int") == DataType.named("i8")
+  expect domain(each("r8", "number", "float")).judge("21.100000381") == plain("21.100000381")
+}
+
 test "text of the wrong type is forbidden" {
   expect domain("i4").judge(each("", "5.0", "1e2", "five", "5-", "--5")) is :forbidden(_)
   expect domain("r4").judge(each("", "20,5", "NaN", "inf", "1e39")) is :forbidden(_)
