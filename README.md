@@ -71,26 +71,57 @@ an `id`, which then has to match.
   unknown, or a value outside its type, range, step or list.
 - A valid request is refused as invalid, with error 401, 402, 600, 601 or 602.
 - A reply or an event doesn't fit the description.
-- A reply or an event gives a value that the variable can't have. After an unanswered command, it
-  may have the old value or the new one. Events may be late or skip values, but have to keep their
-  order.
+- A reply or an event gives a value that the variable can't have. After an unanswered command, each
+  variable may have its old value or its new one. Events may be late or skip values, but have to
+  keep their order.
 - At a `<quiet/>`, a variable that sends events differs from what it last announced.
 
 ## What's proved
-These hold for every description and session, once they've been read:
+These hold for every description and session once they've been read, whenever the check finishes.
+The numbers are those of the rules in NOTES.md.
 
-- A contradiction is never reported at a request that was found invalid and was refused, or at its
-  refusal. Checking a reply that accepts such a request always finds one.
-- Checking a refused request, or its refusal, leaves the expected state exactly as it was.
-- A wrong value or a missing event is never reported for a variable that changes on its own.
-- A variable's record of possible values accepts a reading just when it's one of them, and then has
-  only that one. A command that's carried out replaces them, and an unanswered one adds to them.
+- **What's valid.** A request is found valid just when its action is advertised, it has each input
+  once and nothing else, and each value is of its type, in its range, on a step and in its list. The
+  same goes for a reply's outputs, and for the values in an event, whose variables have to send
+  events. Ranges and steps are compared exactly. Turning text into a number and back, each type's
+  limits and the rounding of floats are only tested.
+- **Refusals (1).** A contradiction is never reported at an invalid request that was refused, or at
+  its refusal. A refusal is only ever blamed for calling a valid request invalid, with one of the
+  five codes. That it then is blamed, unless the request was oddly spelled, is only tested.
+- **Refused commands (2).** Checking one leaves the expected state as it was. Swapping a session's
+  refused commands for any others doesn't change whether, where or why it's contradicted, as long as
+  none of the refusals calls a valid request invalid.
+- **Variables that change on their own (3).** No wrong value or missing event is reported for one.
+- **Honest devices (4).** The record that's kept of one variable accepts all that an honest device
+  can do with it, whichever requests or replies are lost, and however late or sparse its events are.
+  Giving each record the right commands, readings and events from a session is only tested.
+- **The first contradiction (5).** Cutting a session short never brings out an earlier one, and
+  later messages don't move it. (A request is always judged together with its reply.) No accepted
+  invalid request, invalid reply or invalid event comes before it, or is in a session that passes.
+  A variable's record accepts a reading or an event just when it holds that value as possible. That
+  it holds nothing which the session rules out is only tested.
+- **Supporting messages.** Each one that the checker picks is a `<quiet/>`, or may change or reports
+  the variable in question, and none comes after the contradiction. That they're enough to show it
+  is only tested, as is adding the other half of each exchange to the report.
+- **Unexercised behavior (6).** The list starts as just what's advertised, and a session takes off
+  just what its messages showed before its contradiction.
+- **Unusable sessions (7).** One counts as neither a pass nor a contradiction, and exercises
+  nothing. Telling which files are unusable is only tested.
 
-The rest is only tested: reading the XML, pairing replies with requests, stopping at the first
-contradiction, deciding whether a request is valid, which variables a command changes, late and
-missing events, the choice of supporting messages, the list of unexercised behavior and the report.
-The verdicts on one variable are compared with a model that follows every run that an honest shutter
-could make. The XML is read by Go's encoding/xml, in a sandbox with no access to your files or the
+## What's only tested
+Besides the jobs named above, that's reading the XML, working out which variables an action changes,
+pairing replies with requests, the wording of the report and the exit code.
+
+src/model.tests follows every run that an honest blind could make. The blind has commands with
+several effects, a variable without events and one that changes on its own. On drawn sessions, the
+checker has to blame the very message that the model does, and the command has to give the model's
+unexercised behavior and exit code. The model also has to find each wrong value or missing event
+from the supporting messages alone. For one variable with three values, every sequence of up to
+seven steps is compared. The model shares the decisions in NOTES.md, and no real device's files have
+been tried.
+
+A few assumptions, such as that an effect's input exists, are checked at run time, and would stop
+the program. The XML is read by Go's encoding/xml, in a sandbox with no access to your files or the
 network.
 
 A session is held in memory. One of a million messages (52 MB) took about 5 seconds and 0.5 GB.
