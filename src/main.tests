@@ -119,6 +119,26 @@ test "a session that can't be used is nobody's pass, and doesn't stop the others
   })
 }
 
+test "a reply that may be a late one to an earlier request isn't blamed" with scenarios {
+  with_tool(() => {
+    (valid, invalid) = (request("SetTarget", "NewTarget=20"), request("SetTarget", "NewTarget=35"))
+    save_session(
+      "s.xml",
+      "",
+      each(
+        [invalid, valid, refusal(601)],
+        [valid, invalid, reply("SetTarget")],
+        [request("GetMode"), valid, reply("GetMode", "CurrentMode=Eco")],
+      ),
+    )
+    result = run_command("-d thermostat.xml s.xml")
+    expect result.exit_code == 2
+    expect result.stderr
+      == "promises: s.xml:4: can't tell whether this is a contradiction, since "
+        + "the reply on line 4 may be a late one to an earlier request\n"
+  })
+}
+
 test "nothing is checked without usable descriptions" with scenarios {
   with_tool(() => {
     save_session("s.xml", "", [])
