@@ -335,3 +335,38 @@ test "the verdicts, the unexercised behavior and the exit code are the model's" 
     expect result.stdout.contains("\n{title}\n{listed}\nSessions: ")
   })
 }
+
+// From the line at `start` on, each reply comes after the next request. It's lost if a quiet spell
+// or the end comes first.
+fn with_late_replies(lines: [Text], start: Size) -> List<Text> {
+  var seen = List<Text>(), on_its_way: Text? = none
+  for at, line in lines {
+    if at >= start and line.starts_with("<reply") {
+      on_its_way = line
+      continue
+    }
+
+    seen.push(line)
+    if line == quiet { on_its_way = none }
+    if line.starts_with("<request") and on_its_way.take() is some(late) { seen.push(late) }
+  }
+
+  seen
+}
+
+test "an honest device is never blamed, whenever its replies start to come late" (steps: Steps)
+    with scenarios {
+  with_tool(() => {
+    write_file("blind.xml", model.blind_xml())
+    lines = model.as_xml(model.honest(steps))
+    var files = ""
+    for start in 0..=lines.size {
+      save_session("{start}.xml", "", with_late_replies(lines, start))
+      files.add(" {start}.xml")
+    }
+
+    report = run_command("-d blind.xml{files}").stdout
+    expect report.contains(" passed, 0 contradicted, ")
+    expect report.contains("{lines.size}.xml: no contradiction")
+  })
+}
