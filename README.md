@@ -66,6 +66,10 @@ SOAP envelopes and UPnP's `<propertyset>` may be left in. A reply answers the la
 request is unanswered if another, a `<quiet/>` or the end comes first. Requests and replies may have
 an `id`, which then has to match.
 
+Without ids, a reply that follows an unanswered request may be a late one to that request. The device
+is then only blamed if the contradiction stands without such replies. Otherwise the session is left
+undecided, and counts as unreadable.
+
 ## What counts as a contradiction
 - An invalid request is accepted: an unknown action, an argument that's missing, repeated or
   unknown, or a value outside its type, range, step or list.
@@ -110,7 +114,8 @@ The numbers are those of the rules in NOTES.md.
 
 ## What's only tested
 Besides the jobs named above, that's reading the XML, working out which variables an action changes,
-pairing replies with requests, the wording of the report and the exit code.
+pairing replies with requests, telling which may be late, the wording of the report and the exit
+code.
 
 src/model.tests follows every run that an honest blind could make. The blind has commands with
 several effects, a variable without events and one that changes on its own. On drawn sessions, the

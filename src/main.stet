@@ -93,15 +93,33 @@ fn Device.check(edit self, recorded: Session) -> Contradiction? {
   found
 }
 
+// Fails if the session's contradiction might only come from taking a late reply for a prompt one.
+fn refuse_doubtful_blame(advertised: Description, recorded: Session, file: Str) {
+  if recorded.last_doubtful_reply(recorded.messages.size) is none { return }
+  found = checker.first_contradiction(advertised, recorded) else return
+  doubtful = recorded.last_doubtful_reply(found.at) else return
+  if checker.first_contradiction(advertised, recorded.without_doubtful_answers())?.at == found.at {
+    return
+  }
+
+  (blamed, reply) = (recorded.message_at(found.at), recorded.message_at(doubtful))
+  fail BadInput {
+    message: "{file}:{blamed.line}: can't tell whether this is a contradiction, since "
+      + "the reply on line {reply.line} may be a late one to an earlier request",
+  }
+}
+
 // Returns the session's part of the report.
 fn check_session(file: cli.File, edit devices: Map<Text, Device>, edit tally: Tally) -> Text {
   // A file that can't be used is neither a pass nor the device's fault, and exercises nothing.
   claim if fails { tally == old tally and identical(devices, old devices) }
   claim before report.passed(_, _) { Device.check returned none }
+  claim before report.contradicted(_, _, _) { refuse_doubtful_blame returned _ }
 
   recorded = load(file, root => Session.read(root))
   edit device = devices.get(choose_device(devices.keys(), recorded, file.text()))
     else panic("the device was chosen from these")
+  refuse_doubtful_blame(device.description, recorded, file.text())
   if device.check(recorded) is some(found) {
     tally.contradicted += 1
     return report.contradicted(file.text(), recorded, found)

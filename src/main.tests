@@ -1,7 +1,7 @@
 // These tests run the real main, and the real Go code, on a simulated machine.
 import server/scenarios { CommandResult, run_command, start_command, write_file }
 import ./model { Level, Part, Reading, Step, Steps }
-import ./samples { event, quiet, refusal, reply, request }
+import ./samples { event, quiet, refusal, reply, request, with_ids }
 
 fn with_tool(scene: fn()) {
   files: [(Str, [u8]); 2] = [
@@ -139,6 +139,16 @@ test "a reply that may be a late one to an earlier request isn't blamed" with sc
   })
 }
 
+test "a device is still blamed if ids settle the doubt, or if it doesn't matter" with scenarios {
+  with_tool(() => {
+    retried: List<Text> = [request("SetMode", "NewMode=Eco"), request("SetMode", "NewMode=Eco")]
+    expect report_on(with_ids(retried + [refusal(600)])).starts_with("s.xml:4: contradiction")
+
+    lines = [event("Target=18")] + retried + [reply("SetMode"), event("Target=19")]
+    expect report_on(lines).starts_with("s.xml:6: contradiction")
+  })
+}
+
 test "nothing is checked without usable descriptions" with scenarios {
   with_tool(() => {
     save_session("s.xml", "", [])
@@ -179,7 +189,7 @@ test "a wrong value is shown with the messages that rule it out, and no others" 
       request("GetTarget"),
       reply("GetTarget", "CurrentTarget=21.0"),
     ]
-    expect report_on(lines) == """
+    expect report_on(with_ids(lines)) == """
       s.xml:12: contradiction: Target is reported as 21, but should be 19 or 20
           line 4: request SetTarget(NewTarget=19)
           line 5: reply SetTargetResponse()
@@ -305,7 +315,12 @@ test "the verdicts, the unexercised behavior and the exit code are the model's" 
       file = "{number}.xml"
       files.add(" {file}")
       damage: List<Text> = if drawn.is_damaged { ["<noise/>"] } else { [] }
-      save_session(file, "", model.as_xml(steps) + damage)
+      lines = model.as_xml(steps) + damage
+
+      // The model knows that an unanswered request stayed so, which it takes ids to tell.
+      needs_ids = model.first_objection(steps) is not none
+        and steps.any(step => step is :command(_, :unanswered, _))
+      save_session(file, "", if needs_ids { with_ids(lines) } else { lines })
       if drawn.is_damaged {
         exit_code = 2
         continue

@@ -65,3 +65,16 @@ pub fn refusal(code: Int) -> Text {
 pub fn event(variables: Str) -> Text { "<event>{fields(variables)}</event>" }
 pub fn initial_event(variables: Str) -> Text { "<event seq='0'>{fields(variables)}</event>" }
 pub const quiet: Text = "<quiet/>"
+
+// Gives each request an id of its own, and each reply that of the latest request.
+pub fn with_ids(lines: [Text]) -> List<Text> {
+  var numbered = List<Text>(), id = 0
+  for line in lines {
+    if line.starts_with("<request>") { id += 1 }
+    numbered.push(
+      line.replace("<request>", "<request id='{id}'>").replace("<reply>", "<reply id='{id}'>")
+    )
+  }
+
+  numbered
+}

@@ -20,6 +20,7 @@ pub data Exchange {
   answer: Answer = :missing,
   request_at: Position,
   reply_at: Position? = none,
+  is_in_doubt: Bool = false,  // whether the reply could also be a late one to an earlier request
 }
 
 pub type Answer = accepted(Call) | refused(error_code: Text?) | missing
@@ -38,18 +39,20 @@ pub fn Session.read(root: Element) -> Session {
 
   refuse_text(root)
 
-  var messages = List<Message>()
+  // No request before `awaited_from` can still get a reply.
+  var messages = List<Message>(), awaited_from: Position = 0
   for at, element in root.children {
     content: Content = match element.name {
       "request" =>
         :request(Frozen.of(Exchange { request: read_call(payload(element)), request_at: at }))
-      "reply" => read_reply(edit messages, root.children[..at], element)
+      "reply" => read_reply(edit messages, edit awaited_from, root.children[..at], element)
       "event" => :event(read_event(element))
       "quiet" if element.children.is_empty() and element.text.is_empty() => :quiet
       "quiet" => fail element.unreadable("<quiet> has to be empty")
       else => fail element.unreadable("<{element.name}> isn't a kind of message")
     }
 
+    if content is :quiet { awaited_from = at }
     messages.push(Message { line: element.line, content })
   }
 
@@ -60,27 +63,84 @@ pub fn Session.message_at(self, at: Position) -> read Message {
   @messages.get(at) else panic("a position is one of its session's")
 }
 
+// Returns the latest reply that's in doubt, among those to the requests up to `at`.
+pub fn Session.last_doubtful_reply(self, at: Position) -> Position? {
+  for message in reverse @messages.first_items(at + 1) {
+    if message.content is :request(exchange) and exchange.is_in_doubt { return exchange.reply_at }
+  }
+
+  none
+}
+
+// The session as it is if each reply that's in doubt was lost, which assumes nothing about which
+// request it answered. The messages keep their positions.
+pub fn Session.without_doubtful_answers(self) -> Session {
+  messages = @messages.map(message => Message {
+    line: message.line,
+    content: match message.content {
+      :request(exchange) if exchange.is_in_doubt => :request(exchange.unanswered())
+      :reply(exchange) if exchange.is_in_doubt => :reply(exchange.unanswered())
+      else => message.content
+    },
+  })
+
+  Session { device: @device, messages }
+}
+
+fn Exchange.unanswered(self) -> Frozen<Exchange> {
+  Frozen.of(Exchange { ..self, answer: :missing })
+}
+
 // Also completes the request that the reply answers.
-fn read_reply(edit messages: List<Message>, earlier: [Element], reply: Element) -> Content {
+fn read_reply(
+  edit messages: List<Message>,
+  edit awaited_from: Position,
+  earlier: [Element],
+  reply: Element,
+) -> Content {
   require earlier.size == messages.size
 
   unexpected = reply.unreadable("no request is waiting for this reply")
   request_at =
     messages.find_last_where(message => message.content is not :event(_)) else fail unexpected
   :request(waiting) = messages[request_at].content else fail unexpected
-  if reply.attribute("id") is some(id) and earlier[request_at].attribute("id") != id {
+  if not id_fits(reply, earlier[request_at]) {
     fail reply.unreadable("this reply's id isn't that of the latest request")
   }
 
+  // Replies keep their order, so the earliest request that this one fits rules out the least.
+  answer = read_answer(payload(reply))
+  var earliest = request_at
+  for at in awaited_from..request_at {
+    :request(other) = messages[at].content else continue
+    if answer.fits(other.request) and id_fits(reply, earlier[at]) {
+      earliest = at
+      break
+    }
+  }
+
+  awaited_from = earliest + 1
   exchange = Frozen.of(Exchange {
     request: waiting.request,
-    answer: read_answer(payload(reply)),
+    answer,
     request_at,
     reply_at: messages.size,
+    is_in_doubt: earliest < request_at,
   })
 
   messages[request_at].content = :request(exchange)
   :reply(exchange)
+}
+
+fn id_fits(reply: Element, request: Element) -> Bool {
+  id = reply.attribute("id") else return true
+  request.attribute("id") == id
+}
+
+// A fault doesn't say which action it's about.
+fn Answer.fits(self, request: Call) -> Bool {
+  :accepted(response) = self else return true
+  response.name.strip_suffix("Response") == request.name
 }
 
 // Returns what a request or a reply says, which may be in a SOAP envelope.

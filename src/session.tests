@@ -75,6 +75,26 @@ test "a reply that can't be paired is refused" {
     == "3: this reply's id isn't that of the latest request"
 }
 
+fn doubts(messages: [Text]) -> List<Bool> {
+  session_of(messages).messages.filter_map(message => {
+    :reply(exchange) = message.content else return none
+    exchange.is_in_doubt
+  })
+}
+
+test "a reply is in doubt while it fits an earlier request that may still be waiting" {
+  (a, b) = (request("A"), request("B"))
+  expect doubts([a, reply("A"), a, refusal(501)]) == [false, false]
+  expect doubts([a, b, reply("B"), b, refusal(501)]) == [false, false]
+  expect doubts([a, quiet, a, reply("A")]) == [false]
+  expect doubts(samples.with_ids([a, a, reply("A")])) == [false]
+  expect doubts(["<request id='1'><A/></request>"] + samples.with_ids([a, reply("A")])) == [true]
+
+  // If one reply was late, the next may be too, until a name shows that the device has caught up.
+  expect doubts([a, event("V=1"), b, refusal(501), a, reply("B"), b, reply("B"), a, refusal(501)])
+    == [true, true, false, false]
+}
+
 fn read_document(document: Str) -> Session { Session.read(Xml.parse(document)) }
 
 test "a session that was cut off anywhere is unreadable" {
