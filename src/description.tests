@@ -55,6 +55,17 @@ fn range(minimum: Str, maximum: Str, step: Str) -> Text {
     + "</allowedValueRange>"
 }
 
+fn stepped(data_type: Str, minimum: Str, maximum: Str, step: Str) -> Domain {
+  device = describe(variable("V", data_type, range(minimum, maximum, step)))
+  device.variables.values()[0].domain
+}
+
+test "a sensor that counts in 128ths of a degree is on its steps" {
+  sensor = stepped("r4", each("-40", "-127.9921875"), "85", "0.0078125")
+  expect sensor.judge(each("20.0078125", "20.007812", "0")) is :allowed(_)
+  expect sensor.judge("20.004") is :forbidden(_)
+}
+
 test "a variable that makes no sense is refused" {
   expect problem(variable("V", "ui1") + variable("V", "ui2")) == "V is declared twice"
   expect problem(variable("", "ui1")) == "<name> is empty"
