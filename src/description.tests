@@ -1,3 +1,4 @@
+import decimal
 import ./samples { action, argument, describe, shutter, thermostat, variable }
 import ./xml { Unreadable, Xml }
 
@@ -64,6 +65,22 @@ test "a sensor that counts in 128ths of a degree is on its steps" {
   sensor = stepped("r4", each("-40", "-127.9921875"), "85", "0.0078125")
   expect sensor.judge(each("20.0078125", "20.007812", "0")) is :allowed(_)
   expect sensor.judge("20.004") is :forbidden(_)
+}
+
+test "every step of a float's range is allowed, and what it can tell from a step isn't" (
+  start: i32,
+  half_step: u16,
+  count: u16,
+) {
+  // The numbers count units of 10^-places.
+  (data_type, places, precision) = each(("r4", 7, 1 << 20), ("r4", 2, 1 << 20), ("r8", 7, 1 << 48))
+  half = Int(half_step) + 1
+  value = start + 2 * half * count
+  domain = stepped(data_type, decimal.text(start, places), "1e12", decimal.text(2 * half, places))
+  expect domain.judge(decimal.text(value, places)) is :allowed(_)
+  if half > (value.abs() + Int(start).abs()) / precision {
+    expect domain.judge(decimal.text(value + half, places)) is :forbidden(_)
+  }
 }
 
 test "a variable that makes no sense is refused" {
