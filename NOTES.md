@@ -48,9 +48,11 @@ SPEC.md gives no file formats, so each of these is a decision that the owner may
 - A request is judged by its name and arguments alone. Namespaces and SOAP headers are ignored.
 - A device may accept or refuse a request whose arguments are out of order or oddly spelled, such as
   `+5`, `05`, `2e1`, `True` or a value with white space around it.
-- Numbers are compared exactly, as decimals, once an r4 or r8 is rounded to its precision. `int` has
-  the range of i8. Strings are compared without the white space at either end, and case matters.
-  A `char` that's only white space is a space.
+- Numbers are compared exactly, as decimals, once an r4 or r8 is rounded to its precision. Such a
+  float is also on a step if a step rounds to it, and a device may then accept or refuse it. `int`
+  has the range of i8.
+- Strings are compared without the white space at either end, and case matters. A `char` that's only
+  white space is a space.
 - Dates, times, URIs, UUIDs and binary values aren't examined or tracked, and refusing one is never
   blamed.
 - The advertised behaviors are each action, each variable's events, each value of a list or a

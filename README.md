@@ -88,7 +88,7 @@ The numbers are those of the rules in NOTES.md.
   once and nothing else, and each value is of its type, in its range, on a step and in its list. The
   same goes for a reply's outputs, and for the values in an event, whose variables have to send
   events. Ranges and steps are compared exactly. Turning text into a number and back, each type's
-  limits and the rounding of floats are only tested.
+  limits, the rounding of floats and which floats are rounded steps are only tested.
 - **Refusals (1).** A contradiction is never reported at an invalid request that was refused, or at
   its refusal. A refusal is only ever blamed for calling a valid request invalid, with one of the
   five codes. That it then is blamed, unless the request was oddly spelled, is only tested.

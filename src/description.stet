@@ -1,7 +1,7 @@
 // Reads what a device advertises: a UPnP service description, with `changesOnItsOwn` and
 // <effectList> added. Elements that it doesn't know are passed over, as UPnP asks.
 import ./numbers { Number }
-import ./values { Bounds, DataType, Domain, Range, Value }
+import ./values { Bounds, DataType, Domain, Range, Steps, Value }
 import ./xml { Element }
 
 pub data Description { variables: Map<Text, Frozen<Variable>>, actions: Map<Text, Action> }
@@ -109,7 +109,11 @@ fn read_range(element: Element, domain: Domain) -> Range {
   written = element.optional_child("step") else return Range { bounds, step: none }
   step = read_number(written, domain)
   if step.sign() <= 0 { fail written.unreadable("the step has to be above 0") }
-  Range { bounds, step }
+  Range { bounds, step, unrounded: unrounded_steps(element.child("minimum"), written) }
+}
+
+fn unrounded_steps(minimum: Element, step: Element) -> Steps? {
+  Steps { start: try Number.read(minimum.text), size: try Number.read(step.text) }
 }
 
 fn read_number(element: Element, domain: Domain) -> Number {

@@ -65,6 +65,9 @@ test "a sensor that counts in 128ths of a degree is on its steps" {
   sensor = stepped("r4", each("-40", "-127.9921875"), "85", "0.0078125")
   expect sensor.judge(each("20.0078125", "20.007812", "0")) is :allowed(_)
   expect sensor.judge("20.004") is :forbidden(_)
+
+  // It's only on a step once it's rounded, so a device may refuse it.
+  expect sensor.judge("20.007812") is :allowed(allowed) and not allowed.is_plain
 }
 
 test "every step of a float's range is allowed, and what it can tell from a step isn't" (

@@ -52,6 +52,15 @@ pub fn Number.is_on_step(self, start: Number, step: Number) -> Bool {
   division.remainder.is_zero()
 }
 
+// Spells the last step from `start` that isn't above this number, and the one after it.
+pub fn Number.steps_around(self, start: Number, step: Number) -> List<Text> {
+  unit = min(@exponent, min(start.exponent, step.exponent))
+  (here, size) = (@in_units(unit), step.in_units(unit))
+  division = here.sub(start.in_units(unit)).div_rem_floor(size) else return [start.text()]
+  below = here.sub(division.remainder)
+  [below, below.add(size)].map(digits => "{digits}e{unit}")
+}
+
 // Counts the number in units of 10^`unit`.
 fn Number.in_units(self, unit: Exponent) -> Integer {
   require unit <= @exponent

@@ -17,7 +17,9 @@ pub type DataType =
   | string
   | opaque  // a date, a URI or binary data, whose spelling isn't examined
 
-pub data Range { bounds: Bounds, step: Number? }
+// A float's bounds and step are rounded like its values, so its steps are also kept as written.
+pub data Range { bounds: Bounds, step: Number?, unrounded: Steps? = none }
+pub data Steps { start: Number, size: Number }
 
 pub data Domain {
   type_name: Text,
@@ -122,7 +124,16 @@ spec fn Domain.spans(self, number: Number) -> Bool {
   (minimum, maximum) = (range.bounds.minimum.exact(), range.bounds.maximum.exact())
   if not (minimum <= number.exact() <= maximum) { return false }
   step = range.step else return true
-  numbers.is_multiple(number.exact() - minimum, step.exact())
+  numbers.is_multiple(number.exact() - minimum, step.exact()) or @is_rounded_step(number)
+}
+
+// Whether the number is what a float makes of a step, as an r4 makes 20.007812 of 20.0078125.
+fn Domain.is_rounded_step(self, number: Number) -> Bool {
+  claim if result { @data_type is :single_float | :double_float }
+
+  if @data_type is not :single_float | :double_float { return false }
+  steps = @range?.unrounded else return false
+  number.steps_around(steps.start, steps.size).any(step => @data_type.number(step) == number)
 }
 
 pub fn Domain.judge(self, text: Str) -> Judgment {
@@ -132,11 +143,16 @@ pub fn Domain.judge(self, text: Str) -> Judgment {
   allowed = match @data_type {
     :integer(_) | :single_float | :double_float | :fixed_point => {
       number = @data_type.number(text) else return @wrong_type()
-      if @range is some(range) and range.objection(number) is some(reason) {
-        return :forbidden(reason)
+      var is_plain = is_plain_spelling(text, number)
+      if @range is some(range) {
+        if range.bounds.objection(number) is some(reason) { return :forbidden(reason) }
+        if range.step_objection(number) is some(reason) {
+          if not @is_rounded_step(number) { return :forbidden(reason) }
+          is_plain = false  // A device that counts in decimals may find it off its steps.
+        }
       }
 
-      Allowed { value: number.text(), is_plain: is_plain_spelling(text, number) }
+      Allowed { value: number.text(), is_plain }
     }
     :boolean => {
       value = boolean(text.lower_ascii()) else return @wrong_type()
@@ -156,11 +172,14 @@ pub fn Domain.judge(self, text: Str) -> Judgment {
 
 fn Domain.wrong_type(self) -> Judgment { :forbidden("isn't a valid {@type_name}") }
 
-fn Range.objection(self, number: Number) -> Text? {
-  minimum = @bounds.minimum
-  if number.is_below(minimum) { return "is below the minimum of {minimum.text()}" }
-  if @bounds.maximum.is_below(number) { return "is above the maximum of {@bounds.maximum.text()}" }
+fn Bounds.objection(self, number: Number) -> Text? {
+  if number.is_below(@minimum) { return "is below the minimum of {@minimum.text()}" }
+  if @maximum.is_below(number) { return "is above the maximum of {@maximum.text()}" }
+  none
+}
 
+fn Range.step_objection(self, number: Number) -> Text? {
+  minimum = @bounds.minimum
   step = try @step
   if number.is_on_step(minimum, step) { return none }
   "isn't a whole number of steps of {step.text()} from {minimum.text()}"
