@@ -52,6 +52,12 @@ test "a request that's only arguably valid may be accepted or refused" {
   expect verdict(device, [request("Set", "A=1 B=1"), refusal(402)]) is not none
 }
 
+test "a fixed.14.4 with a fifth place may be refused, even if that's a zero" {
+  device = describe(variable("V", "fixed.14.4"), action("Set", argument("V", "in", "V")))
+  expect verdict(device, [request("Set", "V=20.50000"), each(reply("Set"), refusal(600))]) is none
+  expect verdict(device, [request("Set", "V=20.5000"), refusal(600)]) is not none
+}
+
 test "a space is a character, though the white space around a value is dropped" {
   device = describe(variable("C", "char"), action("Set", argument("C", "in", "C")))
   sent = "<request><Set><C> </C></Set></request>"
