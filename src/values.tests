@@ -51,6 +51,17 @@ test "a value has one spelling, and an unusual one is noted" {
   expect domain("time").judge("25:61") == unusual("25:61")
 }
 
+test "a device has to accept a fixed.14.4 just when its digits fit the type" (
+  whole: u64,
+  fraction: u16,
+) {
+  before = "{whole}".first_bytes(each(1, 14, 15))
+  after = "{fraction}".first_bytes(each(0, 1, 4, 5)) + "0".repeat(each(0..=5))
+  text = if after.is_empty() { "{before}" } else { "{before}.{after}" }
+  expect (domain("fixed.14.4").judge(text) is :allowed(allowed) and allowed.is_plain)
+    == (before.size <= 14 and after.size <= 4)
+}
+
 test "a range says which of its limits was broken" {
   setpoint = ranged("r4", "5", "30", "0.5")
   expect setpoint.judge(each("5", "20.5", "30")) is :allowed(_)
