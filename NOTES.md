@@ -47,7 +47,8 @@ SPEC.md gives no file formats, so each of these is a decision that the owner may
   An event is called missing if nothing that this value could be is still possible.
 - A request is judged by its name and arguments alone. Namespaces and SOAP headers are ignored.
 - A device may accept or refuse a request whose arguments are out of order or oddly spelled, such as
-  `+5`, `05`, `2e1`, `True` or a value with white space around it.
+  `+5`, `05`, `2e1`, `True`, a `fixed.14.4` with zeros past its fourth place, or a value with white
+  space around it.
 - Numbers are compared exactly, as decimals, once an r4 or r8 is rounded to its precision. Such a
   float is also on a step if a step rounds to it, and a device may then accept or refuse it. `int`
   has the range of i8.

@@ -143,7 +143,7 @@ pub fn Domain.judge(self, text: Str) -> Judgment {
   allowed = match @data_type {
     :integer(_) | :single_float | :double_float | :fixed_point => {
       number = @data_type.number(text) else return @wrong_type()
-      var is_plain = is_plain_spelling(text, number)
+      var is_plain = @data_type.is_plain_spelling(text, number)
       if @range is some(range) {
         if range.bounds.objection(number) is some(reason) { return :forbidden(reason) }
         if range.step_objection(number) is some(reason) {
@@ -185,8 +185,11 @@ fn Range.step_objection(self, number: Number) -> Text? {
   "isn't a whole number of steps of {step.text()} from {minimum.text()}"
 }
 
-// The standard spelling is plain, and so is one with more zeros after the point, such as 20.0.
-fn is_plain_spelling(text: Str, number: Number) -> Bool {
+// The standard spelling is plain, and so is one with more zeros after the point, such as 20.0, if
+// the type has room for them.
+fn DataType.is_plain_spelling(self, text: Str, number: Number) -> Bool {
+  if self is :fixed_point and text.cut('.').1 is some(places) and places.size > 4 { return false }
+
   extra = text.strip_prefix(number.text()) else return false
   if extra.is_empty() { return true }
 
