@@ -1,12 +1,15 @@
-import ./samples { describe, event, refusal, reply, request, session_of, shutter, variable }
+import ./samples { action, argument, describe, event, refusal, reply, request, session_of }
+import ./samples { shutter, variable }
 
-// What these messages take off the shutter's list.
-fn exercised_by(lines: [Text]) -> List<Promise> {
-  var coverage = Coverage.new(shutter())
+// What these messages take off the device's list.
+fn exercised_on(device: Description, lines: [Text]) -> List<Promise> {
+  var coverage = Coverage.new(device)
   before = coverage.unexercised()
-  coverage.record(shutter(), session_of(lines).messages)
+  coverage.record(device, session_of(lines).messages)
   before.filter(promise => not coverage.unexercised().has(promise))
 }
+
+fn exercised_by(lines: [Text]) -> List<Promise> { exercised_on(shutter(), lines) }
 
 test "only a request that was accepted exercises anything" {
   sent = request("SetPosition", "NewPosition=0")
@@ -23,6 +26,23 @@ test "a value is exercised by an output, an effect or an event" {
     == [:action("Open"), :value("Position", "100")]
   expect exercised_by([event("Position=50 Locked=true")])
     == [:event("Position"), :value("Locked", "1"), :event("Locked")]
+}
+
+test "an argument that only borrows a variable's range doesn't exercise its values" {
+  range = "<allowedValueRange><minimum>0</minimum><maximum>30</maximum></allowedValueRange>"
+  changes_v = "<effectList><effect><variable>V</variable></effect></effectList>"
+  device = describe(
+    variable("V", "ui1", range),
+    action("Limits", argument("Low", "out", "V") + argument("High", "out", "V"))
+      + action("Add", argument("More", "in", "V"), changes_v),
+  )
+  expect exercised_on(device, [request("Limits"), reply("Limits", "Low=0 High=30")])
+    == [:action("Limits")]
+  expect exercised_on(device, [request("Add", "More=0"), reply("Add")]) == [:action("Add")]
+
+  // This variable is nothing but the range of an argument.
+  expect exercised_by([request("MoveBy", "Distance=100"), reply("MoveBy")])
+    == [:action("MoveBy"), :value("A_ARG_TYPE_Distance", "100")]
 }
 
 test "a maximum that the steps miss isn't asked for" {
