@@ -62,10 +62,12 @@ spec fn success_shows(
   }
 }
 
-// Whether one of the call's arguments is this value of the variable with this name.
+// Whether one of the call's arguments is this value of the variable with this name. One that only
+// borrows the range of some state doesn't show that the state can have the value.
 spec fn carries(call: Call, arguments: [Argument], name: Str, value: Str) -> Bool {
   any argument in arguments {
     argument.variable.name == name
+      and (argument.carries_state or argument.variable.is_only_a_type())
       and messages.gives(call.fields, argument.name, argument.variable, value)
   }
 }
