@@ -40,7 +40,9 @@ SPEC.md gives no file formats, so each of these is a decision that the owner may
 - Each variable is followed alone, so only the events of one variable have to keep their order.
 - An event that comes before a reply is judged knowing that reply. So if it announces a command
   that's then refused, the event is the contradiction.
-- Two inputs, or two outputs, that share a variable only borrow its type and range.
+- Two inputs, or two outputs, that share a variable only borrow its type and range, and so does an
+  input whose variable has an `<effect>`. They exercise none of its values, unless it's an
+  `A_ARG_TYPE_…` variable.
 - A late event may have the value that the variable had when the session began, even if nothing else
   showed that value. An event's `seq` is ignored.
 - Until a variable's first event, a `<quiet/>` expects the value that it had when the session began.

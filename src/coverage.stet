@@ -228,7 +228,9 @@ proof fn values_are_carried(bindings: [Binding], arguments: [Argument], call: Ca
 
 spec fn is_bound(bindings: [Binding], name: Str, value: Str) -> Bool {
   any binding in bindings {
-    binding.argument.variable.name == name and binding.value == value
+    binding.argument.variable.name == name
+      and (binding.argument.carries_state or binding.argument.variable.is_only_a_type())
+      and binding.value == value
   }
 }
 
@@ -240,7 +242,10 @@ fn add_values(edit promises: List<Promise>, bindings: [Binding]) {
   }
 
   for binding in bindings {
-    promises.push(:value(binding.argument.variable.name, binding.value))
+    variable = binding.argument.variable
+    if binding.argument.carries_state or variable.is_only_a_type() {
+      promises.push(:value(variable.name, binding.value))
+    }
   }
 }
 

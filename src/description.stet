@@ -154,8 +154,10 @@ fn read_action(element: Element, variables: Map<Text, Frozen<Variable>>) -> Acti
     effects.push(effect)
   }
 
-  for input in inputs {
-    if input.carries_state and not affects(effects, input.variable) {
+  for edit input in inputs {
+    // If an effect says what becomes of the variable, the input isn't its new value.
+    if affects(effects, input.variable) { input.carries_state = false }
+    if input.carries_state {
       effects.push(Effect { variable: input.variable, new_value: :input(input.name) })
     }
   }
