@@ -120,6 +120,13 @@ test "a mistake in an effect list isn't taken to mean that nothing changes" {
     == "<effectList> can only hold <effect>s"
 }
 
+test "a mistake in an effect isn't taken to mean that it may leave any value" {
+  inside = each("<Value>100</Value>", "100")
+  effect = "<effectList><effect><variable>V</variable>{inside}</effect></effectList>"
+  expect problem(variable("V", "ui1"), action("Open", "", effect))
+    == "<effect> can only hold a <variable> and a <value>"
+}
+
 test "another kind of document is refused" {
   expect Description.read(Xml.parse("<session/>")) fails Unreadable {
     line: 1,
