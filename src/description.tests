@@ -127,6 +127,28 @@ test "a mistake in an effect isn't taken to mean that it may leave any value" {
     == "<effect> can only hold a <variable> and a <value>"
 }
 
+test "no name in an effect list can be misspelled, left out or misplaced unnoticed" {
+  list = "<effect><variable>V</variable><value>on</value></effect>"
+  var slips: List<Text> = [
+    "<effect value='on'><variable>V</variable></effect>",
+    "<effect><variable>V<value>on</value></variable></effect>",
+    "<effect><variable>V</variable><value><on/></value></effect>",
+    "<effect><variable>V</variable></effect><value>on</value>",
+  ]
+  for name in ["effect", "variable", "value"] {
+    slips.push(list.replace("<{name}>", "").replace("</{name}>", ""))
+    for at in 0..name.size {
+      for wrong in ["", "X"] {
+        slips.push(list.replace(name, "{name.first_bytes(at)}{wrong}{name[at + 1..]}"))
+      }
+    }
+  }
+
+  v = variable("V", "string")
+  expect problem(v, action("A", "", "<effectList>{list}</effectList>")) == "none"
+  expect problem(v, action("A", "", "<effectList>{each(slips)}</effectList>")) != "none"
+}
+
 test "another kind of document is refused" {
   expect Description.read(Xml.parse("<session/>")) fails Unreadable {
     line: 1,
