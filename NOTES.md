@@ -65,4 +65,4 @@ SPEC.md gives no file formats, so each of these is a decision that the owner may
   file that's nested over 100 deep, uses entities of its own, or isn't in UTF-8, US-ASCII,
   ISO-8859-1 or Windows-1252.
 - A description that can't be read stops the run before any session is checked. Its unknown elements
-  are passed over, except directly in an `<effectList>`, where they make it unreadable.
+  are passed over, except anywhere in an `<effectList>`, where they make it unreadable.

@@ -216,6 +216,16 @@ fn add_argument(
 }
 
 fn read_effect(element: Element, variables: Map<Text, Frozen<Variable>>) -> Effect {
+  // If a misplaced value were passed over, the action could leave any value and not be blamed.
+  is_understood = element.text.is_empty()
+    and element.attributes.is_empty()
+    and element.children.all(
+      child => child.name is "variable" | "value" and child.children.is_empty()
+    )
+  if not is_understood {
+    fail element.unreadable("<effect> can only hold a <variable> and a <value>")
+  }
+
   variable = find_variable(element.child("variable"), variables)
   value = element.optional_child("value") else return Effect { variable, new_value: :anything }
   Effect { variable, new_value: :constant(read_value(value, variable.domain)) }
