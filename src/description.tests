@@ -101,6 +101,12 @@ test "a variable that makes no sense is refused" {
     == "<allowedValueList> has no <allowedValue>"
 }
 
+test "a flag that's given twice, under different prefixes, isn't settled by which comes first" {
+  flags = "xmlns:x='urn:x' x:changesOnItsOwn='no' changesOnItsOwn='yes'"
+  expect problem(variable("V", "ui1", "", flags))
+    == "<stateVariable> has more than one changesOnItsOwn"
+}
+
 test "an action that makes no sense is refused" {
   v = variable("V", "ui1")
   expect problem(v, action("A", "") + action("A", "")) == "A is declared twice"
