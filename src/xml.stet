@@ -23,6 +23,10 @@ pub port Xml {
 }
 
 pub fn Element.attribute(self, name: Str) -> Str? {
+  claim if succeeds {
+    every attribute in @attributes { attribute.name != name or result == attribute.value }
+  }
+
   (try @attributes.first_where(attribute => attribute.name == name)).value
 }
 
