@@ -22,12 +22,18 @@ pub port Xml {
   parse(document: [u8]) readonly -> Element fails Unreadable
 }
 
+// It fails if several have this name under different prefixes, since either might be meant.
 pub fn Element.attribute(self, name: Str) -> Str? {
   claim if succeeds {
     every attribute in @attributes { attribute.name != name or result == attribute.value }
   }
 
-  (try @attributes.first_where(attribute => attribute.name == name)).value
+  at = try @attributes.find_where(attribute => attribute.name == name)
+  if @attributes[at + 1..].any(attribute => attribute.name == name) {
+    fail @unreadable("<{@name}> has more than one {name}")
+  }
+
+  @attributes[at].value
 }
 
 // Returns the child with this name. It fails if there are several, since either might be meant.
