@@ -86,6 +86,14 @@ test "every step of a float's range is allowed, and what it can tell from a step
   }
 }
 
+test "a char's list or effect may give a space, as a message may" {
+  list = "<allowedValueList><allowedValue> </allowedValue></allowedValueList>"
+  effect = "<effectList><effect><variable>C</variable><value> </value></effect></effectList>"
+  device = describe(variable("C", "char", list), action("Clear", "", effect))
+  expect device.variables.values()[0].domain.choices?.keys() == [" "]
+  expect effects(device, "Clear") == [("C", :constant(" "))]
+}
+
 test "a variable that makes no sense is refused" {
   expect problem(variable("V", "ui1") + variable("V", "ui2")) == "V is declared twice"
   expect problem(variable("", "ui1")) == "<name> is empty"
