@@ -122,7 +122,7 @@ fn read_number(element: Element, domain: Domain) -> Number {
 }
 
 fn read_value(element: Element, domain: Domain) -> Value {
-  match domain.judge(element.text) {
+  match domain.judge(domain.data_type.restore(element.text, element.is_padded)) {
     :allowed(allowed) => allowed.value
     :forbidden(reason) => fail element.unreadable("\"{element.text}\" {reason}")
   }

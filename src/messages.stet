@@ -161,7 +161,6 @@ fn read_field(field: Field, variable: Variable) -> Allowed {
   }
 }
 
-// A field's text has lost the white space at its ends, which is all of a `char` that's a space.
 fn written(field: Field, variable: Variable) -> Str? {
   claim result == field.text
     or variable.domain.data_type is :character
@@ -169,7 +168,5 @@ fn written(field: Field, variable: Variable) -> Str? {
       and field.text == ""
       and result == " "
 
-  text = try field.text
-  is_space = text.is_empty() and field.is_padded and variable.domain.data_type is :character
-  if is_space { " " } else { text }
+  variable.domain.data_type.restore(try field.text, field.is_padded)
 }

@@ -97,6 +97,11 @@ pub fn DataType.number(self, text: Str) -> Number? {
 
 const signs = ascii_set("+-")
 
+// An element's text has lost the white space at its ends, which is all of a `char` that's a space.
+pub fn DataType.restore(self, text: Str, is_padded: Bool) -> Str {
+  if self is :character and text.is_empty() and is_padded { " " } else { text }
+}
+
 // The value that the text spells, if it's one of this type.
 pub spec fn DataType.spelled(self, text: Str) -> Value? {
   match self {
