@@ -292,6 +292,11 @@ test "a refused command is evidence only if nothing has shown the value since" {
   expect evidence_in(sets(10) + refused + reads(10) + refused + reads(30)) == [0, 5, 6]
 }
 
+test "an event with two values of a variable is evidence with the command between them" {
+  both = [event("Position=10 Position=20")]
+  expect evidence_in(sets(20) + sets(30) + both + announces(10)) == [0, 2, 4]
+}
+
 test "a quiet spell is evidence only while it rules something out" {
   expect evidence_in(announces(10) + [set(20), quiet] + reads(20)) == [0, 2]
   expect evidence_in(sets(10) + [quiet] + sets(20) + announces(20) + announces(10)) == [3, 5]
