@@ -67,11 +67,6 @@ fn concerns(step: Step, part: Part) -> Bool {
   }
 }
 
-fn announces_twice(step: Step, part: Part) -> Bool {
-  :event(event) | :command(_, _, some(event)) = step else return false
-  event.readings().count(reading => reading.part == part) == 2
-}
-
 // Ends an honest session with each observation in turn, and examines the reports that result.
 fn examine(steps: [Step]) {
   device = read_description(model.blind_xml())
@@ -89,11 +84,7 @@ fn examine(steps: [Step]) {
     grounds = excerpt(steps, shown)
     expect runs_after(grounds + [last], part).is_empty()
     expect grounds.all(step => concerns(step, part))
-    possible = possible_after(grounds, part)
-
-    // An event with two values of the variable is shown without the command between them.
-    is_cut_short = possible.is_empty() and grounds.any(step => announces_twice(step, part))
-    expect possible == expected_in(report) or is_cut_short
+    expect possible_after(grounds, part) == expected_in(report)
   }
 }
 
@@ -105,6 +96,31 @@ test "the supporting messages are enough to show the contradiction, and are all 
 
 test "the same holds when every step is about one variable" (moves: Moves) {
   examine(model.honest(moves.map(move => move.step())))
+}
+
+// Turns each two events in a row into one that has both values.
+fn with_joined_events(steps: [Step]) -> List<Step> {
+  var joined = List<Step>()
+  for step in steps {
+    if step is :event(next) and joined.last() is some(:event(last)) and last.second is none {
+      joined[joined.size - 1] = :event(model.Event { ..last, second: next.first })
+    } else {
+      joined.push(step)
+    }
+  }
+
+  joined
+}
+
+test "the same holds when an event has two values of that variable" (
+  before: Moves,
+  first: Level,
+  second: Level,
+  later: Moves,
+) {
+  moves = before + [:event(first), :event(second)] + later
+  steps = with_joined_events(model.honest(moves.map(move => move.step())))
+  for count in 1..=steps.size { examine(steps[..count]) }
 }
 
 test "the value that an open-ended command left is shown with all that it rests on" {
