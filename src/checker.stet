@@ -264,6 +264,7 @@ fn Mismatch.new(
   history: History,
 ) -> Mismatch {
   expected = history.candidates() else panic("an unknown value matches any")
+  reported.grounds.append(history.commands_within(reported.grounds + expected.grounds))
   Mismatch { variable, reported, expected }
 }
 

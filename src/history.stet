@@ -14,6 +14,7 @@ data Entry {
   seen_at: Position? = none,         // the latest message that showed it
   settled_at: Position? = none,      // the latest quiet spell that ruled out a change from it
   narrowed_by: List<Position> = [],  // what else it took to rule out its other values
+  reached_in: Position? = none,      // the event that had both an earlier value and this one
 }
 
 fn Entry.could_be(self, value: Str) -> Bool {
@@ -140,6 +141,14 @@ fn History.announced_by(self) -> List<Position> {
   grounds
 }
 
+// The commands that explain how any of these messages could announce one value and then another.
+pub fn History.commands_within(self, messages: [Position]) -> List<Position> {
+  claim every at in result { @cites(at) }
+
+  shown = Set.of(messages)
+  @entries.filter_map(entry => if shown.has(try entry.reached_in) { entry.cause } else { none })
+}
+
 // A command was carried out. It has no value if it may have left any.
 pub fn History.set(edit self, take value: Value?, cause: Position) {
   claim @cites_only(old self, cause)
@@ -194,6 +203,7 @@ pub fn History.announce(edit self, value: Str, at: Position) -> Bool {
   if offset > 0 {
     // It takes the previous event to show that this one isn't just late.
     if @entries[index].known is :nothing { @entries[index].narrowed_by = @announced_by() }
+    if @last_event == at { @entries[index].reached_in = at }
     @last_quiet = none
   }
 
