@@ -292,6 +292,12 @@ test "a refused command is evidence only if nothing has shown the value since" {
   expect evidence_in(sets(10) + refused + reads(10) + refused + reads(30)) == [0, 5, 6]
 }
 
+test "an invalid command is evidence even if it wasn't refused" {
+  sent = announces(10) + [request("SetPosition", "NewPosition=20 Speed=1")] + announces(20)
+  expect evidence_in(sent) == [0, 1]
+  expect evidence_in(sent + [reply("SetPosition")]) == [0, 1]
+}
+
 test "an event with two values of a variable is evidence with the command between them" {
   both = [event("Position=10 Position=20")]
   expect evidence_in(sets(20) + sets(30) + both + announces(10)) == [0, 2, 4]
