@@ -123,6 +123,25 @@ test "the same holds when an event has two values of that variable" (
   for count in 1..=steps.size { examine(steps[..count]) }
 }
 
+test "a command that shouldn't have counted is shown with the wrong value that follows it" (
+  moves: Moves,
+  level: Level,
+) {
+  (command, outcome): (model.Command, model.Outcome) = each(
+    (:off_step(:position), :accepted(:low)),
+    (:off_step(:position), :unanswered),
+    (:off_step(:position), :called_invalid),
+    (:open, :refused),
+  )
+  steps = model.honest(moves.map(move => move.step()))
+  heard = model.Event { first: model.Reading { part: :position, level } }
+  recorded = session_of(model.as_xml(steps + [:command(command, outcome, heard)]))
+  found = checker.first_contradiction(read_description(model.blind_xml()), recorded) else return
+  if found.breach is :wrong_value(_) {
+    expect shown_in(contradicted("s.xml", recorded, found)).0.has(model.as_xml(steps).size)
+  }
+}
+
 test "the value that an open-ended command left is shown with all that it rests on" {
   moves: List<Move> = each(
     [:event(:low), :reset(false), :event(:high)],
