@@ -296,8 +296,9 @@ fn mismatch_of(breach: Breach) -> read Mismatch? {
   }
 }
 
-// Returns the messages that the expected values come from. It adds the refused commands since then
-// that would have changed the variable, as the device may have carried one out all the same.
+// Returns the messages that the expected values come from. It adds the refused or invalid
+// commands since then that would have changed the variable, as the device may have carried one out
+// all the same.
 fn evidence(device: Description, earlier: [Message], breach: Breach) -> List<Position> {
   claim every at in result {
     mismatch_of(breach) is some(mismatch)
@@ -309,14 +310,15 @@ fn evidence(device: Description, earlier: [Message], breach: Breach) -> List<Pos
   since = mismatch.expected.grounds.max() else 0
   var positions = mismatch.expected.grounds + mismatch.reported.grounds
   for at, message in earlier {
-    if at >= since and is_refused_change(device, message, mismatch.variable) { positions.push(at) }
+    if at >= since and is_ignored_change(device, message, mismatch.variable) { positions.push(at) }
   }
 
   positions
 }
 
-fn is_refused_change(device: Description, message: Message, variable: Variable) -> Bool {
+fn is_ignored_change(device: Description, message: Message, variable: Variable) -> Bool {
   :request(exchange) = message.content else return false
   action = device.actions.get(exchange.request.name) else return false
-  exchange.answer is :refused(_) and description.affects(action.effects, variable)
+  if not description.affects(action.effects, variable) { return false }
+  exchange.answer is :refused(_) or messages.judge_request(device, exchange.request) is :invalid(_)
 }
