@@ -118,6 +118,7 @@ pub spec fn DataType.spelled(self, text: Str) -> Value? {
 
 // Whether the text is of the variable's type, in its range, on a step and in its list.
 pub spec fn Domain.permits(self, text: Str) -> Bool {
+  opaque
   value = @data_type.spelled(text) else return false
   if @data_type.number(text) is some(number) and not @spans(number) { return false }
   choices = @choices else return true
