@@ -19,9 +19,15 @@ SPEC.md gives no file formats, so each of these is a decision that the owner may
    missing where the bench has recorded, with `<quiet/>`, that it waited for them.
 6. **Can an event be left over from before the session?** It's taken that none is, except with the
    value that the session began with. Otherwise no event could be blamed until the first `<quiet/>`.
+   If the bench's first event is always fresh, a wrong one after a command could be blamed at once.
 7. **Is a command with several effects all or nothing?** If it's answered, it is. One that's never
    answered is taken to have perhaps stopped partway, as when the device restarts. So seeing one of
    its effects doesn't show that the others happened, and half of such a command isn't blamed.
+8. **Should a description's unknown names be refused?** UPnP says to pass them over, so they are.
+   But then a misspelled `changesOnItsOwn` or `<effectList>` goes unnoticed, and can get a device
+   blamed.
+9. **Can an output be a variable's old value?** Outputs are taken to show the state after the
+   action. One such as OldTarget is blamed unless it's tied to an `A_ARG_TYPE_…` variable.
 
 ## Rules that must always hold
 1. A device that properly refuses an invalid request is never blamed.
@@ -57,10 +63,13 @@ SPEC.md gives no file formats, so each of these is a decision that the owner may
 - Strings are compared without the white space at either end, and case matters. A `char` that's only
   white space is a space.
 - Dates, times, URIs, UUIDs and binary values aren't examined or tracked, and refusing one is never
-  blamed.
+  blamed. If one has an `<allowedValueList>`, it has to be spelled as it is there.
 - The advertised behaviors are each action, each variable's events, each value of a list or a
   boolean, and the ends of each range. A refused or unanswered request exercises none of them, and
   nor does a contradiction or anything after it.
+- For what a session exercised, each reply counts as the latest request's, even if it may be late.
+- The supporting messages include every refused or invalid command that would have changed the
+  variable, after the last message that its expected values come from.
 - A session whose requests overlap, or that has an unknown kind of message, is unreadable. So is a
   file that's nested over 100 deep, uses entities of its own, or isn't in UTF-8, US-ASCII,
   ISO-8859-1 or Windows-1252.

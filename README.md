@@ -38,8 +38,8 @@ has, 2 if an input couldn't be used, and 3 if output was lost. A session that ca
 on standard error, and the others are still checked.
 
 ## Descriptions
-A description is a UPnP service description (`<scpd>`), such as examples/shutter.xml. It can have two
-additions:
+A description is a UPnP service description (`<scpd>`), such as examples/shutter.xml. It can have
+two additions:
 
 - `<stateVariable changesOnItsOwn="yes">` marks a variable such as room temperature, or the position
   of a shutter that's still moving after its reply. Only its type, range and step are checked.
@@ -66,9 +66,9 @@ SOAP envelopes and UPnP's `<propertyset>` may be left in. A reply answers the la
 request is unanswered if another, a `<quiet/>` or the end comes first. Requests and replies may have
 an `id`, which then has to match.
 
-Without ids, a reply that follows an unanswered request may be a late one to that request. The device
-is then only blamed if the contradiction stands without such replies. Otherwise the session is left
-undecided, and counts as unreadable.
+Without ids, a reply that follows an unanswered request may be a late one to that request. The
+device is then only blamed if the contradiction stands without such replies. Otherwise the session
+is left undecided, and counts as unreadable.
 
 ## What counts as a contradiction
 - An invalid request is accepted: an unknown action, an argument that's missing, repeated or
@@ -82,7 +82,7 @@ undecided, and counts as unreadable.
 
 ## What's proved
 These hold for every description and session once they've been read, whenever the check finishes.
-The numbers are those of the rules in NOTES.md.
+They take each reply to answer the latest request. The numbers are those of the rules in NOTES.md.
 
 - **What's valid.** A request is found valid just when its action is advertised, it has each input
   once and nothing else, and each value is of its type, in its range, on a step and in its list. The
@@ -91,7 +91,8 @@ The numbers are those of the rules in NOTES.md.
   limits, the rounding of floats and which floats are rounded steps are only tested.
 - **Refusals (1).** A contradiction is never reported at an invalid request that was refused, or at
   its refusal. A refusal is only ever blamed for calling a valid request invalid, with one of the
-  five codes. That it then is blamed, unless the request was oddly spelled, is only tested.
+  five codes. That it then is blamed, and that it isn't if the request was only arguably valid or
+  the refusal may be a late one, is only tested.
 - **Refused commands (2).** Checking one leaves the expected state as it was. Swapping a session's
   refused commands for any others doesn't change whether, where or why it's contradicted, as long as
   none of the refusals calls a valid request invalid.
@@ -108,7 +109,8 @@ The numbers are those of the rules in NOTES.md.
   the variable in question, and none comes after the contradiction. That they're enough to show it
   is only tested, as is adding the other half of each exchange to the report.
 - **Unexercised behavior (6).** The list starts as just what's advertised, and a session takes off
-  just what its messages showed before its contradiction.
+  just what its messages showed before its contradiction. Telling an argument that's a variable's
+  value from one that only borrows its range is only tested.
 - **Unusable sessions (7).** One counts as neither a pass nor a contradiction, and exercises
   nothing. Telling which files are unusable is only tested.
 
@@ -122,8 +124,8 @@ several effects, a variable without events and one that changes on its own. On d
 checker has to blame the very message that the model does, and the command has to give the model's
 unexercised behavior and exit code. The model also has to find each wrong value or missing event
 from the supporting messages alone. For one variable with three values, every sequence of up to
-seven steps is compared. The model shares the decisions in NOTES.md, and no real device's files have
-been tried.
+seven steps is compared. Honest sessions are also tried with their replies late. The model shares
+the decisions in NOTES.md, and no real device's files have been tried.
 
 A few assumptions, such as that an effect's input exists, are checked at run time, and would stop
 the program. The XML is read by Go's encoding/xml, in a sandbox with no access to your files or the
