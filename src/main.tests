@@ -385,3 +385,21 @@ test "an honest device is never blamed, whenever its replies start to come late"
     expect report.contains("{lines.size}.xml: no contradiction")
   })
 }
+
+test "a slip in a description gets nobody passed or blamed" with scenarios {
+  with_tool(() => {
+    warmer: List<Text> = [event("Temperature=20"), event("Temperature=21")]
+    off_step: List<Text> = [request("SetPosition", "NewPosition=21"), refusal(601)]
+    stuck: List<Text> = [event("Position=0"), request("Open"), reply("Open"), quiet]
+    (document, right, wrong, lines, line) = each(
+      (samples.thermostat_xml, "changesOnItsOwn", "changesOnitsOwn", warmer, 72),
+      (samples.shutter_xml, "step", "Step", off_step, 62),
+      (samples.shutter_xml, "effectList", "effectlist", stuck, 26),
+    )
+    write_file("d.xml", document.replace(right, wrong))
+    save_session("s.xml", "", lines)
+    result = run_command("-d d.xml s.xml")
+    expect result.exit_code == 2 and result.stdout == ""
+    expect result.stderr.starts_with("promises: d.xml:{line}: ") and result.stderr.contains(wrong)
+  })
+}
