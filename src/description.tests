@@ -163,6 +163,93 @@ test "no name in an effect list can be misspelled, left out or misplaced unnotic
   expect problem(v, action("A", "", "<effectList>{each(slips)}</effectList>")) != "none"
 }
 
+// The examples have every name that a description can, in each of its places. This is one of their
+// start tags, whose ">" is at `end`.
+data Tag { document: Str, name: Str, line: Int, end: Size }
+
+fn example_tags() -> List<Tag> {
+  var tags = List<Tag>()
+  for bytes in [samples.shutter_xml, samples.thermostat_xml] {
+    document = bytes.utf8() else panic("the examples are in UTF-8")
+    for at, byte in bytes {
+      if byte != '<' or not bytes[at + 1].is_letter() { continue }
+      end = at + bytes[at..].find_or_end('>')
+      name = document[at + 1..end].cut(' ').0
+      tags.push(Tag { document, name, line: document[..at].count("\n") + 1, end })
+    }
+  }
+
+  tags
+}
+
+// Reads the tag's description, with one more child or attribute there.
+fn Tag.read_with(self, added: Str) -> Description {
+  inside = if added.starts_with("<") { ">{added}" } else { " {added}>" }
+  samples.read_description("{@document[..@end]}{inside}{@document[@end + 1..]}")
+}
+
+fn Tag.refuses(self, added: Str, name: Str) -> Bool {
+  _ = @read_with(added) catch e { return e.line == @line and e.reason.contains(name) }
+  false
+}
+
+const upnp = "xmlns:u='urn:schemas-upnp-org:service-1-0'"
+
+test "an unknown name is refused wherever it is, with its line" {
+  name = each("Step", "x_note", "Type", "optional")
+  added = each(
+    "<{name}/>",
+    "<{name} xmlns=''/>",
+    "<u:{name} {upnp}/>",
+    "{name}='1'",
+    "u:{name}='1' {upnp}",
+  )
+  for tag in example_tags() { expect tag.refuses(added, name) }
+}
+
+// Each element's name, with that of each child or attribute that it has.
+fn pairs_in(element: Element) -> List<(Text, Text)> {
+  element.attributes.map(attribute => (element.name, attribute.name))
+    + element.children.map(child => (element.name, child.name))
+    + element.children.flat_map(child => pairs_in(child))
+}
+
+test "a known name is refused anywhere but in its own place" {
+  pairs = pairs_in(Xml.parse(samples.shutter_xml)) + pairs_in(Xml.parse(samples.thermostat_xml))
+  var tags = example_tags().sorted_by(tag => tag.name)
+  tags.dedup_by(tag => tag.name)
+  for name in Set.of(pairs.map(pair => pair.1)) {
+    for tag in tags {
+      if pairs.has(("{tag.name}", name)) { continue }
+      expect tag.refuses("<{name}/>", name) and tag.refuses("{name}='1'", name)
+    }
+  }
+}
+
+test "UPnP's other names and extensions change nothing, but have no place in an effect" {
+  name = each("specVersion", "defaultValue", "retval", "Optional", "X_Help", "m:help")
+  added = "<{name} xmlns:m='urn:maker' lang='it'><step>3</step><text/></{name}>"
+  for tag in example_tags() {
+    if tag.name is "effectList" | "effect" | "variable" | "value" {
+      expect tag.refuses(added, name.trim_prefix("m:"))
+    } else {
+      expect tag.read_with(added) == tag.read_with("")
+    }
+  }
+}
+
+test "the same holds for attributes" {
+  name = each("configId", "multicast", "type", "X_unit", "m:unit")
+  added = "{name}='1' xmlns:m='urn:maker'"
+  for tag in example_tags() {
+    if tag.name == "effect" {
+      expect tag.refuses(added, name.trim_prefix("m:"))
+    } else {
+      expect tag.read_with(added) == tag.read_with("")
+    }
+  }
+}
+
 test "another kind of document is refused" {
   expect Description.read(Xml.parse("<session/>")) fails Unreadable {
     line: 1,
