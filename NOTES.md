@@ -23,10 +23,7 @@ SPEC.md gives no file formats, so each of these is a decision that the owner may
 7. **Is a command with several effects all or nothing?** If it's answered, it is. One that's never
    answered is taken to have perhaps stopped partway, as when the device restarts. So seeing one of
    its effects doesn't show that the others happened, and half of such a command isn't blamed.
-8. **Should a description's unknown names be refused?** UPnP says to pass them over, so they are.
-   But then a misspelled `changesOnItsOwn` or `<effectList>` goes unnoticed, and can get a device
-   blamed.
-9. **Can an output be a variable's old value?** Outputs are taken to show the state after the
+8. **Can an output be a variable's old value?** Outputs are taken to show the state after the
    action. One such as OldTarget is blamed unless it's tied to an `A_ARG_TYPE_…` variable.
 
 ## Rules that must always hold
@@ -38,6 +35,8 @@ SPEC.md gives no file formats, so each of these is a decision that the owner may
 5. The contradiction that's reported is the first that can be shown from the session.
 6. Behavior is listed as never exercised exactly when no checked message showed it.
 7. A file that can't be understood is never reported as a pass, or as the device's fault.
+8. A description with an unknown name, other than those that README.md says are passed over, never
+   gets a device passed or blamed.
 
 ## Other rules
 - Nothing is assumed about a variable when a session starts, not even its `<defaultValue>`.
@@ -73,5 +72,7 @@ SPEC.md gives no file formats, so each of these is a decision that the owner may
 - A session whose requests overlap, or that has an unknown kind of message, is unreadable. So is a
   file that's nested over 100 deep, uses entities of its own, or isn't in UTF-8, US-ASCII,
   ISO-8859-1 or Windows-1252.
-- A description that can't be read stops the run before any session is checked. Its unknown elements
-  are passed over, except anywhere in an `<effectList>`, where they make it unreadable.
+- A description that can't be read stops the run before any session is checked.
+- A name that a description has in that place is read in any namespace. The UPnP names that are
+  passed over needn't be where UPnP puts them. An undeclared prefix counts as another namespace.
+- An attribute's line is the one on which its element begins.

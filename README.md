@@ -50,6 +50,17 @@ Without an `<effectList>`, a query (only outputs) changes nothing, and a setter 
 inputs' variables. Any other action may change anything: one such as Reset, with no arguments, or
 one with an input that isn't a variable's new value, as those of an `A_ARG_TYPE_…` variable aren't.
 
+An element or attribute that a description doesn't have in that place makes it unreadable, and the
+message gives the file, line and name. Only these are passed over, with all that they hold:
+
+- UPnP's `<specVersion>`, `<defaultValue>`, `<retval>` and `<Optional>`, its attributes `configId`,
+  `multicast` and `type`, and namespace declarations.
+- An extension: an unknown name that begins with `X_`, or is in a namespace other than the
+  `<scpd>`'s own. Having no namespace doesn't count as another.
+
+So a slip that looks like an extension, such as `<X_step>` or `m:changesOnitsOwn`, goes unnoticed.
+No element is passed over anywhere in an `<effectList>`, and nor is an attribute of an `<effect>`.
+
 ## Sessions
 A file holds one `<session device="thermostat">`, where the device is the name of its description's
 file without `.xml`. The attribute can be left out if there's only one description. The messages

@@ -1,5 +1,5 @@
 import ./samples { action, argument, describe, event, refusal, reply, request, session_of }
-import ./samples { initial_event, quiet, shutter, thermostat, variable }
+import ./samples { initial_event, quiet, reads, set, sets, shutter, thermostat, variable }
 
 fn verdict(device: Description, lines: [Text]) -> (Position, Breach)? {
   found = try first_contradiction(device, session_of(lines))
@@ -91,13 +91,6 @@ test "an event has to be advertised" {
 test "only the first contradiction is reported" {
   expect verdict(shutter(), [event("Position=5"), event("Position=7"), event("Tilt=1")])
     is some((1, _))
-}
-
-fn set(position: Int) -> Text { request("SetPosition", "NewPosition={position}") }
-fn sets(position: Int) -> List<Text> { [set(position), reply("SetPosition")] }
-
-fn reads(position: Int) -> List<Text> {
-  [request("GetPosition"), reply("GetPosition", "CurrentPosition={position}")]
 }
 
 // The positions, in steps of 10, that the shutter could report after these messages.

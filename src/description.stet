@@ -1,7 +1,8 @@
 // Reads what a device advertises: a UPnP service description, with `changesOnItsOwn` and
-// <effectList> added. Elements that it doesn't know are passed over, as UPnP asks.
+// <effectList> added. A name that's read here also has to be listed in vocabulary.stet.
 import ./numbers { Number }
 import ./values { Bounds, DataType, Domain, Range, Steps, Value }
+import ./vocabulary
 import ./xml { Element }
 
 pub data Description { variables: Map<Text, Frozen<Variable>>, actions: Map<Text, Action> }
@@ -31,6 +32,8 @@ pub fn Description.read(root: Element) -> Description {
   if root.name != "scpd" {
     fail root.unreadable("a description is an <scpd>, not <{root.name}>")
   }
+
+  vocabulary.refuse_unknown_names(root)
 
   var variables = Map<Text, Frozen<Variable>>()
   for element in root.child("serviceStateTable").children {
@@ -177,10 +180,7 @@ fn read_action(element: Element, variables: Map<Text, Frozen<Variable>>) -> Acti
 // the change that it was meant to declare.
 fn effect_items(action: Element) -> List<Element> {
   list = action.optional_child("effectList") else return []
-  if not list.text.is_empty() or list.children.any(child => child.name != "effect") {
-    fail list.unreadable("<effectList> can only hold <effect>s")
-  }
-
+  if not list.text.is_empty() { fail list.unreadable("<effectList> can only hold <effect>s") }
   list.children
 }
 
@@ -217,12 +217,7 @@ fn add_argument(
 
 fn read_effect(element: Element, variables: Map<Text, Frozen<Variable>>) -> Effect {
   // If a misplaced value were passed over, the action could leave any value and not be blamed.
-  is_understood = element.text.is_empty()
-    and element.attributes.is_empty()
-    and element.children.all(
-      child => child.name is "variable" | "value" and child.children.is_empty()
-    )
-  if not is_understood {
+  if not element.text.is_empty() {
     fail element.unreadable("<effect> can only hold a <variable> and a <value>")
   }
 

@@ -129,16 +129,22 @@ test "an action that makes no sense is refused" {
 }
 
 test "a mistake in an effect list isn't taken to mean that nothing changes" {
-  inside = each("<variable>V</variable>", "<efect><variable>V</variable></efect>", "V")
+  (inside, reason) = each(
+    ("<variable>V</variable>", "<effectList> can't hold <variable>"),
+    ("<efect><variable>V</variable></efect>", "<effectList> can't hold <efect>"),
+    ("V", "<effectList> can only hold <effect>s"),
+  )
   expect problem(variable("V", "ui1"), action("A", "", "<effectList>{inside}</effectList>"))
-    == "<effectList> can only hold <effect>s"
+    == reason
 }
 
 test "a mistake in an effect isn't taken to mean that it may leave any value" {
-  inside = each("<Value>100</Value>", "100")
+  (inside, reason) = each(
+    ("<Value>100</Value>", "<effect> can't hold <Value>"),
+    ("100", "<effect> can only hold a <variable> and a <value>"),
+  )
   effect = "<effectList><effect><variable>V</variable>{inside}</effect></effectList>"
-  expect problem(variable("V", "ui1"), action("Open", "", effect))
-    == "<effect> can only hold a <variable> and a <value>"
+  expect problem(variable("V", "ui1"), action("Open", "", effect)) == reason
 }
 
 test "no name in an effect list can be misspelled, left out or misplaced unnoticed" {
@@ -248,6 +254,11 @@ test "the same holds for attributes" {
       expect tag.read_with(added) == tag.read_with("")
     }
   }
+}
+
+test "a known name is read in any namespace" {
+  device = describe(variable("V", "ui1", "", "xmlns:m='urn:maker' m:changesOnItsOwn='yes'"))
+  expect device.variables.values()[0].changes_on_its_own
 }
 
 test "another kind of document is refused" {

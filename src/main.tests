@@ -1,7 +1,7 @@
 // These tests run the real main, and the real Go code, on a simulated machine.
 import server/scenarios { CommandResult, run_command, start_command, write_file }
 import ./model { Level, Part, Reading, Step, Steps }
-import ./samples { event, quiet, refusal, reply, request, with_ids }
+import ./samples { event, quiet, reads, refusal, reply, request, set, sets, with_ids }
 
 fn with_tool(scene: fn()) {
   files: [(Str, [u8]); 2] = [
@@ -401,5 +401,59 @@ test "a slip in a description gets nobody passed or blamed" with scenarios {
     result = run_command("-d d.xml s.xml")
     expect result.exit_code == 2 and result.stdout == ""
     expect result.stderr.starts_with("promises: d.xml:{line}: ") and result.stderr.contains(wrong)
+  })
+}
+
+// A shutter with only a position, whose description has each kind of name that's passed over.
+const small_shutter_xml = """
+  <scpd xmlns="urn:schemas-upnp-org:service-1-0" xmlns:m="urn:maker" configId="7">
+    <specVersion><major>1</major><minor>1</minor></specVersion>
+    <actionList>
+      <action>
+        <name>SetPosition</name>
+        <argumentList><argument>
+          <name>NewPosition</name><direction>in</direction>
+          <relatedStateVariable>Position</relatedStateVariable>
+        </argument></argumentList>
+      </action>
+      <action>
+        <Optional/><name>GetPosition</name><X_Help lang="it"><text>Posizione</text></X_Help>
+        <argumentList><argument>
+          <name>CurrentPosition</name><direction>out</direction><retval/>
+          <relatedStateVariable>Position</relatedStateVariable>
+        </argument></argumentList>
+      </action>
+    </actionList>
+    <serviceStateTable>
+      <stateVariable sendEvents="yes" multicast="no" m:unit="percent">
+        <name>Position</name><dataType>ui1</dataType><defaultValue>0</defaultValue>
+        <m:motor><watts>120</watts></m:motor>
+        <allowedValueRange>
+          <minimum>0</minimum><maximum>100</maximum><step>5</step>
+        </allowedValueRange>
+      </stateVariable>
+    </serviceStateTable>
+  </scpd>
+  """
+
+fn check_small_shutter(lines: [Text]) -> CommandResult {
+  write_file("shutter.xml", small_shutter_xml)
+  save_session("s.xml", "", lines)
+  run_command("-d shutter.xml s.xml")
+}
+
+test "a description may have UPnP's other names and a maker's extensions" with scenarios {
+  with_tool(() => {
+    result = check_small_shutter(sets(100) + [event("Position=100")] + reads(100))
+    expect result.exit_code == 0
+    expect result.stdout == """
+      s.xml: no contradiction in 5 messages (2 requests, 0 refused, 0 unanswered)
+
+      shutter: 1 of 5 advertised behaviors never exercised
+          value Position=0
+
+      Sessions: 1 passed, 0 contradicted, 0 unreadable
+
+      """
   })
 }

@@ -66,6 +66,13 @@ pub fn event(variables: Str) -> Text { "<event>{fields(variables)}</event>" }
 pub fn initial_event(variables: Str) -> Text { "<event seq='0'>{fields(variables)}</event>" }
 pub const quiet: Text = "<quiet/>"
 
+pub fn set(position: Int) -> Text { request("SetPosition", "NewPosition={position}") }
+pub fn sets(position: Int) -> List<Text> { [set(position), reply("SetPosition")] }
+
+pub fn reads(position: Int) -> List<Text> {
+  [request("GetPosition"), reply("GetPosition", "CurrentPosition={position}")]
+}
+
 // Gives each request an id of its own, and each reply that of the latest request.
 pub fn with_ids(lines: [Text]) -> List<Text> {
   var numbered = List<Text>(), id = 0

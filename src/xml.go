@@ -29,6 +29,7 @@ func Parse(document []byte) (Element, error) {
 	decoder := xml.NewDecoder(bytes.NewReader(bytes.TrimPrefix(document, []byte("\uFEFF"))))
 	var open []openElement
 	var root *Element
+	var rootSpace string
 	decoder.CharsetReader = func(label string, input io.Reader) (io.Reader, error) {
 		if len(open) > 0 || root != nil {
 			return nil, errors.New("the encoding can't change partway through a file")
@@ -57,11 +58,19 @@ func Parse(document []byte) (Element, error) {
 			if len(open) == maxDepth {
 				return Element{}, Unreadable{line, fmt.Sprintf("elements are nested over %d deep", maxDepth)}
 			}
-			attributes, err := localAttributes(token.Attr)
+			if len(open) == 0 {
+				rootSpace = token.Name.Space
+			}
+			attributes, err := localAttributes(token.Attr, rootSpace)
 			if err != nil {
 				return Element{}, describe(err, line)
 			}
-			element := Element{Name: token.Name.Local, Line: line, Attributes: attributes}
+			element := Element{
+				Name:       token.Name.Local,
+				IsForeign:  isForeign(token.Name, rootSpace),
+				Line:       line,
+				Attributes: attributes,
+			}
 			open = append(open, openElement{element: element})
 		case xml.EndElement:
 			element := open[len(open)-1].finish()
@@ -91,8 +100,12 @@ func (open openElement) finish() Element {
 	return element
 }
 
+func isForeign(name xml.Name, rootSpace string) bool {
+	return name.Space != "" && name.Space != rootSpace
+}
+
 // Returns the attributes by their local names, without the namespace declarations.
-func localAttributes(all []xml.Attr) ([]Attribute, error) {
+func localAttributes(all []xml.Attr, rootSpace string) ([]Attribute, error) {
 	var attributes []Attribute
 	seen := map[xml.Name]bool{}
 	for _, attribute := range all {
@@ -100,8 +113,12 @@ func localAttributes(all []xml.Attr) ([]Attribute, error) {
 			return nil, fmt.Errorf("the attribute %s is repeated", attribute.Name.Local)
 		}
 		seen[attribute.Name] = true
-		if attribute.Name.Space != "xmlns" && attribute.Name.Local != "xmlns" {
-			attributes = append(attributes, Attribute{attribute.Name.Local, attribute.Value})
+		if attribute.Name.Space != "xmlns" && attribute.Name != (xml.Name{Local: "xmlns"}) {
+			attributes = append(attributes, Attribute{
+				Name:      attribute.Name.Local,
+				IsForeign: isForeign(attribute.Name, rootSpace),
+				Value:     attribute.Value,
+			})
 		}
 	}
 	return attributes, nil

@@ -5,6 +5,7 @@ pub type Line = Int where it >= 1
 // Names are local: a namespace prefix is left out.
 pub data Element {
   name: Text,
+  is_foreign: Bool,  // whether the name is in a namespace, and that isn't the root's
   line: Line,
   attributes: List<Attribute>,
   text: Text,       // the text that's directly inside it, without the white space at either end
@@ -12,7 +13,7 @@ pub data Element {
   children: List<Element>,
 }
 
-pub data Attribute { name: Text, value: Text }
+pub data Attribute { name: Text, is_foreign: Bool = false, value: Text }
 
 // Something in a file that keeps it from being understood.
 pub data Unreadable { line: Line, reason: Text }
