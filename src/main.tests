@@ -457,3 +457,42 @@ test "a description may have UPnP's other names and a maker's extensions" with s
       """
   })
 }
+
+// The refusal is fair if it's the first request's, and a contradiction if it's the second's.
+const doubtful_refusal: List<Text> = [set(21), request("GetPosition"), refusal(601), quiet]
+
+const nothing_exercised = """
+  shutter: 5 of 5 advertised behaviors never exercised
+      action SetPosition
+      action GetPosition
+      value Position=0
+      value Position=100
+      event Position
+  """
+
+test "a reply that may be late doesn't hide a contradiction that stands without it" with scenarios {
+  with_tool(() => {
+    result = check_small_shutter(doubtful_refusal + sets(200) + [request("GetPosition")])
+    expect result.exit_code == 1 and result.stderr == ""
+    expect result.stdout == """
+      s.xml:7: contradiction: an invalid request was accepted: NewPosition=200 is above the maximum of 100
+          line 6: request SetPosition(NewPosition=200)
+        > line 7: reply SetPositionResponse()
+          1 later message was not checked
+
+      {nothing_exercised}
+
+      Sessions: 0 passed, 1 contradicted, 0 unreadable
+
+      """
+  })
+}
+
+test "if none stands without it, the session is undecided and exercises nothing" with scenarios {
+  with_tool(() => {
+    result = check_small_shutter(doubtful_refusal + sets(100))
+    expect result.exit_code == 2 and result.stderr.contains("late")
+    expect result.stdout
+      == "\n{nothing_exercised}\n\nSessions: 0 passed, 0 contradicted, 1 unreadable\n"
+  })
+}
