@@ -300,6 +300,12 @@ fn shown_by(step: Step) -> List<List<Text>> {
   }
 }
 
+fn lists_just(report: Str, unexercised: [Text]) -> Bool {
+  listed = unexercised.map(promise => "    {promise}\n").join("")
+  title = "blind: {unexercised.size} of 23 advertised behaviors never exercised"
+  report.contains("\n{title}\n{listed}\nSessions: ")
+}
+
 // A session that starts honestly, goes on anyhow, and may end with something unreadable.
 data Drawn { good: Steps, rest: Steps, is_damaged: Bool }
 type DrawnSessions = List<Drawn> where 1 <= it.size <= 3
@@ -345,9 +351,7 @@ test "the verdicts, the unexercised behavior and the exit code are the model's" 
     expect headlines.size == verdicts.size
     for at, verdict in verdicts { expect headlines[at].starts_with(verdict) }
 
-    listed = unexercised.map(promise => "    {promise}\n").join("")
-    title = "blind: {unexercised.size} of 23 advertised behaviors never exercised"
-    expect result.stdout.contains("\n{title}\n{listed}\nSessions: ")
+    expect lists_just(result.stdout, unexercised)
   })
 }
 
@@ -401,6 +405,51 @@ test "a slip in a description gets nobody passed or blamed" with scenarios {
     result = run_command("-d d.xml s.xml")
     expect result.exit_code == 2 and result.stdout == ""
     expect result.stderr.starts_with("promises: d.xml:{line}: ") and result.stderr.contains(wrong)
+  })
+}
+
+// Checks a session that has no ids, and expects the model's verdict and unexercised behavior.
+fn compare_without_ids(steps: [Step]) {
+  save_session("s.xml", "", model.as_xml(steps))
+  result = run_command("-d blind.xml s.xml")
+  certain = model.with_doubtful_replies_lost(steps)
+  suspected = model.first_objection(steps)
+  standing = model.first_objection(certain) else {
+    expect result.exit_code == if suspected is none { 0 } else { 2 }
+    return
+  }
+
+  // Where each message that's left is in the whole session.
+  var positions = List<Int>(), start = 0
+  for index, step in steps {
+    for offset in 0..certain[index].xml().size { positions.push(start + offset) }
+    start += step.xml().size
+  }
+
+  at = positions[standing]
+  expect result.exit_code == 1 and result.stdout.starts_with("s.xml:{at + 2}: contradiction")
+
+  (counted, count) = if suspected == at { (copy steps, at) } else { (certain, standing) }
+  checked = counted.flat_map(step => shown_by(step))[..count]
+  unexercised = blind_promises().filter(promise => not checked.any(shown => shown.has(promise)))
+  expect lists_just(result.stdout, unexercised)
+}
+
+test "a session is blamed just where the model objects without its doubtful replies" (
+  good: Steps,
+  rest: Steps,
+) with scenarios {
+  with_tool(() => {
+    write_file("blind.xml", model.blind_xml())
+    raise = model.Command.set(Reading { part: :position, level: :high })
+    before = model.honest(good) + [:command(raise, :unanswered, none)]
+    for command in [raise, :off_step(:position)] {
+      for outcome in [model.Outcome.accepted(:low), :refused, :called_invalid] {
+        doubtful = Step.command(command, outcome, none)
+        compare_without_ids(before + [doubtful] + rest)
+        compare_without_ids(before + [:command(raise, :accepted(:low), none), doubtful] + rest)
+      }
+    }
   })
 }
 

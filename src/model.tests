@@ -263,6 +263,34 @@ pub fn honest(steps: [Step]) -> List<Step> {
   kept
 }
 
+// Takes each reply that may be late as lost. It follows every list of requests that could still be
+// waiting, given that replies keep their order and that none comes after a quiet spell.
+pub fn with_doubtful_replies_lost(steps: [Step]) -> List<Step> {
+  var kept: List<Step> = copy steps, queues: List<List<Text>> = [[]]
+  for index, step in steps {
+    if step is :quiet { queues = [[]] }
+    :command(command, outcome, meanwhile) = step else continue
+    for edit queue in queues { queue.push(command.action_name()) }
+    if outcome is :unanswered { continue }
+
+    var left = List<List<Text>>()
+    for queue in queues {
+      for at, name in queue {
+        fits = outcome is not :accepted(_) or name == command.action_name()
+        if fits { left.push_unique(queue[at + 1..]) }
+      }
+    }
+
+    if left.any(queue => not queue.is_empty()) {
+      kept[index] = :command(command, :unanswered, meanwhile)
+    }
+
+    queues = left
+  }
+
+  kept
+}
+
 // Every reading, every event with one variable, and a quiet spell.
 pub fn observations() -> List<Step> {
   var all: List<Step> = [:quiet]
