@@ -37,6 +37,7 @@ SPEC.md gives no file formats, so each of these is a decision that the owner may
 7. A file that can't be understood is never reported as a pass, or as the device's fault.
 8. A description with an unknown name, other than those that README.md says are passed over, never
    gets a device passed or blamed.
+9. A reply that may be late never hides a contradiction that stands without it.
 
 ## Other rules
 - Nothing is assumed about a variable when a session starts, not even its `<defaultValue>`.
@@ -66,7 +67,8 @@ SPEC.md gives no file formats, so each of these is a decision that the owner may
 - The advertised behaviors are each action, each variable's events, each value of a list or a
   boolean, and the ends of each range. A refused or unanswered request exercises none of them, and
   nor does a contradiction or anything after it.
-- For what a session exercised, each reply counts as the latest request's, even if it may be late.
+- For what a session exercised, each reply counts as the latest request's, even if it may be late,
+  unless it was taken as lost. A lost reply still counts among the later messages.
 - The supporting messages include every refused or invalid command that would have changed the
   variable, after the last message that its expected values come from.
 - A session whose requests overlap, or that has an unknown kind of message, is unreadable. So is a

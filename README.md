@@ -77,9 +77,10 @@ SOAP envelopes and UPnP's `<propertyset>` may be left in. A reply answers the la
 request is unanswered if another, a `<quiet/>` or the end comes first. Requests and replies may have
 an `id`, which then has to match.
 
-Without ids, a reply that follows an unanswered request may be a late one to that request. The
-device is then only blamed if the contradiction stands without such replies. Otherwise the session
-is left undecided, and counts as unreadable.
+Without ids, a reply that follows an unanswered request may be a late one to that request. If the
+first contradiction doesn't stand without such replies, they're all taken as lost, and the first one
+that then stands is reported. A lost reply exercises nothing, and its request is shown as never
+answered. If no contradiction stands, the session is left undecided, and counts as unreadable.
 
 ## What counts as a contradiction
 - An invalid request is accepted: an unknown action, an argument that's missing, repeated or

@@ -93,13 +93,20 @@ fn Device.check(edit self, recorded: Session) -> Contradiction? {
   found
 }
 
-// Fails if the session's contradiction might only come from taking a late reply for a prompt one.
-fn refuse_doubtful_blame(advertised: Description, recorded: Session, file: Str) {
-  if recorded.last_doubtful_reply(recorded.messages.size) is none { return }
-  found = checker.first_contradiction(advertised, recorded) else return
-  doubtful = recorded.last_doubtful_reply(found.at) else return
-  if checker.first_contradiction(advertised, recorded.without_doubtful_answers())?.at == found.at {
-    return
+// Returns the session to judge. If its contradiction might only come from taking a late reply for a
+// prompt one, such replies are taken as lost, and it fails if no contradiction then stands.
+fn resolve_doubt(advertised: Description, take recorded: Session, file: Str) -> Session {
+  // A session is only left undecided if nothing stands without those replies.
+  claim if fails {
+    checker.first_contradiction(advertised, (old recorded).without_doubtful_answers()) is none
+  }
+
+  if recorded.last_doubtful_reply(recorded.messages.size) is none { return recorded }
+  found = checker.first_contradiction(advertised, recorded) else return recorded
+  doubtful = recorded.last_doubtful_reply(found.at) else return recorded
+  certain = recorded.without_doubtful_answers()
+  if checker.first_contradiction(advertised, certain) is some(standing) {
+    return if standing.at == found.at { recorded } else { certain }
   }
 
   (blamed, reply) = (recorded.message_at(found.at), recorded.message_at(doubtful))
@@ -114,12 +121,12 @@ fn check_session(file: cli.File, edit devices: Map<Text, Device>, edit tally: Ta
   // A file that can't be used is neither a pass nor the device's fault, and exercises nothing.
   claim if fails { tally == old tally and identical(devices, old devices) }
   claim before report.passed(_, _) { Device.check returned none }
-  claim before report.contradicted(_, _, _) { refuse_doubtful_blame returned _ }
+  claim before report.contradicted(_, _, _) { resolve_doubt returned _ }
 
-  recorded = load(file, root => Session.read(root))
-  edit device = devices.get(choose_device(devices.keys(), recorded, file.text()))
+  saved = load(file, root => Session.read(root))
+  edit device = devices.get(choose_device(devices.keys(), saved, file.text()))
     else panic("the device was chosen from these")
-  refuse_doubtful_blame(device.description, recorded, file.text())
+  recorded = resolve_doubt(device.description, saved, file.text())
   if device.check(recorded) is some(found) {
     tally.contradicted += 1
     return report.contradicted(file.text(), recorded, found)

@@ -545,3 +545,21 @@ test "if none stands without it, the session is undecided and exercises nothing"
       == "\n{nothing_exercised}\n\nSessions: 0 passed, 0 contradicted, 1 unreadable\n"
   })
 }
+
+test "a reply that's taken as lost supports nothing, and exercises nothing" with scenarios {
+  with_tool(() => {
+    result = check_small_shutter(reads(20) + [set(0)] + sets(100) + reads(0) + reads(50))
+    expect result.stdout.starts_with("s.xml:10: contradiction: Position is reported as 50, but")
+    expect result.stdout.contains("action SetPosition\n    value Position=100\n    event")
+
+    lines = reads(20) + [set(21), set(40), refusal(601)] + reads(50)
+    expect check_small_shutter(lines).stdout.cut_text("\n\n").0 == """
+      s.xml:8: contradiction: Position is reported as 50, but should be 20 or 40
+          line 2: request GetPosition()
+          line 3: reply GetPositionResponse(CurrentPosition=20)
+          line 5: request SetPosition(NewPosition=40), never answered
+          line 7: request GetPosition()
+        > line 8: reply GetPositionResponse(CurrentPosition=50)
+      """
+  })
+}

@@ -88,7 +88,7 @@ pub fn Session.without_doubtful_answers(self) -> Session {
 }
 
 fn Exchange.unanswered(self) -> Frozen<Exchange> {
-  Frozen.of(Exchange { ..self, answer: :missing })
+  Frozen.of(Exchange { ..self, answer: :missing, reply_at: none })
 }
 
 // Also completes the request that the reply answers.

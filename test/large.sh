@@ -38,6 +38,11 @@ check 'announce(30); for (i = 0; i < n; i++) set(5 + i % 25); announce(29.5)' \
 check 'announce(30); set(5); for (i = 0; i < n; i++) { set(5 + i % 25); accept() }; announce(29.5)' \
   1 'Target is reported as 29.5, but should be 29'
 
+# The same, but the first contradiction rests on such a reply, so they're all taken as lost.
+check 'announce(30); set(5); set(99); accept()
+       for (i = 0; i < n; i++) { set(5 + i % 25); accept() }; announce(29.5)' \
+  1 'Target is reported as 29.5, but should be 30 or 5 or 6'
+
 # No event ever comes, so each quiet spell has to keep several values open.
 check 'for (i = 0; i < n; i++) { set(5); accept(); set(6); set(7 + i % 20); print "<quiet/>" }
        announce(6); announce(5)' \
