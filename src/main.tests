@@ -563,3 +563,29 @@ test "a reply that's taken as lost supports nothing, and exercises nothing" with
       """
   })
 }
+
+test "a session in which the device sent nothing is unreadable" with scenarios {
+  with_tool(() => {
+    write_file("shutter.xml", small_shutter_xml)
+    get = request("GetPosition")
+    save_session("unplugged.xml", "", [set(20), get, get, quiet])
+    save_session("empty.xml", "", [])
+    save_session("refused.xml", "", [set(21), refusal(601)])
+    expect run_command("-d shutter.xml unplugged.xml empty.xml refused.xml") == CommandResult {
+      exit_code: 2,
+      stdout: """
+        refused.xml: no contradiction in 2 messages (1 request, 1 refused, 0 unanswered)
+
+        {nothing_exercised}
+
+        Sessions: 1 passed, 0 contradicted, 2 unreadable
+
+        """,
+      stderr: """
+        promises: unplugged.xml: the device sent nothing
+        promises: empty.xml: the device sent nothing
+
+        """,
+    }
+  })
+}
