@@ -123,6 +123,12 @@ fn check_session(file: cli.File, edit devices: Map<Text, Device>, edit tally: Ta
   claim before report.passed(_, _) { Device.check returned none }
   claim before report.contradicted(_, _, _) { resolve_doubt returned _ }
 
+  // A session only counts as a pass if the device had a part in it.
+  claim if tally.passed != old tally.passed {
+    last Session.read returned whole
+      and any message in whole.messages { message.content is :reply(_) | :event(_) }
+  }
+
   saved = load(file, root => Session.read(root))
   edit device = devices.get(choose_device(devices.keys(), saved, file.text()))
     else panic("the device was chosen from these")

@@ -327,7 +327,8 @@ test "the verdicts, the unexercised behavior and the exit code are the model's" 
       needs_ids = model.first_objection(steps) is not none
         and steps.any(step => step is :command(_, :unanswered, _))
       save_session(file, "", if needs_ids { with_ids(lines) } else { lines })
-      if drawn.is_damaged {
+      is_silent = steps.all(step => step is :quiet | :command(_, :unanswered, none))
+      if drawn.is_damaged or is_silent {
         exit_code = 2
         continue
       }
