@@ -38,6 +38,7 @@ SPEC.md gives no file formats, so each of these is a decision that the owner may
 8. A description with an unknown name, other than those that README.md says are passed over, never
    gets a device passed or blamed.
 9. A reply that may be late never hides a contradiction that stands without it.
+10. A session in which the device sent nothing never passes.
 
 ## Other rules
 - Nothing is assumed about a variable when a session starts, not even its `<defaultValue>`.

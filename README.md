@@ -82,6 +82,9 @@ first contradiction doesn't stand without such replies, they're all taken as los
 that then stands is reported. A lost reply exercises nothing, and its request is shown as never
 answered. If no contradiction stands, the session is left undecided, and counts as unreadable.
 
+A session with no reply and no event counts as unreadable too, since the device sent nothing. A
+refusal is a reply.
+
 ## What counts as a contradiction
 - An invalid request is accepted: an unknown action, an argument that's missing, repeated or
   unknown, or a value outside its type, range, step or list.

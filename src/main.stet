@@ -132,6 +132,10 @@ fn check_session(file: cli.File, edit devices: Map<Text, Device>, edit tally: Ta
   saved = load(file, root => Session.read(root))
   edit device = devices.get(choose_device(devices.keys(), saved, file.text()))
     else panic("the device was chosen from these")
+  if saved.is_silent() {
+    fail BadInput { message: "{file.text()}: the device sent nothing" }
+  }
+
   recorded = resolve_doubt(device.description, saved, file.text())
   if device.check(recorded) is some(found) {
     tally.contradicted += 1

@@ -167,7 +167,7 @@ test "nothing is checked without usable descriptions" with scenarios {
 
 test "lost output has its own exit code" with scenarios {
   with_tool(() => {
-    save_session("s.xml", "", [])
+    save_session("s.xml", "", sets(20))
     process = start_command("-d shutter.xml s.xml")
     process.close_output()
     expect process.wait_for_exit(1m) == 3
@@ -327,8 +327,7 @@ test "the verdicts, the unexercised behavior and the exit code are the model's" 
       needs_ids = model.first_objection(steps) is not none
         and steps.any(step => step is :command(_, :unanswered, _))
       save_session(file, "", if needs_ids { with_ids(lines) } else { lines })
-      is_silent = steps.all(step => step is :quiet | :command(_, :unanswered, none))
-      if drawn.is_damaged or is_silent {
+      if drawn.is_damaged or model.is_silent(steps) {
         exit_code = 2
         continue
       }
@@ -378,7 +377,8 @@ test "an honest device is never blamed, whenever its replies start to come late"
     with scenarios {
   with_tool(() => {
     write_file("blind.xml", model.blind_xml())
-    lines = model.as_xml(model.honest(steps))
+    honest = model.honest(steps)
+    lines = model.as_xml(honest)
     var files = ""
     for start in 0..=lines.size {
       save_session("{start}.xml", "", with_late_replies(lines, start))
@@ -387,7 +387,7 @@ test "an honest device is never blamed, whenever its replies start to come late"
 
     report = run_command("-d blind.xml{files}").stdout
     expect report.contains(" passed, 0 contradicted, ")
-    expect report.contains("{lines.size}.xml: no contradiction")
+    expect report.contains("{lines.size}.xml: no contradiction") == not model.is_silent(honest)
   })
 }
 

@@ -251,6 +251,10 @@ pub fn first_objection(steps: [Step]) -> Int? {
   none
 }
 
+pub fn is_silent(steps: [Step]) -> Bool {
+  steps.all(step => step is :quiet | :command(_, :unanswered, none))
+}
+
 // Leaves out each step that an honest blind couldn't take.
 pub fn honest(steps: [Step]) -> List<Step> {
   var blind = Blind.new(), kept = List<Step>()

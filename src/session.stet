@@ -63,6 +63,11 @@ pub fn Session.message_at(self, at: Position) -> read Message {
   @messages.get(at) else panic("a position is one of its session's")
 }
 
+// Whether the device sent nothing. The requests and the quiet spells are the bench's.
+pub fn Session.is_silent(self) -> Bool {
+  @messages.all(message => message.content is :request(_) | :quiet)
+}
+
 // Returns the latest reply that's in doubt, among those to the requests up to `at`.
 pub fn Session.last_doubtful_reply(self, at: Position) -> Position? {
   for message in reverse @messages.first_items(at + 1) {

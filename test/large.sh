@@ -27,6 +27,8 @@ check 'for (i = 0; i < n; i++) { set(5 + i % 25); accept() }
 
 # The device never replies, so the possible values pile up.
 check 'for (i = 0; i < n; i++) { set(5 + i % 25); print "<quiet/>" }' \
+  2 '0 passed, 0 contradicted, 1 unreadable'
+check 'for (i = 0; i < n; i++) { set(5 + i % 25); print "<quiet/>" }; announce(5)' \
   0 '100,000 unanswered'
 check 'announce(5); for (i = 0; i < n; i++) { set(5); print "<quiet/>" }' \
   0 '100,000 unanswered'
