@@ -590,3 +590,50 @@ test "a session in which the device sent nothing is unreadable" with scenarios {
     }
   })
 }
+
+fn refused(positions: [Int], code: Int) -> List<Text> {
+  positions.flat_map(position => [set(position), refusal(code)])
+}
+
+test "of many refusals, the latest three are shown, with the likely cause" with scenarios {
+  with_tool(() => {
+    lines = reads(20) + refused([50, 50], 501) + refused([1, 2, 3, 4], 601) + reads(50) + [quiet]
+    expect check_small_shutter(lines).stdout.cut_text("\n\n").0 == """
+      s.xml:17: contradiction: Position is reported as 50, but should be 20
+          line 2: request GetPosition()
+          line 3: reply GetPositionResponse(CurrentPosition=20)
+          line 6: request SetPosition(NewPosition=50)
+          line 7: refusal with error 501
+          line 10: request SetPosition(NewPosition=2)
+          line 11: refusal with error 601
+          line 12: request SetPosition(NewPosition=3)
+          line 13: refusal with error 601
+          line 14: request SetPosition(NewPosition=4)
+          line 15: refusal with error 601
+          line 16: request GetPosition()
+        > line 17: reply GetPositionResponse(CurrentPosition=50)
+          2 other refused or invalid commands are not shown
+          1 later message was not checked
+      """
+  })
+}
+
+test "of many refusals with no likely cause, just the latest three are shown" with scenarios {
+  with_tool(() => {
+    lines = sets(20) + refused([101, 102, 103, 104], 601) + reads(100)
+    expect check_small_shutter(lines).stdout.cut_text("\n\n").0 == """
+      s.xml:13: contradiction: Position is reported as 100, but should be 20
+          line 2: request SetPosition(NewPosition=20)
+          line 3: reply SetPositionResponse()
+          line 6: request SetPosition(NewPosition=102)
+          line 7: refusal with error 601
+          line 8: request SetPosition(NewPosition=103)
+          line 9: refusal with error 601
+          line 10: request SetPosition(NewPosition=104)
+          line 11: refusal with error 601
+          line 12: request GetPosition()
+        > line 13: reply GetPositionResponse(CurrentPosition=100)
+          1 other refused or invalid command is not shown
+      """
+  })
+}
