@@ -142,6 +142,64 @@ test "a command that shouldn't have counted is shown with the wrong value that f
   }
 }
 
+// A command that changes nothing, as it's refused or invalid.
+type Attempt = set(Level) | other(model.Command) | off_step(is_answered: Bool)
+type Attempts = List<Attempt> where it.size <= 12
+
+fn Attempt.parts(self) -> (model.Command, model.Outcome) {
+  match self {
+    :set(level) => (:set(model.Reading { part: :position, level }), :refused)
+    :other(command) => (command, :refused)
+    :off_step(true) => (:off_step(:position), :called_invalid)
+    :off_step(false) => (:off_step(:position), :unanswered)
+  }
+}
+
+test "the latest three attempts and the likely cause are shown, and the rest are counted" (
+  attempts: Attempts,
+) {
+  // The position is low, and that has yet to be announced.
+  var lines = model.as_xml([Move.event(:middle).step(), Move.set(:low, true).step()])
+  var tried = List<(List<Int>, List<Level>)>()  // each one's messages, and what it could have set
+  for attempt in attempts {
+    (command, outcome) = attempt.parts()
+    sent = Step.command(command, outcome, none).xml()
+    if concerns(:command(command, outcome, none), :position) and command is not :get(_) {
+      tried.push((List.filled_by(sent.size, at => lines.size + at), command.targets(:position)))
+    }
+
+    lines.append(sent)
+  }
+
+  device = read_description(model.blind_xml())
+  for last in [Move.reading(:middle), :reading(:high), :event(:high), :quiet] {
+    cause = tried.find_last_where(((_, targets)) => {
+      last is :reading(level) | :event(level) and targets == [level]
+    })
+
+    var expected: List<Int> = if last is :reading(_) { [1, 2] } else { [0, 1, 2] }, left_out = 0
+    for index, (positions, _) in tried {
+      is_shown = index >= tried.size - 3 or cause == index
+      if is_shown { expected.extend(positions) } else { left_out += 1 }
+    }
+
+    recorded = session_of(lines + last.step().xml())
+    for at in lines.size..recorded.messages.size { expected.push(at) }
+
+    found = checker.first_contradiction(device, recorded) else panic("each ending is wrong")
+    report = contradicted("s.xml", recorded, found)
+    expect shown_in(report).0 == expected
+
+    counted: Text = match left_out {
+      0 => ""
+      1 => "    1 other refused or invalid command is not shown"
+      else => "    {left_out} other refused or invalid commands are not shown"
+    }
+
+    expect report.lines()[1 + expected.size..].join("\n") == counted
+  }
+}
+
 test "the value that an open-ended command left is shown with all that it rests on" {
   moves: List<Move> = each(
     [:event(:low), :reset(false), :event(:high)],
