@@ -70,8 +70,7 @@ SPEC.md gives no file formats, so each of these is a decision that the owner may
   nor does a contradiction or anything after it.
 - For what a session exercised, each reply counts as the latest request's, even if it may be late,
   unless it was taken as lost. A lost reply still counts among the later messages.
-- The supporting messages include every refused or invalid command that would have changed the
-  variable, after the last message that its expected values come from.
+- A refused command that may leave any value, such as MoveBy, is never a wrong value's likely cause.
 - A session whose requests overlap, or that has an unknown kind of message, is unreadable. So is a
   file that's nested over 100 deep, uses entities of its own, or isn't in UTF-8, US-ASCII,
   ISO-8859-1 or Windows-1252.

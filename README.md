@@ -95,6 +95,11 @@ refusal is a reply.
   keep their order.
 - At a `<quiet/>`, a variable that sends events differs from what it last announced.
 
+A wrong value or a missing event is shown with the messages that the expected values come from. Of
+the refused or invalid commands since then that would have changed the variable, the latest three
+are shown. For a wrong value, so is the latest valid one that would have set that value, as it's the
+likely cause. A line after the messages counts the others.
+
 ## What's proved
 These hold for every description and session once they've been read, whenever the check finishes.
 They take each reply to answer the latest request. The numbers are those of the rules in NOTES.md.

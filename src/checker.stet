@@ -7,8 +7,12 @@ import ./messages { Command }
 import ./session { Call, Event, Exchange, Message, Position, Session }
 import ./values { Value }
 
-// `evidence` has the earlier messages that show why the one at `at` is wrong.
-pub data Contradiction { at: Position, breach: Breach, evidence: List<Position> }
+pub data Contradiction {
+  at: Position,
+  breach: Breach,
+  evidence: List<Position>,  // the earlier messages that show why the one at `at` is wrong
+  left_out: Size,            // how many refused or invalid commands the evidence does without
+}
 
 pub type Breach =
   | accepted_invalid(reason: Text)
@@ -83,11 +87,8 @@ pub fn first_contradiction(device: Description, recorded: Session) -> Contradict
     invariant every passed in recorded.messages[..at] { not breaks_description(device, passed) }
 
     if state.check(device, message, at) is some(breach) {
-      return Contradiction {
-        at,
-        breach,
-        evidence: evidence(device, recorded.messages[..at], breach),
-      }
+      (evidence, left_out) = gather_evidence(device, recorded.messages[..at], breach)
+      return Contradiction { at, breach, evidence, left_out }
     }
   }
 
@@ -296,24 +297,56 @@ fn mismatch_of(breach: Breach) -> read Mismatch? {
   }
 }
 
-// Returns the messages that the expected values come from. It adds the refused or invalid
-// commands since then that would have changed the variable, as the device may have carried one out
-// all the same.
-fn evidence(device: Description, earlier: [Message], breach: Breach) -> List<Position> {
-  claim every at in result {
+// How many of the latest refused or invalid commands are shown.
+const ignored_shown = 3
+
+// Returns the messages that the expected values come from. Refused or invalid commands since then
+// may have changed the variable all the same, so it adds the latest few and the likely cause, and
+// counts the others.
+fn gather_evidence(
+  device: Description,
+  earlier: [Message],
+  breach: Breach,
+) -> (List<Position>, Size) {
+  claim every at in result.0 {
     mismatch_of(breach) is some(mismatch)
       and (mismatch.cites(at)
         or at < earlier.size and concerns(device, earlier[at], mismatch.variable.name))
   }
 
-  mismatch = mismatch_of(breach) else return []
-  since = mismatch.expected.grounds.max() else 0
-  var positions = mismatch.expected.grounds + mismatch.reported.grounds
-  for at, message in earlier {
-    if at >= since and is_ignored_change(device, message, mismatch.variable) { positions.push(at) }
+  // Only refused or invalid commands are ever left out.
+  claim if mismatch_of(breach) is some(mismatch) {
+    every at: Position { not mismatch.cites(at) or result.0.has(at) }
   }
 
-  positions
+  mismatch = mismatch_of(breach) else return ([], 0)
+  since = mismatch.expected.grounds.max() else 0
+  var positions = mismatch.expected.grounds + mismatch.reported.grounds
+  var shown: Size = 0, left_out: Size = 0, lacks_cause = breach is :wrong_value(_)
+  for at, message in reverse earlier {
+    if at < since or not is_ignored_change(device, message, mismatch.variable) { continue }
+    is_cause = lacks_cause and would_explain(device, message, mismatch)
+    if is_cause { lacks_cause = false }
+    if is_cause or shown < ignored_shown {
+      positions.push(at)
+      shown += 1
+    } else {
+      left_out += 1
+    }
+  }
+
+  (positions, left_out)
+}
+
+// Whether the message is a valid request to set the variable to the value that was reported.
+fn would_explain(device: Description, message: Message, mismatch: Mismatch) -> Bool {
+  :request(exchange) = message.content else return false
+  :valid(command) = messages.judge_request(device, exchange.request) else return false
+  command.action.effects.any(effect => {
+    effect.variable.name == mismatch.variable.name
+      and new_value(effect, command) is some(value)
+      and mismatch.reported.values.has(value)
+  })
 }
 
 fn is_ignored_change(device: Description, message: Message, variable: Variable) -> Bool {

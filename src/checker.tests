@@ -291,6 +291,17 @@ test "an invalid command is evidence even if it wasn't refused" {
   expect evidence_in(sent + [reply("SetPosition")]) == [0, 1]
 }
 
+test "the likely cause is a valid command that gives the value, however it's spelled" {
+  (sent, is_cause) = each(
+    (request("SetPosition", "NewPosition=+0100"), true),
+    (request("Open"), true),
+    (request("SetPosition", "NewPosition=100 Speed=1"), false),
+    (request("MoveBy", "Distance=100"), false),
+  )
+  lines = announces(10) + [sent, refusal(501), set(1), set(2), set(3)] + announces(100)
+  expect evidence_in(lines).has(1) == is_cause
+}
+
 test "an event with two values of a variable is evidence with the command between them" {
   both = [event("Position=10 Position=20")]
   expect evidence_in(sets(20) + sets(30) + both + announces(10)) == [0, 2, 4]

@@ -29,6 +29,14 @@ pub fn contradicted(file: Str, recorded: Session, found: Contradiction) -> Text 
     text.add(line("  {marker} line {message.line}: {summarize(message.content)}"))
   }
 
+  if found.left_out > 0 {
+    commands = found.left_out.with_noun(
+      "other refused or invalid command is",
+      "other refused or invalid commands are",
+    )
+    text.add(line("    {commands} not shown"))
+  }
+
   unchecked = recorded.messages.size - found.at - 1
   if unchecked > 0 {
     text.add(

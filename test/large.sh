@@ -8,6 +8,7 @@ check() {
   awk "
     function set(n) { print \"<request><SetTarget><NewTarget>\" n \"</NewTarget></SetTarget></request>\" }
     function accept() { print \"<reply><SetTargetResponse/></reply>\" }
+    function refuse() { print \"<reply><Fault><errorCode>501</errorCode></Fault></reply>\" }
     function announce(n) { print \"<event><Target>\" n \"</Target></event>\" }
     BEGIN { print \"<session>\"; n = 100000; $1; print \"</session>\" }" > session.xml
   code=0
@@ -50,3 +51,9 @@ check 'for (i = 0; i < n; i++) { set(5); accept(); set(6); set(7 + i % 20); prin
        announce(6); announce(5)' \
   1 'Target is reported as 5, but should be 6'
 [ "$(wc -l < out)" -lt 100 ] || { echo "the report repeats its evidence"; exit 1; }
+
+# Every command is refused, and the first is the likely cause of the wrong value.
+check 'announce(30); set(29.5); refuse()
+       for (i = 0; i < n; i++) { set(i % 50); refuse() }; announce(29.5)' \
+  1 '    99,997 other refused or invalid commands are not shown'
+[ "$(wc -l < out)" -lt 100 ] || { echo "the report lists too many refusals"; exit 1; }
