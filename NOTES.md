@@ -32,7 +32,8 @@ SPEC.md gives no file formats, so each of these is a decision that the owner may
 3. A variable that's declared to change on its own is never held to its previous reading.
 4. A device that keeps its promises is never blamed, even if replies are lost or late, or events are
    late.
-5. The contradiction that's reported is the first that can be shown from the session.
+5. The contradiction that's reported is the first that can be shown from the session, and no session
+   that has one passes.
 6. Behavior is listed as never exercised exactly when no checked message showed it.
 7. A file that can't be understood is never reported as a pass, or as the device's fault.
 8. A description with an unknown name, other than those that README.md says are passed over, never

@@ -123,10 +123,18 @@ fn check_session(file: cli.File, edit devices: Map<Text, Device>, edit tally: Ta
   claim before report.passed(_, _) { Device.check returned none }
   claim before report.contradicted(_, _, _) { resolve_doubt returned _ }
 
-  // A session only counts as a pass if the device had a part in it.
+  // A session in which the device had no part never counts as a pass.
   claim if tally.passed != old tally.passed {
     last Session.read returned whole
       and any message in whole.messages { message.content is :reply(_) | :event(_) }
+  }
+
+  // Nor does one that has a contradiction, whichever of its replies are in doubt.
+  claim if tally.passed != old tally.passed {
+    last Session.read returned whole
+      and last choose_device returned name
+      and (old devices).get(name) is some(chosen)
+      and checker.first_contradiction(chosen.description, whole) is none
   }
 
   saved = load(file, root => Session.read(root))
