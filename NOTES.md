@@ -1,30 +1,7 @@
 # Notes
 
 ## Open questions
-SPEC.md gives no file formats, so each of these is a decision that the owner may want to change.
-
-1. **Are the descriptions UPnP service descriptions?** They're taken to be, since actions, state
-   variables, ranges with steps and events are UPnP's terms. UPnP can't say that a variable changes
-   on its own, or what a command such as Open does, so `changesOnItsOwn` and `<effectList>` are
-   ours.
-2. **What does the test bench save?** The `<session>` format is ours. It takes the bench to send one
-   request at a time, and the device to be done with a request before it starts on the next. A reply
-   may come after the bench has given up on it, but not after a later reply or a `<quiet/>`. If the
-   bench never saves a late reply, the sessions that are now left undecided could be blamed.
-3. **What are "allowed steps"?** They're taken to be the `<step>` of a range, counted from its
-   minimum, and not an order in which commands have to come.
-4. **May a device refuse a valid request?** It may for a reason of its own, such as a wind lock, but
-   not with an error code that calls the request invalid.
-5. **How soon is an event due?** No deadline is given. So events may be late, and one is only called
-   missing where the bench has recorded, with `<quiet/>`, that it waited for them.
-6. **Can an event be left over from before the session?** It's taken that none is, except with the
-   value that the session began with. Otherwise no event could be blamed until the first `<quiet/>`.
-   If the bench's first event is always fresh, a wrong one after a command could be blamed at once.
-7. **Is a command with several effects all or nothing?** If it's answered, it is. One that's never
-   answered is taken to have perhaps stopped partway, as when the device restarts. So seeing one of
-   its effects doesn't show that the others happened, and half of such a command isn't blamed.
-8. **Can an output be a variable's old value?** Outputs are taken to show the state after the
-   action. One such as OldTarget is blamed unless it's tied to an `A_ARG_TYPE_…` variable.
+None.
 
 ## Rules that must always hold
 1. A device that properly refuses an invalid request is never blamed.
@@ -42,9 +19,28 @@ SPEC.md gives no file formats, so each of these is a decision that the owner may
 10. A session in which the device sent nothing never passes.
 
 ## Other rules
+The owner has settled these:
+
+- Descriptions are UPnP service descriptions, to which we add `changesOnItsOwn` and `<effectList>`.
+- The `<session>` format is ours. The bench sends one request at a time, and the device is done with
+  one before it starts on the next. The bench can save a reply that comes after it has given up, but
+  none comes after a later reply or a `<quiet/>`.
+- "Allowed steps" are the `<step>` of a range, counted from its minimum, and not an order in which
+  commands have to come.
+- A device may refuse a valid request for a reason of its own, such as a wind lock, but not with an
+  error code that calls the request invalid.
+- An event has no deadline, and is only called missing at a `<quiet/>`.
+- No event is left over from before the session, except with the value that the session began with.
+- An answered command with several effects is all or nothing. An unanswered one may have stopped
+  partway, so seeing one of its effects doesn't show that the others happened.
+- A description's unknown names are refused (rule 8), though UPnP says to pass them over.
+- An action's outputs show the state after it, and never a variable's old value.
+
+The rest are ours:
+
 - Nothing is assumed about a variable when a session starts, not even its `<defaultValue>`.
-- An action changes a variable at most once, by the time of its reply, and its outputs show the
-  state after that. An unanswered request that's invalid changes nothing.
+- An action changes a variable at most once, by the time of its reply. An unanswered request that's
+  invalid changes nothing.
 - Each variable is followed alone, so only the events of one variable have to keep their order.
 - An event that comes before a reply is judged knowing that reply. So if it announces a command
   that's then refused, the event is the contradiction.

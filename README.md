@@ -100,6 +100,25 @@ the refused or invalid commands since then that would have changed the variable,
 are shown. For a wrong value, so is the latest valid one that would have set that value, as it's the
 likely cause. A line after the messages counts the others.
 
+## Limits
+- **A variable's first event** may be a late one with the value that the session began with. If
+  nothing has shown that value, a wrong first event after a command passes, unless a later event or
+  a `<quiet/>` shows it up. An older event that's left over from before the session can get the
+  device blamed. So let events die down before a session, and begin it by reading each variable.
+- **An unanswered command** may have stopped partway, as when the device restarts. So a device that
+  carries out only some of its effects isn't blamed.
+- **An output** is read as its variable's value after the action, so one such as OldTarget gets an
+  honest device blamed if it's tied to Target. Give it a variable of its own, with Target's type and
+  range and a name that begins with `A_ARG_TYPE_`. It's then only held to that type and range:
+
+  ```xml
+  <argument>
+    <name>OldTarget</name>
+    <direction>out</direction>
+    <relatedStateVariable>A_ARG_TYPE_OldTarget</relatedStateVariable>
+  </argument>
+  ```
+
 ## What's proved
 These hold for every description and session once they've been read, whenever the check finishes.
 They take each reply to answer the latest request. The numbers are those of the rules in NOTES.md.

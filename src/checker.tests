@@ -179,6 +179,16 @@ test "two outputs that share a variable aren't readings of it" {
   expect verdict(device, [request("Limits"), reply("Limits", "Low=1 High=9")]) is none
 }
 
+test "an output can be a variable's old value only if it's tied to a mere type" {
+  related = each("Target", "A_ARG_TYPE_OldTarget")
+  device = describe(
+    variable("Target", "r4") + variable("A_ARG_TYPE_OldTarget", "r4"),
+    action("Set", argument("NewTarget", "in", "Target") + argument("OldTarget", "out", related)),
+  )
+  lines = [event("Target=18"), request("Set", "NewTarget=20"), reply("Set", "OldTarget=18")]
+  expect verdict(device, lines + [event("Target=21")])?.0 == if related == "Target" { 2 } else { 3 }
+}
+
 fn announces(position: Int) -> List<Text> { [event("Position={position}")] }
 
 // The positions, in steps of 10, that an event could have after these messages.
