@@ -121,7 +121,8 @@ likely cause. A line after the messages counts the others.
 
 ## What's proved
 These hold for every description and session once they've been read, whenever the check finishes.
-They take each reply to answer the latest request. The numbers are those of the rules in NOTES.md.
+They take each reply to answer the latest request, unless it's been taken as lost. The numbers are
+those of the rules in NOTES.md.
 
 - **What's valid.** A request is found valid just when its action is advertised, it has each input
   once and nothing else, and each value is of its type, in its range, on a step and in its list. The
@@ -144,9 +145,15 @@ They take each reply to answer the latest request. The numbers are those of the 
   invalid request, invalid reply or invalid event comes before it, or is in a session that passes.
   A variable's record accepts a reading or an event just when it holds that value as possible. That
   it holds nothing which the session rules out is only tested.
+- **Passes (5, 10).** A session only counts as passed if it has a reply or an event, and the checker
+  finds no contradiction in it as it was read, with none of its replies taken as lost.
+- **Late replies (9).** A session is only left undecided if the checker finds no contradiction once
+  the replies that may be late are taken as lost. Taking them out, which contradiction is then
+  reported, and that a session which passes has none without them are only tested.
 - **Supporting messages.** Each one that the checker picks is a `<quiet/>`, or may change or reports
   the variable in question, and none comes after the contradiction. That they're enough to show it
-  is only tested, as is adding the other half of each exchange to the report.
+  is only tested, as are choosing and counting the refused or invalid commands, and adding the other
+  half of each exchange to the report.
 - **Unexercised behavior (6).** The list starts as just what's advertised, and a session takes off
   just what its messages showed before its contradiction. Telling an argument that's a variable's
   value from one that only borrows its range is only tested.
@@ -154,17 +161,19 @@ They take each reply to answer the latest request. The numbers are those of the 
   nothing. Telling which files are unusable is only tested.
 
 ## What's only tested
-Besides the jobs named above, that's reading the XML, working out which variables an action changes,
-pairing replies with requests, telling which may be late, the wording of the report and the exit
-code.
+Besides the jobs named above, that's reading the XML, refusing a description's unknown names (8),
+working out which variables an action changes, pairing replies with requests, telling which may be
+late, the wording of the report and the exit code. Unknown, misplaced and passed-over names are
+tried in every kind of element.
 
 src/model.tests follows every run that an honest blind could make. The blind has commands with
 several effects, a variable without events and one that changes on its own. On drawn sessions, the
 checker has to blame the very message that the model does, and the command has to give the model's
 unexercised behavior and exit code. The model also has to find each wrong value or missing event
 from the supporting messages alone. For one variable with three values, every sequence of up to
-seven steps is compared. Honest sessions are also tried with their replies late. The model shares
-the decisions in NOTES.md, and no real device's files have been tried.
+seven steps is compared. Honest sessions are also tried with their replies late, and faulty ones
+without ids, where the model works out for itself which replies may be late. The model shares the
+decisions in NOTES.md, and no real device's files have been tried.
 
 A few assumptions, such as that an effect's input exists, are checked at run time, and would stop
 the program. The XML is read by Go's encoding/xml, in a sandbox with no access to your files or the
