@@ -314,7 +314,7 @@ fn gather_evidence(
         or at < earlier.size and concerns(device, earlier[at], mismatch.variable.name))
   }
 
-  // Only refused or invalid commands are ever left out.
+  // No message that the values come from is left out.
   claim if mismatch_of(breach) is some(mismatch) {
     every at: Position { not mismatch.cites(at) or result.0.has(at) }
   }

@@ -129,7 +129,7 @@ fn check_session(file: cli.File, edit devices: Map<Text, Device>, edit tally: Ta
       and any message in whole.messages { message.content is :reply(_) | :event(_) }
   }
 
-  // Nor does one that has a contradiction, whichever of its replies are in doubt.
+  // Nor does one that has a contradiction as it was read, before any reply is taken as lost.
   claim if tally.passed != old tally.passed {
     last Session.read returned whole
       and last choose_device returned name
