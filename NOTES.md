@@ -17,6 +17,10 @@ None.
    gets a device passed or blamed.
 9. A reply that may be late never hides a contradiction that stands without it.
 10. A session in which the device sent nothing never passes.
+11. A shutter that travels as described is never blamed, however slow it is, however late its events
+    are, and whichever replies are lost or late.
+12. A session that no such travel can explain never passes, and its first contradiction is reported.
+13. The rules of travel change no answer for a description that has no travelling variable.
 
 ## Other rules
 The owner has settled these:
@@ -35,12 +39,20 @@ The owner has settled these:
   partway, so seeing one of its effects doesn't show that the others happened.
 - A description's unknown names are refused (rule 8), though UPnP says to pass them over.
 - An action's outputs show the state after it, and never a variable's old value.
+- A travelling variable is at rest when a session begins. Whatever would set another variable gives
+  it a goal, which is one unknown value if the command may leave any. It moves toward the goal at
+  any speed, may pause, never moves away or passes it, and rests once it's there.
+- A stop puts it at rest wherever it has got to, and exercises no value.
+- A command takes hold between its request and its reply, and the earlier travel goes on until then.
+  An unanswered one may or may not have. A refused one, even a stop, leaves the travel as it was.
+- An output gives where it is, and not its goal. A late event may come from an earlier travel.
+- At a `<quiet/>` it's at its goal or where it was stopped, whether or not it sends events.
 
 The rest are ours:
 
 - Nothing is assumed about a variable when a session starts, not even its `<defaultValue>`.
-- An action changes a variable at most once, by the time of its reply. An unanswered request that's
-  invalid changes nothing.
+- An action changes a variable, or its goal, at most once, by the time of its reply. An unanswered
+  request that's invalid changes nothing.
 - Each variable is followed alone, so only the events of one variable have to keep their order.
 - An event that comes before a reply is judged knowing that reply. So if it announces a command
   that's then refused, the event is the contradiction.
@@ -75,3 +87,12 @@ The rest are ours:
 - A name that a description has in that place is read in any namespace. The UPnP names that are
   passed over needn't be where UPnP puts them. An undeclared prefix counts as another namespace.
 - An attribute's line is the one on which its element begins.
+- A travelling variable's output is read at some moment between the request and the reply, so an
+  event between those may be from before or after it. If the two can't both be true, the reply is
+  the contradiction.
+- The values that a travelling variable should have are those that a wrong output could have given,
+  those where it could be by the time of a wrong event, or those where it could rest at a `<quiet/>`.
+- A case is plain if the latest accepted command and the latest event or output lead to the report's
+  first line by themselves. If no command was accepted, refused ones count from the session's start.
+- Travel up or down is only exercised within one session. If an event has several values of the
+  variable, each counts as an event of its own.
