@@ -160,7 +160,7 @@ fn new_value(effect: Effect, command: Command) -> Value? {
       input.value
     }
     :constant(value) => value
-    :anything => none
+    :anything | :stop => none
   }
 }
 

@@ -1,13 +1,19 @@
-// Reads what a device advertises: a UPnP service description, with `changesOnItsOwn` and
+// Reads what a device advertises: a UPnP service description, with `changesOnItsOwn`, `travels` and
 // <effectList> added. A name that's read here also has to be listed in vocabulary.stet.
 import ./numbers { Number }
 import ./values { Bounds, DataType, Domain, Range, Steps, Value }
 import ./vocabulary
-import ./xml { Element }
+import ./xml { Element, Unreadable }
 
 pub data Description { variables: Map<Text, Frozen<Variable>>, actions: Map<Text, Action> }
 
-pub data Variable { name: Text, domain: Domain, sends_events: Bool, changes_on_its_own: Bool }
+pub data Variable {
+  name: Text,
+  domain: Domain,
+  sends_events: Bool,
+  changes_on_its_own: Bool,
+  travels: Bool,  // whether it takes time to arrive, so that a command only gives it a goal
+}
 
 pub data Action {
   name: Text,
@@ -23,7 +29,7 @@ pub data Argument {
 }
 
 pub data Effect { variable: Frozen<Variable>, new_value: NewValue }
-pub type NewValue = input(name: Text) | constant(Value) | anything
+pub type NewValue = input(name: Text) | constant(Value) | anything | stop
 
 // By UPnP's convention, such a variable is no part of the state, and only gives arguments a type.
 pub fn Variable.is_only_a_type(self) -> Bool { @name.starts_with("A_ARG_TYPE_") }
@@ -72,13 +78,37 @@ fn read_flag(element: Element, name: Str, default: Bool) -> Bool {
 }
 
 fn read_variable(element: Element) -> Variable {
+  claim if succeeds and result.travels {
+    result.domain.range is not none
+      and not result.changes_on_its_own
+      and not result.is_only_a_type()
+  }
+
   name = read_name(element)
-  Variable {
+  variable = Variable {
     name,
     domain: read_domain(element),
     sends_events: read_flag(element, "sendEvents", not name.starts_with("A_ARG_TYPE_")),
     changes_on_its_own: read_flag(element, "changesOnItsOwn", false),
+    travels: read_flag(element, "travels", false) catch e { fail naming(name, e) },
   }
+
+  if variable.travels and obstacle_to_travel(variable) is some(reason) {
+    fail element.unreadable("{name} travels, so it {reason}")
+  }
+
+  variable
+}
+
+fn obstacle_to_travel(variable: Variable) -> Text? {
+  if variable.domain.range is none { return "needs an <allowedValueRange>" }
+  if variable.changes_on_its_own { return "can't change on its own" }
+  if variable.is_only_a_type() { return "can't be just an argument's type" }
+  none
+}
+
+fn naming(variable: Str, problem: Unreadable) -> Unreadable {
+  Unreadable { line: problem.line, reason: "for {variable}, {problem.reason}" }
 }
 
 fn read_domain(variable: Element) -> Domain {
@@ -216,12 +246,32 @@ fn add_argument(
 }
 
 fn read_effect(element: Element, variables: Map<Text, Frozen<Variable>>) -> Effect {
+  claim if succeeds and result.new_value is :stop { result.variable.travels }
+
   // If a misplaced value were passed over, the action could leave any value and not be blamed.
   if not element.text.is_empty() {
     fail element.unreadable("<effect> can only hold a <variable> and a <value>")
   }
 
   variable = find_variable(element.child("variable"), variables)
+  stops = has_stop(element, variable) catch e { fail naming(variable.name, e) }
+  if stops { return Effect { variable, new_value: :stop } }
+
   value = element.optional_child("value") else return Effect { variable, new_value: :anything }
   Effect { variable, new_value: :constant(read_value(value, variable.domain)) }
+}
+
+fn has_stop(effect: Element, variable: Variable) -> Bool {
+  stop = effect.optional_child("stop") else return false
+  if not variable.travels { fail stop.unreadable("<stop> needs a variable that travels") }
+  if stop.children.first() is some(child) {
+    fail child.unreadable("<stop> can't hold <{child.name}>")
+  }
+
+  if not stop.text.is_empty() { fail stop.unreadable("<stop> has to be empty") }
+  if effect.optional_child("value") is not none {
+    fail effect.unreadable("<effect> can't have both a <value> and a <stop>")
+  }
+
+  true
 }

@@ -169,8 +169,55 @@ test "no name in an effect list can be misspelled, left out or misplaced unnotic
   expect problem(v, action("A", "", "<effectList>{each(slips)}</effectList>")) != "none"
 }
 
-// The examples have every name that a description can, in each of its places. This is one of their
-// start tags, whose ">" is at `end`.
+const travels = "travels='yes'"
+
+fn stop_action(inside: Str) -> Text {
+  action("Stop", "", "<effectList><effect><variable>V</variable>{inside}</effect></effectList>")
+}
+
+test "a variable only travels if it says so, and can then be stopped" {
+  percent = range("0", "100", "5")
+  plain = describe(variable("V", "ui1", percent, each("", "travels='no'")))
+  expect not plain.variables.values()[0].travels
+
+  device = describe(variable("V", "ui1", percent, travels), stop_action("<stop/>"))
+  expect device.variables.values()[0].travels
+  expect effects(device, "Stop") == [("V", :stop)]
+}
+
+test "a variable that can't travel is refused by name" {
+  percent = range("0", "100", "5")
+  expect problem(variable("V", "ui1", "", travels))
+    == "V travels, so it needs an <allowedValueRange>"
+  expect problem(variable("V", "ui1", percent, "{travels} changesOnItsOwn='yes'"))
+    == "V travels, so it can't change on its own"
+  expect problem(variable("A_ARG_TYPE_V", "ui1", percent, travels))
+    == "A_ARG_TYPE_V travels, so it can't be just an argument's type"
+  expect problem(variable("V", "ui1", percent, "travels='si'"))
+    == "for V, travels has to be yes or no"
+}
+
+test "a stop that makes no sense is refused, with its variable's name" {
+  (flags, inside, reason) = each(
+    ("", "<stop/>", "<stop> needs a variable that travels"),
+    (travels, "<stop>now</stop>", "<stop> has to be empty"),
+    (travels, "<stop><X_soft/></stop>", "<stop> can't hold <X_soft>"),
+    (travels, "<stop/><stop/>", "<effect> has more than one <stop>"),
+    (travels, "<value>5</value><stop/>", "<effect> can't have both a <value> and a <stop>"),
+  )
+  expect problem(variable("V", "ui1", range("0", "100", "5"), flags), stop_action(inside))
+    == "for V, {reason}"
+}
+
+test "the names of travel are refused out of their places, and so is an unknown one on a stop" {
+  v = variable("V", "ui1", range("0", "100", "5"), travels)
+  expect problem(v, action("A", "", "<stop/>")) == "<action> can't hold <stop>"
+  expect problem(v, stop_action("<stop {travels}/>")) == "<stop> can't have the attribute travels"
+  expect problem(v, stop_action("<stop at='5'/>")) == "<stop> can't have the attribute at"
+}
+
+// The examples have every other name that a description can, in each of its places. This is one of
+// their start tags, whose ">" is at `end`.
 data Tag { document: Str, name: Str, line: Int, end: Size }
 
 fn example_tags() -> List<Tag> {

@@ -13,6 +13,9 @@ pub fn refuse_unknown_names(element: Element) {
     }
   }
 
+  // Whatever a stop holds is refused as it's read, when the message can name its variable.
+  if element.name == "stop" { return }
+
   for child in element.children {
     if has_child(element.name, child.name) {
       refuse_unknown_names(child)
@@ -29,7 +32,7 @@ pub fn refuse_unknown_names(element: Element) {
 }
 
 fn has_attribute(element: Str, attribute: Str) -> Bool {
-  element == "stateVariable" and attribute is "sendEvents" | "changesOnItsOwn"
+  element == "stateVariable" and attribute is "sendEvents" | "changesOnItsOwn" | "travels"
 }
 
 fn has_child(parent: Str, child: Str) -> Bool {
@@ -40,7 +43,7 @@ fn has_child(parent: Str, child: Str) -> Bool {
     "argumentList" => child == "argument"
     "argument" => child is "name" | "direction" | "relatedStateVariable"
     "effectList" => child == "effect"
-    "effect" => child is "variable" | "value"
+    "effect" => child is "variable" | "value" | "stop"
     "serviceStateTable" => child == "stateVariable"
     "stateVariable" => child is "name" | "dataType" | "allowedValueRange" | "allowedValueList"
     "allowedValueRange" => child is "minimum" | "maximum" | "step"
