@@ -7,11 +7,22 @@ import ./values { DataType, Domain, Range, Value }
 // are far quicker to compare.
 pub type Rank = i128 where -(1 << 65) <= it <= 1 << 65
 
+pub type Direction = up | down
+
+// Whether it takes a move in this direction to get from one rank to the other.
+pub fn Direction.leads(self, from: Rank, to: Rank) -> Bool {
+  if self is :up { from < to } else { to < from }
+}
+
 pub data Span { low: Rank, high: Rank }
 
 pub fn Span.at(rank: Rank) -> Span { Span { low: rank, high: rank } }
 
 pub fn Span.has(self, rank: Rank) -> Bool { @low <= rank <= @high }
+
+pub fn Span.end(self, direction: Direction) -> Rank {
+  if direction is :up { @high } else { @low }
+}
 
 // The shortest span that covers both.
 pub fn Span.joined(self, other: Span) -> Span {
