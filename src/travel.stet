@@ -1,0 +1,237 @@
+// Tracks where a variable that takes time to arrive could be.
+//
+// Between two places where it was seen, it can do no better than to go straight there on the first
+// command that lets it, and then pause, since that leaves every later command open. So all that's
+// left to guess is where its late events fall among its readings.
+import ./goals { Goal, Goals }
+import ./scale { Direction, Places, Rank, Span }
+import ./session { Position }
+
+// The variable is at a place, and may go on under any command from these on.
+data Course {
+  place: Rank?,  // none if it's wherever it last rested
+  up: Size,
+  down: Size,
+}
+
+const at_rest = Course { place: none, up: 0, down: 0 }
+
+fn Course.first(self, direction: Direction) -> Size {
+  if direction is :up { @up } else { @down }
+}
+
+// Joins two courses from the same place.
+fn either(one: Course?, other: Course?) -> Course? {
+  (some(a), some(b)) = (one, other) else return one else other
+  Course { place: a.place, up: min(a.up, b.up), down: min(a.down, b.down) }
+}
+
+// Readings cut time into periods, and reading n ends period n. The last period is the present.
+type Period = Size
+
+data Reading {
+  place: Rank,
+  given: Size,         // how many goals there had been
+  certain: Size,       // the latest of them that's known to have taken hold
+  same_since: Period,  // the first of the readings in a row that had this place
+}
+
+// How the variable can go on in a period, with all of its events so far behind it.
+data Courses {
+  from_reading: Course? = none,  // if they were all sent before the period
+  from_event: Course? = none,    // if the last was sent in it
+}
+
+// When the last event may have been sent.
+data Source { period: Period, course: Course }
+
+data Arrival { at: Position, place: Rank, before: Courses }
+
+// Everything here is since the variable was last known to be at rest.
+pub type Travel {
+  rested: Places,
+  goals: Goals,
+  certain: Size = 0,
+  readings: List<Reading> = [],
+  sources: List<Source> = [Source { period: 0, course: at_rest }],  // in order of time
+  from_reading: Course? = none,  // the present period's
+  arrivals: List<Arrival> = [],  // the events since the latest command or reading
+}
+
+// Being at rest is the same as having just been stopped.
+pub fn Travel.new(take rested: Places) -> Travel {
+  var goals = Goals.new()
+  goals.push(:stop)
+  Travel { rested, goals }
+}
+
+// A command took hold, or if it isn't certain, may have.
+pub fn Travel.command(edit self, goal: Goal, is_certain: Bool) {
+  if is_certain { @certain = @goals.count() }
+  @goals.push(goal)
+  @arrivals.clear()
+}
+
+fn Travel.earliest_source(self) -> Source {
+  @sources.first() else panic("an event that was accepted has a source")
+}
+
+fn Travel.last_event(self) -> Rank? { @earliest_source().course.place }
+
+fn Travel.present(self) -> Courses {
+  var courses = Courses { from_reading: @from_reading }
+  if @sources.last() is some(source) and source.period == @readings.size {
+    courses.from_event = source.course
+  }
+
+  courses
+}
+
+// How many goals were given before the period.
+fn Travel.given_before(self, period: Int) -> Size {
+  if period == 0 { 0 } else { @readings.get(period - 1)?.given else @goals.count() }
+}
+
+fn Travel.extent(self, course: Course) -> Span {
+  if course.place is some(place) { return Span.at(place) }
+  @rested.extent() else panic("the variable rested somewhere")
+}
+
+// What's left open once the variable has got to the place. Returns none if it can't in this period.
+fn Travel.reach(self, courses: Courses, place: Rank, period: Period) -> Course? {
+  var reached: Course? = none
+  for open in [courses.from_reading, courses.from_event] {
+    course = open else continue
+    is_there = if course.place is some(here) { here == place } else { @rested.has(place) }
+    if is_there { reached = either(reached, Course { ..course, place }) }
+    for direction in Direction.all {
+      reached = either(reached, @move(course, direction, place, period))
+    }
+  }
+
+  reached
+}
+
+fn Travel.move(self, course: Course, direction: Direction, place: Rank, period: Period) -> Course? {
+  from = @extent(course)
+  if not direction.leads(from.low, place) and not direction.leads(from.high, place) { return none }
+  used = try @goals.first_reaching(course.first(direction), place, direction)
+  if used >= @given_before(period + 1) { return none }
+
+  // The move is in this period, so no command from before the period can have replaced that one.
+  later = max(used + 1, @given_before(period))
+  match direction {
+    :up => Course { place, up: used, down: later }
+    :down => Course { place, up: later, down: used }
+  }
+}
+
+// What's left open after the reading that ends the period.
+fn Travel.pass(self, courses: Courses, reading: Reading, period: Period) -> Course? {
+  course = try @reach(courses, reading.place, period)
+  Course {
+    place: course.place,
+    up: max(course.up, reading.certain),
+    down: max(course.down, reading.certain),
+  }
+}
+
+// The reply to the request at `asked_at` has this place. Returns false if it can't have.
+pub fn Travel.observe(edit self, place: Rank, asked_at: Position) -> Bool {
+  claim result or identical(self, old self)
+
+  period = @readings.size
+  same_since = if @readings.last() is some(last) and last.place == place {
+    last.same_since
+  } else {
+    period
+  }
+
+  reading = Reading { place, given: @goals.count(), certain: @certain, same_since }
+
+  // An event that came ahead of the reply may still have been sent after the reading.
+  var next = Courses {}
+  for arrival in @arrivals_since(asked_at) {
+    next.from_reading = @pass(arrival.before, reading, period)
+    next.from_event = @reach(next, arrival.place, period + 1)
+  }
+
+  present = @present()
+  next.from_reading = @pass(present, reading, period)
+  if next == (Courses {}) { return false }
+
+  if next.from_reading is none {
+    @sources.clear()
+  } else if same_since < period
+      and (present.from_reading, present.from_event) is (some(_), some(_)) {
+    _ = @sources.pop()  // See `last_repeat`.
+  }
+
+  if next.from_event is some(course) { @sources.push(Source { period: period + 1, course }) }
+  @from_reading = next.from_reading
+  @readings.push(reading)
+  @arrivals.clear()
+  true
+}
+
+fn Travel.arrivals_since(self, at: Position) -> [Arrival] {
+  @arrivals[@arrivals.partition_point(arrival => arrival.at < at)..]
+}
+
+// An event has this place. Returns false if the variable can't have been there since the last one.
+pub fn Travel.announce(edit self, place: Rank, at: Position) -> Bool {
+  claim result or identical(self, old self)
+
+  if @last_event() == place { return true }
+
+  // Goes through the periods, with the course into each if the event is yet to be sent, and if it
+  // has been. Once those agree, the event makes no difference to the rest.
+  var unsent: Course? = none, sent: Course? = none
+  var period = @earliest_source().period, left = @sources[..], sources = List<Source>()
+  loop {
+    var courses = Courses { from_reading: unsent }
+    if left.first() is some(source) and source.period == period {
+      courses.from_event = source.course
+      left = left[1..]
+    }
+
+    // A source adds nothing if the variable can get there just as well from an earlier one.
+    sent_now = @reach(courses, place, period)
+    if sent_now is some(course)
+        and course != @reach(Courses { from_reading: sent }, place, period) {
+      sources.push(Source { period, course })
+    }
+
+    reading = @readings.get(period) else break
+    unsent = @pass(courses, reading, period)
+    sent = @pass(Courses { from_reading: sent, from_event: sent_now }, reading, period)
+    if sent is none {
+      sources.clear()
+    } else if sent == unsent and left.is_empty() {
+      sent = @from_reading
+      break
+    } else {
+      (last, repeat) = @last_repeat(reading)
+      period = last
+      unsent = @pass(Courses { from_reading: unsent }, repeat, period)
+      sent = @pass(Courses { from_reading: sent }, repeat, period)
+    }
+
+    period += 1
+  }
+
+  if sources.is_empty() { return false }
+  @arrivals.push(Arrival { at, place, before: @present() })
+  @sources = sources
+  @from_reading = sent
+  true
+}
+
+// The last of the readings in a row that have this one's place. If an event can have been sent
+// before one of them, there's no need to try it between the later ones: the variable would have had
+// to go out and come back, and an earlier trip can show all that such a trip could.
+fn Travel.last_repeat(self, reading: Reading) -> (Period, Reading) {
+  count = @readings.partition_point(other => other.same_since <= reading.same_since)
+  if count == 0 { panic("the reading is one of these") }
+  (count - 1, @readings[count - 1])
+}
