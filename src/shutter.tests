@@ -95,6 +95,36 @@ pub fn explains(messages: [Message], sends_events: Bool) -> Bool {
   not states_after(messages, sends_events).is_empty()
 }
 
+// The levels, in rising order, that a field has in the states after these messages.
+fn levels_after(messages: [Message], field: fn(Shutter) -> Int) -> List<Int> {
+  Set.of(states_after(messages, true).map(field)).keys().sorted()
+}
+
+pub fn current_levels(messages: [Message]) -> List<Int> {
+  levels_after(messages, state => state.level)
+}
+
+pub fn resting_levels(messages: [Message]) -> List<Int> {
+  levels_after(messages, state => state.goal)
+}
+
+pub fn announced_levels(messages: [Message]) -> List<Int> {
+  levels_after(messages, state => state.said)
+}
+
+// The outputs that a reply to the latest request could have.
+pub fn readable_levels(messages: [Message], sends_events: Bool) -> List<Int> {
+  at = messages.find_last_where(message => message is :request(_)) else panic("there's a request")
+  :request(asked) = messages[at] else panic("it was just found")
+  List.filled_by(top + 1, level => level).filter(level => {
+    exchange = Exchange { ..asked, output: level }
+    explains(
+      messages[..at] + [:request(exchange)] + messages[at + 1..] + [:reply(exchange)],
+      sends_events,
+    )
+  })
+}
+
 pub fn reading(level: Level) -> Exchange { Exchange { order: :query, output: level } }
 
 // An exchange's messages, with these events ahead of its reply.

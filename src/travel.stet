@@ -12,9 +12,10 @@ data Course {
   place: Rank?,  // none if it's wherever it last rested
   up: Size,
   down: Size,
+  stop: Size,  // a stop before this one can't have held it
 }
 
-const at_rest = Course { place: none, up: 0, down: 0 }
+const at_rest = Course { place: none, up: 0, down: 0, stop: 0 }
 
 fn Course.first(self, direction: Direction) -> Size {
   if direction is :up { @up } else { @down }
@@ -23,7 +24,12 @@ fn Course.first(self, direction: Direction) -> Size {
 // Joins two courses from the same place.
 fn either(one: Course?, other: Course?) -> Course? {
   (some(a), some(b)) = (one, other) else return one else other
-  Course { place: a.place, up: min(a.up, b.up), down: min(a.down, b.down) }
+  Course {
+    place: a.place,
+    up: min(a.up, b.up),
+    down: min(a.down, b.down),
+    stop: min(a.stop, b.stop),
+  }
 }
 
 // Readings cut time into periods, and reading n ends period n. The last period is the present.
@@ -41,6 +47,8 @@ data Courses {
   from_reading: Course? = none,  // if they were all sent before the period
   from_event: Course? = none,    // if the last was sent in it
 }
+
+fn Courses.all(self) -> List<Course> { [@from_reading, @from_event].filter_map(course => course) }
 
 // When the last event may have been sent.
 data Source { period: Period, course: Course }
@@ -121,8 +129,8 @@ fn Travel.move(self, course: Course, direction: Direction, place: Rank, period: 
   // The move is in this period, so no command from before the period can have replaced that one.
   later = max(used + 1, @given_before(period))
   match direction {
-    :up => Course { place, up: used, down: later }
-    :down => Course { place, up: later, down: used }
+    :up => Course { place, up: used, down: later, stop: later }
+    :down => Course { place, up: later, down: used, stop: later }
   }
 }
 
@@ -133,6 +141,7 @@ fn Travel.pass(self, courses: Courses, reading: Reading, period: Period) -> Cour
     place: course.place,
     up: max(course.up, reading.certain),
     down: max(course.down, reading.certain),
+    stop: max(course.stop, reading.certain),
   }
 }
 
@@ -234,4 +243,119 @@ fn Travel.last_repeat(self, reading: Reading) -> (Period, Reading) {
   count = @readings.partition_point(other => other.same_since <= reading.same_since)
   if count == 0 { panic("the reading is one of these") }
   (count - 1, @readings[count - 1])
+}
+
+// All movement has ended, and no event is on its way. Returns false if one is missing.
+pub fn Travel.settle(edit self, sends_events: Bool) -> Bool {
+  claim result or identical(self, old self)
+
+  rested = if sends_events {
+    Places.of(@announcements()
+      .flat_map(((announced, courses)) => { announced.intersection(@ends(courses)).spans }))
+  } else {
+    @resting_places()
+  }
+
+  if rested.is_empty() { return false }
+  self = Travel.new(rested)
+  true
+}
+
+// What may have been announced last, each with how the variable can then go on. Until there's been
+// an event, that's where it rested, and it only matters which side of the first reading that was.
+fn Travel.announcements(self) -> List<(Places, Courses)> {
+  if @last_event() is some(place) { return [(Places.at(place), @present())] }
+  first = @readings.first()?.place else return [(@rested, @present())]
+  all = @extent(at_rest)
+  sides = [Span { low: all.low, high: first }, Span.at(first), Span { low: first, high: all.high }]
+  sides.filter_map(side => {
+    starts = Places.of([side]).intersection(@rested)
+    ends = try starts.extent()
+    var course = Course { ..at_rest, place: if ends.low < first { ends.low } else { ends.high } }
+    for period, reading in @readings {
+      course = try @pass(Courses { from_reading: course }, reading, period)
+    }
+
+    (starts, Courses { from_reading: course })
+  })
+}
+
+// Where the variable may come to rest on these courses.
+fn Travel.ends(self, courses: Courses) -> Places {
+  var spans = List<Span>()
+  for course in courses.all() {
+    from = @extent(course)
+    var last_stop: Size? = none
+    for index in @certain..@goals.count() {
+      match @goals.at(index) {
+        :within(goal) => {
+          if index >= course.up { spans.push(Span { ..goal, low: max(goal.low, from.low) }) }
+          if index >= course.down { spans.push(Span { ..goal, high: min(goal.high, from.high) }) }
+        }
+        :stop => if index >= course.stop { last_stop = index }
+      }
+    }
+
+    if last_stop is some(index) { spans.append(@covered(course, index)) }
+  }
+
+  Places.of(spans)
+}
+
+// Where the variable may have got to on this course, by the time that a command took hold.
+fn Travel.covered(self, course: Course, command: Size) -> List<Span> {
+  from = @extent(course)
+  var spans: List<Span> = if course.place is none { copy @rested.spans } else { [from] }
+  if command < @given_before(@readings.size) { return spans }
+
+  for index in min(course.up, course.down)..command {
+    :within(goal) = @goals.at(index) else continue
+    if index >= course.up { spans.push(Span { low: from.low, high: goal.high }) }
+    if index >= course.down { spans.push(Span { low: goal.low, high: from.high }) }
+  }
+
+  spans
+}
+
+pub fn Travel.last_announced(self) -> Places {
+  Places.of(@announcements().flat_map(((announced, _)) => announced.spans))
+}
+
+pub fn Travel.resting_places(self) -> Places { @ends(@present()) }
+
+// Where the variable could be by now.
+pub fn Travel.current_places(self) -> Places {
+  Places.of(@present().all().flat_map(course => @covered(course, @goals.count())))
+}
+
+// What the reply to the request at `asked_at` could have. That includes where the variable was
+// before the events that came ahead of the reply, if one command could take it through them all.
+pub fn Travel.readable_places(self, asked_at: Position) -> Places {
+  var spans = @current_places().spans
+  arrivals = @arrivals_since(asked_at)
+  for direction in Direction.all {
+    var next = arrivals.last()?.place else break
+    used = @last_reaching(next, direction) else continue
+    for arrival in reverse arrivals {
+      if direction.leads(next, arrival.place) { break }
+      next = arrival.place
+      for course in arrival.before.all() {
+        if used < course.first(direction) { continue }
+        earlier = Places.of(@covered(course, used)).extent() else panic("a course has a place")
+        spans.push(match direction {
+          :up => Span { low: earlier.low, high: next }
+          :down => Span { low: next, high: earlier.high }
+        })
+      }
+    }
+  }
+
+  Places.of(spans)
+}
+
+// The latest command that may still hold, and may take the variable as far as the place.
+fn Travel.last_reaching(self, place: Rank, direction: Direction) -> Size? {
+  var found = try @goals.first_reaching(@certain, place, direction)
+  while @goals.first_reaching(found + 1, place, direction) is some(later) { found = later }
+  found
 }

@@ -1,45 +1,115 @@
-import ./shutter { Bench, Message }
+import ./shutter { Bench, Exchange, Message, Order }
 
 const whole = Span { low: 0, high: shutter.top }
 
-// Returns false if the travel takes one of the messages for a contradiction.
-fn Travel.follow(edit self, messages: [Message], start: Position) -> Bool {
-  for offset, message in messages {
-    match message {
-      :request(exchange) if exchange.outcome is not :refused => {
-        goal: Goal = match exchange.order {
-          :set(level) => :within(Span.at(level))
-          :stop => :stop
-          :move_by => :within(whole)
-          :query => continue
-        }
+fn levels(places: Places) -> List<Int> {
+  List.filled_by(shutter.top + 1, level => level).filter(level => places.has(level))
+}
 
-        @command(goal, exchange.outcome is :accepted)
-      }
-      :reply(exchange)
-        if exchange.outcome is :accepted and exchange.output is some(level) => if not @observe(
-          level, start,
-        ) {
-          return false
-        }
-      :event(level) => if not @announce(level, start + offset) { return false }
-      :request(_) | :reply(_) | :quiet => {}
+// A travel, with the messages that it has accepted.
+data Trial {
+  sends_events: Bool,
+  travel: Travel = Travel.new(Places.of([whole])),
+  session: List<Message> = [],
+}
+
+// Returns false if the step is a contradiction. The model has to agree on that, and on the places
+// that were possible instead.
+fn Trial.follow(edit self, step: [Message]) -> Bool {
+  start = @session.size
+  for message in step {
+    is_accepted = @accepts(message, start)
+    expect is_accepted == shutter.explains(@session + [message], @sends_events)
+    if is_accepted {
+      @session.push(message)
+      continue
     }
+
+    if message is :reply(_) {
+      expect levels(@travel.readable_places(start))
+        == shutter.readable_levels(@session, @sends_events)
+    } else if message is :event(_) {
+      expect levels(@travel.current_places()) == shutter.current_levels(@session)
+    } else {
+      expect levels(@travel.resting_places()) == shutter.resting_levels(@session)
+      expect levels(@travel.last_announced()) == shutter.announced_levels(@session)
+    }
+
+    return false
   }
 
   true
 }
 
-test "a step is accepted just when some travel explains it" (seed: u64) {
-  var bench = Bench.new(seed), travel = Travel.new(Places.of([whole])), session = List<Message>()
-  for _ in 0..60 {
-    step = bench.step()
-    if step == [:quiet] { continue }
-    var next = copy travel
-    is_honest = shutter.explains(session + step, true)
-    expect next.follow(step, session.size) == is_honest
-    if not is_honest { continue }
-    travel = next
-    session.append(step)
+fn Trial.accepts(edit self, message: Message, asked_at: Position) -> Bool {
+  match message {
+    :request(exchange) if exchange.outcome is not :refused => {
+      goal: Goal = match exchange.order {
+        :set(level) => :within(Span.at(level))
+        :stop => :stop
+        :move_by => :within(whole)
+        :query => return true
+      }
+
+      @travel.command(goal, exchange.outcome is :accepted)
+      true
+    }
+    :reply(exchange) if exchange.outcome is :accepted and exchange.output is some(level) =>
+      @travel.observe(level, asked_at)
+    :event(level) => @travel.announce(level, @session.size)
+    :quiet => @travel.settle(@sends_events)
+    :request(_) | :reply(_) => true
   }
+}
+
+test "a message is accepted just when some travel explains it" (seed: u64) {
+  set_time_limit(120s)
+  var bench = Bench.new(seed), trial = Trial { sends_events: each(true, false) }
+  for _ in 0..60 {
+    step = bench.step().filter(message => trial.sends_events or message is not :event(_))
+    var next = copy trial
+    if not next.follow(step) { continue }
+    trial = next
+    _ = next.follow([:quiet])
+  }
+}
+
+// Tries every sequence of `depth` more steps.
+fn explore(trial: Trial, steps: [List<Message>], depth: Size) {
+  for step in steps {
+    var next = copy trial
+    if next.follow(step) and depth > 1 { explore(next, steps, depth - 1) }
+  }
+}
+
+test "the same holds for every sequence of up to four steps with three levels" {
+  set_time_limit(120s)
+  var steps: List<List<Message>> = [[:quiet]], orders: List<Order> = [:stop, :move_by]
+  for level in [0, 2, 3] {
+    steps.append([[:event(level)], shutter.reading(level).messages()])
+    orders.push(:set(level))
+  }
+
+  for order in orders {
+    steps.append([
+      Exchange { order }.messages(),
+      Exchange { order, outcome: :unanswered }.messages(),
+    ])
+  }
+
+  explore(Trial { sends_events: true }, steps, 4)
+}
+
+test "a late event may be from before or after a reading, and each leaves its own way on" {
+  var trial = Trial { sends_events: true }
+  lower = Exchange { order: :set(0), outcome: :unanswered }
+  steps: List<List<Message>> = [
+    [:event(0)],
+    Exchange { order: :set(4) }.messages(),
+    lower.messages(),
+    shutter.reading(1).messages(),
+    [:event(3)],
+  ]
+  for step in steps { expect trial.follow(step) }
+  expect levels(trial.travel.current_places()) == [0, 1, 3, 4]
 }
