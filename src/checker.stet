@@ -2,8 +2,11 @@
 part terms, proofs/checker
 
 import ./description { Action, Description, Effect, Variable }
+import ./goals { Goal }
 import ./history { Candidates, History }
+import ./logbook { Fact, Logbook }
 import ./messages { Command }
+import ./scale { Places, Rank, Span }
 import ./session { Call, Event, Exchange, Message, Position, Session }
 import ./values { Value }
 
@@ -36,8 +39,8 @@ pub table Objection | code: Str | title: Str {
   not_implemented   | "602"     | "Optional Action Not Implemented"
 }
 
-// What's expected of each variable, by name.
-type State { histories: Map<Text, History> = Map() }
+// What's expected of each variable, by name. One that travels has a logbook in place of a history.
+type State { histories: Map<Text, History> = Map(), logbooks: Map<Text, Logbook> = Map() }
 
 pub fn first_contradiction(device: Description, recorded: Session) -> Contradiction? {
   claim if result is some(found) {
@@ -146,6 +149,12 @@ fn State.apply(edit self, device: Description, exchange: Exchange, at: Position)
     }
 
     if not is_tracked(effect.variable) { continue }
+    if effect.variable.travels {
+      fact = Fact.command(@goal_of(effect, command), exchange.answer is not :missing)
+      _ = @log(effect.variable, fact, at, at)
+      continue
+    }
+
     value = new_value(effect, command)
     edit history = @history_of(effect.variable)
     if exchange.answer is :missing { history.maybe_set(value, at) } else { history.set(value, at) }
@@ -164,6 +173,14 @@ fn new_value(effect: Effect, command: Command) -> Value? {
   }
 }
 
+fn State.goal_of(edit self, effect: Effect, command: Command) -> Goal {
+  if effect.new_value is :stop { return :stop }
+  value = new_value(effect, command) else return :within(@logbook_of(effect.variable).whole)
+  :within(Span.at(rank(effect.variable, value)))
+}
+
+fn rank(variable: Variable, value: Str) -> Rank { scale.rank_of(variable.domain.data_type, value) }
+
 fn State.check_reply(edit self, device: Description, exchange: Exchange, at: Position) -> Breach? {
   match (messages.judge_request(device, exchange.request), exchange.answer) {
     (:invalid(_), :refused(_)) | (_, :missing) => none
@@ -172,11 +189,18 @@ fn State.check_reply(edit self, device: Description, exchange: Exchange, at: Pos
       objection = try Objection.all.first_where(objection => code == objection.code)
       if command.is_plain { :refused_valid(objection) } else { none }
     }
-    (:valid(command), :accepted(response)) => @check_outputs(command, response, at)
+    (:valid(command), :accepted(response)) =>
+      @check_outputs(command, response, exchange.request_at, at)
   }
 }
 
-fn State.check_outputs(edit self, command: Command, response: Call, at: Position) -> Breach? {
+fn State.check_outputs(
+  edit self,
+  command: Command,
+  response: Call,
+  asked_at: Position,
+  at: Position,
+) -> Breach? {
   claim @supports(result)
   claim every name: Text {
     @cites_only(old self, name, at, reports(command.action, name))
@@ -200,6 +224,11 @@ fn State.check_outputs(edit self, command: Command, response: Call, at: Position
 
     variable = output.argument.variable
     if not output.argument.carries_state or not is_tracked(variable) { continue }
+    if variable.travels {
+      mismatch = @log(variable, :reading(rank(variable, output.value)), asked_at, at) else continue
+      return :wrong_value(mismatch)
+    }
+
     edit history = @history_of(variable)
     if not history.observe(output.value, at) {
       return :wrong_value(Mismatch(variable, just(output.value, []), history))
@@ -229,6 +258,12 @@ fn State.check_event(edit self, device: Description, event: Event, at: Position)
     }
 
     if not is_tracked(reading.variable) { continue }
+    if reading.variable.travels {
+      place = rank(reading.variable, reading.value)
+      mismatch = @log(reading.variable, :event(place), at, at) else continue
+      return :wrong_value(mismatch)
+    }
+
     edit history = @history_of(reading.variable)
     if not history.announce(reading.value, at) {
       reported = just(reading.value, last_announced(history).grounds)
@@ -249,7 +284,13 @@ fn State.check_quiet(edit self, device: Description, at: Position) -> Breach? {
   for _, variable in device.variables {
     invariant every name: Text { @cites_only(old self, name, at, true) }
 
-    if not variable.sends_events or not is_tracked(variable) { continue }
+    if not is_tracked(variable) { continue }
+    if variable.travels {
+      mismatch = @log(variable, :quiet, at, at) else continue
+      return :missing_event(mismatch)
+    }
+
+    if not variable.sends_events { continue }
     edit history = @history_of(variable)
     if not history.settle(at) {
       return :missing_event(Mismatch(variable, last_announced(history), history))
@@ -257,6 +298,40 @@ fn State.check_quiet(edit self, device: Description, at: Position) -> Breach? {
   }
 
   none
+}
+
+// Enters a fact about a variable that travels. A command is never a mismatch.
+fn State.log(
+  edit self,
+  variable: Frozen<Variable>,
+  fact: Fact,
+  began_at: Position,
+  at: Position,
+) -> Mismatch? {
+  claim every name: Text { @cites_only(old self, name, at, name == variable.name) }
+  claim if result is some(mismatch) {
+    identical(mismatch.variable, variable)
+      and every cited: Position { not mismatch.cites(cited) or @cites(variable.name, cited) }
+  }
+
+  edit book = @logbook_of(variable)
+  conflict = try book.enter(fact, began_at, at)
+  Mismatch {
+    variable,
+    reported: in_stretches(variable, conflict.reported, []),
+    expected: in_stretches(variable, conflict.expected, book.grounds(conflict)),
+  }
+}
+
+fn in_stretches(variable: Variable, places: Places, take grounds: List<Position>) -> Candidates {
+  claim result.grounds == old grounds
+
+  stretches = scale.stretches(variable.domain, places)
+  Candidates {
+    values: Set.of(stretches.map(((first, _)) => first)),
+    up_to: Map.of_pairs(stretches.filter(((first, last)) => first != last)),
+    grounds,
+  }
 }
 
 fn Mismatch.new(
@@ -290,6 +365,12 @@ fn State.history_of(edit self, variable: Variable) -> edit History {
   @histories.get_or_insert_by(variable.name, () => History.new())
 }
 
+fn State.logbook_of(edit self, variable: Variable) -> edit Logbook {
+  @logbooks.get_or_insert_by(variable.name, () => {
+    Logbook.new(scale.whole(variable.domain), variable.sends_events)
+  })
+}
+
 fn mismatch_of(breach: Breach) -> read Mismatch? {
   match breach {
     :wrong_value(mismatch) | :missing_event(mismatch) => mismatch
@@ -320,7 +401,7 @@ fn gather_evidence(
   }
 
   mismatch = mismatch_of(breach) else return ([], 0)
-  since = mismatch.expected.grounds.max() else 0
+  since = ignored_since(device, earlier, mismatch) else 0
   var positions = mismatch.expected.grounds + mismatch.reported.grounds
   var shown: Size = 0, left_out: Size = 0, lacks_cause = breach is :wrong_value(_)
   for at, message in reverse earlier {
@@ -336,6 +417,18 @@ fn gather_evidence(
   }
 
   (positions, left_out)
+}
+
+// An ignored command from before this can't explain the mismatch. A travel that it started or
+// stopped may only show much later, so there it takes an accepted command to rule it out.
+fn ignored_since(device: Description, earlier: [Message], mismatch: Mismatch) -> Position? {
+  if not mismatch.variable.travels { return mismatch.expected.grounds.max() }
+  earlier.find_last_where(message => {
+    :request(exchange) = message.content else return false
+    exchange.answer is :accepted(_)
+      and messages.judge_request(device, exchange.request) is :valid(command)
+      and description.affects(command.action.effects, mismatch.variable)
+  })
 }
 
 // Whether the message is a valid request to set the variable to the value that was reported.

@@ -637,3 +637,147 @@ test "of many refusals with no likely cause, just the latest three are shown" wi
       """
   })
 }
+
+fn check_roller(lines: [Text], flags: Str = `sendEvents="yes"`) -> CommandResult {
+  write_file("shutter.xml", samples.roller_xml.replace(`sendEvents="yes"`, flags))
+  save_session("s.xml", "", lines)
+  run_command("-d shutter.xml s.xml")
+}
+
+fn roller_report(lines: [Text]) -> Text { check_roller(lines).stdout.cut_text("\n\n").0 }
+
+fn passes(positions: [Int]) -> List<Text> {
+  positions.map(position => event("Position={position}"))
+}
+
+const stops: List<Text> = [request("Stop"), reply("Stop")]
+
+const there_and_back = passes([0])
+  + sets(100)
+  + passes([25])
+  + reads(40)
+  + sets(0)
+  + passes([35, 60, 45])
+  + stops
+  + passes([30])
+  + [quiet]
+  + reads(30)
+
+const lost_stop = passes([0]) + sets(100) + [request("Stop")] + passes([50, 100]) + [quiet]
+const turning_back = passes([0]) + sets(100) + passes([25, 50, 25, 100])
+const overshooting = reads(20) + sets(60) + reads(65)
+
+const stalling =
+  passes([100]) + sets(0) + passes([75]) + [request("Stop"), refusal(701)] + passes([50]) + [quiet]
+
+const creeping = reads(0) + sets(100) + stops + reads(40) + reads(45)
+const falling_short = sets(100) + [quiet] + reads(95)
+
+test "a shutter may travel, with late events and lost replies" with scenarios {
+  with_tool(() => {
+    expect roller_report(there_and_back)
+      == "s.xml: no contradiction in 17 messages (5 requests, 0 refused, 0 unanswered)"
+    expect roller_report(lost_stop)
+      == "s.xml: no contradiction in 7 messages (2 requests, 0 refused, 1 unanswered)"
+
+    // The event overtakes the reply.
+    overtaken = passes([0]) + sets(100) + [reads(40)[0]] + passes([50]) + [reads(40)[1]]
+    expect check_roller(overtaken).exit_code == 0
+    expect roller_report(overtaken + reads(45)).contains("should be between 50 and 100")
+  })
+}
+
+test "a shutter may not turn back, pass its goal or move once it's stopped" with scenarios {
+  with_tool(() => {
+    expect roller_report(turning_back) == """
+      s.xml:7: contradiction: Position is reported as 25, but should be between 50 and 100
+          line 3: request SetPosition(NewPosition=100)
+          line 4: reply SetPositionResponse()
+          line 6: event Position=50
+        > line 7: event Position=25
+          1 later message was not checked
+      """
+    expect roller_report(overshooting) == """
+      s.xml:7: contradiction: Position is reported as 65, but should be between 20 and 60
+          line 2: request GetPosition()
+          line 3: reply GetPositionResponse(CurrentPosition=20)
+          line 4: request SetPosition(NewPosition=60)
+          line 5: reply SetPositionResponse()
+          line 6: request GetPosition()
+        > line 7: reply GetPositionResponse(CurrentPosition=65)
+      """
+    expect roller_report(creeping) == """
+      s.xml:11: contradiction: Position is reported as 45, but should be 40
+          line 6: request Stop()
+          line 7: reply StopResponse()
+          line 8: request GetPosition()
+          line 9: reply GetPositionResponse(CurrentPosition=40)
+          line 10: request GetPosition()
+        > line 11: reply GetPositionResponse(CurrentPosition=45)
+      """
+  })
+}
+
+test "a shutter has arrived by a quiet spell, whether or not it sends events" with scenarios {
+  with_tool(() => {
+    expect roller_report(stalling) == """
+      s.xml:9: contradiction: no event announced that Position went from 50 to 0
+          line 3: request SetPosition(NewPosition=0)
+          line 4: reply SetPositionResponse()
+          line 6: request Stop()
+          line 7: refusal with error 701
+          line 8: event Position=50
+        > line 9: quiet
+      """
+    expect check_roller(falling_short, "sendEvents='no'").stdout.cut_text("\n\n").0 == """
+      s.xml:6: contradiction: Position is reported as 95, but should be 100
+          line 2: request SetPosition(NewPosition=100)
+          line 3: reply SetPositionResponse()
+          line 4: quiet
+          line 5: request GetPosition()
+        > line 6: reply GetPositionResponse(CurrentPosition=95)
+      """
+  })
+}
+
+test "a shutter's possible values come in rising order, with stretches by their ends"
+    with scenarios {
+  with_tool(() => {
+    lines = passes([0]) + sets(100) + [set(55), set(20), set(50), quiet]
+    expect roller_report(lines).contains("went from 0 to 20 or between 50 and 55 or 100\n")
+    expect roller_report(sets(100) + reads(40) + [quiet])
+      .contains("went from between 0 and 40 to 100\n")
+  })
+}
+
+test "a shutter's refusals are chosen from all those since its latest accepted command"
+    with scenarios {
+  with_tool(() => {
+    lines = refused([5], 501) + sets(100) + refused([25, 1, 2, 3, 4], 501) + passes([50, 25])
+    expect roller_report(lines) == """
+      s.xml:17: contradiction: Position is reported as 25, but should be between 50 and 100
+          line 4: request SetPosition(NewPosition=100)
+          line 5: reply SetPositionResponse()
+          line 6: request SetPosition(NewPosition=25)
+          line 7: refusal with error 501
+          line 10: request SetPosition(NewPosition=2)
+          line 11: refusal with error 501
+          line 12: request SetPosition(NewPosition=3)
+          line 13: refusal with error 501
+          line 14: request SetPosition(NewPosition=4)
+          line 15: refusal with error 501
+          line 16: event Position=50
+        > line 17: event Position=25
+          1 other refused or invalid command is not shown
+      """
+  })
+}
+
+test "a shutter can't both travel and change on its own" with scenarios {
+  with_tool(() => {
+    expect check_roller(passes([0]), "changesOnItsOwn='yes'") == CommandResult {
+      exit_code: 2,
+      stderr: "promises: shutter.xml:32: Position travels, so it can't change on its own\n",
+    }
+  })
+}

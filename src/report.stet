@@ -99,7 +99,12 @@ fn explain(breach: Breach) -> Text {
 }
 
 fn alternatives(candidates: Candidates) -> Text {
-  candidates.values.map(value => values.shown(value)).join(" or ")
+  listed = candidates.values.map(value => {
+    last = candidates.up_to.get(value) else return values.shown(value)
+    "between {value} and {last}"
+  })
+
+  listed.join(" or ")
 }
 
 fn summarize(content: Content) -> Text {

@@ -4,6 +4,7 @@ import ./session { Session }
 import ./xml { Xml }
 
 pub const shutter_xml: [u8] = embed "../examples/shutter.xml"
+pub const roller_xml: [u8] = embed "../examples/roller.xml"
 pub const thermostat_xml: [u8] = embed "../examples/thermostat.xml"
 
 pub fn read_description(document: [u8]) -> Description { Description.read(Xml.parse(document)) }

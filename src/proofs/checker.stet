@@ -79,6 +79,7 @@ proof fn replays_agree(device: Description, one: [Message], other: [Message], co
 
 spec fn State.cites(self, name: Str, at: Position) -> Bool {
   @histories.get(name) is some(history) and history.cites(at)
+    or @logbooks.get(name) is some(book) and book.cites(at)
 }
 
 // Whether the variable's evidence is as it was `before`, but for the `latest` message if `may_add`.
