@@ -21,6 +21,16 @@ fn Course.first(self, direction: Direction) -> Size {
   if direction is :up { @up } else { @down }
 }
 
+// Rules out the commands before one that's known to have taken hold.
+fn Course.since(self, certain: Size) -> Course {
+  Course {
+    place: @place,
+    up: max(@up, certain),
+    down: max(@down, certain),
+    stop: max(@stop, certain),
+  }
+}
+
 // Joins two courses from the same place.
 fn either(one: Course?, other: Course?) -> Course? {
   (some(a), some(b)) = (one, other) else return one else other
@@ -136,13 +146,7 @@ fn Travel.move(self, course: Course, direction: Direction, place: Rank, period: 
 
 // What's left open after the reading that ends the period.
 fn Travel.pass(self, courses: Courses, reading: Reading, period: Period) -> Course? {
-  course = try @reach(courses, reading.place, period)
-  Course {
-    place: course.place,
-    up: max(course.up, reading.certain),
-    down: max(course.down, reading.certain),
-    stop: max(course.stop, reading.certain),
-  }
+  @reach(courses, reading.place, period)?.since(reading.certain)
 }
 
 // The reply to the request at `asked_at` has this place. Returns false if it can't have.
@@ -169,13 +173,7 @@ pub fn Travel.observe(edit self, place: Rank, asked_at: Position) -> Bool {
   next.from_reading = @pass(present, reading, period)
   if next == (Courses {}) { return false }
 
-  if next.from_reading is none {
-    @sources.clear()
-  } else if same_since < period
-      and (present.from_reading, present.from_event) is (some(_), some(_)) {
-    _ = @sources.pop()  // See `last_repeat`.
-  }
-
+  if next.from_reading is none { @sources.clear() }
   if next.from_event is some(course) { @sources.push(Source { period: period + 1, course }) }
   @from_reading = next.from_reading
   @readings.push(reading)
@@ -214,19 +212,24 @@ pub fn Travel.announce(edit self, place: Rank, at: Position) -> Bool {
     reading = @readings.get(period) else break
     unsent = @pass(courses, reading, period)
     sent = @pass(Courses { from_reading: sent, from_event: sent_now }, reading, period)
-    if sent is none {
+    course = sent else {
       sources.clear()
-    } else if sent == unsent and left.is_empty() {
-      sent = @from_reading
-      break
-    } else {
-      (last, repeat) = @last_repeat(reading)
-      period = last
-      unsent = @pass(Courses { from_reading: unsent }, repeat, period)
-      sent = @pass(Courses { from_reading: sent }, repeat, period)
+      period += 1
+      continue
     }
 
-    period += 1
+    if sent == unsent and left.is_empty() {
+      sent = @from_reading
+      break
+    }
+
+    period = @next_to_try(reading, course, place)
+    if left.first() is some(source) { period = min(period, source.period) }
+
+    // Any readings on the way have the same place, so they only rule out replaced commands.
+    skipped = @readings.get(period - 1) else panic("a later period follows a reading")
+    unsent = unsent?.since(skipped.certain)
+    sent = course.since(skipped.certain)
   }
 
   if sources.is_empty() { return false }
@@ -236,13 +239,23 @@ pub fn Travel.announce(edit self, place: Rank, at: Position) -> Bool {
   true
 }
 
-// The last of the readings in a row that have this one's place. If an event can have been sent
-// before one of them, there's no need to try it between the later ones: the variable would have had
-// to go out and come back, and an earlier trip can show all that such a trip could.
-fn Travel.last_repeat(self, reading: Reading) -> (Period, Reading) {
-  count = @readings.partition_point(other => other.same_since <= reading.same_since)
-  if count == 0 { panic("the reading is one of these") }
-  (count - 1, @readings[count - 1])
+// The next period in which to try an event that can already have been `sent` before this reading.
+//
+// Between two readings of the same place, the event takes a trip out and back. Only the first
+// command back that `sent` leaves open has to be tried. A later trip either goes out on an earlier
+// command, and could have been made then, or on one that's open to `sent` as well.
+fn Travel.next_to_try(self, reading: Reading, sent: Course, place: Rank) -> Period {
+  after_repeats = @readings.partition_point(other => other.same_since <= reading.same_since)
+  (out, back): (Direction, Direction) = if place > reading.place {
+    (:up, :down)
+  } else {
+    (:down, :up)
+  }
+
+  start = max(sent.first(out), @given_before(reading.same_since + 1))
+  command = @goals.first_reaching(start, reading.place, back) else return after_repeats
+  if command < reading.given { return after_repeats }
+  min(after_repeats, @readings.partition_point(other => other.given <= command))
 }
 
 // All movement has ended, and no event is on its way. Returns false if one is missing.

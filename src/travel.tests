@@ -113,3 +113,13 @@ test "a late event may be from before or after a reading, and each leaves its ow
   for step in steps { expect trial.follow(step) }
   expect levels(trial.travel.current_places()) == [0, 1, 3, 4]
 }
+
+test "an unknown goal may have been the way back from one trip, or the way out on a later one" {
+  var trial = Trial { sends_events: true }
+  orders: List<Order> = [:move_by, :set(1), :move_by]
+  steps = [shutter.reading(1).messages()]
+    + orders.map(order => Exchange { order, outcome: :unanswered }.messages())
+    + [shutter.reading(2).messages(), Exchange { order: :set(4), output: 2 }.messages([4, 3, 1])]
+  for step in steps { expect trial.follow(step) }
+  expect trial.follow([:event(0)])
+}
