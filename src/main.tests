@@ -773,6 +773,30 @@ test "a shutter's refusals are chosen from all those since its latest accepted c
   })
 }
 
+test "a case that isn't plain is shown with what it needs, and not every step" with scenarios {
+  with_tool(() => {
+    lines = passes([0]) + sets(60) + passes([5, 10, 15]) + stops + stops + passes([20, 25, 80])
+    expect roller_report(lines) == """
+      s.xml:14: contradiction: Position is reported as 80, but should be between 25 and 60
+          line 3: request SetPosition(NewPosition=60)
+          line 4: reply SetPositionResponse()
+          line 10: request Stop()
+          line 11: reply StopResponse()
+          line 13: event Position=25
+        > line 14: event Position=80
+      """
+    expect roller_report(sets(100) + reads(50) + reads(60) + passes([10, 20, 30, 25])) == """
+      s.xml:11: contradiction: Position is reported as 25, but should be between 60 and 100
+          line 2: request SetPosition(NewPosition=100)
+          line 3: reply SetPositionResponse()
+          line 6: request GetPosition()
+          line 7: reply GetPositionResponse(CurrentPosition=60)
+          line 10: event Position=30
+        > line 11: event Position=25
+      """
+  })
+}
+
 test "a shutter can't both travel and change on its own" with scenarios {
   with_tool(() => {
     expect check_roller(passes([0]), "changesOnItsOwn='yes'") == CommandResult {

@@ -2,6 +2,7 @@
 import ./checker
 import ./model { Level, Move, Moves, Part, Run, Step, Steps }
 import ./samples { read_description, session_of }
+import ./shutter
 
 // The position of each message that the report shows, and of the one that it marks.
 fn shown_in(report: Str) -> (List<Int>, List<Int>) {
@@ -206,4 +207,70 @@ test "the value that an open-ended command left is shown with all that it rests 
     [:reset(false), :event(:low), :reading(:high), :event(:high)],
   )
   examine(moves.map(move => move.step()))
+}
+
+fn in_stretches(levels: [Int]) -> Text {
+  firsts = levels.filter(level => not levels.has(level - 1))
+  lasts = levels.filter(level => not levels.has(level + 1))
+  var listed = List<Text>()
+  for at, first in firsts {
+    listed.push(
+      if first == lasts[at] { "{first * 25}" } else { "between {first * 25} and {lasts[at] * 25}" }
+    )
+  }
+
+  listed.join(" or ")
+}
+
+// What the model finds wrong with the last message, which has to be the first that it can't
+// explain.
+fn travel_verdict(messages: [shutter.Message], sends_events: Bool) -> Text {
+  earlier = messages[..messages.size - 1]
+  expect shutter.explains(earlier, sends_events) and not shutter.explains(messages, sends_events)
+  (level, expected) = match messages[earlier.size] {
+    :reply(exchange) => (
+      exchange.output else panic("only an output is blamed"),
+      shutter.readable_levels(earlier, sends_events),
+    )
+    :event(announced) => (announced, shutter.current_levels(earlier))
+    else => {
+      (from, to) = (shutter.announced_levels(earlier), shutter.resting_levels(earlier))
+      return "no event announced that P went from {in_stretches(from)} to {in_stretches(to)}"
+    }
+  }
+
+  "P is reported as {level * 25}, but should be {in_stretches(expected)}"
+}
+
+test "a travel is blamed as the model blames it, from a few messages that are enough" (seed: u64) {
+  set_time_limit(120s)
+  sends_events = each(true, false)
+  device = read_description(shutter.description_xml(sends_events))
+  var bench = shutter.Bench.new(seed)
+  honest = bench.honest(Int(seed % 40), sends_events)
+  for _ in 0..8 {
+    messages =
+      honest + bench.step().filter(message => sends_events or message is not :event(_)) + [:quiet]
+    recorded = session_of(shutter.as_xml(messages))
+    found = checker.first_contradiction(device, recorded) else {
+      expect shutter.explains(messages, sends_events)
+      continue
+    }
+
+    report = contradicted("s.xml", recorded, found)
+    verdict = travel_verdict(messages[..found.at + 1], sends_events)
+    expect report.lines()[0] == "s.xml:{found.at + 1}: contradiction: {verdict}"
+
+    shown = shown_in(report).0.filter(at => at <= found.at)
+    expect travel_verdict(shown.map(at => messages[at]), sends_events) == verdict
+    expect shown.count(at => messages[at] is :event(_)) <= 5
+
+    latest = messages[..found.at].find_last_where(message => {
+      message is :request(exchange)
+        and exchange.outcome is :accepted
+        and exchange.order is not :query
+    })
+
+    if latest is some(command) { expect shown.has(command) }
+  }
 }

@@ -1,6 +1,7 @@
 // A slow model of a shutter that travels. It tries every way in which one could have moved, a level
 // at a time, and sent a session's events. It calls none of the checker's code.
 import random
+import ./samples { action, argument, variable }
 
 pub const top = 4
 pub type Level = Int where 0 <= it <= top
@@ -171,4 +172,58 @@ pub fn Bench.step(edit self) -> List<Message> {
     }
     else => [:quiet]
   }
+}
+
+// A session that an honest shutter could have, from this many tries at a step.
+pub fn Bench.honest(edit self, tries: Int, sends_events: Bool) -> List<Message> {
+  var session = List<Message>()
+  for _ in 0..tries {
+    step = @step()
+    if explains(session + step, sends_events) { session.append(step) }
+  }
+
+  session
+}
+
+// The levels are 25 apart. Each order has a second action, which also gives the position.
+pub fn description_xml(sends_events: Bool) -> Text {
+  range = "<allowedValueRange><minimum>0</minimum><maximum>110</maximum><step>25</step>"
+    + "</allowedValueRange>"
+  effect = "<effectList><effect><variable>P</variable><stop/></effect></effectList>"
+  var actions = ""
+  for (suffix, output) in [("", ""), ("_get", argument("P", "out", "P"))] {
+    actions.add(action("set{suffix}", argument("P", "in", "P") + output))
+    actions.add(action("stop{suffix}", output, effect))
+    actions.add(action("move_by{suffix}", output, effect.replace("<stop/>", "")))
+    actions.add(action("query{suffix}", output, "<effectList/>"))
+  }
+
+  flags = "travels='yes' sendEvents='{sends_events}'"
+  samples.description_xml(variable("P", "ui1", range, flags), actions)
+}
+
+fn Exchange.action_name(self) -> Text {
+  name = match @order {
+    :set(_) => "set"
+    :stop => "stop"
+    :move_by => "move_by"
+    :query => "query"
+  }
+
+  if @output is none { name } else { "{name}_get" }
+}
+
+fn assignment(level: Level?) -> Text { level.map(given => "P={given * 25}") else "" }
+
+pub fn as_xml(messages: [Message]) -> List<Text> {
+  messages.map(message => match message {
+    :request(exchange) => samples.request(
+      exchange.action_name(),
+      assignment(if exchange.order is :set(level) { level } else { none }),
+    )
+    :reply(exchange) if exchange.outcome is :refused => samples.refusal(501)
+    :reply(exchange) => samples.reply(exchange.action_name(), assignment(exchange.output))
+    :event(level) => samples.event(assignment(level))
+    :quiet => samples.quiet
+  })
 }

@@ -96,6 +96,12 @@ fn Travel.earliest_source(self) -> Source {
 
 fn Travel.last_event(self) -> Rank? { @earliest_source().course.place }
 
+// The most commands that may have taken hold since the last event was sent.
+pub fn Travel.commands_since_event(self) -> Size {
+  course = @earliest_source().course
+  Size.of(@goals.count() - 1 - min(course.up, course.down)) else panic("some command is in force")
+}
+
 fn Travel.present(self) -> Courses {
   var courses = Courses { from_reading: @from_reading }
   if @sources.last() is some(source) and source.period == @readings.size {
