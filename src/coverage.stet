@@ -2,6 +2,7 @@
 import ./checker
 import ./description { Argument, Description, Effect, Variable }
 import ./messages { Binding }
+import ./scale { Direction, Rank }
 import ./session { Call, Field, Message }
 import ./values { Domain, Value }
 
@@ -9,6 +10,7 @@ pub type Promise =
   | action(name: Text)                   // it can be carried out
   | value(variable: Text, value: Value)  // the variable can have this value
   | event(variable: Text)                // the variable's changes are announced
+  | travel(variable: Text, Direction)    // the variable moves this way
 
 pub type Coverage { is_exercised: Map<Promise, Bool> }
 
@@ -21,6 +23,7 @@ spec fn advertises(device: Description, promise: Promise) -> Bool {
     :value(name, value) =>
       device.variables.get(name) is some(variable) and is_notable(variable.domain, value)
     :event(name) => device.variables.get(name) is some(variable) and variable.sends_events
+    :travel(name, _) => device.variables.get(name) is some(variable) and variable.travels
   }
 }
 
@@ -34,7 +37,23 @@ spec fn is_notable(domain: Domain, value: Str) -> Bool {
 }
 
 pub spec fn any_shows(device: Description, passed: [Message], promise: Promise) -> Bool {
-  any message in passed { shows(device, message, promise) }
+  shows_travel(device, passed, promise) or any message in passed { shows(device, message, promise) }
+}
+
+// An event may be late, so it's only compared with the previous event, and an output with an
+// output.
+spec fn shows_travel(device: Description, passed: [Message], promise: Promise) -> Bool {
+  promise is :travel(name, direction)
+    and device.variables.get(name) is some(variable)
+    and variable.travels
+    and (moves(announced_places(passed, variable), direction)
+      or moves(output_places(device, passed, variable), direction))
+}
+
+spec fn moves(places: [Rank], direction: Direction) -> Bool {
+  any at in 1..places.size {
+    if direction is :up { places[at] > places[at - 1] } else { places[at] < places[at - 1] }
+  }
 }
 
 spec fn shows(device: Description, message: Message, promise: Promise) -> Bool {
@@ -58,7 +77,7 @@ spec fn success_shows(
     :value(name, value) => carries(request, action.inputs, name, value)
       or carries(response, action.outputs, name, value)
       or sets(action.effects, name, value)
-    :event(_) => false
+    :event(_) | :travel(_, _) => false
   }
 }
 
@@ -81,7 +100,7 @@ spec fn sets(effects: [Effect], name: Str, value: Str) -> Bool {
 spec fn announces(device: Description, field: Field, promise: Promise) -> Bool {
   variable = device.variables.get(field.name) else return false
   match promise {
-    :action(_) => false
+    :action(_) | :travel(_, _) => false
     :value(name, value) => name == variable.name and messages.spells(field, variable, value)
     :event(name) => name == variable.name
   }
@@ -108,7 +127,8 @@ pub fn Coverage.new(device: Description) -> Coverage {
     invariant every promise: Promise {
       (is_exercised.get(promise) == false)
         == (advertises(device, promise)
-          and not (promise is :value(later, _) | :event(later) and _rest.has(later)))
+          and not (promise is :value(later, _) | :event(later) | :travel(later, _)
+            and _rest.has(later)))
     }
 
     spec before = is_exercised
@@ -124,6 +144,10 @@ pub fn Coverage.new(device: Description) -> Coverage {
     }
 
     if variable.sends_events { is_exercised[:event(name)] = false }
+    if variable.travels {
+      is_exercised[:travel(name, :up)] = false
+      is_exercised[:travel(name, :down)] = false
+    }
   }
 
   Coverage { is_exercised }
@@ -158,10 +182,12 @@ pub fn Coverage.record(edit self, device: Description, passed: [Message]) {
     @lists(promise) == ((old self).lists(promise) and not any_shows(device, passed, promise))
   }
 
+  @record_travels(device, passed)
+  spec start = self
   for at, message in passed {
     invariant every promise: Promise {
       @lists(promise)
-        == ((old self).lists(promise) and not any_shows(device, passed[..at], promise))
+        == (start.lists(promise) and not any done in passed[..at] { shows(device, done, promise) })
     }
 
     promises = shown_by(device, message) catch _ { panic("a message that passed is valid") }
@@ -171,9 +197,70 @@ pub fn Coverage.record(edit self, device: Description, passed: [Message]) {
         @lists(other) == (before.lists(other) and not promises[..done].has(other))
       }
 
-      if edit @is_exercised.get(promise) is some(is_exercised) { is_exercised = true }
+      @exercise(promise)
     }
   }
+}
+
+fn Coverage.record_travels(edit self, device: Description, passed: [Message]) {
+  claim every promise: Promise {
+    @lists(promise) == ((old self).lists(promise) and not shows_travel(device, passed, promise))
+  }
+
+  for name, variable in device.variables {
+    invariant every promise: Promise {
+      @lists(promise)
+        == ((old self).lists(promise)
+          and not (shows_travel(device, passed, promise)
+            and promise is :travel(done, _)
+            and not _rest.has(done)))
+    }
+
+    if not variable.travels { continue }
+    events = announced_places(passed, variable)
+    outputs = output_places(device, passed, variable)
+    if has_move(events, :up) or has_move(outputs, :up) { @exercise(:travel(name, :up)) }
+    if has_move(events, :down) or has_move(outputs, :down) { @exercise(:travel(name, :down)) }
+  }
+}
+
+fn Coverage.exercise(edit self, promise: Promise) {
+  if edit @is_exercised.get(promise) is some(is_exercised) { is_exercised = true }
+}
+
+fn has_move(places: [Rank], direction: Direction) -> Bool {
+  claim result == moves(places, direction)
+
+  for at in 1..places.size {
+    if direction.leads(places[at - 1], places[at]) { return true }
+  }
+
+  false
+}
+
+fn announced_places(passed: [Message], variable: Variable) -> List<Rank> {
+  passed.flat_map(message => {
+    :event(event) = message.content else return List<Rank>()
+    places_in(event.fields, variable.name, variable)
+  })
+}
+
+fn output_places(device: Description, passed: [Message], variable: Variable) -> List<Rank> {
+  passed.filter_map(message => {
+    :reply(exchange) = message.content else return none
+    :accepted(response) = exchange.answer else return none
+    action = device.actions.get(exchange.request.name) else panic("a message that passed is valid")
+    output = try action.outputs.first_where(
+      output => output.carries_state and output.variable.name == variable.name
+    )
+    places_in(response.fields, output.name, variable).first()
+  })
+}
+
+fn places_in(fields: [Field], name: Str, variable: Variable) -> List<Rank> {
+  fields.filter_map(field => {
+    if field.name == name { scale.rank_of(variable.domain.data_type, try field.text) } else { none }
+  })
 }
 
 // A request shows nothing until the device accepts it.

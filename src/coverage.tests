@@ -51,3 +51,31 @@ test "a maximum that the steps miss isn't asked for" {
   expect Coverage.new(describe(variable("V", "ui1", range, "sendEvents='no'"))).unexercised()
     == [:value("V", "0")]
 }
+
+fn travels_in(lines: [Text]) -> List<Direction> {
+  exercised_on(samples.read_description(samples.roller_xml), lines)
+    .filter_map(promise => if promise is :travel(_, direction) { direction } else { none })
+}
+
+test "travel is exercised by two events or two outputs, but not by one of each or by a goal" {
+  (low, high) = (event("Position=5"), event("Position=+010"))
+  expect travels_in([low, samples.quiet, high]) == [:up]
+  expect travels_in([high, event("Position=10")]) == []
+  expect travels_in([event("Position=10 Position=5"), high]) == [:up, :down]
+  expect travels_in(samples.reads(100) + [low] + samples.reads(95)) == [:down]
+  expect travels_in([low] + samples.sets(100) + samples.reads(50) + samples.sets(0)) == []
+}
+
+test "a stop exercises no value, and outputs that only borrow a range exercise no travel" {
+  roller = samples.read_description(samples.roller_xml)
+  expect exercised_on(roller, [request("Stop"), reply("Stop")]) == [:action("Stop")]
+
+  range = "<allowedValueRange><minimum>0</minimum><maximum>30</maximum></allowedValueRange>"
+  device = describe(
+    variable("V", "ui1", range, "travels='yes'"),
+    action("Limits", argument("Low", "out", "V") + argument("High", "out", "V")),
+  )
+  lines =
+    ["Low=1 High=9", "Low=2 High=8"].flat_map(both => [request("Limits"), reply("Limits", both)])
+  expect exercised_on(device, lines) == [:action("Limits")]
+}

@@ -805,3 +805,34 @@ test "a shutter can't both travel and change on its own" with scenarios {
     }
   })
 }
+
+test "a shutter's travel up and down is listed until a session shows it" with scenarios {
+  with_tool(() => {
+    (up, down, unused) =
+      ("travel Position up", "travel Position down", "action GetPosition,action Stop")
+    cases: List<(List<Text>, Bool, Int, Text)> = [
+      (there_and_back, true, 0, ""),
+      (lost_stop, true, 0, "{unused},{down}"),
+      (turning_back, true, 1, "{unused},{down}"),
+      (
+        overshooting,
+        true,
+        1,
+        "action Stop,value Position=0,value Position=100,event Position,{up},{down}",
+      ),
+      (stalling, true, 1, "{unused},{up}"),
+      (creeping, true, 1, "event Position,{down}"),
+      (falling_short, false, 1, "{unused},value Position=0,{up},{down}"),
+    ]
+    for (lines, sends_events, blamed, unexercised) in cases {
+      listed =
+        unexercised.split(',').filter(name => not name.is_empty()).map(name => "    {name}\n")
+      total = if sends_events { 8 } else { 7 }
+      result = check_roller(lines, "sendEvents='{sends_events}'")
+      expect result.exit_code == blamed
+      expect result.stdout.cut_text("\n\n").1
+        == "shutter: {listed.size} of {total} advertised behaviors never exercised\n{listed.join("")}"
+          + "\nSessions: {1 - blamed} passed, {blamed} contradicted, 0 unreadable\n"
+    }
+  })
+}

@@ -56,6 +56,7 @@ pub fn unexercised(device: Str, coverage: Coverage) -> Text {
       :action(name) => "    action {name}"
       :value(variable, value) => "    value {variable}={values.shown(value)}"
       :event(variable) => "    event {variable}"
+      :travel(variable, direction) => "    travel {variable} {direction.name}"
     }))
   }
 
