@@ -99,11 +99,10 @@ fn Logbook.along_with(self, chosen: [Note]) -> List<Note> {
 fn Logbook.latest_legs(self, conflict: Conflict, pinned: [Note]) -> List<Note> {
   var first: Int = @legs
   while first > 0 {
-    later = @notes.filter(note => note.leg >= first) + pinned
     event = @notes.last_where(note => note.leg < first and note.fact is :event(_))
     reading = @notes.last_where(note => note.leg < first and note.fact is :reading(_))
     for start in [event, reading] {
-      notes = @along_with(later + [start].filter_map(note => note))
+      notes = @along_with(@notes.filter(note => note.leg >= first or start == note) + pinned)
       if @leads_to(notes, conflict) { return notes }
     }
 
