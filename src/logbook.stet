@@ -39,6 +39,7 @@ pub spec fn Logbook.cites(self, at: Position) -> Bool {
 // The message at `at` says this. If it's a reply, its request is at `began_at`.
 pub fn Logbook.enter(edit self, fact: Fact, began_at: Position, at: Position) -> Conflict? {
   claim every other: Position { not @cites(other) or other == at or (old self).cites(other) }
+  claim if fact is :command(_, _) { result is none }
 
   if fact is :command(_, _) { @legs += 1 }
   var note = Note { fact, began_at, at, leg: @legs }

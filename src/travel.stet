@@ -111,9 +111,9 @@ fn Travel.present(self) -> Courses {
   courses
 }
 
-// How many goals were given before the period.
-fn Travel.given_before(self, period: Int) -> Size {
-  if period == 0 { 0 } else { @readings.get(period - 1)?.given else @goals.count() }
+// How many goals had been given by the end of the period.
+fn Travel.given_by(self, period: Period) -> Size {
+  @readings.get(period)?.given else @goals.count()
 }
 
 fn Travel.extent(self, course: Course) -> Span {
@@ -140,10 +140,10 @@ fn Travel.move(self, course: Course, direction: Direction, place: Rank, period: 
   from = @extent(course)
   if not direction.leads(from.low, place) and not direction.leads(from.high, place) { return none }
   used = try @goals.first_reaching(course.first(direction), place, direction)
-  if used >= @given_before(period + 1) { return none }
+  if used >= @given_by(period) { return none }
 
   // The move is in this period, so no command from before the period can have replaced that one.
-  later = max(used + 1, @given_before(period))
+  later = max(used + 1, if period == 0 { 0 } else { @given_by(period - 1) })
   match direction {
     :up => Course { place, up: used, down: later, stop: later }
     :down => Course { place, up: later, down: used, stop: later }
@@ -258,7 +258,7 @@ fn Travel.next_to_try(self, reading: Reading, sent: Course, place: Rank) -> Peri
     (:down, :up)
   }
 
-  start = max(sent.first(out), @given_before(reading.same_since + 1))
+  start = max(sent.first(out), @given_by(reading.same_since))
   command = @goals.first_reaching(start, reading.place, back) else return after_repeats
   if command < reading.given { return after_repeats }
   min(after_repeats, @readings.partition_point(other => other.given <= command))
@@ -325,7 +325,7 @@ fn Travel.ends(self, courses: Courses) -> Places {
 fn Travel.covered(self, course: Course, command: Size) -> List<Span> {
   from = @extent(course)
   var spans: List<Span> = if course.place is none { copy @rested.spans } else { [from] }
-  if command < @given_before(@readings.size) { return spans }
+  if @readings.last() is some(reading) and command < reading.given { return spans }
 
   for index in min(course.up, course.down)..command {
     :within(goal) = @goals.at(index) else continue
