@@ -326,3 +326,31 @@ test "a quiet spell is evidence only while it rules something out" {
   narrowed = unsure + sets(20) + [set(30), quiet]
   expect evidence_in(narrowed + [set(40), quiet] + reads(10)) == [0, 2, 3, 4, 5, 7, 8, 10]
 }
+
+test "a variable that travels doesn't hide the one after it, or lend it any time" {
+  range = "<allowedValueRange><minimum>-1</minimum><maximum>1</maximum></allowedValueRange>"
+  device = describe(
+    variable("Tilt", each("r4", "r8", "fixed.14.4"), range, "travels='yes'") + variable("V", "ui1"),
+    action("Set", argument("Tilt", "in", "Tilt") + argument("V", "in", "V"))
+      + action("Get", argument("Tilt", "out", "Tilt") + argument("V", "out", "V")),
+  )
+  changed = [event("Tilt=0.5 V=1"), request("Set", "Tilt=-0.5 V=3"), reply("Set")]
+  expect verdict(device, changed + [event("Tilt=-0.25 V=3"), event("Tilt=-5e-1"), quiet]) is none
+  expect verdict(device, changed + [event("Tilt=-0.5001")]) is some((3, :wrong_value(_)))
+  expect verdict(device, changed + [event("Tilt=0 V=2")]) is some((3, :wrong_value(_)))
+  expect verdict(device, changed + [request("Get"), reply("Get", "Tilt=0 V=2")])
+    is some((4, :wrong_value(_)))
+  expect verdict(device, changed + [event("Tilt=-0.5"), quiet]) is some((4, :missing_event(_)))
+}
+
+test "a command that may leave any value gives a travelling variable one goal" {
+  device = samples.read_description(
+    samples.shutter_xml.replace("\">\n      <name>Position<", "\" travels='yes'><name>Position<")
+  )
+  command: List<Text> =
+    each([request("Reset"), reply("Reset")], [request("MoveBy", "Distance=5"), reply("MoveBy")])
+  moving = reads(50) + command + reads(40)
+  expect verdict(device, moving + reads(0)) is none
+  expect verdict(device, moving + reads(45)) is some((7, :wrong_value(_)))
+  expect verdict(device, moving + [request("Open"), reply("Open")] + reads(45)) is none
+}

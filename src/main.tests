@@ -2,6 +2,7 @@
 import server/scenarios { CommandResult, run_command, start_command, write_file }
 import ./model { Level, Part, Reading, Step, Steps }
 import ./samples { event, quiet, reads, refusal, reply, request, set, sets, with_ids }
+import ./shutter
 
 fn with_tool(scene: fn()) {
   files: [(Str, [u8]); 2] = [
@@ -834,5 +835,29 @@ test "a shutter's travel up and down is listed until a session shows it" with sc
         == "shutter: {listed.size} of {total} advertised behaviors never exercised\n{listed.join("")}"
           + "\nSessions: {1 - blamed} passed, {blamed} contradicted, 0 unreadable\n"
     }
+  })
+}
+
+test "an honest shutter is never blamed, whenever its replies start to come late" (seed: u64)
+    with scenarios {
+  with_tool(() => {
+    write_file("model.xml", shutter.description_xml(true))
+    var bench = shutter.Bench.new(seed), files = ""
+    lines = shutter.as_xml(bench.honest(16, true))
+    for start in 0..=lines.size {
+      save_session("{start}.xml", "", with_late_replies(lines, start))
+      files.add(" {start}.xml")
+    }
+
+    expect run_command("-d model.xml{files}").stdout.contains(" passed, 0 contradicted, ")
+  })
+}
+
+test "no travel is exercised from one session to the next" with scenarios {
+  with_tool(() => {
+    write_file("roller.xml", samples.roller_xml)
+    save_session("a.xml", "", passes([0]))
+    save_session("b.xml", "", passes([100]))
+    expect run_command("-d roller.xml a.xml b.xml").stdout.contains("travel Position up")
   })
 }
