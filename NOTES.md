@@ -91,7 +91,8 @@ The rest are ours:
   event between those may be from before or after it. If the two can't both be true, the reply is
   the contradiction.
 - The values that a travelling variable should have are those that a wrong output could have given,
-  those where it could be by the time of a wrong event, or those where it could rest at a `<quiet/>`.
+  those where it could be by the time of a wrong event, or those where it could rest at a
+  `<quiet/>`.
 - A case is plain if the latest accepted command and the latest event or output lead to the report's
   first line by themselves. If no command was accepted, refused ones count from the session's start.
 - Travel up or down is only exercised within one session. If an event has several values of the

@@ -39,10 +39,11 @@ on standard error, and the others are still checked.
 
 ## Descriptions
 A description is a UPnP service description (`<scpd>`), such as examples/shutter.xml. It can have
-two additions:
+three additions:
 
-- `<stateVariable changesOnItsOwn="yes">` marks a variable such as room temperature, or the position
-  of a shutter that's still moving after its reply. Only its type, range and step are checked.
+- `<stateVariable changesOnItsOwn="yes">` marks a variable such as room temperature. Only its type,
+  range and step are checked.
+- `<stateVariable travels="yes">` marks one that takes time to arrive, as described below.
 - `<effectList>` in an action says what it changes besides the variables of its inputs. Each
   `<effect>` names a `<variable>`, and its new `<value>` if that's always the same.
 
@@ -100,7 +101,59 @@ the refused or invalid commands since then that would have changed the variable,
 are shown. For a wrong value, so is the latest valid one that would have set that value, as it's the
 likely cause. A line after the messages counts the others.
 
+## A shutter that travels
+A real shutter replies long before it arrives. examples/roller.xml describes one, with these:
+
+```xml
+<stateVariable sendEvents="yes" travels="yes">
+  <name>Position</name>
+  <dataType>ui1</dataType>
+  <allowedValueRange><minimum>0</minimum><maximum>100</maximum><step>5</step></allowedValueRange>
+</stateVariable>
+
+<action>
+  <name>Stop</name>
+  <effectList><effect><variable>Position</variable><stop/></effect></effectList>
+</action>
+```
+
+A travelling variable needs an `<allowedValueRange>`, and can't change on its own or be an
+`A_ARG_TYPE_…` variable. Only its effects may have an empty `<stop/>` in place of a `<value>`.
+
+A command gives it a goal, which is one unknown value for a command such as MoveBy or Reset. It
+moves there at any speed and may pause, but never moves away from the goal or passes it. A stop
+leaves it wherever it has got to. An output gives where it is, and a late event may come from an
+earlier travel. The bench only writes `<quiet/>` once all movement has ended, so a shutter that
+stalls is caught there as a missing event, or if it sends no events, by the next reading.
+
+```
+$ tmp/promises -d examples/roller.xml examples/turning.xml
+examples/turning.xml:7: contradiction: Position is reported as 25, but should be between 50 and 100
+    line 3: request SetPosition(NewPosition=100)
+    line 4: reply SetPositionResponse()
+    line 6: event Position=50
+  > line 7: event Position=25
+
+roller: 3 of 8 advertised behaviors never exercised
+    action GetPosition
+    action Stop
+    travel Position down
+
+Sessions: 0 passed, 1 contradicted, 0 unreadable
+```
+
+The report shows the latest accepted command that affects the variable, and the latest message that
+showed where it was. If those don't lead to the report's first line by themselves, it shows that
+command with the messages that do. Refused or invalid commands are chosen from all those since that
+command.
+
+Travel up is exercised by an event that's higher than the previous event, or an output that's higher
+than the previous output. Travel down is the same with a lower one.
+
 ## Limits
+- **A session has to begin at rest.** A shutter that's still travelling from before can be blamed.
+- **A shutter that's moved by hand or halted by an obstacle is blamed,** since only a command can
+  start or stop a travel.
 - **A variable's first event** may be a late one with the value that the session began with. If
   nothing has shown that value, a wrong first event after a command passes, unless a later event or
   a `<quiet/>` shows it up. An older event that's left over from before the session can get the
@@ -139,12 +192,14 @@ those of the rules in NOTES.md.
 - **Variables that change on their own (3).** No wrong value or missing event is reported for one.
 - **Honest devices (4).** The record that's kept of one variable accepts all that an honest device
   can do with it, whichever requests or replies are lost, and however late or sparse its events are.
-  Giving each record the right commands, readings and events from a session is only tested.
+  Giving each record the right commands, readings and events from a session is only tested, and so
+  is all of this for a variable that travels (11).
 - **The first contradiction (5).** Cutting a session short never brings out an earlier one, and
   later messages don't move it. (A request is always judged together with its reply.) No accepted
   invalid request, invalid reply or invalid event comes before it, or is in a session that passes.
   A variable's record accepts a reading or an event just when it holds that value as possible. That
-  it holds nothing which the session rules out is only tested.
+  it holds nothing which the session rules out is only tested. For a variable that travels, both of
+  those are only tested (12).
 - **Passes (5, 10).** A session only counts as passed if it has a reply or an event, and the checker
   finds no contradiction in it as it was read, with none of its replies taken as lost.
 - **Late replies (9).** A session is only left undecided if the checker finds no contradiction once
@@ -156,7 +211,8 @@ those of the rules in NOTES.md.
   half of each exchange to the report.
 - **Unexercised behavior (6).** The list starts as just what's advertised, and a session takes off
   just what its messages showed before its contradiction. Telling an argument that's a variable's
-  value from one that only borrows its range is only tested.
+  value from one that only borrows its range is only tested, as is listing the places that a
+  travelling variable's events and outputs gave.
 - **Unusable sessions (7).** One counts as neither a pass nor a contradiction, and exercises
   nothing. Telling which files are unusable is only tested.
 
@@ -175,8 +231,18 @@ seven steps is compared. Honest sessions are also tried with their replies late,
 without ids, where the model works out for itself which replies may be late. The model shares the
 decisions in NOTES.md, and no real device's files have been tried.
 
+src/shutter.tests tries every way in which a shutter with five positions could have travelled. On
+drawn sessions, and on every sequence of up to four steps with three of the positions, the checker
+has to blame the same message and give the same possible values. On drawn sessions, the model has to
+reach the report's first line from the supporting messages alone. The checker also replays those
+messages itself, whenever it leaves any out. That other descriptions get the same answers as before
+(13) rests on their tests.
+
 A few assumptions, such as that an effect's input exists, are checked at run time, and would stop
 the program. The XML is read by Go's encoding/xml, in a sandbox with no access to your files or the
 network.
 
-A session is held in memory. One of a million messages (52 MB) took about 5 seconds and 0.5 GB.
+A session is held in memory. One of a million messages (52 MB) took about 5 seconds and 0.5 GB. So
+did a shutter's endurance run of that length, even with every event late or every command
+unanswered. A travel can take minutes, though, if unanswered commands leave tens of thousands of
+different goals open at once.

@@ -832,7 +832,8 @@ test "a shutter's travel up and down is listed until a session shows it" with sc
       result = check_roller(lines, "sendEvents='{sends_events}'")
       expect result.exit_code == blamed
       expect result.stdout.cut_text("\n\n").1
-        == "shutter: {listed.size} of {total} advertised behaviors never exercised\n{listed.join("")}"
+        == "shutter: {listed.size} of {total} advertised behaviors never exercised\n"
+          + listed.join("")
           + "\nSessions: {1 - blamed} passed, {blamed} contradicted, 0 unreadable\n"
     }
   })

@@ -27,10 +27,12 @@ echo '<session><event><Position>7</Position></event></session>' > bad.xml
 expect_exit 1 "$PROGRAM" -d "$examples/shutter.xml" bad.xml
 expect_text out "Position=7 isn't a whole number of steps of 5 from 0"
 
-# README.md's example prints just what it says.
+# README.md's examples print just what it says.
 cp -R "$examples" examples
 expect_exit 1 "$PROGRAM" -d examples/thermostat.xml examples/morning.xml examples/refused.xml
-sed -n '/^\$ tmp/,/^Sessions:/p' "$examples/../README.md" | sed 1d | diff - out
+sed -n '/^\$ tmp.*thermostat/,/^Sessions:/p' "$examples/../README.md" | sed 1d | diff - out
+expect_exit 1 "$PROGRAM" -d examples/roller.xml examples/turning.xml
+sed -n '/^\$ tmp.*roller/,/^Sessions:/p' "$examples/../README.md" | sed 1d | diff - out
 
 expect_exit 2 "$PROGRAM" -d missing good.xml
 expect_text err 'no such file or folder'
