@@ -1,7 +1,11 @@
 # Notes
 
 ## Open questions
-None.
+- **Should an overdue reply be passed over even when it shows a fault?** Its ticket says to pass
+  over it, but doesn't name rules 2, 5 and 12. To the letter, a device would pass that accepts an
+  invalid request, gives a wrong reading or carries out a command that it refused, so long as it was
+  slow to say so. So the rules are kept on just those sessions, and the contradiction is reported.
+  If the owner wants them to pass, those rules and SPEC.md need an exception.
 
 ## Rules that must always hold
 1. A device that properly refuses an invalid request is never blamed.
@@ -21,6 +25,8 @@ None.
     are, and whichever replies are lost or late.
 12. A session that no such travel can explain never passes, and its first contradiction is reported.
 13. The rules of travel change no answer for a description that has no travelling variable.
+14. A device is never blamed just because its reply was overdue.
+15. The rules for overdue replies change no answer for a session that has none.
 
 ## Other rules
 The owner has settled these:
@@ -47,6 +53,11 @@ The owner has settled these:
   An unanswered one may or may not have. A refused one, even a stop, leaves the travel as it was.
 - An output gives where it is, and not its goal. A late event may come from an earlier travel.
 - At a `<quiet/>` it's at its goal or where it was stopped, whether or not it sends events.
+- A request waits until its own reply, a reply to a later request or a `<quiet/>` comes. A reply is
+  overdue if its id isn't the latest request's, but is that of an earlier one that's still waiting.
+  If several have that id, it's the earliest one's.
+- An overdue reply is passed over, but counts as a message. Its request counts as unanswered,
+  neither exercises anything, and the latest request goes on waiting.
 
 The rest are ours:
 
@@ -80,7 +91,7 @@ The rest are ours:
 - For what a session exercised, each reply counts as the latest request's, even if it may be late,
   unless it was taken as lost. A lost reply still counts among the later messages.
 - A refused command that may leave any value, such as MoveBy, is never a wrong value's likely cause.
-- A session whose requests overlap, or that has an unknown kind of message, is unreadable. So is a
+- A session with a reply that can't be paired, or an unknown kind of message, is unreadable. So is a
   file that's nested over 100 deep, uses entities of its own, or isn't in UTF-8, US-ASCII,
   ISO-8859-1 or Windows-1252.
 - A description that can't be read stops the run before any session is checked.
@@ -97,3 +108,11 @@ The rest are ours:
   first line by themselves. If no command was accepted, refused ones count from the session's start.
 - Travel up or down is only exercised within one session. If an event has several values of the
   variable, each counts as an event of its own.
+- An overdue reply is something that the device sent (rule 10), and has to be readable (rule 7).
+- A command whose refusal is overdue changes nothing (rule 2). Any other overdue reply only counts
+  if it shows a contradiction sooner than the session does without it (rules 5 and 12).
+- An event that comes after the next request is judged knowing an overdue reply's outputs. So if the
+  two can't both be true, the event is the contradiction.
+- An overdue reply whose id several waiting requests have may be a later one's, so it's treated like
+  a reply that may be late (rule 4).
+- A reply that's taken for the latest request's ends every request's wait, even if it may be late.
