@@ -125,6 +125,7 @@ fn State.check(edit self, device: Description, message: Message, at: Position) -
       none
     }
     :reply(exchange) => @check_reply(device, exchange, at)
+    :overdue(_) => none
     :event(event) => @check_event(device, event, at)
     :quiet => @check_quiet(device, at)
   }

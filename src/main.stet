@@ -126,7 +126,7 @@ fn check_session(file: cli.File, edit devices: Map<Text, Device>, edit tally: Ta
   // A session in which the device had no part never counts as a pass.
   claim if tally.passed != old tally.passed {
     last Session.read returned whole
-      and any message in whole.messages { message.content is :reply(_) | :event(_) }
+      and any message in whole.messages { message.content is :reply(_) | :overdue(_) | :event(_) }
   }
 
   // Nor does one that has a contradiction as it was read, before any reply is taken as lost.

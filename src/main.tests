@@ -2,6 +2,7 @@
 import server/scenarios { CommandResult, run_command, start_command, write_file }
 import ./model { Level, Part, Reading, Step, Steps }
 import ./samples { event, quiet, reads, refusal, reply, request, set, sets, with_ids }
+import ./samples { accepts, asks, orders, tells, with_id }
 import ./shutter
 
 fn with_tool(scene: fn()) {
@@ -860,5 +861,115 @@ test "no travel is exercised from one session to the next" with scenarios {
     save_session("a.xml", "", passes([0]))
     save_session("b.xml", "", passes([100]))
     expect run_command("-d roller.xml a.xml b.xml").stdout.contains("travel Position up")
+  })
+}
+
+test "an overdue reply is counted, and the rest of the session is checked" with scenarios {
+  with_tool(() => {
+    lines = [asks(1), asks(2), tells(1, 0), tells(2, 0), orders(3, 100), accepts(3)]
+    expect check_small_shutter(lines + passes([100]) + [quiet]) == CommandResult {
+      exit_code: 0,
+      stdout: """
+        s.xml: no contradiction in 8 messages (3 requests, 0 refused, 1 unanswered, 1 overdue reply)
+
+        shutter: 0 of 5 advertised behaviors never exercised
+
+        Sessions: 1 passed, 0 contradicted, 0 unreadable
+
+        """,
+    }
+  })
+}
+
+test "an overdue reply and its request exercise nothing" with scenarios {
+  with_tool(() => {
+    sent = passes([0]) + [orders(1, 40), asks(2)] + passes([40]) + [asks(3)]
+    result = check_small_shutter(sent + [accepts(1), tells(2, 40), tells(3, 40), quiet])
+    expect result.exit_code == 0
+    expect result.stdout == """
+      s.xml: no contradiction in 9 messages (3 requests, 0 refused, 2 unanswered, 2 overdue replies)
+
+      shutter: 2 of 5 advertised behaviors never exercised
+          action SetPosition
+          value Position=100
+
+      Sessions: 1 passed, 0 contradicted, 0 unreadable
+
+      """
+  })
+}
+
+test "an overdue reply counts among the later messages" with scenarios {
+  with_tool(() => {
+    before = passes([0]) + [asks(1), orders(2, 40), tells(1, 0), accepts(2)]
+    later = [asks(4), asks(5), tells(4, 60), tells(5, 60)]
+    result = check_small_shutter(before + [asks(3), tells(3, 60)] + later)
+    expect result.exit_code == 1
+    expect result.stdout == """
+      s.xml:8: contradiction: Position is reported as 60, but should be 40
+          line 4: request SetPosition(NewPosition=40)
+          line 6: reply SetPositionResponse()
+          line 7: request GetPosition()
+        > line 8: reply GetPositionResponse(CurrentPosition=60)
+          4 later messages were not checked
+
+      shutter: 2 of 5 advertised behaviors never exercised
+          action GetPosition
+          value Position=100
+
+      Sessions: 0 passed, 1 contradicted, 0 unreadable
+
+      """
+  })
+}
+
+test "a shutter may have travelled on by the time of an overdue reply" with scenarios {
+  with_tool(() => {
+    lines = passes([0])
+      + [orders(1, 100), accepts(1)]
+      + passes([25])
+      + [asks(2), with_id(3, stops[0])]
+      + passes([50])
+      + [tells(2, 30), with_id(3, stops[1])]
+      + passes([55])
+      + [quiet, asks(4), tells(4, 55)]
+    result = check_roller(lines)
+    expect result.exit_code == 0
+    expect result.stdout == """
+      s.xml: no contradiction in 13 messages (4 requests, 0 refused, 1 unanswered, 1 overdue reply)
+
+      shutter: 1 of 8 advertised behaviors never exercised
+          travel Position down
+
+      Sessions: 1 passed, 0 contradicted, 0 unreadable
+
+      """
+  })
+}
+
+test "a reply that no request is waiting for isn't overdue" with scenarios {
+  with_tool(() => {
+    (lines, line): (List<Text>, Int) = each(
+      ([asks(1), asks(2), tells(7, 0), tells(2, 0)], 4),
+      ([asks(1), asks(2), tells(1, 0), tells(1, 0), tells(2, 0)], 5),
+      ([asks(1), asks(2), tells(2, 0), asks(3), tells(1, 0), tells(3, 0)], 6),
+      ([asks(1), quiet, asks(2), tells(1, 0), tells(2, 0)], 5),
+    )
+    expect check_small_shutter(lines) == CommandResult {
+      exit_code: 2,
+      stdout: "\n{nothing_exercised}\n\nSessions: 0 passed, 0 contradicted, 1 unreadable\n",
+      stderr: "promises: s.xml:{line}: this reply's id isn't that of the latest request\n",
+    }
+  })
+}
+
+test "a lost reply isn't overdue, and an overdue one is something that the device sent"
+    with scenarios {
+  with_tool(() => {
+    expect roller_report([asks(1), asks(2), tells(2, 0)])
+      == "s.xml: no contradiction in 3 messages (2 requests, 0 refused, 1 unanswered)"
+    expect roller_report([asks(1), asks(2), with_id(1, refusal(501))])
+      == "s.xml: no contradiction in 3 messages (2 requests, 0 refused, 2 unanswered, "
+        + "1 overdue reply)"
   })
 }

@@ -16,7 +16,12 @@ pub fn passed(file: Str, recorded: Session) -> Text {
   unanswered = answers.count(answer => answer is :missing).with_commas()
   requests = answers.size.with_noun("request", "requests")
   total = recorded.messages.size.with_noun("message", "messages")
-  outcomes = "{refused} refused, {unanswered} unanswered"
+  overdue = recorded.messages.count(message => message.content is :overdue(_))
+  var outcomes = "{refused} refused, {unanswered} unanswered"
+  if overdue > 0 {
+    outcomes.add(", {overdue.with_noun("overdue reply", "overdue replies")}")
+  }
+
   line("{file}: no contradiction in {total} ({requests}, {outcomes})")
 }
 
@@ -114,7 +119,7 @@ fn summarize(content: Content) -> Text {
       outcome = if exchange.answer is :missing { ", never answered" } else { "" }
       "request {exchange.request.name}({list(exchange.request.fields)}){outcome}"
     }
-    :reply(exchange) => summarize_answer(exchange.answer)
+    :reply(exchange) | :overdue(exchange) => summarize_answer(exchange.answer)
     :event(event) => "event {list(event.fields)}"
     :quiet => "quiet"
   }

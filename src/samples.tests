@@ -79,10 +79,18 @@ pub fn with_ids(lines: [Text]) -> List<Text> {
   var numbered = List<Text>(), id = 0
   for line in lines {
     if line.starts_with("<request>") { id += 1 }
-    numbered.push(
-      line.replace("<request>", "<request id='{id}'>").replace("<reply>", "<reply id='{id}'>")
-    )
+    numbered.push(with_id(id, line))
   }
 
   numbered
 }
+
+// Gives a request or a reply this id.
+pub fn with_id(id: Int, line: Str) -> Text {
+  line.replace("<request>", "<request id='{id}'>").replace("<reply>", "<reply id='{id}'>")
+}
+
+pub fn asks(id: Int) -> Text { with_id(id, request("GetPosition")) }
+pub fn tells(id: Int, position: Int) -> Text { with_id(id, reads(position)[1]) }
+pub fn orders(id: Int, position: Int) -> Text { with_id(id, set(position)) }
+pub fn accepts(id: Int) -> Text { with_id(id, reply("SetPosition")) }

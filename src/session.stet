@@ -12,6 +12,7 @@ pub data Message { line: Line, content: Content }
 pub type Content =
   | request(Frozen<Exchange>)
   | reply(Frozen<Exchange>)
+  | overdue(Frozen<Exchange>)  // a reply that came after the next request; its own stays unanswered
   | event(Event)
   | quiet  // the bench waited until no more events came
 
@@ -32,6 +33,13 @@ pub data Field { name: Text, text: Text?, is_padded: Bool = false }
 
 pub data Event { fields: List<Field> }
 
+// Which requests a reply could be for.
+data Waiting {
+  latest: Position? = none,
+  from: Position = 0,        // no request before this is still waiting
+  maybe_from: Position = 0,  // the same, if each reply in doubt was the earliest one's that it fits
+}
+
 pub fn Session.read(root: Element) -> Session {
   if root.name != "session" {
     fail root.unreadable("a session is a <session>, not <{root.name}>")
@@ -39,20 +47,20 @@ pub fn Session.read(root: Element) -> Session {
 
   refuse_text(root)
 
-  // No request before `awaited_from` can still get a reply.
-  var messages = List<Message>(), awaited_from: Position = 0
+  var messages = List<Message>(), waiting = Waiting {}
   for at, element in root.children {
     content: Content = match element.name {
       "request" =>
         :request(Frozen.of(Exchange { request: read_call(payload(element)), request_at: at }))
-      "reply" => read_reply(edit messages, edit awaited_from, root.children[..at], element)
+      "reply" => read_reply(edit messages, edit waiting, root.children[..at], element)
       "event" => :event(read_event(element))
       "quiet" if element.children.is_empty() and element.text.is_empty() => :quiet
       "quiet" => fail element.unreadable("<quiet> has to be empty")
       else => fail element.unreadable("<{element.name}> isn't a kind of message")
     }
 
-    if content is :quiet { awaited_from = at }
+    if content is :request(_) { waiting.latest = at }
+    if content is :quiet { waiting = Waiting { from: at, maybe_from: at } }
     messages.push(Message { line: element.line, content })
   }
 
@@ -96,27 +104,24 @@ fn Exchange.unanswered(self) -> Frozen<Exchange> {
   Frozen.of(Exchange { ..self, answer: :missing, reply_at: none })
 }
 
-// Also completes the request that the reply answers.
+// Also completes the request that the reply answers, unless the reply is overdue.
 fn read_reply(
   edit messages: List<Message>,
-  edit awaited_from: Position,
+  edit waiting: Waiting,
   earlier: [Element],
   reply: Element,
 ) -> Content {
   require earlier.size == messages.size
 
-  unexpected = reply.unreadable("no request is waiting for this reply")
-  request_at =
-    messages.find_last_where(message => message.content is not :event(_)) else fail unexpected
-  :request(waiting) = messages[request_at].content else fail unexpected
-  if not id_fits(reply, earlier[request_at]) {
-    fail reply.unreadable("this reply's id isn't that of the latest request")
-  }
+  latest = waiting.latest else fail reply.unreadable("no request is waiting for this reply")
+  request_at = waiting.request_for(reply, earlier)
+    else fail reply.unreadable("this reply's id isn't that of the latest request")
+  :request(asked) = messages.get(request_at)?.content else panic("only a request waits")
 
   // Replies keep their order, so the earliest request that this one fits rules out the least.
   answer = read_answer(payload(reply))
   var earliest = request_at
-  for at in awaited_from..request_at {
+  for at in waiting.maybe_from..request_at {
     :request(other) = messages[at].content else continue
     if answer.fits(other.request) and id_fits(reply, earlier[at]) {
       earliest = at
@@ -124,17 +129,32 @@ fn read_reply(
     }
   }
 
-  awaited_from = earliest + 1
+  waiting.from = request_at + 1
+  waiting.maybe_from = earliest + 1
   exchange = Frozen.of(Exchange {
-    request: waiting.request,
+    request: asked.request,
     answer,
     request_at,
     reply_at: messages.size,
     is_in_doubt: earliest < request_at,
   })
 
+  if request_at < latest { return :overdue(exchange) }
+  waiting.latest = none
   messages[request_at].content = :request(exchange)
   :reply(exchange)
+}
+
+// The latest request if the reply's id fits it, or else the earliest that's waiting with that id.
+fn Waiting.request_for(self, reply: Element, earlier: [Element]) -> Position? {
+  latest = try @latest
+  if latest >= earlier.size { panic("a request comes before its reply") }
+  if id_fits(reply, earlier[latest]) { return latest }
+  for at in @from..latest {
+    if earlier[at].name == "request" and id_fits(reply, earlier[at]) { return at }
+  }
+
+  none
 }
 
 fn id_fits(reply: Element, request: Element) -> Bool {

@@ -1,4 +1,5 @@
 import ./samples { event, initial_event, quiet, refusal, reply, request, session_of }
+import ./samples { asks, tells, with_id }
 import ./xml { Unreadable, Xml }
 
 test "a request knows its answer, even with events between them" {
@@ -71,8 +72,76 @@ test "a reply that can't be paired is refused" {
   first = "<request id='1'><A/></request>"
   answer = "<reply id='1'><AResponse/></reply>"
   expect problem([first, answer]) == "none"
-  expect problem([first, "<request id='2'><A/></request>", answer])
+  expect problem([first, "<request id='2'><A/></request>", "<reply id='3'><AResponse/></reply>"])
     == "3: this reply's id isn't that of the latest request"
+}
+
+test "an overdue reply has to be readable" {
+  expect problem([asks(1), asks(2), "<reply id='1'><Ok/></reply>"])
+    == "3: <Ok> is neither a response nor a fault"
+}
+
+// An id of 0 stands for none.
+type Sent = request(id: Int) | reply(id: Int) | event | quiet
+
+fn Sent.xml(self) -> Text {
+  match self {
+    :request(0) => request("GetPosition")
+    :request(id) => asks(id)
+    :reply(0) => reply("GetPosition")
+    :reply(id) => tells(id, 0)
+    :event => event("Position=0")
+    :quiet => quiet
+  }
+}
+
+// A slow model of the pairing, which lists the requests that are waiting. It says what becomes of
+// each reply, or else why the session is unreadable.
+fn model_pairs(session: [Sent]) -> List<Text> {
+  var waiting = List<(Int, Int)>(), pairs = List<Text>()
+  for at, sent in session {
+    if sent is :request(id) { waiting.push((at, id)) }
+    if sent is :quiet { waiting.clear() }
+    :reply(id) = sent else continue
+    (latest, latest_id) =
+      waiting.last() else return ["{at + 1}: no request is waiting for this reply"]
+    if id == 0 or id == latest_id {
+      pairs.push("answers {latest}")
+      waiting.clear()
+    } else if waiting.find_where(((_, other)) => other == id) is some(index) {
+      pairs.push("overdue for {waiting[index].0}")
+      waiting.remove_range(0, index + 1)
+    } else {
+      return ["{at + 1}: this reply's id isn't that of the latest request"]
+    }
+  }
+
+  pairs
+}
+
+// Tries every sequence of `depth` more messages, for as long as the session is readable.
+fn compare_pairs(session: List<Sent>, depth: Size) {
+  recorded = session_of(session.map(sent => sent.xml())) catch e {
+    expect model_pairs(session) == ["{e.line}: {e.reason}"]
+    return
+  }
+
+  pairs = recorded.messages.filter_map(message => match message.content {
+    :reply(exchange) => some("answers {exchange.request_at}")
+    :overdue(exchange) => some("overdue for {exchange.request_at}")
+    else => none
+  })
+
+  expect pairs == model_pairs(session)
+  if depth == 0 { return }
+  next: List<Sent> = [:event, :quiet] + [0, 1, 2].flat_map(id => [Sent.request(id), Sent.reply(id)])
+  for sent in next { compare_pairs(session + [sent], depth - 1) }
+}
+
+test "each reply is paired as the model pairs it, in every short session" {
+  set_time_limit(120s)
+  start: List<Sent> = each([], [:request(1), :request(2), :request(1)])
+  compare_pairs(start, 4)
 }
 
 fn doubts(messages: [Text]) -> List<Bool> {
@@ -93,6 +162,12 @@ test "a reply is in doubt while it fits an earlier request that may still be wai
   // If one reply was late, the next may be too, until a name shows that the device has caught up.
   expect doubts([a, event("V=1"), b, refusal(501), a, reply("B"), b, reply("B"), a, refusal(501)])
     == [true, true, false, false]
+}
+
+test "an overdue reply ends the doubt about its own request, but not about later ones" {
+  unnumbered = refusal(501)
+  expect doubts([asks(1), asks(2), tells(1, 0), unnumbered]) == [false]
+  expect doubts([asks(1), asks(2), asks(3), tells(1, 0), unnumbered]) == [true]
 }
 
 fn read_document(document: Str) -> Session { Session.read(Xml.parse(document)) }

@@ -33,7 +33,7 @@ pub spec fn breaks_description(device: Description, message: Message) -> Bool {
         and device.actions.get(exchange.request.name) is some(action)
         and messages.is_valid_response(action, response))
     :event(event) => not messages.is_valid_event(device, event)
-    :request(_) | :quiet => false
+    :request(_) | :overdue(_) | :quiet => false
   }
 }
 
@@ -63,6 +63,7 @@ spec fn concerns(device: Description, message: Message, name: Str) -> Bool {
       device.actions.get(exchange.request.name) is some(action) and changes(action, name)
     :reply(exchange) =>
       device.actions.get(exchange.request.name) is some(action) and reports(action, name)
+    :overdue(_) => false
     :event(event) => announces(device, event, name)
     :quiet => true
   }
