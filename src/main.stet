@@ -10,6 +10,7 @@ import system
 import ./checker { Contradiction }
 import ./coverage { Coverage, Promise }
 import ./description { Description }
+import ./overdue
 import ./report
 import ./session { Session }
 import ./xml { Element, Xml }
@@ -77,7 +78,7 @@ fn choose_device(names: [Text], recorded: Session, file: Str) -> Text {
 
 // Also takes what the session exercised off the device's list.
 fn Device.check(edit self, recorded: Session) -> Contradiction? {
-  claim identical(result, checker.first_contradiction(@description, recorded))
+  claim identical(result, overdue.first_contradiction(@description, recorded))
   claim every promise: Promise {
     @coverage.lists(promise)
       == ((old @coverage).lists(promise)
@@ -88,7 +89,7 @@ fn Device.check(edit self, recorded: Session) -> Contradiction? {
         ))
   }
 
-  found = checker.first_contradiction(@description, recorded)
+  found = overdue.first_contradiction(@description, recorded)
   @coverage.record(@description, recorded.messages[..found?.at else recorded.messages.size])
   found
 }
@@ -98,21 +99,27 @@ fn Device.check(edit self, recorded: Session) -> Contradiction? {
 fn resolve_doubt(advertised: Description, take recorded: Session, file: Str) -> Session {
   // A session is only left undecided if nothing stands without those replies.
   claim if fails {
-    checker.first_contradiction(advertised, (old recorded).without_doubtful_answers()) is none
+    overdue.first_contradiction(advertised, (old recorded).without_doubtful_answers()) is none
   }
 
   if recorded.last_doubtful_reply(recorded.messages.size) is none { return recorded }
-  found = checker.first_contradiction(advertised, recorded) else return recorded
+  found = overdue.first_contradiction(advertised, recorded) else return recorded
   doubtful = recorded.last_doubtful_reply(found.at) else return recorded
   certain = recorded.without_doubtful_answers()
-  if checker.first_contradiction(advertised, certain) is some(standing) {
+  if overdue.first_contradiction(advertised, certain) is some(standing) {
     return if standing.at == found.at { recorded } else { certain }
   }
 
   (blamed, reply) = (recorded.message_at(found.at), recorded.message_at(doubtful))
+  doubt = if reply.content is :overdue(_) {
+    "may be to another request with the same id"
+  } else {
+    "may be a late one to an earlier request"
+  }
+
   fail BadInput {
     message: "{file}:{blamed.line}: can't tell whether this is a contradiction, since "
-      + "the reply on line {reply.line} may be a late one to an earlier request",
+      + "the reply on line {reply.line} {doubt}",
   }
 }
 
@@ -134,7 +141,7 @@ fn check_session(file: cli.File, edit devices: Map<Text, Device>, edit tally: Ta
     last Session.read returned whole
       and last choose_device returned name
       and (old devices).get(name) is some(chosen)
-      and checker.first_contradiction(chosen.description, whole) is none
+      and overdue.first_contradiction(chosen.description, whole) is none
   }
 
   saved = load(file, root => Session.read(root))

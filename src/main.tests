@@ -973,3 +973,50 @@ test "a lost reply isn't overdue, and an overdue one is something that the devic
         + "1 overdue reply)"
   })
 }
+
+fn small_report(lines: [Text]) -> Text { check_small_shutter(lines).stdout.cut_text("\n\n").0 }
+
+test "a command changes nothing if its refusal is overdue" with scenarios {
+  with_tool(() => {
+    sent = passes([0]) + [orders(1, 40), asks(2), with_id(1, refusal(501))]
+    expect check_small_shutter(sent + [tells(2, 0)]).exit_code == 0
+    expect small_report(sent + [tells(2, 60)]).contains("reported as 60, but should be 0\n")
+    expect roller_report(sent + [tells(2, 20)]).contains("reported as 20, but should be 0\n")
+    expect small_report(sent + [tells(2, 40)]) == """
+      s.xml:6: contradiction: Position is reported as 40, but should be 0
+          line 2: event Position=0
+          line 3: request SetPosition(NewPosition=40)
+          line 4: request GetPosition()
+          line 5: refusal with error 501
+        > line 6: reply GetPositionResponse(CurrentPosition=40)
+      """
+  })
+}
+
+test "any other request with an overdue reply is shown as unanswered" with scenarios {
+  with_tool(() => {
+    sent = passes([0]) + [orders(1, 40), orders(2, 41), asks(3)]
+    expect small_report(sent + [accepts(1), with_id(2, refusal(601)), tells(3, 60)]) == """
+      s.xml:8: contradiction: Position is reported as 60, but should be 0 or 40
+          line 2: event Position=0
+          line 3: request SetPosition(NewPosition=40), never answered
+          line 4: request SetPosition(NewPosition=41), never answered
+          line 5: request GetPosition()
+        > line 8: reply GetPositionResponse(CurrentPosition=60)
+      """
+  })
+}
+
+test "an overdue reply that may be another request's gets nobody blamed" with scenarios {
+  with_tool(() => {
+    sent = passes([0]) + [orders(1, 40), orders(1, 41), asks(2), with_id(1, refusal(501))]
+    expect check_small_shutter(sent + [tells(2, 0)]).exit_code == 0
+    expect check_small_shutter(sent + [tells(2, 60)]).exit_code == 1
+
+    result = check_small_shutter(sent + [tells(2, 40)])
+    expect result.exit_code == 2
+    expect result.stderr
+      == "promises: s.xml:7: can't tell whether this is a contradiction, since "
+        + "the reply on line 6 may be to another request with the same id\n"
+  })
+}

@@ -16,7 +16,7 @@ pub fn passed(file: Str, recorded: Session) -> Text {
   unanswered = answers.count(answer => answer is :missing).with_commas()
   requests = answers.size.with_noun("request", "requests")
   total = recorded.messages.size.with_noun("message", "messages")
-  overdue = recorded.messages.count(message => message.content is :overdue(_))
+  overdue = recorded.overdue_count()
   var outcomes = "{refused} refused, {unanswered} unanswered"
   if overdue > 0 {
     outcomes.add(", {overdue.with_noun("overdue reply", "overdue replies")}")
@@ -28,10 +28,17 @@ pub fn passed(file: Str, recorded: Session) -> Text {
 pub fn contradicted(file: Str, recorded: Session, found: Contradiction) -> Text {
   var text =
     line("{file}:{recorded.message_at(found.at).line}: contradiction: {explain(found.breach)}")
-  for at in with_whole_exchanges(recorded, found.evidence + [found.at]) {
+  shown = with_whole_exchanges(recorded, found.evidence + [found.at])
+  answered_late = Set.of(shown.filter_map(at => {
+    :overdue(exchange) = recorded.message_at(at).content else return none
+    exchange.request_at
+  }))
+
+  for at in shown {
     message = recorded.message_at(at)
+    summary = summarize(message.content, answered_late.has(at))
     marker = if at == found.at { ">" } else { " " }
-    text.add(line("  {marker} line {message.line}: {summarize(message.content)}"))
+    text.add(line("  {marker} line {message.line}: {summary}"))
   }
 
   if found.left_out > 0 {
@@ -75,7 +82,9 @@ fn line(text: Str) -> Text { printf.replace_control_chars(text) + "\n" }
 fn with_whole_exchanges(recorded: Session, positions: [Position]) -> List<Position> {
   var all: List<Position> = copy positions
   for at in positions {
-    if recorded.message_at(at).content is :request(exchange) | :reply(exchange) {
+    if recorded.message_at(at).content is :request(exchange)
+        | :reply(exchange)
+        | :overdue(exchange) {
       all.push(exchange.request_at)
       if exchange.reply_at is some(reply_at) { all.push(reply_at) }
     }
@@ -113,10 +122,15 @@ fn alternatives(candidates: Candidates) -> Text {
   listed.join(" or ")
 }
 
-fn summarize(content: Content) -> Text {
+fn summarize(content: Content, is_answered_late: Bool) -> Text {
   match content {
     :request(exchange) => {
-      outcome = if exchange.answer is :missing { ", never answered" } else { "" }
+      outcome = if exchange.answer is :missing and not is_answered_late {
+        ", never answered"
+      } else {
+        ""
+      }
+
       "request {exchange.request.name}({list(exchange.request.fields)}){outcome}"
     }
     :reply(exchange) | :overdue(exchange) => summarize_answer(exchange.answer)

@@ -21,7 +21,7 @@ pub data Exchange {
   answer: Answer = :missing,
   request_at: Position,
   reply_at: Position? = none,
-  is_in_doubt: Bool = false,  // whether the reply could also be a late one to an earlier request
+  is_in_doubt: Bool = false,  // whether the reply could also be a late one to another request
 }
 
 pub type Answer = accepted(Call) | refused(error_code: Text?) | missing
@@ -36,8 +36,9 @@ pub data Event { fields: List<Field> }
 // Which requests a reply could be for.
 data Waiting {
   latest: Position? = none,
-  from: Position = 0,        // no request before this is still waiting
+  from: Position = 0,  // no request before this is still waiting
   maybe_from: Position = 0,  // the same, if each reply in doubt was the earliest one's that it fits
+  last_given_up: Map<Text, Position> = Map(),  // for each id, among those that the bench gave up on
 }
 
 pub fn Session.read(root: Element) -> Session {
@@ -59,7 +60,7 @@ pub fn Session.read(root: Element) -> Session {
       else => fail element.unreadable("<{element.name}> isn't a kind of message")
     }
 
-    if content is :request(_) { waiting.latest = at }
+    if content is :request(_) { waiting.move_on(root.children, at) }
     if content is :quiet { waiting = Waiting { from: at, maybe_from: at } }
     messages.push(Message { line: element.line, content })
   }
@@ -76,13 +77,30 @@ pub fn Session.is_silent(self) -> Bool {
   @messages.all(message => message.content is :request(_) | :quiet)
 }
 
-// Returns the latest reply that's in doubt, among those to the requests up to `at`.
-pub fn Session.last_doubtful_reply(self, at: Position) -> Position? {
-  for message in reverse @messages.first_items(at + 1) {
-    if message.content is :request(exchange) and exchange.is_in_doubt { return exchange.reply_at }
+pub fn Session.overdue_count(self) -> Size {
+  @messages.count(message => message.content is :overdue(_))
+}
+
+// The session as it is if the requests of these overdue replies know their answers.
+pub fn Session.with_overdue_answers(self, is_known: fn(Exchange) -> Bool) -> Session {
+  var messages = @messages
+  for message in @messages {
+    if message.content is :overdue(exchange) and is_known(exchange) {
+      edit asked = messages.get(exchange.request_at) else panic("a reply has a request")
+      if asked.content is not :request(_) { panic("a reply has a request") }
+      asked.content = :request(exchange)
+    }
   }
 
-  none
+  Session { device: @device, messages }
+}
+
+// Returns the latest reply that's in doubt, among those to the requests up to `at`.
+pub fn Session.last_doubtful_reply(self, at: Position) -> Position? {
+  @messages.find_last_where(message => {
+    :reply(exchange) | :overdue(exchange) = message.content else return false
+    exchange.is_in_doubt and exchange.request_at <= at
+  })
 }
 
 // The session as it is if each reply that's in doubt was lost, which assumes nothing about which
@@ -93,6 +111,7 @@ pub fn Session.without_doubtful_answers(self) -> Session {
     content: match message.content {
       :request(exchange) if exchange.is_in_doubt => :request(exchange.unanswered())
       :reply(exchange) if exchange.is_in_doubt => :reply(exchange.unanswered())
+      :overdue(exchange) if exchange.is_in_doubt => :overdue(exchange.unanswered())
       else => message.content
     },
   })
@@ -129,6 +148,8 @@ fn read_reply(
     }
   }
 
+  // An overdue reply is a later request's if that has the same id, and this one's was lost.
+  is_id_reused = request_at < latest and waiting.last_with_id_of(reply) != request_at
   waiting.from = request_at + 1
   waiting.maybe_from = earliest + 1
   exchange = Frozen.of(Exchange {
@@ -136,7 +157,7 @@ fn read_reply(
     answer,
     request_at,
     reply_at: messages.size,
-    is_in_doubt: earliest < request_at,
+    is_in_doubt: earliest < request_at or is_id_reused,
   })
 
   if request_at < latest { return :overdue(exchange) }
@@ -145,11 +166,25 @@ fn read_reply(
   :reply(exchange)
 }
 
+// The bench sends the request at `at`, and so gives up on any that's still waiting.
+fn Waiting.move_on(edit self, elements: [Element], at: Position) {
+  given_up = replace(edit @latest, at) else return
+  request = elements.get(given_up) else panic("a position is one of its session's")
+
+  // No reply can name a request that has two ids, but it may go unanswered.
+  if (request.attribute("id") catch _ { none }) is some(id) { @last_given_up[id] = given_up }
+}
+
+fn Waiting.last_with_id_of(self, reply: Element) -> Position? {
+  try @last_given_up.get(try reply.attribute("id"))
+}
+
 // The latest request if the reply's id fits it, or else the earliest that's waiting with that id.
 fn Waiting.request_for(self, reply: Element, earlier: [Element]) -> Position? {
   latest = try @latest
   if latest >= earlier.size { panic("a request comes before its reply") }
   if id_fits(reply, earlier[latest]) { return latest }
+  if (try @last_with_id_of(reply)) < @from { return none }
   for at in @from..latest {
     if earlier[at].name == "request" and id_fits(reply, earlier[at]) { return at }
   }

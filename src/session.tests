@@ -146,7 +146,7 @@ test "each reply is paired as the model pairs it, in every short session" {
 
 fn doubts(messages: [Text]) -> List<Bool> {
   session_of(messages).messages.filter_map(message => {
-    :reply(exchange) = message.content else return none
+    :reply(exchange) | :overdue(exchange) = message.content else return none
     exchange.is_in_doubt
   })
 }
@@ -166,8 +166,24 @@ test "a reply is in doubt while it fits an earlier request that may still be wai
 
 test "an overdue reply ends the doubt about its own request, but not about later ones" {
   unnumbered = refusal(501)
-  expect doubts([asks(1), asks(2), tells(1, 0), unnumbered]) == [false]
-  expect doubts([asks(1), asks(2), asks(3), tells(1, 0), unnumbered]) == [true]
+  expect doubts([asks(1), asks(2), tells(1, 0), unnumbered]) == [false, false]
+  expect doubts([asks(1), asks(2), asks(3), tells(1, 0), unnumbered]) == [false, true]
+}
+
+test "an overdue reply is in doubt while another request with its id may be waiting" {
+  expect doubts([asks(1), asks(1), asks(2), tells(1, 0), tells(1, 0)]) == [true, false]
+  expect doubts([asks(1), quiet, asks(1), asks(2), tells(1, 0)]) == [false]
+  expect doubts([asks(1), asks(2), tells(1, 0), asks(1), asks(3), tells(1, 0)]) == [false, false]
+
+  // The first reply may have been the first request's, which would leave the second waiting.
+  expect doubts([asks(1), asks(2), refusal(501), asks(2), asks(3), tells(2, 0)]) == [true, true]
+}
+
+test "a request with two ids may go unanswered, and no reply is overdue for it" {
+  twice = "<request id='1' x:id='1'><A/></request>"
+  expect problem([twice, asks(2)]) == "none"
+  expect problem([twice, asks(2), tells(each(1, 3), 0)])
+    == "3: this reply's id isn't that of the latest request"
 }
 
 fn read_document(document: Str) -> Session { Session.read(Xml.parse(document)) }
