@@ -1020,3 +1020,52 @@ test "an overdue reply that may be another request's gets nobody blamed" with sc
         + "the reply on line 6 may be to another request with the same id\n"
   })
 }
+
+test "a device doesn't get away with a wrong reply because it was overdue" with scenarios {
+  with_tool(() => {
+    (sent, answer, reason): (Text, Text, Text) = each(
+      (orders(1, 200), accepts(1), "an invalid request was accepted"),
+      (orders(1, 40), with_id(1, refusal(601)), "a valid request was refused"),
+      (asks(1), tells(1, 7), "the reply isn't as advertised"),
+      (asks(1), tells(1, 60), "Position is reported as 60, but should be 0\n"),
+    )
+    lines = passes([0]) + [sent, orders(2, 60)] + passes([60]) + [answer, accepts(2)]
+    expect small_report(lines).starts_with("s.xml:6: contradiction: {reason}")
+    expect roller_report(lines).starts_with("s.xml:6: contradiction: {reason}")
+  })
+}
+
+test "a contradiction is shown with the overdue replies that it rests on" with scenarios {
+  with_tool(() => {
+    lines = [orders(1, 100), asks(2), asks(3), accepts(1), tells(2, 0), tells(3, 100)]
+    expect check_small_shutter(lines).stdout == """
+      s.xml:6: contradiction: Position is reported as 0, but should be 100
+          line 2: request SetPosition(NewPosition=100)
+          line 3: request GetPosition()
+          line 5: reply SetPositionResponse()
+        > line 6: reply GetPositionResponse(CurrentPosition=0)
+          1 later message was not checked
+
+      {nothing_exercised}
+
+      Sessions: 0 passed, 1 contradicted, 0 unreadable
+
+      """
+  })
+}
+
+test "an event that overtakes an overdue reply is judged first, and knowing it" with scenarios {
+  with_tool(() => {
+    expect small_report([asks(1), asks(2)] + passes([10]) + [tells(1, 20)]) == """
+      s.xml:4: contradiction: Position is reported as 10, but should be 20
+          line 2: request GetPosition()
+        > line 4: event Position=10
+          line 5: reply GetPositionResponse(CurrentPosition=20)
+          1 later message was not checked
+      """
+
+    sent = [asks(1), orders(2, 200), asks(3), tells(1, 20)]
+    expect small_report(sent + passes([10]) + [accepts(2)]).starts_with("s.xml:6: contradiction")
+    expect small_report(sent + passes([20]) + [accepts(2)]).starts_with("s.xml:7: contradiction")
+  })
+}
