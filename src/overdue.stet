@@ -7,6 +7,15 @@ import ./session { Exchange, Message, Position, Session }
 
 // The evidence has each overdue reply that the contradiction rests on.
 pub fn first_contradiction(device: Description, recorded: Session) -> Contradiction? {
+  claim if every message in recorded.messages { message.content is not :overdue(_) } {
+    identical(result, checker.first_contradiction(device, recorded))
+  }
+
+  claim is_fair(device, recorded.messages, result)
+  claim every message in recorded.messages[..checker.passed_count(recorded, result)] {
+    not checker.breaks_description(device, message)
+  }
+
   if recorded.overdue_count() == 0 { return checker.first_contradiction(device, recorded) }
 
   heard = first_if_heard(device, recorded)
@@ -16,6 +25,25 @@ pub fn first_contradiction(device: Description, recorded: Session) -> Contradict
   with_replies(refused, passed_over)
 }
 
+// Whether the verdict keeps these rules, however overdue a reply is. A proper refusal isn't blamed,
+// a variable that changes on its own isn't held to a value, and no message that breaks the
+// description passes.
+spec fn is_fair(device: Description, saved: [Message], verdict: Contradiction?) -> Bool {
+  found = verdict else return every message in saved {
+    not checker.breaks_description(device, as_prompt(message))
+  }
+
+  found.at < saved.size
+    and saved[found.at].content is not :request(_)
+    and not checker.is_proper_refusal(device, as_prompt(saved[found.at]))
+    and not checker.holds_free_variable(found.breach)
+}
+
+spec fn as_prompt(message: Message) -> Message {
+  :overdue(exchange) = message.content else return message
+  Message { line: message.line, content: :reply(exchange) }
+}
+
 // Taking such a request as unanswered would let it change the expected state.
 fn is_refused_command(device: Description, exchange: Exchange) -> Bool {
   exchange.answer is :refused(_) and messages.judge_request(device, exchange.request) is :valid(_)
@@ -23,6 +51,8 @@ fn is_refused_command(device: Description, exchange: Exchange) -> Bool {
 
 // The first contradiction if no reply is passed over.
 fn first_if_heard(device: Description, recorded: Session) -> Contradiction? {
+  claim is_fair(device, recorded.messages, result)
+
   answered = recorded.with_overdue_answers(_ => true)
   found = try check_in_turn(device, answered.messages)
   if answered.message_at(found.at).content is not :overdue(_) {
@@ -36,9 +66,14 @@ fn first_if_heard(device: Description, recorded: Session) -> Contradiction? {
 // Checks each overdue reply as if it had come just before the next request. The device was done
 // with its request by then, and the events in between may have been sent before it or after.
 fn check_in_turn(device: Description, saved: [Message]) -> Contradiction? {
+  claim is_fair(device, saved, result)
+
   order = in_turn(saved)
   var moved = List<Message>(), request_at: Position = 0
   for at, position in order {
+    invariant moved.size == at
+    invariant every done in 0..at { says_the_same(moved[done], saved[order[done]]) }
+
     message = saved[position]
     if message.content is :request(_) { request_at = at }
     moved.push(Message {
@@ -55,23 +90,27 @@ fn check_in_turn(device: Description, saved: [Message]) -> Contradiction? {
   Contradiction { ..found, at: order[found.at], evidence: found.evidence.map(at => order[at]) }
 }
 
+spec fn says_the_same(moved: Message, saved: Message) -> Bool {
+  :reply(exchange) = as_prompt(saved).content else return identical(moved.content, saved.content)
+  moved.content is :reply(other)
+    and identical(other.request, exchange.request)
+    and identical(other.answer, exchange.answer)
+}
+
 // The messages' positions, with each overdue reply's brought forward.
 fn in_turn(saved: [Message]) -> List<Position> {
-  var reply_to = Map<Position, Position>()
+  claim every at in result { at < saved.size }
+  claim every at in 0..saved.size { result.has(at) }
+
+  // A request's turn lasts until the next one.
+  var turns = List<Position>(), latest: Position = 0
   for at, message in saved {
-    if message.content is :overdue(exchange) { reply_to[exchange.request_at] = at }
+    if message.content is :request(_) { latest = at }
+    turns.push(if message.content is :overdue(exchange) { exchange.request_at } else { latest })
   }
 
-  var order = List<Position>(), due: Position? = none
-  for at, message in saved {
-    if message.content is :request(_) {
-      if due is some(reply_at) { order.push(reply_at) }
-      due = reply_to.get(at)
-    }
-
-    if message.content is not :overdue(_) { order.push(at) }
-  }
-
+  var order: List<Position> = List.filled_by(saved.size, at => at)
+  order.sort_by_int(at => turns[at])
   order
 }
 

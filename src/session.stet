@@ -83,8 +83,12 @@ pub fn Session.overdue_count(self) -> Size {
 
 // The session as it is if the requests of these overdue replies know their answers.
 pub fn Session.with_overdue_answers(self, is_known: fn(Exchange) -> Bool) -> Session {
+  claim @has_same_but_requests(result.messages)
+
   var messages = @messages
   for message in @messages {
+    invariant @has_same_but_requests(messages)
+
     if message.content is :overdue(exchange) and is_known(exchange) {
       edit asked = messages.get(exchange.request_at) else panic("a reply has a request")
       if asked.content is not :request(_) { panic("a reply has a request") }
@@ -93,6 +97,13 @@ pub fn Session.with_overdue_answers(self, is_known: fn(Exchange) -> Bool) -> Ses
   }
 
   Session { device: @device, messages }
+}
+
+spec fn Session.has_same_but_requests(self, others: [Message]) -> Bool {
+  others.size == @messages.size and every at, message in @messages {
+    identical(others[at], message)
+      or others[at].content is :request(_) and message.content is :request(_)
+  }
 }
 
 // Returns the latest reply that's in doubt, among those to the requests up to `at`.

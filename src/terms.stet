@@ -7,7 +7,7 @@ spec fn is_refused(message: Message) -> Bool {
 }
 
 // The same, for a request that's invalid.
-spec fn is_proper_refusal(device: Description, message: Message) -> Bool {
+pub spec fn is_proper_refusal(device: Description, message: Message) -> Bool {
   message.content is :request(exchange) | :reply(exchange)
     and exchange.answer is :refused(_)
     and not messages.is_valid_request(device, exchange.request)
@@ -43,13 +43,14 @@ spec fn is_grounded(device: Description, message: Message, breach: Breach) -> Bo
     :accepted_invalid(_) | :invalid_reply(_) | :invalid_event(_) =>
       breaks_description(device, message)
     :refused_valid(_) => is_unfair_refusal(device, message)
-    :wrong_value(_) | :missing_event(_) =>
-      not is_refused(message) and not breaks_description(device, message)
+    :wrong_value(_) | :missing_event(_) => message.content is not :request(_) | :overdue(_)
+      and not is_refused(message)
+      and not breaks_description(device, message)
   }
 }
 
 // Whether the breach holds a variable that changes on its own to an earlier value.
-spec fn holds_free_variable(breach: Breach) -> Bool {
+pub spec fn holds_free_variable(breach: Breach) -> Bool {
   match breach {
     :wrong_value(mismatch) | :missing_event(mismatch) => mismatch.variable.changes_on_its_own
     :accepted_invalid(_) | :refused_valid(_) | :invalid_reply(_) | :invalid_event(_) => false
