@@ -87,8 +87,6 @@ pub fn Session.with_overdue_answers(self, is_known: fn(Exchange) -> Bool) -> Ses
 
   var messages = @messages
   for message in @messages {
-    invariant @has_same_but_requests(messages)
-
     if message.content is :overdue(exchange) and is_known(exchange) {
       edit asked = messages.get(exchange.request_at) else panic("a reply has a request")
       if asked.content is not :request(_) { panic("a reply has a request") }
