@@ -76,7 +76,7 @@ follow in the order that the bench saw them, as in examples/morning.xml:
 
 SOAP envelopes and UPnP's `<propertyset>` may be left in. A reply answers the latest request, and a
 request is unanswered if another, a `<quiet/>` or the end comes first. Requests and replies may have
-an `id`, which then has to match.
+an `id`, which then has to match unless the reply is overdue.
 
 Without ids, a reply that follows an unanswered request may be a late one to that request. If the
 first contradiction doesn't stand without such replies, they're all taken as lost, and the first one
@@ -84,7 +84,34 @@ that then stands is reported. A lost reply exercises nothing, and its request is
 answered. If no contradiction stands, the session is left undecided, and counts as unreadable.
 
 A session with no reply and no event counts as unreadable too, since the device sent nothing. A
-refusal is a reply.
+refusal is a reply, and so is an overdue one.
+
+## An overdue reply
+The bench may give up on a request, send the next, and still save the first one's reply. A reply is
+overdue if its id isn't the latest request's, but is that of an earlier request that's still
+waiting. A request waits until its own reply, a reply to a later request or a `<quiet/>` comes. If
+several waiting requests have that id, the reply is the earliest one's.
+
+An overdue reply is passed over, and the rest of the session is checked. Its request counts as
+unanswered, neither of them exercises anything, and the latest request goes on waiting. The reply
+still counts as a message, and a session that passes says how many it had:
+
+```
+s.xml: no contradiction in 8 messages (3 requests, 0 refused, 1 unanswered, 1 overdue reply)
+```
+
+A device is never blamed for being slow, but being slow doesn't excuse a fault either:
+
+- A command whose refusal is overdue changes nothing.
+- If overdue replies show a contradiction sooner than the session does without them, it's reported,
+  with those that it rests on. One may accept an invalid request, say, or give a wrong value. An
+  event that comes after the next request and clashes with such a reply is blamed in its place.
+- If several waiting requests have the reply's id, the earliest one's may have been lost. So a
+  contradiction that rests on it leaves the session undecided, as for a reply that may be late.
+
+Any other reply that can't be paired leaves the session unreadable. That includes one with an id
+that no request has, a second reply to one request, and one that comes after a `<quiet/>` or after
+the reply to a later request.
 
 ## What counts as a contradiction
 - An invalid request is accepted: an unknown action, an argument that's missing, repeated or
@@ -174,8 +201,8 @@ than the previous output. Travel down is the same with a lower one.
 
 ## What's proved
 These hold for every description and session once they've been read, whenever the check finishes.
-They take each reply to answer the latest request, unless it's been taken as lost. The numbers are
-those of the rules in NOTES.md.
+They take each reply to answer the latest request, unless it's overdue or has been taken as lost.
+The numbers are those of the rules in NOTES.md.
 
 - **What's valid.** A request is found valid just when its action is advertised, it has each input
   once and nothing else, and each value is of its type, in its range, on a step and in its list. The
@@ -205,6 +232,13 @@ those of the rules in NOTES.md.
 - **Late replies (9).** A session is only left undecided if the checker finds no contradiction once
   the replies that may be late are taken as lost. Taking them out, which contradiction is then
   reported, and that a session which passes has none without them are only tested.
+- **Overdue replies (14, 15).** A session that has none gets just the checker's verdict. In one that
+  has some, a proper refusal is never blamed, and nor is a variable that changes on its own held to
+  a value. It doesn't pass if any reply, even an overdue one, accepts an invalid request or is
+  invalid itself. Such a session is checked both with and without its overdue replies, and what's
+  said here of refusals, refused commands, the first contradiction and supporting messages holds for
+  each check. Preparing the two and choosing between them is only tested, and so it's only tested
+  that a device is never blamed for being slow, or that an overdue wrong value is caught.
 - **Supporting messages.** Each one that the checker picks is a `<quiet/>`, or may change or reports
   the variable in question, and none comes after the contradiction. That they're enough to show it
   is only tested, as are choosing and counting the refused or invalid commands, and adding the other
@@ -219,8 +253,8 @@ those of the rules in NOTES.md.
 ## What's only tested
 Besides the jobs named above, that's reading the XML, refusing a description's unknown names (8),
 working out which variables an action changes, pairing replies with requests, telling which may be
-late, the wording of the report and the exit code. Unknown, misplaced and passed-over names are
-tried in every kind of element.
+late or are overdue, the wording of the report and the exit code. Unknown, misplaced and passed-over
+names are tried in every kind of element.
 
 src/model.tests follows every run that an honest blind could make. The blind has commands with
 several effects, a variable without events and one that changes on its own. On drawn sessions, the
@@ -238,11 +272,16 @@ reach the report's first line from the supporting messages alone. The checker al
 messages itself, whenever it leaves any out. That other descriptions get the same answers as before
 (13) rests on their tests.
 
+src/overdue.tests holds up replies in both models' sessions. The checker has to pass just those that
+the models do, and blame the same message of the blind's. It also mustn't blame a simulated shutter
+that falls behind the bench. Pairing is compared with a model of its own on short sessions.
+
 A few assumptions, such as that an effect's input exists, are checked at run time, and would stop
 the program. The XML is read by Go's encoding/xml, in a sandbox with no access to your files or the
 network.
 
 A session is held in memory. One of a million messages (52 MB) took about 5 seconds and 0.5 GB. So
 did a shutter's endurance run of that length, even with every event late or every command
-unanswered. A travel can take minutes, though, if unanswered commands leave tens of thousands of
-different goals open at once.
+unanswered. With ids and nearly every reply overdue, it took 5 to 9 seconds and up to 0.8 GB. A
+travel can take minutes, though, if unanswered commands leave tens of thousands of different goals
+open at once.
