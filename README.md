@@ -201,54 +201,59 @@ than the previous output. Travel down is the same with a lower one.
 
 ## What's proved
 These hold for every description and session once they've been read, whenever the check finishes.
-They take each reply to answer the latest request, unless it's overdue or has been taken as lost.
-The numbers are those of the rules in NOTES.md.
+They assume that each reply has been paired with the right request, and say nothing of a reply
+that's been taken as lost. If a session has an overdue reply, less is proved of refusals, refused
+commands, the first contradiction and supporting messages, as the last item says. The numbers are
+those of the rules in NOTES.md.
 
 - **What's valid.** A request is found valid just when its action is advertised, it has each input
   once and nothing else, and each value is of its type, in its range, on a step and in its list. The
   same goes for a reply's outputs, and for the values in an event, whose variables have to send
-  events. Ranges and steps are compared exactly. Turning text into a number and back, each type's
-  limits, the rounding of floats and which floats are rounded steps are only tested.
+  events. Ranges and steps are compared exactly, but any text counts as a date, a time, a URI, a
+  UUID or binary data. Turning text into a number and back, each type's limits, and the rounding of
+  floats and their steps are only tested.
 - **Refusals (1).** A contradiction is never reported at an invalid request that was refused, or at
   its refusal. A refusal is only ever blamed for calling a valid request invalid, with one of the
-  five codes. That it then is blamed, and that it isn't if the request was only arguably valid or
-  the refusal may be a late one, is only tested.
+  five codes. It's only tested that such a refusal is caught, and that refusing an oddly written
+  request, such as one with `+5`, isn't blamed.
 - **Refused commands (2).** Checking one leaves the expected state as it was. Swapping a session's
   refused commands for any others doesn't change whether, where or why it's contradicted, as long as
   none of the refusals calls a valid request invalid.
 - **Variables that change on their own (3).** No wrong value or missing event is reported for one.
-- **Honest devices (4).** The record that's kept of one variable accepts all that an honest device
-  can do with it, whichever requests or replies are lost, and however late or sparse its events are.
-  Giving each record the right commands, readings and events from a session is only tested, and so
-  is all of this for a variable that travels (11).
-- **The first contradiction (5).** Cutting a session short never brings out an earlier one, and
+- **Honest devices (4, 11).** The checker keeps a record of what each variable could be. For one
+  that doesn't travel, that record accepts all that an honest device can do, whichever requests or
+  replies are lost, and however late or sparse its events are. Giving each record the right
+  commands, readings and events is only tested. So is never blaming a device for a late reply, or a
+  shutter that travels as described.
+- **The first contradiction (5, 12).** Cutting a session short never brings out an earlier one, and
   later messages don't move it. (A request is always judged together with its reply.) No accepted
   invalid request, invalid reply or invalid event comes before it, or is in a session that passes.
-  A variable's record accepts a reading or an event just when it holds that value as possible. That
-  it holds nothing which the session rules out is only tested. For a variable that travels, both of
-  those are only tested (12).
+  That every wrong value and missing event is caught is only tested.
 - **Passes (5, 10).** A session only counts as passed if it has a reply or an event, and the checker
   finds no contradiction in it as it was read, with none of its replies taken as lost.
 - **Late replies (9).** A session is only left undecided if the checker finds no contradiction once
   the replies that may be late are taken as lost. Taking them out, which contradiction is then
   reported, and that a session which passes has none without them are only tested.
-- **Overdue replies (14, 15).** A session that has none gets just the checker's verdict. In one that
-  has some, a proper refusal is never blamed, and nor is a variable that changes on its own held to
-  a value. It doesn't pass if any reply, even an overdue one, accepts an invalid request or is
-  invalid itself. Such a session is checked both with and without its overdue replies, and what's
-  said here of refusals, refused commands, the first contradiction and supporting messages holds for
-  each check. Preparing the two and choosing between them is only tested, and so it's only tested
-  that a device is never blamed for being slow, or that an overdue wrong value is caught.
 - **Supporting messages.** Each one that the checker picks is a `<quiet/>`, or may change or reports
-  the variable in question, and none comes after the contradiction. That they're enough to show it
-  is only tested, as are choosing and counting the refused or invalid commands, and adding the other
-  half of each exchange to the report.
-- **Unexercised behavior (6).** The list starts as just what's advertised, and a session takes off
-  just what its messages showed before its contradiction. Telling an argument that's a variable's
-  value from one that only borrows its range is only tested, as is listing the places that a
-  travelling variable's events and outputs gave.
+  the variable in question, and none comes after the contradiction. The report adds the other half
+  of each exchange, which may come later. That step is only tested, as are choosing and counting the
+  refused or invalid commands, and that the messages are enough to show the contradiction.
+- **Unexercised behavior (6).** The list starts as each action, each variable's events, each value
+  of a list or a boolean, the allowed ends of each range, and travel up and down. A session takes
+  off just what its messages showed before its contradiction. Telling an argument that's a
+  variable's value from one that only borrows its range is only tested, as is listing the places
+  that a travelling variable's events and outputs gave.
 - **Unusable sessions (7).** One counts as neither a pass nor a contradiction, and exercises
   nothing. Telling which files are unusable is only tested.
+- **Overdue replies (14, 15).** The rules for them don't change the verdict on a session that has
+  none. In one that has some, the refusal of an invalid request is never blamed. The session doesn't
+  pass if an event is invalid, or if any reply, even an overdue one, is invalid or accepts an
+  invalid request. For such a session, it's only tested that:
+  - a device is never blamed for being slow
+  - a command whose refusal is overdue changes nothing
+  - a wrong value in an overdue reply is caught
+  - the first contradiction is the one reported, with the right supporting messages. An overdue
+    reply can get an earlier event blamed, so here a later message can move the contradiction.
 
 ## What's only tested
 Besides the jobs named above, that's reading the XML, refusing a description's unknown names (8),
