@@ -117,3 +117,83 @@ Overdue replies:
 - **A retry with the same id still loses the run.** If both replies come after the retry, the
   session is unreadable: "no request is waiting for this reply".
 - **A report can call a request "never answered"** though its overdue reply is in the file.
+
+## 2027-01-08, a second look, at 82fe655
+Two more bugs were found on the built program. Both blame an honest device for how a file was saved,
+and both need an unusual file. The code hasn't changed, so the two above still stand. I tried:
+
+- 500,000 drawn sessions on 5,000 drawn descriptions, against a model of my own. They had up to
+  three variables, actions that both command and report (such as a stop that gives the position),
+  events with several values, overdue replies, and ids on only some replies. No honest device was
+  blamed. With unique ids, no fault passed or was reported late, the supporting messages were enough
+  in all 72,000 reports, and all 13,000 lists of unexercised behavior that I compared were right.
+- 735 endurance runs of 100,000 or 200,000 messages, with stops, unknown goals, lost replies, late
+  events or none, and mostly a fault at the end. None took 3 s or had an overlong report.
+- Three million messages in SOAP envelopes (34 s), and 40,000 files in one run (3 s).
+- Clashing encodings (bug 3), wrappers and documents inside messages (bug 4), and stray text.
+- Links, pipes, folders, odd file names, a full disk and a missing .foreign folder. All were fine.
+
+### Bug 3: a file that names two encodings is garbled, and the device is blamed
+This session is UTF-8 and begins with UTF-8's byte order mark, but still declares ISO-8859-1, as
+when an editor has saved an old file again:
+
+```sh
+sed 's/Eco/Metà/' examples/thermostat.xml > it.xml
+printf '\357\273\277<?xml version="1.0" encoding="ISO-8859-1"?>
+<session>
+<request><SetMode><NewMode>Metà</NewMode></SetMode></request>
+<reply><SetModeResponse/></reply>
+</session>' > s.xml
+tmp/main -d it.xml s.xml
+```
+
+**The right answer** is a pass, going by the mark, or an unreadable session, as XML makes the clash
+an error. The device accepted an advertised value, and a file that can't be understood is never its
+fault (rules 4 and 7).
+
+**The program** exits with 1 and no warning: "an invalid request was accepted: NewMode=MetÃ  isn't
+one of the allowed values". It does the same with windows-1252, and in two more cases:
+
+- The clash is in the description, and the session is plain UTF-8. Then nothing looks garbled:
+  "NewMode=Metà isn't one of the allowed values".
+- There's no mark, but an ISO-8859-1 session holds a UTF-8 message that has kept its own
+  `<?xml version="1.0" encoding="utf-8"?>`. The other way round is rightly unreadable: "the encoding
+  can't change partway through a file".
+
+### Bug 4: an event in a SOAP envelope is blamed on the device
+Check this with `-d examples/thermostat.xml`:
+
+```xml
+<session><event><s:Envelope xmlns:s="http://schemas.xmlsoap.org/soap/envelope/"><s:Body>
+<propertyset><property><Target>20</Target></property></propertyset>
+</s:Body></s:Envelope></event></session>
+```
+
+**The right answer** is a pass, since README.md says that "SOAP envelopes and UPnP's `<propertyset>`
+may be left in", and makes no exception for events. Standard UPnP events have no envelope, so that
+sentence may promise more than was meant. Then the session should be unreadable (rule 7).
+
+**The program** exits with 1: "the event isn't as advertised: Envelope isn't advertised". It also
+blames the device for an event whose `<property>` was saved without its `<propertyset>`.
+
+### More for the owner to decide
+No rule forbids these, but they could hurt a user. I saw each one.
+
+- **Stray text in a description is dropped without a word,** outside an `<effectList>`. With one `>`
+  too many, as in `<stateVariable sendEvents="yes"> changesOnItsOwn="yes">`, a room that goes from
+  20 to 21 is blamed. A step of `0.5` without its tags lets SetTarget(20.3) pass.
+- **A query with a selector is never held to an earlier value.** If Get has an `A_ARG_TYPE_…` input,
+  such as InstanceID or a zone, and no `<effectList/>`, then Set(5) and a reading of 77 pass. With
+  60 variables, 500,000 messages of such polls also took 1.9 GB, against 0.3 GB with the list.
+- **The likely cause can go unshown and uncounted.** After the event Target=10, SetTarget(20) is
+  accepted and SetTarget(25) is refused, and then come the events 20 and 25. The report blames 25,
+  but has no sign of the refused command that asked for it.
+- **The top of a range needn't be exercised** if the steps miss the maximum. From 5 to 30 in steps
+  of 2, a session that only sets and announces 5 leaves "0 of 3" behaviors never exercised.
+- **A goal exercises a value that was never reached.** A shutter at 50 that's sent to 100, and
+  stopped before it moves, has exercised Position=100.
+- **A `float` is held to r8's precision.** With a step of 0.1, a device that keeps 21.3 in 32 bits
+  and announces 21.299999 is blamed. As an r4, that value passes.
+- **Error codes are compared as text,** so refusing a valid request with `0601` passes.
+- **A response to another action is called an acceptance.** SetTarget(35) answered by a
+  GetTargetResponse is reported as "an invalid request was accepted".
