@@ -2,7 +2,7 @@
 import server/scenarios { CommandResult, run_command, start_command, write_file }
 import ./model { Level, Part, Reading, Step, Steps }
 import ./samples { event, quiet, reads, refusal, reply, request, set, sets, with_ids }
-import ./samples { accepts, asks, orders, tells, with_id }
+import ./samples { accepts, action, argument, asks, orders, tells, variable, with_id }
 import ./shutter
 
 fn with_tool(scene: fn()) {
@@ -1067,5 +1067,70 @@ test "an event that overtakes an overdue reply is judged first, and knowing it" 
     sent = [asks(1), orders(2, 200), asks(3), tells(1, 20)]
     expect small_report(sent + passes([10]) + [accepts(2)]).starts_with("s.xml:6: contradiction")
     expect small_report(sent + passes([20]) + [accepts(2)]).starts_with("s.xml:7: contradiction")
+  })
+}
+
+// A shutter with a position and a lock.
+fn check_locking_shutter(lines: [Text]) -> CommandResult {
+  range = "<allowedValueRange><minimum>0</minimum><maximum>100</maximum><step>5</step>"
+    + "</allowedValueRange>"
+  variables = variable("Position", "ui1", range) + variable("Locked", "boolean")
+  actions = action("SetPosition", argument("NewPosition", "in", "Position"))
+    + action("GetPosition", argument("CurrentPosition", "out", "Position"))
+    + action("SetLock", argument("NewLocked", "in", "Locked"))
+  write_file("shutter.xml", samples.description_xml(variables, actions))
+  save_session("s.xml", "", [event("Position=0 Locked=0")] + lines)
+  run_command("-d shutter.xml s.xml")
+}
+
+test "a missing event is reported for the variable that's certain to lack one" with scenarios {
+  with_tool(() => {
+    locks: List<Text> = [request("SetLock", "NewLocked=1"), reply("SetLock")]
+    expect check_locking_shutter(locks + [set(0)] + sets(100) + [quiet]) == CommandResult {
+      exit_code: 1,
+      stdout: """
+        s.xml:8: contradiction: no event announced that Locked went from 0 to 1
+            line 2: event Position=0, Locked=0
+            line 3: request SetLock(NewLocked=1)
+            line 4: reply SetLockResponse()
+          > line 8: quiet
+
+        shutter: 3 of 9 advertised behaviors never exercised
+            action SetPosition
+            action GetPosition
+            value Position=100
+
+        Sessions: 0 passed, 1 contradicted, 0 unreadable
+
+        """,
+    }
+  })
+}
+
+test "so is a wrong value, whether the other's reply may be late or has a reused id"
+    with scenarios {
+  with_tool(() => {
+    doubtful: List<Text> = each(
+      [set(105), set(60), refusal(501), request("GetPosition")],
+      [orders(1, 60), orders(1, 105), asks(2), with_id(1, refusal(501))],
+    )
+    expect check_locking_shutter(doubtful + [event("Position=60 Locked=1")]) == CommandResult {
+      exit_code: 1,
+      stdout: """
+        s.xml:7: contradiction: Locked is reported as 1, but should be 0
+            line 2: event Position=0, Locked=0
+          > line 7: event Position=60, Locked=1
+
+        shutter: 5 of 9 advertised behaviors never exercised
+            action SetPosition
+            action GetPosition
+            action SetLock
+            value Position=100
+            value Locked=1
+
+        Sessions: 0 passed, 1 contradicted, 0 unreadable
+
+        """,
+    }
   })
 }
