@@ -17,6 +17,9 @@ pub data Contradiction {
   left_out: Size,            // how many refused or invalid commands the evidence does without
 }
 
+// The variable that it holds to another value, if it's a wrong value or a missing event.
+pub fn Contradiction.variable_name(self) -> Str? { mismatch_of(@breach)?.variable.name }
+
 pub type Breach =
   | accepted_invalid(reason: Text)
   | refused_valid(Objection)

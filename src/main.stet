@@ -102,6 +102,15 @@ fn resolve_doubt(advertised: Description, take recorded: Session, file: Str) -> 
     overdue.first_contradiction(advertised, (old recorded).without_doubtful_answers()) is none
   }
 
+  // Whatever is blamed after such a reply is to blame without it: that message, for that variable.
+  claim if succeeds
+      and overdue.first_contradiction(advertised, result) is some(reported)
+      and (old recorded).last_doubtful_reply(reported.at) is not none {
+    overdue.first_contradiction(advertised, (old recorded).without_doubtful_answers()) is some(sure)
+      and sure.at == reported.at
+      and sure.variable_name() == reported.variable_name()
+  }
+
   if recorded.last_doubtful_reply(recorded.messages.size) is none { return recorded }
   found = overdue.first_contradiction(advertised, recorded) else return recorded
   doubtful = recorded.last_doubtful_reply(found.at) else return recorded

@@ -432,7 +432,16 @@ fn compare_without_ids(steps: [Step]) {
   at = positions[standing]
   expect result.exit_code == 1 and result.stdout.starts_with("s.xml:{at + 2}: contradiction")
 
-  (counted, count) = if suspected == at { (copy steps, at) } else { (certain, standing) }
+  // A variable is only blamed if it's wrong without the doubtful replies.
+  at_fault = model.blamed_parts(certain)
+  for part in Part.all {
+    if ["{part.name} is reported", "{part.name} went"].any(words => result.stdout.contains(words)) {
+      expect at_fault.has(part)
+    }
+  }
+
+  stands = suspected == at and at_fault.has(model.blamed_parts(steps)[0])
+  (counted, count) = if stands { (copy steps, at) } else { (certain, standing) }
   checked = counted.flat_map(step => shown_by(step))[..count]
   unexercised = blind_promises().filter(promise => not checked.any(shown => shown.has(promise)))
   expect lists_just(result.stdout, unexercised)
@@ -451,6 +460,30 @@ test "a session is blamed just where the model objects without its doubtful repl
         doubtful = Step.command(command, outcome, none)
         compare_without_ids(before + [doubtful] + rest)
         compare_without_ids(before + [:command(raise, :accepted(:low), none), doubtful] + rest)
+      }
+    }
+  })
+}
+
+test "the same holds when one message may be wrong about two variables" (
+  good: Steps,
+  position: Level,
+  tilt: Level,
+) with scenarios {
+  with_tool(() => {
+    write_file("blind.xml", model.blind_xml())
+    readings = [Reading { part: :position, level: position }, Reading { part: :tilt, level: tilt }]
+    for [sure, unsure] in [readings, [readings[1], readings[0]]] {
+      changes: List<Step> = [
+        :command(:set(sure), :accepted(:low), none),
+        :command(:set(Reading { ..unsure, level: :low }), :unanswered, none),
+        :command(:set(unsure), :accepted(:low), none),
+      ]
+      before = model.honest(good + changes)
+      compare_without_ids(before + [:quiet])
+      for level in Level.all {
+        (first, second) = (Reading { ..unsure, level }, Reading { ..sure, level })
+        compare_without_ids(before + [:event(model.Event { first, second })])
       }
     }
   })

@@ -251,6 +251,31 @@ pub fn first_objection(steps: [Step]) -> Int? {
   none
 }
 
+// The parts that the first objection is about, in the order that a report would choose among them.
+pub fn blamed_parts(steps: [Step]) -> List<Part> {
+  var blind = Blind.new()
+  for step in steps {
+    at = blind.objection(step) else {
+      blind.advance(step)
+      continue
+    }
+
+    offset = at - blind.length
+    heard = match step {
+      :event(only) => some(only)
+      :command(_, _, meanwhile) if offset == 1 => meanwhile
+      else => none
+    }
+
+    // That a part sends no events comes before anything about a value.
+    named = heard?.readings().map(reading => reading.part).sorted_by(part => part.sends_events)
+    parts: List<Part> = named else Part.all
+    return parts.filter(part => stages(blind.runs[Int(part)], part, step)[offset].is_empty())
+  }
+
+  []
+}
+
 pub fn is_silent(steps: [Step]) -> Bool {
   steps.all(step => step is :quiet | :command(_, :unanswered, none))
 }
