@@ -27,6 +27,7 @@
 13. The rules of travel change no answer for a description that has no travelling variable.
 14. A device is never blamed just because its reply was overdue.
 15. The rules for overdue replies change no answer for a session that has none.
+16. A variable is never blamed on the strength of a reply that may be late.
 
 ## Other rules
 The owner has settled these:
@@ -88,6 +89,8 @@ The rest are ours:
 - The advertised behaviors are each action, each variable's events, each value of a list or a
   boolean, and the ends of each range. A refused or unanswered request exercises none of them, and
   nor does a contradiction or anything after it.
+- If a message is wrong about several variables, only the one that would be reported decides whether
+  its contradiction stands without the replies that may be late.
 - For what a session exercised, each reply counts as the latest request's, even if it may be late,
   unless it was taken as lost. A lost reply still counts among the later messages.
 - A refused command that may leave any value, such as MoveBy, is never a wrong value's likely cause.

@@ -78,10 +78,11 @@ SOAP envelopes and UPnP's `<propertyset>` may be left in. A reply answers the la
 request is unanswered if another, a `<quiet/>` or the end comes first. Requests and replies may have
 an `id`, which then has to match unless the reply is overdue.
 
-Without ids, a reply that follows an unanswered request may be a late one to that request. If the
-first contradiction doesn't stand without such replies, they're all taken as lost, and the first one
-that then stands is reported. A lost reply exercises nothing, and its request is shown as never
-answered. If no contradiction stands, the session is left undecided, and counts as unreadable.
+Without ids, a reply that follows an unanswered request may be a late one to that request. The first
+contradiction only stands without such replies if the same message is then wrong about the same
+variable. Otherwise they're all taken as lost, and the first contradiction that's left is reported.
+A lost reply exercises nothing, and its request is shown as never answered. If no contradiction is
+left, the session is undecided, and counts as unreadable.
 
 A session with no reply and no event counts as unreadable too, since the device sent nothing. A
 refusal is a reply, and so is an overdue one.

@@ -116,7 +116,8 @@ fn resolve_doubt(advertised: Description, take recorded: Session, file: Str) -> 
   doubtful = recorded.last_doubtful_reply(found.at) else return recorded
   certain = recorded.without_doubtful_answers()
   if overdue.first_contradiction(advertised, certain) is some(standing) {
-    return if standing.at == found.at { recorded } else { certain }
+    stands = standing.at == found.at and standing.variable_name() == found.variable_name()
+    return if stands { recorded } else { certain }
   }
 
   (blamed, reply) = (recorded.message_at(found.at), recorded.message_at(doubtful))
