@@ -411,6 +411,21 @@ test "a slip in a description gets nobody passed or blamed" with scenarios {
   })
 }
 
+test "nor does stray text in one" with scenarios {
+  with_tool(() => {
+    warmer: List<Text> = [event("Temperature=20"), event("Temperature=21")]
+    off_step: List<Text> = [request("SetTarget", "NewTarget=20.3"), reply("SetTarget")]
+    (right, wrong, lines, problem) = each(
+      (" changesOnItsOwn", "> changesOnItsOwn", warmer, "72: <stateVariable> can't hold text"),
+      ("<step>0.5</step>", "0.5", off_step, "59: <allowedValueRange> can't hold text"),
+    )
+    write_file("d.xml", samples.thermostat_xml.replace(right, wrong))
+    save_session("s.xml", "", lines)
+    expect run_command("-d d.xml s.xml")
+      == CommandResult { exit_code: 2, stderr: "promises: d.xml:{problem}\n" }
+  })
+}
+
 // Checks a session that has no ids, and expects the model's verdict and unexercised behavior.
 fn compare_without_ids(steps: [Step]) {
   save_session("s.xml", "", model.as_xml(steps))
