@@ -303,6 +303,57 @@ test "the same holds for attributes" {
   }
 }
 
+// Where the tag's element ends. No element of the examples is inside another of its name.
+fn Tag.closed_at(self) -> Size {
+  @end + (@document[@end..].find_bytes("</{@name}>") else panic("each has an end tag"))
+}
+
+test "text is refused in every element that holds others, unlike white space and comments" {
+  (added, is_text) = each(
+    ("x", true),
+    (">", true),
+    ("\u{a0}", true),
+    ("<![CDATA[5]]>", true),
+    ("<X_a/>5<X_a/>", true),
+    (" \t\r\n&#32;", false),
+    ("<!-- 5 -->", false),
+  )
+  for tag in example_tags() {
+    if not tag.document[tag.end..tag.closed_at()].contains("<") { continue }
+    is_effect = tag.name is "effectList" | "effect"
+    for at in [tag.end + 1, tag.closed_at()] {
+      device = samples.read_description("{tag.document[..at]}{added}{tag.document[at..]}") catch e {
+        expect is_text and e.line == tag.line
+        expect is_effect or e.reason == "<{tag.name}> can't hold text"
+        continue
+      }
+
+      expect not is_text and device == tag.read_with("")
+    }
+  }
+}
+
+test "no element can lose its tags unnoticed" {
+  for tag in example_tags() {
+    (start, end) = (tag.document[..tag.end].cut_last('<').0, tag.closed_at())
+    rest = tag.document[tag.end + 1..end] + tag.document[end + "</{tag.name}>".size..]
+    expect samples.read_description(start + rest) fails Unreadable { .. }
+  }
+}
+
+test "what's passed over may hold text" {
+  name = each("specVersion", "defaultValue", "retval", "Optional", "X_note", "m:note")
+  added = "<{name} xmlns:m='urn:maker'>Made in <action>Italy</action></{name}>"
+  expect problem(variable("V", "ui1", added)) == "none"
+}
+
+test "any other mistake is named ahead of stray text" {
+  expect problem(variable("V", "string", "<allowedValueList>Off</allowedValueList>"))
+    == "<allowedValueList> has no <allowedValue>"
+  expect problem(variable("V", "ui1", "5") + variable("W", "ui1", "<Step/>"))
+    == "<stateVariable> can't hold <Step>"
+}
+
 test "a known name is read in any namespace" {
   device = describe(variable("V", "ui1", "", "xmlns:m='urn:maker' m:changesOnItsOwn='yes'"))
   expect device.variables.values()[0].changes_on_its_own
