@@ -28,6 +28,7 @@
 14. A device is never blamed just because its reply was overdue.
 15. The rules for overdue replies change no answer for a session that has none.
 16. A variable is never blamed on the strength of a reply that may be late.
+17. A description with stray text never gets a device passed or blamed.
 
 ## Other rules
 The owner has settled these:
@@ -100,6 +101,8 @@ The rest are ours:
 - A description that can't be read stops the run before any session is checked.
 - A name that a description has in that place is read in any namespace. The UPnP names that are
   passed over needn't be where UPnP puts them. An undeclared prefix counts as another namespace.
+- A description's stray text is only reported if nothing else is wrong with it. A no-break space
+  counts as text.
 - An attribute's line is the one on which its element begins.
 - A travelling variable's output is read at some moment between the request and the reply, so an
   event between those may be from before or after it. If the two can't both be true, the reply is

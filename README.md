@@ -62,6 +62,10 @@ message gives the file, line and name. Only these are passed over, with all that
 So a slip that looks like an extension, such as `<X_step>` or `m:changesOnitsOwn`, goes unnoticed.
 No element is passed over anywhere in an `<effectList>`, and nor is an attribute of an `<effect>`.
 
+Text other than white space also makes a description unreadable, if it's in an element that's meant
+to hold only elements or nothing. The message gives the file and that element's first line. Comments
+are fine, and what's passed over may hold anything.
+
 ## Sessions
 A file holds one `<session device="thermostat">`, where the device is the name of its description's
 file without `.xml`. The attribute can be left out if there's only one description. The messages

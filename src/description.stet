@@ -56,6 +56,9 @@ pub fn Description.read(root: Element) -> Description {
     actions[action.name] = action
   }
 
+  // This comes last, since any other refusal says more about what's wrong.
+  vocabulary.refuse_stray_text(root)
+
   Description { variables, actions }
 }
 

@@ -321,6 +321,7 @@ test "text is refused in every element that holds others, unlike white space and
   for tag in example_tags() {
     if not tag.document[tag.end..tag.closed_at()].contains("<") { continue }
     is_effect = tag.name is "effectList" | "effect"
+    if is_effect and added.contains("X_") { continue }  // An extension is refused there by name.
     for at in [tag.end + 1, tag.closed_at()] {
       device = samples.read_description("{tag.document[..at]}{added}{tag.document[at..]}") catch e {
         expect is_text and e.line == tag.line

@@ -46,7 +46,7 @@ pub fn Session.read(root: Element) -> Session {
     fail root.unreadable("a session is a <session>, not <{root.name}>")
   }
 
-  refuse_text(root)
+  root.refuse_text()
 
   var messages = List<Message>(), waiting = Waiting {}
   for at, element in root.children {
@@ -219,17 +219,12 @@ fn payload(message: Element) -> read Element {
 }
 
 fn only_child(parent: Element) -> read Element {
-  refuse_text(parent)
+  parent.refuse_text()
   if parent.children.size != 1 {
     fail parent.unreadable("<{parent.name}> has to hold one element")
   }
 
   parent.children[0]
-}
-
-// Passing over text could hide a whole message that was saved as escaped XML.
-fn refuse_text(parent: Element) {
-  if not parent.text.is_empty() { fail parent.unreadable("<{parent.name}> can't hold text") }
 }
 
 fn read_answer(element: Element) -> Answer {
@@ -250,7 +245,7 @@ fn error_code(element: Element) -> Text? {
 fn read_call(element: Element) -> Call { Call { name: element.name, fields: read_fields(element) } }
 
 fn read_fields(parent: Element) -> List<Field> {
-  refuse_text(parent)
+  parent.refuse_text()
   parent.children.map(child => Field {
     name: child.name,
     text: if child.children.is_empty() { child.text } else { none },
@@ -264,7 +259,7 @@ fn read_event(element: Element) -> Event {
   }
 
   properties = only_child(element)
-  refuse_text(properties)
+  properties.refuse_text()
   var fields = List<Field>()
   for property in properties.children {
     if property.name != "property" { fail property.unreadable("expected a <property>") }

@@ -1,4 +1,4 @@
-// Knows which names a description can have, and where. Passing over a misspelled one would hold the
+// Knows which names and text a description can have, and where. Passing over a slip would hold the
 // device to promises that it never made, or let it off those that it did.
 import ./xml { Element }
 
@@ -29,6 +29,19 @@ pub fn refuse_unknown_names(element: Element) {
       fail child.unreadable("<{element.name}> can't hold <{child.name}>")
     }
   }
+}
+
+// Fails at the first known element that has text, and isn't meant to.
+pub fn refuse_stray_text(element: Element) {
+  if not has_text(element.name) { element.refuse_text() }
+  for child in element.children {
+    if has_child(element.name, child.name) { refuse_stray_text(child) }
+  }
+}
+
+fn has_text(element: Str) -> Bool {
+  element is "name" | "direction" | "relatedStateVariable" | "variable" | "value"
+    or element is "dataType" | "minimum" | "maximum" | "step" | "allowedValue"
 }
 
 fn has_attribute(element: Str, attribute: Str) -> Bool {

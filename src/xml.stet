@@ -51,4 +51,9 @@ pub fn Element.child(self, name: Str) -> read Element {
   @optional_child(name) else fail @unreadable("<{@name}> has no <{name}>")
 }
 
+// Passing over text could hide a promise that lost its tags, or a message saved as escaped XML.
+pub fn Element.refuse_text(self) {
+  if not @text.is_empty() { fail @unreadable("<{@name}> can't hold text") }
+}
+
 pub fn Element.unreadable(self, reason: Str) -> Unreadable { Unreadable { line: @line, reason } }
