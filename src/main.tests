@@ -426,6 +426,34 @@ test "nor does stray text in one" with scenarios {
   })
 }
 
+const latin1 = `<?xml version="1.0" encoding="ISO-8859-1"?>`
+
+test "nor does a file that names two encodings, unless it's all ASCII" with scenarios {
+  with_tool(() => {
+    advertised = samples.thermostat_xml.replace("Eco", "Metà")
+    write_file("it.xml", advertised)
+    write_file("marked-it.xml", concat(["\u{feff}", advertised.replace("UTF-8", "ISO-8859-1")]))
+
+    plain = "<session>{request("SetMode", "NewMode=Metà")}{reply("SetMode")}</session>"
+    write_file("plain.xml", plain)
+    write_file("marked.xml", "\u{feff}{latin1}{plain}")
+    inner = plain.replace("<request>", `<request><?xml version="1.0" encoding="utf-8"?>`)
+    write_file("inner.xml", latin1 + inner)
+    write_file("ascii.xml", "\u{feff}{latin1}{plain.replace("Metà", "Off")}")
+    expect run_command("-d it.xml plain.xml ascii.xml").exit_code == 0
+
+    (files, at_fault) = each(
+      ("it.xml marked.xml", "marked.xml"),
+      ("it.xml inner.xml", "inner.xml"),
+      ("marked-it.xml plain.xml", "marked-it.xml"),
+    )
+    result = run_command("-d {files}")
+    expect result.exit_code == 2 and not result.stdout.contains(".xml")
+    expect result.stderr.starts_with("promises: {at_fault}:1: ")
+    expect result.stderr.contains("encoding")
+  })
+}
+
 // Checks a session that has no ids, and expects the model's verdict and unexercised behavior.
 fn compare_without_ids(steps: [Step]) {
   save_session("s.xml", "", model.as_xml(steps))
