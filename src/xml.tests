@@ -55,6 +55,54 @@ test "a document that isn't well formed is refused, with its line" {
     == "1: the encoding can't change partway through a file"
 }
 
+fn declaration(encoding: Str, equals: Str) -> Text {
+  if encoding.is_empty() { return "" }
+  "<?xml version='1.0' encoding{equals}'{encoding}'?>"
+}
+
+const encodings = ["", "UTF-8", "utf-8", "ISO-8859-1", "latin1", "Windows-1252"]
+
+// The bytes C3 80 in an encoding.
+fn meaning(encoding: Str) -> Text {
+  match encoding {
+    "ISO-8859-1" | "latin1" => "Ã\u{80}"
+    "Windows-1252" => "Ã€"
+    else => "À"
+  }
+}
+
+test "a document is only read as every encoding that it names would read it" {
+  mark = each("", "\u{feff}")
+  (first, later) = (each(encodings), each(encodings))
+  start = mark + declaration(first, "=")
+
+  // Go doesn't see an encoding with spaces around its =, but it can still clash with another.
+  again = declaration(later, if start.is_empty() { "=" } else { each("=", " = ") })
+  named = [if mark.is_empty() { "" } else { "UTF-8" }, first, later].filter(name => name != "")
+  meanings = Set.of(named.map(name => meaning(name)))
+  for body in ["{again}<a>À</a>", "<a>{again}À</a>", "<a>À<b>{again}</b></a>", "<a>À</a>{again}"] {
+    root = Xml.parse(start + body) catch e {
+      expect e.reason.contains("encoding")
+      expect meanings.size > 1 or meaning(later) != "À" and not body.starts_with(again)
+      continue
+    }
+
+    expect meanings.all(text => text == root.text)
+  }
+}
+
+test "encodings that clash don't matter in ASCII, but do in a comment" {
+  start = each("\u{feff}", declaration("UTF-8", "=")) + declaration("ISO-8859-1", "=")
+  expect Xml.parse("{start}<a>{declaration("UTF-8", "=")}&#224;</a>").text == "à"
+  expect problem("{start}<a/><!-- à -->") == "1: the encoding is given as both UTF-8 and ISO-8859-1"
+}
+
+test "a declaration that's only quoted, or has no encoding, names none" {
+  utf8 = declaration("UTF-8", "=")
+  inside = each("<!--{utf8}-->", "<b><![CDATA[{utf8}]]></b>", "<?xml version='1.0'?>")
+  expect Xml.parse(declared("latin1", concat([inside, [0xe0]]))).text == "à"
+}
+
 test "entities that a document defines aren't expanded" {
   expect problem(`<!DOCTYPE a [<!ENTITY e SYSTEM "secret">]><a>&e;</a>`)
     == "1: invalid character entity &e;"
