@@ -28,7 +28,8 @@
 14. A device is never blamed just because its reply was overdue.
 15. The rules for overdue replies change no answer for a session that has none.
 16. A variable is never blamed on the strength of a reply that may be late.
-17. A description with stray text never gets a device passed or blamed.
+17. A description with stray text, or a file whose clashing encodings would read differently, never
+    gets a device passed or blamed.
 
 ## Other rules
 The owner has settled these:
@@ -98,6 +99,9 @@ The rest are ours:
 - A session with a reply that can't be paired, or an unknown kind of message, is unreadable. So is a
   file that's nested over 100 deep, uses entities of its own, or isn't in UTF-8, US-ASCII,
   ISO-8859-1 or Windows-1252.
+- ISO-8859-1 and Windows-1252 also clash with each other. US-ASCII clashes with nothing, and nor does
+  a declaration that gives no encoding.
+- An encoding that's declared with white space around its `=` can clash, but is otherwise ignored.
 - A description that can't be read stops the run before any session is checked.
 - A name that a description has in that place is read in any namespace. The UPnP names that are
   passed over needn't be where UPnP puts them. An undeclared prefix counts as another namespace.

@@ -37,6 +37,9 @@ Repeat `-d` for each kind of device. The exit code is 0 if no session has a cont
 has, 2 if an input couldn't be used, and 3 if output was lost. A session that can't be read is named
 on standard error, and the others are still checked.
 
+A file that names UTF-8, by its byte order mark or in any declaration, and also ISO-8859-1 or
+Windows-1252, is unreadable. That doesn't apply if it's all ASCII apart from the mark.
+
 ## Descriptions
 A description is a UPnP service description (`<scpd>`), such as examples/shutter.xml. It can have
 three additions:
@@ -192,6 +195,8 @@ than the previous output. Travel down is the same with a lower one.
   device blamed. So let events die down before a session, and begin it by reading each variable.
 - **An unanswered command** may have stopped partway, as when the device restarts. So a device that
   carries out only some of its effects isn't blamed.
+- **A file that names just one encoding is taken at its word.** If it was saved in another, a value
+  such as "Metà" may be garbled, and the device blamed.
 - **An output** is read as its variable's value after the action, so one such as OldTarget gets an
   honest device blamed if it's tied to Target. Give it a variable of its own, with Target's type and
   range and a name that begins with `A_ARG_TYPE_`. It's then only held to that type and range:

@@ -7,7 +7,10 @@ import (
 	"errors"
 	"fmt"
 	"io"
+	"regexp"
+	"slices"
 	"strings"
+	"unicode/utf8"
 )
 
 // The tree is walked by recursion, so its depth needs a limit. Real files are under ten deep.
@@ -24,9 +27,15 @@ type openElement struct {
 // Parse returns the document's root element.
 //
 // encoding/xml only splits a document into tokens and matches its tags, so this adds the rules that
-// there is one root, that no text is outside it, and that no attribute is repeated.
+// there is one root, that no text is outside it, that no attribute is repeated, and that the
+// encodings which it names don't clash.
 func Parse(document []byte) (Element, error) {
-	decoder := xml.NewDecoder(bytes.NewReader(bytes.TrimPrefix(document, []byte("\uFEFF"))))
+	document, isMarked := bytes.CutPrefix(document, []byte("\uFEFF"))
+	encoding := fileEncoding{isASCII: !slices.ContainsFunc(document, isBeyondASCII)}
+	if isMarked {
+		encoding.name = "UTF-8"
+	}
+	decoder := xml.NewDecoder(bytes.NewReader(document))
 	var open []openElement
 	var root *Element
 	var rootSpace string
@@ -34,7 +43,7 @@ func Parse(document []byte) (Element, error) {
 		if len(open) > 0 || root != nil {
 			return nil, errors.New("the encoding can't change partway through a file")
 		}
-		return toUTF8(label, input)
+		return encoding.toUTF8(label, input)
 	}
 
 	for {
@@ -89,6 +98,10 @@ func Parse(document []byte) (Element, error) {
 				line += bytes.Count(token[:len(token)-len(rest)], []byte("\n"))
 				return Element{}, Unreadable{line, "there is text outside the root element"}
 			}
+		case xml.ProcInst:
+			if err := encoding.declare(token); err != nil {
+				return Element{}, describe(err, line)
+			}
 		}
 	}
 }
@@ -136,21 +149,57 @@ func describe(err error, line int) Unreadable {
 	return Unreadable{line, strings.ToValidUTF8(reason, "\uFFFD")}
 }
 
+// What a file has said of its encoding so far.
+type fileEncoding struct {
+	name        string // empty if it has named none
+	isASCII     bool   // whether every encoding would read it alike
+	isConverted bool
+}
+
+func isBeyondASCII(b byte) bool { return b >= utf8.RuneSelf }
+
+// By label. US-ASCII isn't here, since it agrees with them all.
+var encodingNames = map[string]string{
+	"utf-8":        "UTF-8",
+	"iso-8859-1":   "ISO-8859-1",
+	"latin1":       "ISO-8859-1",
+	"windows-1252": "Windows-1252",
+}
+
+var encodingLabel = regexp.MustCompile(`encoding\s*=\s*["']([^"']*)`)
+
+// Fails if the instruction declares another encoding, and the file might read differently in it.
+func (encoding *fileEncoding) declare(instruction xml.ProcInst) error {
+	if encoding.isASCII || instruction.Target != "xml" {
+		return nil
+	}
+	label := encodingLabel.FindSubmatch(instruction.Inst)
+	if label == nil {
+		return nil
+	}
+	name := encodingNames[strings.ToLower(string(label[1]))]
+	if encoding.name == "" {
+		encoding.name = name
+	} else if name != "" && name != encoding.name {
+		return fmt.Errorf("the encoding is given as both %s and %s", encoding.name, name)
+	}
+	return nil
+}
+
 // What Windows-1252 has at 0x80 to 0x9F. Everywhere else it's the same as ISO-8859-1.
 var windows1252 = []rune("€\u0081‚ƒ„…†‡ˆ‰Š‹Œ\u008DŽ\u008F\u0090‘’“”•–—˜™š›œ\u009DžŸ")
 
 // Converts from the one-byte encodings that Italian text is usually saved in.
-func toUTF8(label string, input io.Reader) (io.Reader, error) {
-	isWindows := false
-	switch strings.ToLower(label) {
-	case "us-ascii":
-		return input, nil
-	case "iso-8859-1", "latin1":
-	case "windows-1252":
-		isWindows = true
-	default:
+func (encoding *fileEncoding) toUTF8(label string, input io.Reader) (io.Reader, error) {
+	name := encodingNames[strings.ToLower(label)]
+	if name == "" && !strings.EqualFold(label, "us-ascii") {
 		return nil, fmt.Errorf("the encoding %s isn't supported", label)
 	}
+	if name == "" || encoding.isConverted {
+		return input, nil
+	}
+	encoding.isConverted = true
+	isWindows := name == "Windows-1252"
 
 	encoded, err := io.ReadAll(input)
 	if err != nil {
