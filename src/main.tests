@@ -1,7 +1,7 @@
 // These tests run the real main, and the real Go code, on a simulated machine.
 import server/scenarios { CommandResult, run_command, start_command, write_file }
 import ./model { Level, Part, Reading, Step, Steps }
-import ./samples { event, quiet, reads, refusal, reply, request, set, sets, with_ids }
+import ./samples { enveloped, event, quiet, reads, refusal, reply, request, set, sets, with_ids }
 import ./samples { accepts, action, argument, asks, orders, tells, variable, with_id }
 import ./shutter
 
@@ -1208,5 +1208,43 @@ test "so is a wrong value, whether the other's reply may be late or has a reused
 
         """,
     }
+  })
+}
+
+fn in_propertyset(variable: Str) -> Text {
+  "<event><e:propertyset xmlns:e='urn:e'><e:property>{variable}</e:property></e:propertyset></event>"
+}
+
+test "an event in a SOAP envelope is checked like any other" with scenarios {
+  with_tool(() => {
+    raised: List<Text> = [request("SetTarget", "NewTarget=30"), reply("SetTarget")]
+    first = enveloped(in_propertyset("<Target>5</Target>"))
+    expect report_on([first] + raised + [enveloped(event("Target=30")), quiet])
+      == "s.xml: no contradiction in 5 messages (1 request, 0 refused, 0 unanswered)"
+    expect report_on([event("Target=20"), enveloped(in_propertyset("<Target>25</Target>"))]) == """
+      s.xml:3: contradiction: Target is reported as 25, but should be 20
+          line 2: event Target=20
+        > line 3: event Target=25
+      """
+  })
+}
+
+test "a property or a body that was saved on its own isn't the device's fault" with scenarios {
+  with_tool(() => {
+    (lines, problem): (List<Text>, Text) = each(
+      (
+        ["<event><property><Target>20</Target></property></event>"],
+        "<property> has to be in a <propertyset>",
+      ),
+      (
+        ["<request><Body><GetTarget/></Body></request>", reply("GetTarget", "CurrentTarget=20")],
+        "<Body> has to be in an <Envelope>",
+      ),
+      (["<event><Body><Target>20</Target></Body></event>"], "<Body> has to be in an <Envelope>"),
+    )
+    save_session("s.xml", "", lines)
+    result = run_command("-d thermostat.xml s.xml")
+    expect result.exit_code == 2 and result.stderr == "promises: s.xml:2: {problem}\n"
+    expect result.stdout.ends_with("Sessions: 0 passed, 0 contradicted, 1 unreadable\n")
   })
 }

@@ -67,6 +67,15 @@ pub fn event(variables: Str) -> Text { "<event>{fields(variables)}</event>" }
 pub fn initial_event(variables: Str) -> Text { "<event seq='0'>{fields(variables)}</event>" }
 pub const quiet: Text = "<quiet/>"
 
+// Puts what a request, a reply or an event holds in a SOAP envelope.
+pub fn enveloped(message: Str) -> Text {
+  if message == quiet { return quiet }
+  (start, rest) = message.cut('>')
+  (inside, end) = (rest else "").cut_last('<')
+  envelope = "<s:Envelope xmlns:s='urn:soap'><s:Header/><s:Body>{inside}</s:Body></s:Envelope>"
+  "{start}>{envelope}<{end else ""}"
+}
+
 pub fn set(position: Int) -> Text { request("SetPosition", "NewPosition={position}") }
 pub fn sets(position: Int) -> List<Text> { [set(position), reply("SetPosition")] }
 
