@@ -1,4 +1,5 @@
 // These tests run the real main, and the real Go code, on a simulated machine.
+import random
 import server/scenarios { CommandResult, run_command, start_command, write_file }
 import ./model { Level, Part, Reading, Step, Steps }
 import ./samples { enveloped, event, quiet, reads, refusal, reply, request, set, sets, with_ids }
@@ -1246,5 +1247,78 @@ test "a property or a body that was saved on its own isn't the device's fault" w
     result = run_command("-d thermostat.xml s.xml")
     expect result.exit_code == 2 and result.stderr == "promises: s.xml:2: {problem}\n"
     expect result.stdout.ends_with("Sessions: 0 passed, 0 contradicted, 1 unreadable\n")
+  })
+}
+
+fn check_against(document: Str, lines: [Text]) -> CommandResult {
+  write_file("d.xml", document)
+  save_session("s.xml", "", lines)
+  run_command("-d d.xml s.xml")
+}
+
+test "envelopes change no answer, whichever messages are in them" (
+  good: Steps,
+  rest: Steps,
+  seed: u64,
+) with scenarios {
+  with_tool(() => {
+    var rng = random.new(seed)
+    lines = model.as_xml(model.honest(good) + rest)
+    wrapped = lines.map(line => match rng.below(3) {
+      0 => line
+      1 => enveloped(line)
+      else => enveloped(enveloped(line))
+    })
+
+    expect check_against(model.blind_xml(), wrapped) == check_against(model.blind_xml(), lines)
+  })
+}
+
+// A device whose one variable, action and argument have these names.
+fn device_with(variable_name: Str, action_name: Str, input: Str = "X") -> Text {
+  samples.description_xml(
+    variable(variable_name, "ui1"),
+    action(action_name, argument(input, "in", variable_name)),
+  )
+}
+
+test "a wrapper's name is the device's own just where it's advertised, in an envelope or not"
+    with scenarios {
+  with_tool(() => {
+    (name, input) = (each("Envelope", "Body", "property"), each("X", "Body"))
+    announced: List<Text> = [event("{name}=1")]
+    asked: List<Text> = [request(name, "{input}=1"), reply(name)]
+    cases: List<(Text, List<Text>, Int)> = [
+      (device_with(name, "A"), announced, 0),
+      (device_with(name, "A"), announced + [event("{name}=2")], 1),
+      (device_with(name, "A"), [event("")], 0),
+      (device_with("V", name, input), asked, 0),
+      (device_with("V", name), announced, 2),
+      (device_with("V", "A"), [event("V=1 {name}=1")], 2),
+      (device_with("V", "A"), [in_propertyset("<{name}>1</{name}>")], 1),
+      (device_with(name, "A"), asked, if name == "property" { 1 } else { 2 }),
+    ]
+    for (document, lines, exit_code) in cases {
+      bare = check_against(document, lines)
+      wrapped = check_against(document, lines.map(line => enveloped(line)))
+      expect bare.exit_code == exit_code
+      expect wrapped.exit_code == exit_code and wrapped.stdout == bare.stdout
+    }
+  })
+}
+
+test "an honest event is never blamed, whichever of its wrappers are left on" with scenarios {
+  with_tool(() => {
+    var inside = "<Target>20</Target>", kept = List<Text>()
+    for wrapper in ["property", "propertyset", "Body", "Envelope"] {
+      if each(true, false) { continue }
+      inside = "<{wrapper}>{inside}</{wrapper}>"
+      kept.push(wrapper)
+    }
+
+    is_whole =
+      kept.has("property") == kept.has("propertyset") and kept.has("Body") == kept.has("Envelope")
+    save_session("s.xml", "", ["<event>{inside}</event>"])
+    expect run_command("-d thermostat.xml s.xml").exit_code == if is_whole { 0 } else { 2 }
   })
 }
