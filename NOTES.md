@@ -30,6 +30,7 @@
 16. A variable is never blamed on the strength of a reply that may be late.
 17. A description with stray text, or a file whose clashing encodings would read differently, never
     gets a device passed or blamed.
+18. A SOAP envelope around a message never changes the answer.
 
 ## Other rules
 The owner has settled these:
@@ -78,6 +79,11 @@ The rest are ours:
 - Until a variable's first event, a `<quiet/>` expects the value that it had when the session began.
   An event is called missing if nothing that this value could be is still possible.
 - A request is judged by its name and arguments alone. Namespaces and SOAP headers are ignored.
+- An envelope may be inside another. An advertised `Envelope` is still taken for a SOAP envelope if
+  it holds a `<Body>` that can't be its value or its argument (rule 18). Inside a `<property>`, any
+  name is a variable's.
+- A session's device is looked for before its messages are read, so that's what is reported if both
+  are wrong.
 - A device may accept or refuse a request whose arguments are out of order or oddly spelled, such as
   `+5`, `05`, `2e1`, `True`, a `fixed.14.4` with zeros past its fourth place, or a value with white
   space around it.

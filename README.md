@@ -81,9 +81,13 @@ follow in the order that the bench saw them, as in examples/morning.xml:
 | `<event>` | An element for each variable |
 | `<quiet/>` | Nothing. The bench was subscribed, and waited until no more events came |
 
-SOAP envelopes and UPnP's `<propertyset>` may be left in. A reply answers the latest request, and a
-request is unanswered if another, a `<quiet/>` or the end comes first. Requests and replies may have
-an `id`, which then has to match unless the reply is overdue.
+A SOAP envelope may be left around any request, reply or event, and UPnP's `<propertyset>` in an
+event. A `<Body>` without its `<Envelope>`, or a `<property>` without its `<propertyset>`, makes the
+session unreadable, unless it's an action or a variable that the device advertises.
+
+A reply answers the latest request, and a request is unanswered if another, a `<quiet/>` or the end
+comes first. Requests and replies may have an `id`, which then has to match unless the reply is
+overdue.
 
 Without ids, a reply that follows an unanswered request may be a late one to that request. The first
 contradiction only stands without such replies if the same message is then wrong about the same
@@ -197,6 +201,8 @@ than the previous output. Travel down is the same with a lower one.
   carries out only some of its effects isn't blamed.
 - **A file that names just one encoding is taken at its word.** If it was saved in another, a value
   such as "Metà" may be garbled, and the device blamed.
+- **Namespaces are ignored,** so a device is blamed for refusing, with 401, a valid request that was
+  sent to the wrong service.
 - **An output** is read as its variable's value after the action, so one such as OldTarget gets an
   honest device blamed if it's tied to Target. Give it a variable of its own, with Target's type and
   range and a name that begins with `A_ARG_TYPE_`. It's then only held to that type and range:

@@ -34,12 +34,16 @@ data Device { description: Description, coverage: Coverage }
 
 data Tally { passed: Size = 0, contradicted: Size = 0, unreadable: Size = 0 }
 
-fn load<T: Owned>(file: cli.File, interpret: fn(Element) -> T fails xml.Unreadable) -> T {
+fn load<T: Owned>(
+  file: cli.File,
+  interpret: fn(Element) -> T fails xml.Unreadable | BadInput,
+) -> T {
   interpret(Xml.parse(io.read(file.path()))) catch e {
     fail BadInput {
       message: match e {
         xml.Unreadable(problem) => "{file.text()}:{problem.line}: {problem.reason}"
         io.Error(problem) => "{problem.unquoted()}"
+        BadInput(problem) => problem.message
       },
     }
   }
@@ -66,8 +70,8 @@ fn load_devices(files: [cli.File]) -> Map<Text, Device> {
   devices
 }
 
-fn choose_device(names: [Text], recorded: Session, file: Str) -> Text {
-  if recorded.device is some(name) {
+fn choose_device(names: [Text], named: Str?, file: Str) -> Text {
+  if named is some(name) {
     if names.has(name) { return name }
     fail BadInput { message: "{file}: no description is named {name}" }
   }
@@ -154,9 +158,13 @@ fn check_session(file: cli.File, edit devices: Map<Text, Device>, edit tally: Ta
       and overdue.first_contradiction(chosen.description, whole) is none
   }
 
-  saved = load(file, root => Session.read(root))
-  edit device = devices.get(choose_device(devices.keys(), saved, file.text()))
-    else panic("the device was chosen from these")
+  (name, saved) = load(file, root => {
+    chosen = choose_device(devices.keys(), session.named_device(root), file.text())
+    described = devices.get(chosen) else panic("the device was chosen from these")
+    (chosen, Session.read(root, described.description))
+  })
+
+  edit device = devices.get(name) else panic("the device was chosen from these")
   if saved.is_silent() {
     fail BadInput { message: "{file.text()}: the device sent nothing" }
   }

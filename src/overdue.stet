@@ -86,7 +86,7 @@ fn check_in_turn(device: Description, saved: [Message]) -> Contradiction? {
     })
   }
 
-  found = try checker.first_contradiction(device, Session { device: none, messages: moved })
+  found = try checker.first_contradiction(device, Session { messages: moved })
   Contradiction { ..found, at: order[found.at], evidence: found.evidence.map(at => order[at]) }
 }
 

@@ -37,7 +37,12 @@ pub fn argument(name: Str, direction: Str, related: Str) -> Text {
 
 // Each message is on a line of its own, from line 1.
 pub fn session_of(messages: [Text]) -> Session {
-  Session.read(Xml.parse("<session>{messages.join("\n")}</session>"))
+  read_session("<session>{messages.join("\n")}</session>")
+}
+
+// None of its actions or variables can have a wrapper's name.
+pub fn read_session(document: Str) -> Session {
+  Session.read(Xml.parse(document), Description { variables: Map(), actions: Map() })
 }
 
 // Turns "A=1 B=2" into <A>1</A><B>2</B>.

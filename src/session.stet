@@ -1,7 +1,8 @@
 // Reads a session that the test bench saved, and pairs each request with its reply.
+import ./description { Description }
 import ./xml { Element, Line }
 
-pub data Session { device: Text?, messages: List<Message> }
+pub data Session { messages: List<Message> }
 
 // A message's index in its session.
 pub type Position = Size
@@ -41,20 +42,26 @@ data Waiting {
   last_given_up: Map<Text, Position> = Map(),  // for each id, among those that the bench gave up on
 }
 
-pub fn Session.read(root: Element) -> Session {
+// The device that a session says it's with. It fails if the document isn't a session.
+pub fn named_device(root: Element) -> Str? {
   if root.name != "session" {
     fail root.unreadable("a session is a <session>, not <{root.name}>")
   }
 
+  root.attribute("device")
+}
+
+// The description only serves to tell a wrapper from an action or a variable of the same name.
+pub fn Session.read(root: Element, device: Description) -> Session {
   root.refuse_text()
 
   var messages = List<Message>(), waiting = Waiting {}
   for at, element in root.children {
     content: Content = match element.name {
       "request" =>
-        :request(Frozen.of(Exchange { request: read_call(payload(element)), request_at: at }))
+        :request(Frozen.of(Exchange { request: read_request(element, device), request_at: at }))
       "reply" => read_reply(edit messages, edit waiting, root.children[..at], element)
-      "event" => :event(read_event(element))
+      "event" => :event(read_event(element, device))
       "quiet" if element.children.is_empty() and element.text.is_empty() => :quiet
       "quiet" => fail element.unreadable("<quiet> has to be empty")
       else => fail element.unreadable("<{element.name}> isn't a kind of message")
@@ -65,7 +72,7 @@ pub fn Session.read(root: Element) -> Session {
     messages.push(Message { line: element.line, content })
   }
 
-  Session { device: root.attribute("device"), messages }
+  Session { messages }
 }
 
 pub fn Session.message_at(self, at: Position) -> read Message {
@@ -94,7 +101,7 @@ pub fn Session.with_overdue_answers(self, is_known: fn(Exchange) -> Bool) -> Ses
     }
   }
 
-  Session { device: @device, messages }
+  Session { messages }
 }
 
 spec fn Session.has_same_but_requests(self, others: [Message]) -> Bool {
@@ -125,7 +132,7 @@ pub fn Session.without_doubtful_answers(self) -> Session {
     },
   })
 
-  Session { device: @device, messages }
+  Session { messages }
 }
 
 fn Exchange.unanswered(self) -> Frozen<Exchange> {
@@ -147,7 +154,7 @@ fn read_reply(
   :request(asked) = messages.get(request_at)?.content else panic("only a request waits")
 
   // Replies keep their order, so the earliest request that this one fits rules out the least.
-  answer = read_answer(payload(reply))
+  answer = read_answer(only_child(without_envelopes(reply, _ => false)))
   var earliest = request_at
   for at in waiting.maybe_from..request_at {
     :request(other) = messages[at].content else continue
@@ -212,10 +219,30 @@ fn Answer.fits(self, request: Call) -> Bool {
   response.name.strip_suffix("Response") == request.name
 }
 
-// Returns what a request or a reply says, which may be in a SOAP envelope.
-fn payload(message: Element) -> read Element {
-  content = only_child(message)
-  if content.name == "Envelope" { only_child(content.child("Body")) } else { content }
+// Returns the element that holds what a message says: the message, or the body of its SOAP
+// envelope.
+fn without_envelopes(message: Element, is_advertised: fn(Element) -> Bool) -> read Element {
+  if not message.children.any(child => child.name == "Envelope" and not is_advertised(child)) {
+    return message
+  }
+
+  without_envelopes(only_child(message).child("Body"), is_advertised)
+}
+
+// Fails if the element is the inner half of a wrapping.
+fn refuse_loose_body(element: Element) {
+  if element.name == "Body" { fail element.unreadable("<Body> has to be in an <Envelope>") }
+}
+
+fn read_request(message: Element, device: Description) -> Call {
+  // An argument holds no elements, so a <Body> that does is an envelope's.
+  call = only_child(without_envelopes(message, envelope => {
+    device.actions.has(envelope.name)
+      and envelope.children.all(child => child.name != "Body" or child.children.is_empty())
+  }))
+
+  if not device.actions.has(call.name) { refuse_loose_body(call) }
+  read_call(call)
 }
 
 fn only_child(parent: Element) -> read Element {
@@ -253,8 +280,20 @@ fn read_fields(parent: Element) -> List<Field> {
   })
 }
 
-fn read_event(element: Element) -> Event {
+fn read_event(message: Element, device: Description) -> Event {
+  element = without_envelopes(message, envelope => {
+    device.variables.has(envelope.name) and envelope.children.all(child => child.name != "Body")
+  })
+
   if not element.children.any(child => child.name == "propertyset") {
+    for child in element.children {
+      if device.variables.has(child.name) { continue }
+      refuse_loose_body(child)
+      if child.name == "property" {
+        fail child.unreadable("<property> has to be in a <propertyset>")
+      }
+    }
+
     return Event { fields: read_fields(element) }
   }
 

@@ -1,5 +1,5 @@
 import ./samples { event, initial_event, quiet, refusal, reply, request, session_of }
-import ./samples { asks, tells, with_id }
+import ./samples { asks, read_session, tells, with_id }
 import ./xml { Unreadable, Xml }
 
 test "a request knows its answer, even with events between them" {
@@ -186,13 +186,11 @@ test "a request with two ids may go unanswered, and no reply is overdue for it" 
     == "3: this reply's id isn't that of the latest request"
 }
 
-fn read_document(document: Str) -> Session { Session.read(Xml.parse(document)) }
-
 test "a session that was cut off anywhere is unreadable" {
   whole = "<session>{request("A", "X=1")}{reply("A")}{event("X=1")}{quiet}</session>"
-  expect read_document(whole).messages.size == 4
+  expect read_session(whole).messages.size == 4
   for size in 0..whole.size {
-    expect read_document(whole.first_bytes(size)) fails Unreadable { .. }
+    expect read_session(whole.first_bytes(size)) fails Unreadable { .. }
   }
 }
 
@@ -210,7 +208,7 @@ test "nothing that might be a message is passed over" {
   expect problem(["<event><propertyset><A/></propertyset></event>"]) == "1: expected a <property>"
   expect problem([request("A"), "<reply><Ok/></reply>"])
     == "2: <Ok> is neither a response nor a fault"
-  expect Session.read(Xml.parse("<scpd/>")) fails Unreadable {
+  expect named_device(Xml.parse("<scpd/>")) fails Unreadable {
     line: 1,
     reason: "a session is a <session>, not <scpd>",
   }
