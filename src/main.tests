@@ -1070,16 +1070,34 @@ test "a command changes nothing if its refusal is overdue" with scenarios {
   })
 }
 
-test "any other request with an overdue reply is shown as unanswered" with scenarios {
+test "any other request with an overdue reply is shown as answered late" with scenarios {
   with_tool(() => {
     sent = passes([0]) + [orders(1, 40), orders(2, 41), asks(3)]
     expect small_report(sent + [accepts(1), with_id(2, refusal(601)), tells(3, 60)]) == """
       s.xml:8: contradiction: Position is reported as 60, but should be 0 or 40
           line 2: event Position=0
-          line 3: request SetPosition(NewPosition=40), never answered
-          line 4: request SetPosition(NewPosition=41), never answered
+          line 3: request SetPosition(NewPosition=40), answered late
+          line 4: request SetPosition(NewPosition=41), answered late
           line 5: request GetPosition()
         > line 8: reply GetPositionResponse(CurrentPosition=60)
+      """
+  })
+}
+
+test "only a request whose reply isn't in the file is shown as never answered" with scenarios {
+  with_tool(() => {
+    sent: List<Text> = [
+      event("Target=10"),
+      with_id(1, request("SetTarget", "NewTarget=15")),
+      with_id(2, request("SetTarget", "NewTarget=20")),
+      with_id(3, request("GetTarget")),
+    ]
+    expect report_on(sent + [with_id(2, reply("SetTarget")), event("Target=25")]) == """
+      s.xml:7: contradiction: Target is reported as 25, but should be 10 or 15 or 20
+          line 2: event Target=10
+          line 3: request SetTarget(NewTarget=15), never answered
+          line 4: request SetTarget(NewTarget=20), answered late
+        > line 7: event Target=25
       """
   })
 }
