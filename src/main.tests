@@ -1102,6 +1102,45 @@ test "only a request whose reply isn't in the file is shown as never answered" w
   })
 }
 
+test "each request is shown with what became of it, wherever its reply comes" with scenarios {
+  with_tool(() => {
+    // Each reply is left out, or comes before the wrong event or after it.
+    (one, two) = (each("never", "before", "after"), each("never", "before", "after"))
+    if one == "after" and two == "before" { return }
+
+    answer = each(reply("SetPosition"), refusal(501))
+    var lines = passes([0]) + [orders(1, 20), orders(2, 40), asks(3)]
+    for now in ["before", "after"] {
+      if one == now { lines.push(with_id(1, answer)) }
+      if two == now { lines.push(with_id(2, answer)) }
+      if now == "before" { lines.append(passes([60])) }
+    }
+
+    report = small_report(lines) + "\n"
+    for (position, comes) in [(20, one), (40, two)] {
+      outcome = if comes == "never" {
+        ", never answered"
+      } else if answer == refusal(501) {
+        ""  // The refusal itself is shown.
+      } else {
+        ", answered late"
+      }
+
+      expect report.contains("request SetPosition(NewPosition={position}){outcome}\n")
+    }
+  })
+}
+
+test "a request whose overdue reply is taken as lost is shown as never answered" with scenarios {
+  with_tool(() => {
+    // The second reply is sure, and the first may be the second request's.
+    sent = passes([0]) + [orders(1, 40), orders(1, 41), orders(2, 20), asks(3)]
+    report = small_report(sent + [with_id(1, refusal(501)), accepts(2)] + passes([40, 60]))
+    expect report.contains("(NewPosition=40), never answered\n")
+    expect report.contains("(NewPosition=20), answered late\n")
+  })
+}
+
 test "an overdue reply that may be another request's gets nobody blamed" with scenarios {
   with_tool(() => {
     sent = passes([0]) + [orders(1, 40), orders(1, 41), asks(2), with_id(1, refusal(501))]
