@@ -112,6 +112,9 @@ still counts as a message, and a session that passes says how many it had:
 s.xml: no contradiction in 8 messages (3 requests, 0 refused, 1 unanswered, 1 overdue reply)
 ```
 
+A report that shows such a request without its reply says "answered late", wherever the reply comes.
+If the reply is taken as lost, it says "never answered".
+
 A device is never blamed for being slow, but being slow doesn't excuse a fault either:
 
 - A command whose refusal is overdue changes nothing.

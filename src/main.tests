@@ -1118,6 +1118,12 @@ test "each request is shown with what became of it, wherever its reply comes" wi
 
     report = small_report(lines) + "\n"
     for (position, comes) in [(20, one), (40, two)] {
+      // A refusal from before the last supporting message isn't shown.
+      if comes != "never" and two == "never" and answer == refusal(501) {
+        expect not report.contains("NewPosition={position}")
+        continue
+      }
+
       outcome = if comes == "never" {
         ", never answered"
       } else if answer == refusal(501) {

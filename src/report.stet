@@ -29,14 +29,10 @@ pub fn contradicted(file: Str, recorded: Session, found: Contradiction) -> Text 
   var text =
     line("{file}:{recorded.message_at(found.at).line}: contradiction: {explain(found.breach)}")
   shown = with_whole_exchanges(recorded, found.evidence + [found.at])
-  answered_late = Set.of(shown.filter_map(at => {
-    :overdue(exchange) = recorded.message_at(at).content else return none
-    exchange.request_at
-  }))
-
+  outcomes = overdue_outcomes(recorded, Set.of(shown))
   for at in shown {
     message = recorded.message_at(at)
-    summary = summarize(message.content, answered_late.has(at))
+    summary = summarize(message.content, outcomes.get(at) else ", never answered")
     marker = if at == found.at { ">" } else { " " }
     text.add(line("  {marker} line {message.line}: {summary}"))
   }
@@ -95,6 +91,18 @@ fn with_whole_exchanges(recorded: Session, positions: [Position]) -> List<Positi
   all
 }
 
+// What to say after each request that has an overdue reply, unless that's taken as lost.
+fn overdue_outcomes(recorded: Session, shown: Set<Position>) -> Map<Position, Text> {
+  var outcomes = Map<Position, Text>()
+  for at, message in recorded.messages {
+    :overdue(exchange) = message.content else continue
+    if exchange.answer is :missing { continue }
+    outcomes[exchange.request_at] = if shown.has(at) { "" } else { ", answered late" }
+  }
+
+  outcomes
+}
+
 fn explain(breach: Breach) -> Text {
   match breach {
     :accepted_invalid(reason) => "an invalid request was accepted: {reason}"
@@ -122,15 +130,10 @@ fn alternatives(candidates: Candidates) -> Text {
   listed.join(" or ")
 }
 
-fn summarize(content: Content, is_answered_late: Bool) -> Text {
+fn summarize(content: Content, if_unanswered: Str) -> Text {
   match content {
     :request(exchange) => {
-      outcome = if exchange.answer is :missing and not is_answered_late {
-        ", never answered"
-      } else {
-        ""
-      }
-
+      outcome = if exchange.answer is :missing { if_unanswered } else { "" }
       "request {exchange.request.name}({list(exchange.request.fields)}){outcome}"
     }
     :reply(exchange) | :overdue(exchange) => summarize_answer(exchange.answer)
