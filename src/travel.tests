@@ -123,3 +123,39 @@ test "an unknown goal may have been the way back from one trip, or the way out o
   for step in steps { expect trial.follow(step) }
   expect trial.follow([:event(0)])
 }
+
+// When an event comes, and whether it has the place of that poll, the one before or the one after.
+table Timing     | is_ahead_of_reply: Bool | offset: Int {
+  after_reply    | false                   | 0
+  late           | false                   | -1
+  ahead_of_reply | true                    | 0
+  late_but_ahead | true                    | -1
+  overtaking     | true                    | 1
+}
+
+// A shutter that goes back and forth could have sent a sparse event many trips ago. If the work for
+// one grew with that lag, this test would run out of time.
+test "a long run of polls takes little time, whenever its events come" {
+  (timing, is_certain) = (each(Timing.all), each(true, false))
+  (interval, silent) = each((9, 0), (17, 0), (1, 20_000))
+  var travel = Travel.new(Places.of([whole]))
+  for poll in 0..40_000 {
+    if poll % 4 == 0 {
+      travel.command(:within(Span.at(place_at(poll + 3))), is_certain)
+    }
+
+    // It can't go on from its goal until the next command.
+    from = poll + if poll % 4 == 3 { min(timing.offset, 0) } else { timing.offset }
+    has_event = poll >= silent and poll % interval == 0
+    if has_event and timing.is_ahead_of_reply {
+      expect travel.announce(place_at(from), 3 * poll + 1)
+    }
+
+    expect travel.observe(place_at(poll), 3 * poll)
+    if has_event and not timing.is_ahead_of_reply {
+      expect travel.announce(place_at(from), 3 * poll + 2)
+    }
+  }
+}
+
+fn place_at(poll: Int) -> Rank { [1, 2, 3, 4, 3, 2, 1, 0][poll.floor_mod(8)] }
