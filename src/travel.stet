@@ -155,6 +155,15 @@ fn Travel.pass(self, courses: Courses, reading: Reading, period: Period) -> Cour
   @reach(courses, reading.place, period)?.since(reading.certain)
 }
 
+// The period as a source, unless the variable can get there just as well from an earlier one. The
+// next event has to be followed as far as the last source, so a needless one can cost a long walk.
+fn Travel.source(self, courses: Courses, period: Period) -> Source? {
+  course = try courses.from_event
+  place = course.place else panic("an event has a place")
+  if course == @reach(Courses { from_reading: courses.from_reading }, place, period) { return none }
+  Source { period, course }
+}
+
 // The reply to the request at `asked_at` has this place. Returns false if it can't have.
 pub fn Travel.observe(edit self, place: Rank, asked_at: Position) -> Bool {
   claim result or identical(self, old self)
@@ -180,7 +189,7 @@ pub fn Travel.observe(edit self, place: Rank, asked_at: Position) -> Bool {
   if next == (Courses {}) { return false }
 
   if next.from_reading is none { @sources.clear() }
-  if next.from_event is some(course) { @sources.push(Source { period: period + 1, course }) }
+  if @source(next, period + 1) is some(source) { @sources.push(source) }
   @from_reading = next.from_reading
   @readings.push(reading)
   @arrivals.clear()
@@ -208,16 +217,12 @@ pub fn Travel.announce(edit self, place: Rank, at: Position) -> Bool {
       left = left[1..]
     }
 
-    // A source adds nothing if the variable can get there just as well from an earlier one.
-    sent_now = @reach(courses, place, period)
-    if sent_now is some(course)
-        and course != @reach(Courses { from_reading: sent }, place, period) {
-      sources.push(Source { period, course })
-    }
+    once_sent = Courses { from_reading: sent, from_event: @reach(courses, place, period) }
+    if @source(once_sent, period) is some(source) { sources.push(source) }
 
     reading = @readings.get(period) else break
     unsent = @pass(courses, reading, period)
-    sent = @pass(Courses { from_reading: sent, from_event: sent_now }, reading, period)
+    sent = @pass(once_sent, reading, period)
     course = sent else {
       sources.clear()
       period += 1
