@@ -1,11 +1,7 @@
 # Notes
 
 ## Open questions
-- **Should an overdue reply be passed over even when it shows a fault?** Its ticket says to pass
-  over it, but doesn't name rules 2, 5 and 12. To the letter, a device would pass that accepts an
-  invalid request, gives a wrong reading or carries out a command that it refused, so long as it was
-  slow to say so. So the rules are kept on just those sessions, and the contradiction is reported.
-  If the owner wants them to pass, those rules and SPEC.md need an exception.
+None.
 
 ## Rules that must always hold
 1. A device that properly refuses an invalid request is never blamed.
@@ -62,6 +58,8 @@ The owner has settled these:
   If several have that id, it's the earliest one's.
 - An overdue reply is passed over, but counts as a message. Its request counts as unanswered,
   neither exercises anything, and the latest request goes on waiting.
+- A command whose refusal is overdue changes nothing (rule 2). Any other overdue reply only counts
+  if it shows a contradiction sooner than the session does without it (rules 5 and 12).
 
 The rest are ours:
 
@@ -125,8 +123,6 @@ The rest are ours:
 - Travel up or down is only exercised within one session. If an event has several values of the
   variable, each counts as an event of its own.
 - An overdue reply is something that the device sent (rule 10), and has to be readable (rule 7).
-- A command whose refusal is overdue changes nothing (rule 2). Any other overdue reply only counts
-  if it shows a contradiction sooner than the session does without it (rules 5 and 12).
 - An event that comes after the next request is judged knowing an overdue reply's outputs. So if the
   two can't both be true, the event is the contradiction.
 - An overdue reply whose id several waiting requests have may be a later one's, so it's treated like
