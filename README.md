@@ -250,9 +250,11 @@ those of the rules in NOTES.md.
   That every wrong value and missing event is caught is only tested.
 - **Passes (5, 10).** A session only counts as passed if it has a reply or an event, and the checker
   finds no contradiction in it as it was read, with none of its replies taken as lost.
-- **Late replies (9).** A session is only left undecided if the checker finds no contradiction once
-  the replies that may be late are taken as lost. Taking them out, which contradiction is then
-  reported, and that a session which passes has none without them are only tested.
+- **Late replies (9, 16).** A session is only left undecided if the checker finds no contradiction
+  once the replies that may be late are taken as lost. If the contradiction that's chosen comes at
+  or after the request of such a reply, the checker blames the same message, for the same variable,
+  without them. It's only tested that they're found and taken out, that one to a later request makes
+  no difference, and that a session which passes has no contradiction without them.
 - **Supporting messages.** Each one that the checker picks is a `<quiet/>`, or may change or reports
   the variable in question, and none comes after the contradiction. The report adds the other half
   of each exchange, which may come later. That step is only tested, as are choosing and counting the
@@ -276,9 +278,11 @@ those of the rules in NOTES.md.
 
 ## What's only tested
 Besides the jobs named above, that's reading the XML, refusing a description's unknown names (8),
+refusing stray text and clashing encodings (17), taking messages out of their envelopes (18),
 working out which variables an action changes, pairing replies with requests, telling which may be
 late or are overdue, the wording of the report and the exit code. Unknown, misplaced and passed-over
-names are tried in every kind of element.
+names are tried in every kind of element, and text in every kind that holds others. Encodings are
+tried in pairs, and drawn sessions have to get the same answer in envelopes.
 
 src/model.tests follows every run that an honest blind could make. The blind has commands with
 several effects, a variable without events and one that changes on its own. On drawn sessions, the
@@ -286,8 +290,9 @@ checker has to blame the very message that the model does, and the command has t
 unexercised behavior and exit code. The model also has to find each wrong value or missing event
 from the supporting messages alone. For one variable with three values, every sequence of up to
 seven steps is compared. Honest sessions are also tried with their replies late, and faulty ones
-without ids, where the model works out for itself which replies may be late. The model shares the
-decisions in NOTES.md, and no real device's files have been tried.
+without ids, where the model works out for itself which replies may be late and which variables are
+wrong without them. The model shares the decisions in NOTES.md, and no real device's files have been
+tried.
 
 src/shutter.tests tries every way in which a shutter with five positions could have travelled. On
 drawn sessions, and on every sequence of up to four steps with three of the positions, the checker
@@ -305,7 +310,7 @@ the program. The XML is read by Go's encoding/xml, in a sandbox with no access t
 network.
 
 A session is held in memory. One of a million messages (52 MB) took about 5 seconds and 0.5 GB. So
-did a shutter's endurance run of that length, even with every event late or every command
-unanswered. With ids and nearly every reply overdue, it took 5 to 9 seconds and up to 0.8 GB. A
-travel can take minutes, though, if unanswered commands leave tens of thousands of different goals
-open at once.
+did a shutter's endurance run of that length, even with every event late, events between its polls
+and their replies, or every command unanswered. With ids and nearly every reply overdue, it took 5
+to 9 seconds and up to 0.8 GB. A travel can take minutes, though, if unanswered commands leave tens
+of thousands of different goals open at once.

@@ -219,8 +219,7 @@ fn Answer.fits(self, request: Call) -> Bool {
   response.name.strip_suffix("Response") == request.name
 }
 
-// Returns the element that holds what a message says: the message, or the body of its SOAP
-// envelope.
+// Returns the element that holds what a message says: itself, or the body of its SOAP envelope.
 fn without_envelopes(message: Element, is_advertised: fn(Element) -> Bool) -> read Element {
   if not message.children.any(child => child.name == "Envelope" and not is_advertised(child)) {
     return message
@@ -229,7 +228,6 @@ fn without_envelopes(message: Element, is_advertised: fn(Element) -> Bool) -> re
   without_envelopes(only_child(message).child("Body"), is_advertised)
 }
 
-// Fails if the element is the inner half of a wrapping.
 fn refuse_loose_body(element: Element) {
   if element.name == "Body" { fail element.unreadable("<Body> has to be in an <Envelope>") }
 }
