@@ -239,18 +239,18 @@ those of the rules in NOTES.md.
   refused commands for any others doesn't change whether, where or why it's contradicted, as long as
   none of the refusals calls a valid request invalid.
 - **Variables that change on their own (3).** No wrong value or missing event is reported for one.
-- **Honest devices (4, 11).** The checker keeps a record of what each variable could be. For one
+- **Honest devices (4).** The checker keeps a record of what each variable could be. For one
   that doesn't travel, that record accepts all that an honest device can do, whichever requests or
   replies are lost, and however late or sparse its events are. Giving each record the right
   commands, readings and events is only tested. So is never blaming a device for a late reply, or a
   shutter that travels as described.
-- **The first contradiction (5, 12).** Cutting a session short never brings out an earlier one, and
+- **The first contradiction (5).** Cutting a session short never brings out an earlier one, and
   later messages don't move it. (A request is always judged together with its reply.) No accepted
   invalid request, invalid reply or invalid event comes before it, or is in a session that passes.
   That every wrong value and missing event is caught is only tested.
-- **Passes (5, 10).** A session only counts as passed if it has a reply or an event, and the checker
+- **Passes (5, 8).** A session only counts as passed if it has a reply or an event, and the checker
   finds no contradiction in it as it was read, with none of its replies taken as lost.
-- **Late replies (9, 16).** A session is only left undecided if the checker finds no contradiction
+- **Late replies (4, 5).** A session is only left undecided if the checker finds no contradiction
   once the replies that may be late are taken as lost. If the contradiction that's chosen comes at
   or after the request of such a reply, the checker blames the same message, for the same variable,
   without them. It's only tested that they're found and taken out, that one to a later request makes
@@ -266,7 +266,7 @@ those of the rules in NOTES.md.
   that a travelling variable's events and outputs gave.
 - **Unusable sessions (7).** One counts as neither a pass nor a contradiction, and exercises
   nothing. Telling which files are unusable is only tested.
-- **Overdue replies (14, 15).** The rules for them don't change the verdict on a session that has
+- **Overdue replies (1, 5).** The rules for them don't change the verdict on a session that has
   none. In one that has some, the refusal of an invalid request is never blamed. The session doesn't
   pass if an event is invalid, or if any reply, even an overdue one, is invalid or accepts an
   invalid request. For such a session, it's only tested that:
@@ -277,8 +277,8 @@ those of the rules in NOTES.md.
     reply can get an earlier event blamed, so here a later message can move the contradiction.
 
 ## What's only tested
-Besides the jobs named above, that's reading the XML, refusing a description's unknown names (8),
-refusing stray text and clashing encodings (17), taking messages out of their envelopes (18),
+Besides the jobs named above, that's reading the XML, refusing a description's unknown names (7),
+refusing stray text and clashing encodings (7), taking messages out of their envelopes (9),
 working out which variables an action changes, pairing replies with requests, telling which may be
 late or are overdue, the wording of the report and the exit code. Unknown, misplaced and passed-over
 names are tried in every kind of element, and text in every kind that holds others. Encodings are
