@@ -823,7 +823,26 @@ test "a shutter's possible values come in rising order, with stretches by their 
     with scenarios {
   with_tool(() => {
     lines = passes([0]) + sets(100) + [set(55), set(20), set(50), quiet]
-    expect roller_report(lines).contains("went from 0 to 20 or between 50 and 55 or 100\n")
+    expect check_roller(lines).exit_code == 1
+    expect check_roller(lines).stdout == """
+      s.xml:8: contradiction: no event announced that Position went from 0 to 20 or between 50 and 55 or 100
+          line 2: event Position=0
+          line 3: request SetPosition(NewPosition=100)
+          line 4: reply SetPositionResponse()
+          line 5: request SetPosition(NewPosition=55), never answered
+          line 6: request SetPosition(NewPosition=20), never answered
+          line 7: request SetPosition(NewPosition=50), never answered
+        > line 8: quiet
+
+      shutter: 4 of 8 advertised behaviors never exercised
+          action GetPosition
+          action Stop
+          travel Position up
+          travel Position down
+
+      Sessions: 0 passed, 1 contradicted, 0 unreadable
+
+      """
     expect roller_report(sets(100) + reads(40) + [quiet])
       .contains("went from between 0 and 40 to 100\n")
   })
@@ -1383,5 +1402,251 @@ test "an honest event is never blamed, whichever of its wrappers are left on" wi
       kept.has("property") == kept.has("propertyset") and kept.has("Body") == kept.has("Envelope")
     save_session("s.xml", "", ["<event>{inside}</event>"])
     expect run_command("-d thermostat.xml s.xml").exit_code == if is_whole { 0 } else { 2 }
+  })
+}
+
+test "each device's sessions exercise its own behavior" with scenarios {
+  with_tool(() => {
+    measures: List<Text> = [
+      request("GetTemperature"),
+      reply("GetTemperature", "CurrentTemperature=60"),
+    ]
+    save_session("room.xml", "device='thermostat'", [event("Temperature=19")] + measures + [quiet])
+    moves: List<Text> = [
+      event("Position=0 Locked=1"),
+      request("Open"),
+      reply("Open"),
+      event("Position=100"),
+      request("MoveBy", "Distance=-100"),
+      reply("MoveBy"),
+      event("Position=0"),
+      request("Reset"),
+      reply("Reset"),
+      event("Locked=0"),
+      quiet,
+    ]
+    save_session("window.xml", "device='shutter'", moves)
+    expect run_command("-d thermostat.xml -d shutter.xml room.xml window.xml") == CommandResult {
+      exit_code: 0,
+      stdout: """
+        room.xml: no contradiction in 4 messages (1 request, 0 refused, 0 unanswered)
+        window.xml: no contradiction in 11 messages (3 requests, 0 refused, 0 unanswered)
+
+        thermostat: 11 of 14 advertised behaviors never exercised
+            action SetTarget
+            action SetMode
+            action GetTarget
+            action GetMode
+            value Target=5
+            value Target=30
+            event Target
+            value Mode=Off
+            value Mode=Heat
+            value Mode=Eco
+            value Temperature=-20
+
+        shutter: 4 of 14 advertised behaviors never exercised
+            action SetPosition
+            action GetPosition
+            action SetLock
+            value A_ARG_TYPE_Distance=100
+
+        Sessions: 2 passed, 0 contradicted, 0 unreadable
+
+        """,
+    }
+  })
+}
+
+test "only a plain request that's called invalid gets a refusal blamed" with scenarios {
+  with_tool(() => {
+    lines = [("20", 701), ("+20", 600), ("30", 601)].flat_map(((target, code)) => [
+      request("SetTarget", "NewTarget={target}"),
+      refusal(code),
+    ])
+    save_session("s.xml", "", lines)
+    expect run_command("-d thermostat.xml s.xml") == CommandResult {
+      exit_code: 1,
+      stdout: """
+        s.xml:7: contradiction: a valid request was refused with 601 Argument Value Out of Range
+            line 6: request SetTarget(NewTarget=30)
+          > line 7: refusal with error 601
+
+        thermostat: 14 of 14 advertised behaviors never exercised
+            action SetTarget
+            action SetMode
+            action GetTarget
+            action GetMode
+            action GetTemperature
+            value Target=5
+            value Target=30
+            event Target
+            value Mode=Off
+            value Mode=Heat
+            value Mode=Eco
+            value Temperature=-20
+            value Temperature=60
+            event Temperature
+
+        Sessions: 0 passed, 1 contradicted, 0 unreadable
+
+        """,
+    }
+  })
+}
+
+test "a reply or an event that isn't as advertised exercises nothing" with scenarios {
+  with_tool(() => {
+    save_session("reply.xml", "", [request("GetTarget"), reply("GetTarget")])
+    save_session("event.xml", "", [event("Target=5"), event("Target=5 Mode=Eco")])
+    expect run_command("-d thermostat.xml reply.xml event.xml") == CommandResult {
+      exit_code: 1,
+      stdout: """
+        reply.xml:3: contradiction: the reply isn't as advertised: CurrentTarget is missing
+            line 2: request GetTarget()
+          > line 3: reply GetTargetResponse()
+        event.xml:3: contradiction: the event isn't as advertised: Mode is advertised as sending no events
+          > line 3: event Target=5, Mode=Eco
+
+        thermostat: 12 of 14 advertised behaviors never exercised
+            action SetTarget
+            action SetMode
+            action GetTarget
+            action GetMode
+            action GetTemperature
+            value Target=30
+            value Mode=Off
+            value Mode=Heat
+            value Mode=Eco
+            value Temperature=-20
+            value Temperature=60
+            event Temperature
+
+        Sessions: 0 passed, 2 contradicted, 0 unreadable
+
+        """,
+    }
+  })
+}
+
+test "an overdue refusal or acceptance can show a contradiction" with scenarios {
+  with_tool(() => {
+    refused_late: List<Text> = [
+      event("Target=10"),
+      with_id(1, request("SetTarget", "NewTarget=20")),
+      with_id(2, request("GetTarget")),
+      with_id(1, refusal(501)),
+      with_id(2, reply("GetTarget", "CurrentTarget=20")),
+    ]
+    accepted_late: List<Text> = [
+      with_id(1, request("SetTarget", "NewTarget=35")),
+      with_id(2, request("GetMode")),
+      with_id(1, reply("SetTarget")),
+      with_id(2, reply("GetMode", "CurrentMode=Off")),
+    ]
+    save_session("refusal.xml", "", refused_late)
+    save_session("accepted.xml", "", accepted_late)
+    expect run_command("-d thermostat.xml refusal.xml accepted.xml") == CommandResult {
+      exit_code: 1,
+      stdout: """
+        refusal.xml:6: contradiction: Target is reported as 20, but should be 10
+            line 2: event Target=10
+            line 3: request SetTarget(NewTarget=20)
+            line 4: request GetTarget()
+            line 5: refusal with error 501
+          > line 6: reply GetTargetResponse(CurrentTarget=20)
+        accepted.xml:4: contradiction: an invalid request was accepted: NewTarget=35 is above the maximum of 30
+            line 2: request SetTarget(NewTarget=35)
+          > line 4: reply SetTargetResponse()
+            1 later message was not checked
+
+        thermostat: 13 of 14 advertised behaviors never exercised
+            action SetTarget
+            action SetMode
+            action GetTarget
+            action GetMode
+            action GetTemperature
+            value Target=5
+            value Target=30
+            value Mode=Off
+            value Mode=Heat
+            value Mode=Eco
+            value Temperature=-20
+            value Temperature=60
+            event Temperature
+
+        Sessions: 0 passed, 2 contradicted, 0 unreadable
+
+        """,
+    }
+  })
+}
+
+test "a reused id leaves a session undecided, until a contradiction stands without its reply"
+    with scenarios {
+  with_tool(() => {
+    (asked, told) = (request("GetTarget"), reply("GetTarget", "CurrentTarget=25"))
+    doubtful: List<Text> = [
+      event("Target=10"),
+      with_id(1, request("SetTarget", "NewTarget=20")),
+      with_id(1, request("SetMode", "NewMode=Cool")),
+      with_id(2, asked),
+      with_id(1, refusal(501)),
+      with_id(2, reply("GetTarget", "CurrentTarget=20")),
+    ]
+    save_session("undecided.xml", "", doubtful)
+    save_session("lost.xml", "", doubtful + [with_id(3, asked), with_id(3, told)])
+    expect run_command("-d thermostat.xml undecided.xml lost.xml") == CommandResult {
+      exit_code: 2,
+      stdout: """
+        lost.xml:9: contradiction: Target is reported as 25, but should be 20
+            line 3: request SetTarget(NewTarget=20), never answered
+            line 5: request GetTarget()
+            line 7: reply GetTargetResponse(CurrentTarget=20)
+            line 8: request GetTarget()
+          > line 9: reply GetTargetResponse(CurrentTarget=25)
+
+        thermostat: 12 of 14 advertised behaviors never exercised
+            action SetTarget
+            action SetMode
+            action GetMode
+            action GetTemperature
+            value Target=5
+            value Target=30
+            value Mode=Off
+            value Mode=Heat
+            value Mode=Eco
+            value Temperature=-20
+            value Temperature=60
+            event Temperature
+
+        Sessions: 0 passed, 1 contradicted, 1 unreadable
+
+        """,
+      stderr: "promises: undecided.xml:7: can't tell whether this is a contradiction, since "
+        + "the reply on line 6 may be to another request with the same id\n",
+    }
+  })
+}
+
+test "a mistake in an effect is named with its line, ahead of stray text before it" with scenarios {
+  with_tool(() => {
+    (mistake, problem) = each(
+      ("<stop>\n<X_soft/></stop>", "8: for Position, <stop> can't hold <X_soft>"),
+      ("100", "6: <effect> can only hold a <variable> and a <value>"),
+    )
+    document = """
+      <scpd>stray
+      <serviceStateTable><stateVariable travels="yes"><name>Position</name><dataType>ui1</dataType>
+      <allowedValueRange><minimum>0</minimum><maximum>100</maximum></allowedValueRange>
+      </stateVariable></serviceStateTable>
+      <actionList><action><name>Halt</name><effectList>
+      <effect><variable>Position</variable>
+      {mistake}
+      </effect></effectList></action></actionList>
+      </scpd>
+      """
+    expect check_against(document, [event("Position=0")])
+      == CommandResult { exit_code: 2, stderr: "promises: d.xml:{problem}\n" }
   })
 }
