@@ -13,6 +13,7 @@ import ./description { Description }
 import ./overdue
 import ./report
 import ./session { Session }
+import ./session_file
 import ./xml { Element, Xml }
 
 // Checks recorded sessions with devices against what their descriptions advertise.
@@ -146,22 +147,22 @@ fn check_session(file: cli.File, edit devices: Map<Text, Device>, edit tally: Ta
 
   // A session in which the device had no part never counts as a pass.
   claim if tally.passed != old tally.passed {
-    last Session.read returned whole
+    last session_file.read returned whole
       and any message in whole.messages { message.content is :reply(_) | :overdue(_) | :event(_) }
   }
 
   // Nor does one that has a contradiction as it was read, before any reply is taken as lost.
   claim if tally.passed != old tally.passed {
-    last Session.read returned whole
+    last session_file.read returned whole
       and last choose_device returned name
       and (old devices).get(name) is some(chosen)
       and overdue.first_contradiction(chosen.description, whole) is none
   }
 
   (name, saved) = load(file, root => {
-    chosen = choose_device(devices.keys(), session.named_device(root), file.text())
+    chosen = choose_device(devices.keys(), session_file.named_device(root), file.text())
     described = devices.get(chosen) else panic("the device was chosen from these")
-    (chosen, Session.read(root, described.description))
+    (chosen, session_file.read(root, described.description))
   })
 
   edit device = devices.get(name) else panic("the device was chosen from these")

@@ -1,6 +1,7 @@
 // Descriptions and messages that several modules' tests use.
 import ./description { Description }
 import ./session { Session }
+import ./session_file
 import ./xml { Xml }
 
 pub const shutter_xml: [u8] = embed "../examples/shutter.xml"
@@ -42,7 +43,7 @@ pub fn session_of(messages: [Text]) -> Session {
 
 // None of its actions or variables can have a wrapper's name.
 pub fn read_session(document: Str) -> Session {
-  Session.read(Xml.parse(document), Description { variables: Map(), actions: Map() })
+  session_file.read(Xml.parse(document), Description { variables: Map(), actions: Map() })
 }
 
 // Turns "A=1 B=2" into <A>1</A><B>2</B>.

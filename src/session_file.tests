@@ -1,5 +1,6 @@
 import ./samples { event, initial_event, quiet, refusal, reply, request, session_of }
 import ./samples { asks, read_session, tells, with_id }
+import ./session { Answer, Call, Event, Field }
 import ./xml { Unreadable, Xml }
 
 test "a request knows its answer, even with events between them" {
