@@ -80,7 +80,7 @@ fn check_in_turn(device: Description, saved: [Message]) -> Contradiction? {
       line: message.line,
       content: match message.content {
         :reply(exchange) | :overdue(exchange) =>
-          :reply(Frozen.of(Exchange { ..exchange, request_at, reply_at: at }))
+          :reply(Frozen.of(Exchange { ..exchange, request_at, fate: :answered(at) }))
         else => message.content
       },
     })
@@ -114,10 +114,12 @@ fn in_turn(saved: [Message]) -> List<Position> {
   order
 }
 
+// Adds the overdue reply of each request in the evidence that was judged knowing its answer.
 fn with_replies(judged: Session, found: Contradiction) -> Contradiction {
   replies = found.evidence.filter_map(at => {
     :request(exchange) = judged.message_at(at).content else return none
-    exchange.reply_at
+    :answered_late(reply_at) = exchange.fate else return none
+    if exchange.answer is :missing { none } else { reply_at }
   })
 
   Contradiction { ..found, evidence: found.evidence + replies }

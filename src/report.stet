@@ -29,10 +29,9 @@ pub fn contradicted(file: Str, recorded: Session, found: Contradiction) -> Text 
   var text =
     line("{file}:{recorded.message_at(found.at).line}: contradiction: {explain(found.breach)}")
   shown = with_whole_exchanges(recorded, found.evidence + [found.at])
-  outcomes = overdue_outcomes(recorded, Set.of(shown))
   for at in shown {
     message = recorded.message_at(at)
-    summary = summarize(message.content, outcomes.get(at) else ", never answered")
+    summary = summarize(message.content, shown)
     marker = if at == found.at { ">" } else { " " }
     text.add(line("  {marker} line {message.line}: {summary}"))
   }
@@ -74,33 +73,20 @@ pub fn unexercised(device: Str, coverage: Coverage) -> Text {
 // Whatever a device sent, it can't start a line of its own or control the terminal.
 fn line(text: Str) -> Text { printf.replace_control_chars(text) + "\n" }
 
-// Adds each reply's request and each request's reply, and puts them all in order.
-fn with_whole_exchanges(recorded: Session, positions: [Position]) -> List<Position> {
+// Adds each reply's request and each request's prompt reply, and puts them all in order.
+fn with_whole_exchanges(recorded: Session, positions: [Position]) -> Set<Position> {
   var all: List<Position> = copy positions
   for at in positions {
     if recorded.message_at(at).content is :request(exchange)
         | :reply(exchange)
         | :overdue(exchange) {
       all.push(exchange.request_at)
-      if exchange.reply_at is some(reply_at) { all.push(reply_at) }
+      if exchange.fate is :answered(reply_at) { all.push(reply_at) }
     }
   }
 
   all.sort()
-  all.dedup()
-  all
-}
-
-// What to say after each request that has an overdue reply, unless that's taken as lost.
-fn overdue_outcomes(recorded: Session, shown: Set<Position>) -> Map<Position, Text> {
-  var outcomes = Map<Position, Text>()
-  for at, message in recorded.messages {
-    :overdue(exchange) = message.content else continue
-    if exchange.answer is :missing { continue }
-    outcomes[exchange.request_at] = if shown.has(at) { "" } else { ", answered late" }
-  }
-
-  outcomes
+  Set.of(all)
 }
 
 fn explain(breach: Breach) -> Text {
@@ -130,10 +116,15 @@ fn alternatives(candidates: Candidates) -> Text {
   listed.join(" or ")
 }
 
-fn summarize(content: Content, if_unanswered: Str) -> Text {
+fn summarize(content: Content, shown: Set<Position>) -> Text {
   match content {
     :request(exchange) => {
-      outcome = if exchange.answer is :missing { if_unanswered } else { "" }
+      outcome = match exchange.fate {
+        :answered(_) => ""
+        :answered_late(reply_at) => if shown.has(reply_at) { "" } else { ", answered late" }
+        :never_answered => ", never answered"
+      }
+
       "request {exchange.request.name}({list(exchange.request.fields)}){outcome}"
     }
     :reply(exchange) | :overdue(exchange) => summarize_answer(exchange.answer)

@@ -20,9 +20,13 @@ pub data Exchange {
   request: Call,
   answer: Answer = :missing,
   request_at: Position,
-  reply_at: Position? = none,
+  fate: Fate = :never_answered,
   is_in_doubt: Bool = false,  // whether the reply could also be a late one to another request
 }
+
+// What became of a request. One that was answered late has an overdue reply, which alone has the
+// answer.
+pub type Fate = answered(reply_at: Position) | answered_late(reply_at: Position) | never_answered
 
 pub type Answer = accepted(Call) | refused(error_code: Text?) | missing
 
@@ -32,6 +36,27 @@ pub data Call { name: Text, fields: List<Field> }
 pub data Field { name: Text, text: Text?, is_padded: Bool = false }
 
 pub data Event { fields: List<Field> }
+
+pub fn Session.add(edit self, line: Line, take content: Content) {
+  @messages.push(Message { line, content })
+}
+
+// Also tells the reply's request what became of it.
+pub fn Session.add_reply(edit self, line: Line, take exchange: Frozen<Exchange>) {
+  edit sent = @messages.get(exchange.request_at) else panic("a reply has a request")
+  :request(asked) = edit sent.content else panic("a reply has a request")
+  if exchange.fate is :answered_late(_) {
+    asked.edit_value(unanswered => {
+      unanswered.fate = exchange.fate
+      unanswered.is_in_doubt = exchange.is_in_doubt
+    })
+
+    @add(line, :overdue(exchange))
+  } else {
+    asked = copy exchange
+    @add(line, :reply(exchange))
+  }
+}
 
 pub fn Session.message_at(self, at: Position) -> read Message {
   @messages.get(at) else panic("a position is one of its session's")
@@ -94,11 +119,5 @@ pub fn Session.without_doubtful_answers(self) -> Session {
 }
 
 fn Exchange.unanswered(self) -> Frozen<Exchange> {
-  Frozen.of(Exchange { ..self, answer: :missing, reply_at: none })
-}
-
-// A fault doesn't say which action it's about.
-pub fn Answer.fits(self, request: Call) -> Bool {
-  :accepted(response) = self else return true
-  response.name.strip_suffix("Response") == request.name
+  Frozen.of(Exchange { ..self, answer: :missing, fate: :never_answered })
 }

@@ -10,7 +10,7 @@ test "a request knows its answer, even with events between them" {
     request: Call { name: "Set", fields: [Field { name: "X", text: "2" }] },
     answer: :accepted(Call { name: "SetResponse", fields: [] }),
     request_at: 1,
-    reply_at: 3,
+    fate: :answered(3),
   })
 
   expect messages.map(message => message.line) == [1, 2, 3, 4]
