@@ -128,7 +128,7 @@ fn State.check(edit self, device: Description, message: Message, at: Position) -
       none
     }
     :reply(exchange) => @check_reply(device, exchange, at)
-    :overdue(_) => none
+    :overdue(_) | :lost => none
     :event(event) => @check_event(device, event, at)
     :quiet => @check_quiet(device, at)
   }

@@ -61,7 +61,7 @@ spec fn shows(device: Description, message: Message, promise: Promise) -> Bool {
     :reply(exchange) => exchange.answer is :accepted(response)
       and success_shows(device, exchange.request, response, promise)
     :event(event) => any field in event.fields { announces(device, field, promise) }
-    :request(_) | :overdue(_) | :quiet => false
+    :request(_) | :overdue(_) | :lost | :quiet => false
   }
 }
 
@@ -279,7 +279,7 @@ fn shown_by(device: Description, message: Message) -> List<Promise> {
       name = reading.variable.name
       [Promise.event(name), Promise.value(name, reading.value)]
     })
-    :request(_) | :overdue(_) | :quiet => []
+    :request(_) | :overdue(_) | :lost | :quiet => []
   }
 }
 

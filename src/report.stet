@@ -128,6 +128,7 @@ fn summarize(content: Content, shown: Set<Position>) -> Text {
       "request {exchange.request.name}({list(exchange.request.fields)}){outcome}"
     }
     :reply(exchange) | :overdue(exchange) => summarize_answer(exchange.answer)
+    :lost => panic("a lost reply supports nothing")
     :event(event) => "event {list(event.fields)}"
     :quiet => "quiet"
   }

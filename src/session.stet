@@ -13,6 +13,7 @@ pub type Content =
   | request(Frozen<Exchange>)
   | reply(Frozen<Exchange>)
   | overdue(Frozen<Exchange>)  // a reply that came after the next request; its own stays unanswered
+  | lost                       // a reply that was in doubt, and is taken as never having come
   | event(Event)
   | quiet  // the bench waited until no more events came
 
@@ -62,9 +63,9 @@ pub fn Session.message_at(self, at: Position) -> read Message {
   @messages.get(at) else panic("a position is one of its session's")
 }
 
-// Whether the device sent nothing. The requests and the quiet spells are the bench's.
+// Whether nothing came from the device. The requests and the quiet spells are the bench's.
 pub fn Session.is_silent(self) -> Bool {
-  @messages.all(message => message.content is :request(_) | :quiet)
+  @messages.all(message => message.content is :request(_) | :lost | :quiet)
 }
 
 pub fn Session.overdue_count(self) -> Size {
@@ -109,8 +110,7 @@ pub fn Session.without_doubtful_answers(self) -> Session {
     line: message.line,
     content: match message.content {
       :request(exchange) if exchange.is_in_doubt => :request(exchange.unanswered())
-      :reply(exchange) if exchange.is_in_doubt => :reply(exchange.unanswered())
-      :overdue(exchange) if exchange.is_in_doubt => :overdue(exchange.unanswered())
+      :reply(exchange) | :overdue(exchange) if exchange.is_in_doubt => :lost
       else => message.content
     },
   })

@@ -33,7 +33,7 @@ pub spec fn breaks_description(device: Description, message: Message) -> Bool {
         and device.actions.get(exchange.request.name) is some(action)
         and messages.is_valid_response(action, response))
     :event(event) => not messages.is_valid_event(device, event)
-    :request(_) | :overdue(_) | :quiet => false
+    :request(_) | :overdue(_) | :lost | :quiet => false
   }
 }
 
@@ -43,7 +43,7 @@ spec fn is_grounded(device: Description, message: Message, breach: Breach) -> Bo
     :accepted_invalid(_) | :invalid_reply(_) | :invalid_event(_) =>
       breaks_description(device, message)
     :refused_valid(_) => is_unfair_refusal(device, message)
-    :wrong_value(_) | :missing_event(_) => message.content is not :request(_) | :overdue(_)
+    :wrong_value(_) | :missing_event(_) => message.content is not :request(_) | :overdue(_) | :lost
       and not is_refused(message)
       and not breaks_description(device, message)
   }
@@ -64,7 +64,7 @@ spec fn concerns(device: Description, message: Message, name: Str) -> Bool {
       device.actions.get(exchange.request.name) is some(action) and changes(action, name)
     :reply(exchange) =>
       device.actions.get(exchange.request.name) is some(action) and reports(action, name)
-    :overdue(_) => false
+    :overdue(_) | :lost => false
     :event(event) => announces(device, event, name)
     :quiet => true
   }
