@@ -10,7 +10,8 @@ import system
 import ./checker { Contradiction }
 import ./coverage { Coverage, Promise }
 import ./description { Description }
-import ./overdue
+import ./replies/doubt
+import ./replies/overdue
 import ./report
 import ./session { Session }
 import ./session_file
@@ -83,7 +84,7 @@ fn choose_device(names: [Text], named: Str?, file: Str) -> Text {
 
 // Also takes what the session exercised off the device's list.
 fn Device.check(edit self, recorded: Session) -> Contradiction? {
-  claim identical(result, overdue.first_contradiction(@description, recorded))
+  claim identical(result, overdue.verdict(@description, recorded))
   claim every promise: Promise {
     @coverage.lists(promise)
       == ((old @coverage).lists(promise)
@@ -94,48 +95,9 @@ fn Device.check(edit self, recorded: Session) -> Contradiction? {
         ))
   }
 
-  found = overdue.first_contradiction(@description, recorded)
+  found = overdue.verdict(@description, recorded)
   @coverage.record(@description, recorded.messages[..found?.at else recorded.messages.size])
   found
-}
-
-// Returns the session to judge. If its contradiction might only come from taking a late reply for a
-// prompt one, such replies are taken as lost, and it fails if no contradiction then stands.
-fn resolve_doubt(advertised: Description, take recorded: Session, file: Str) -> Session {
-  // A session is only left undecided if nothing stands without those replies.
-  claim if fails {
-    overdue.first_contradiction(advertised, (old recorded).without_doubtful_answers()) is none
-  }
-
-  // Whatever is blamed after such a reply is to blame without it: that message, for that variable.
-  claim if succeeds
-      and overdue.first_contradiction(advertised, result) is some(reported)
-      and (old recorded).last_doubtful_reply(reported.at) is not none {
-    overdue.first_contradiction(advertised, (old recorded).without_doubtful_answers()) is some(sure)
-      and sure.at == reported.at
-      and sure.variable_name() == reported.variable_name()
-  }
-
-  if recorded.last_doubtful_reply(recorded.messages.size) is none { return recorded }
-  found = overdue.first_contradiction(advertised, recorded) else return recorded
-  doubtful = recorded.last_doubtful_reply(found.at) else return recorded
-  certain = recorded.without_doubtful_answers()
-  if overdue.first_contradiction(advertised, certain) is some(standing) {
-    stands = standing.at == found.at and standing.variable_name() == found.variable_name()
-    return if stands { recorded } else { certain }
-  }
-
-  (blamed, reply) = (recorded.message_at(found.at), recorded.message_at(doubtful))
-  doubt = if reply.content is :overdue(_) {
-    "may be to another request with the same id"
-  } else {
-    "may be a late one to an earlier request"
-  }
-
-  fail BadInput {
-    message: "{file}:{blamed.line}: can't tell whether this is a contradiction, since "
-      + "the reply on line {reply.line} {doubt}",
-  }
 }
 
 // Returns the session's part of the report.
@@ -143,7 +105,7 @@ fn check_session(file: cli.File, edit devices: Map<Text, Device>, edit tally: Ta
   // A file that can't be used is neither a pass nor the device's fault, and exercises nothing.
   claim if fails { tally == old tally and identical(devices, old devices) }
   claim before report.passed(_, _) { Device.check returned none }
-  claim before report.contradicted(_, _, _) { resolve_doubt returned _ }
+  claim before report.contradicted(_, _, _) { doubt.resolve returned _ }
 
   // A session in which the device had no part never counts as a pass.
   claim if tally.passed != old tally.passed {
@@ -156,7 +118,7 @@ fn check_session(file: cli.File, edit devices: Map<Text, Device>, edit tally: Ta
     last session_file.read returned whole
       and last choose_device returned name
       and (old devices).get(name) is some(chosen)
-      and overdue.first_contradiction(chosen.description, whole) is none
+      and overdue.verdict(chosen.description, whole) is none
   }
 
   (name, saved) = load(file, root => {
@@ -170,7 +132,10 @@ fn check_session(file: cli.File, edit devices: Map<Text, Device>, edit tally: Ta
     fail BadInput { message: "{file.text()}: the device sent nothing" }
   }
 
-  recorded = resolve_doubt(device.description, saved, file.text())
+  recorded = doubt.resolve(device.description, saved) catch e {
+    fail BadInput { message: report.undecided(file.text(), e) }
+  }
+
   if device.check(recorded) is some(found) {
     tally.contradicted += 1
     return report.contradicted(file.text(), recorded, found)

@@ -3,6 +3,7 @@ import printf
 import ./checker { Breach, Contradiction }
 import ./coverage { Coverage }
 import ./history { Candidates }
+import ./replies/doubt { Undecided }
 import ./session { Answer, Content, Field, Position, Session }
 import ./values
 
@@ -52,6 +53,18 @@ pub fn contradicted(file: Str, recorded: Session, found: Contradiction) -> Text 
   }
 
   text
+}
+
+pub fn undecided(file: Str, problem: Undecided) -> Text {
+  reply = problem.last_doubtful_reply
+  reason = if reply.content is :overdue(_) {
+    "may be to another request with the same id"
+  } else {
+    "may be a late one to an earlier request"
+  }
+
+  "{file}:{problem.suspect.line}: can't tell whether this is a contradiction, since "
+    + "the reply on line {reply.line} {reason}"
 }
 
 pub fn unexercised(device: Str, coverage: Coverage) -> Text {

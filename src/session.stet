@@ -71,53 +71,3 @@ pub fn Session.is_silent(self) -> Bool {
 pub fn Session.overdue_count(self) -> Size {
   @messages.count(message => message.content is :overdue(_))
 }
-
-// The session as it is if the requests of these overdue replies know their answers.
-pub fn Session.with_overdue_answers(self, is_known: fn(Exchange) -> Bool) -> Session {
-  claim @has_same_but_requests(result.messages)
-
-  var messages = @messages
-  for message in @messages {
-    if message.content is :overdue(exchange) and is_known(exchange) {
-      edit asked = messages.get(exchange.request_at) else panic("a reply has a request")
-      if asked.content is not :request(_) { panic("a reply has a request") }
-      asked.content = :request(exchange)
-    }
-  }
-
-  Session { messages }
-}
-
-spec fn Session.has_same_but_requests(self, others: [Message]) -> Bool {
-  others.size == @messages.size and every at, message in @messages {
-    identical(others[at], message)
-      or others[at].content is :request(_) and message.content is :request(_)
-  }
-}
-
-// Returns the latest reply that's in doubt, among those to the requests up to `at`.
-pub fn Session.last_doubtful_reply(self, at: Position) -> Position? {
-  @messages.find_last_where(message => {
-    :reply(exchange) | :overdue(exchange) = message.content else return false
-    exchange.is_in_doubt and exchange.request_at <= at
-  })
-}
-
-// The session as it is if each reply that's in doubt was lost, which assumes nothing about which
-// request it answered. The messages keep their positions.
-pub fn Session.without_doubtful_answers(self) -> Session {
-  messages = @messages.map(message => Message {
-    line: message.line,
-    content: match message.content {
-      :request(exchange) if exchange.is_in_doubt => :request(exchange.unanswered())
-      :reply(exchange) | :overdue(exchange) if exchange.is_in_doubt => :lost
-      else => message.content
-    },
-  })
-
-  Session { messages }
-}
-
-fn Exchange.unanswered(self) -> Frozen<Exchange> {
-  Frozen.of(Exchange { ..self, answer: :missing, fate: :never_answered })
-}

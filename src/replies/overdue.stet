@@ -1,12 +1,13 @@
 // The checker passes over an overdue reply, and takes its request as unanswered. This keeps that
 // from hiding a contradiction.
-import ./checker { Contradiction }
-import ./description { Description }
-import ./messages
-import ./session { Exchange, Message, Position, Session }
+import ../checker { Contradiction }
+import ../description { Description }
+import ../messages
+import ../session { Exchange, Message, Position, Session }
 
-// The evidence has each overdue reply that the contradiction rests on.
-pub fn first_contradiction(device: Description, recorded: Session) -> Contradiction? {
+// The session's first contradiction, whether or not it takes overdue replies to show it. The
+// evidence has each of those that it rests on.
+pub fn verdict(device: Description, recorded: Session) -> Contradiction? {
   claim if every message in recorded.messages { message.content is not :overdue(_) } {
     identical(result, checker.first_contradiction(device, recorded))
   }
@@ -19,7 +20,7 @@ pub fn first_contradiction(device: Description, recorded: Session) -> Contradict
   if recorded.overdue_count() == 0 { return checker.first_contradiction(device, recorded) }
 
   heard = first_if_heard(device, recorded)
-  refused = recorded.with_overdue_answers(exchange => is_refused_command(device, exchange))
+  refused = with_answers(recorded, exchange => is_refused_command(device, exchange))
   passed_over = checker.first_contradiction(device, refused) else return heard
   if heard is some(sooner) and sooner.at < passed_over.at { return heard }
   with_replies(refused, passed_over)
@@ -44,6 +45,29 @@ spec fn as_prompt(message: Message) -> Message {
   Message { line: message.line, content: :reply(exchange) }
 }
 
+// The session as it is if the requests of these overdue replies know their answers.
+fn with_answers(recorded: Session, is_known: fn(Exchange) -> Bool) -> Session {
+  claim are_same_but_requests(recorded.messages, result.messages)
+
+  var messages = recorded.messages
+  for message in recorded.messages {
+    if message.content is :overdue(exchange) and is_known(exchange) {
+      edit asked = messages.get(exchange.request_at) else panic("a reply has a request")
+      if asked.content is not :request(_) { panic("a reply has a request") }
+      asked.content = :request(exchange)
+    }
+  }
+
+  Session { messages }
+}
+
+spec fn are_same_but_requests(saved: [Message], others: [Message]) -> Bool {
+  others.size == saved.size and every at, message in saved {
+    identical(others[at], message)
+      or others[at].content is :request(_) and message.content is :request(_)
+  }
+}
+
 // Taking such a request as unanswered would let it change the expected state.
 fn is_refused_command(device: Description, exchange: Exchange) -> Bool {
   exchange.answer is :refused(_) and messages.judge_request(device, exchange.request) is :valid(_)
@@ -53,7 +77,7 @@ fn is_refused_command(device: Description, exchange: Exchange) -> Bool {
 fn first_if_heard(device: Description, recorded: Session) -> Contradiction? {
   claim is_fair(device, recorded.messages, result)
 
-  answered = recorded.with_overdue_answers(_ => true)
+  answered = with_answers(recorded, _ => true)
   found = try check_in_turn(device, answered.messages)
   if answered.message_at(found.at).content is not :overdue(_) {
     return with_replies(answered, found)

@@ -1,8 +1,8 @@
 // Holds sessions with overdue replies to the slow models, and to a simulated shutter.
 import random
-import ./model { Moves, Step, Steps }
-import ./samples { read_description, session_of, with_id, with_ids }
-import ./shutter { Level, Order }
+import ../model { Moves, Step, Steps }
+import ../samples { read_description, session_of, with_id, with_ids }
+import ../shutter { Level, Order }
 
 // The order in which a bench might see these lines if the device is slow. A reply that's held up
 // comes after the next request, but before any later reply or quiet spell. Unless `is_exact`, it
@@ -55,11 +55,11 @@ fn unexamined(step: Step) -> Step {
 fn compare(steps: [Step], seed: u64) {
   lines = with_ids(model.as_xml(steps))
   device = read_description(model.blind_xml())
-  loosely = first_contradiction(device, session_of(delayed(lines, seed).map(at => lines[at])))
+  loosely = verdict(device, session_of(delayed(lines, seed).map(at => lines[at])))
   expect (loosely is none) == (objection(steps) is none)
 
   seen = delayed(lines, seed, is_exact: true)
-  found = first_contradiction(device, session_of(seen.map(at => lines[at])))
+  found = verdict(device, session_of(seen.map(at => lines[at])))
   first = objection(steps) else {
     expect found is none
     return
@@ -99,7 +99,7 @@ test "a session with overdue replies passes just when some travel explains it" (
   for _ in 0..4 {
     sent = honest + bench.step() + bench.step()
     lines = with_ids(shutter.as_xml(sent))
-    found = first_contradiction(device, session_of(delayed(lines, seed).map(at => lines[at])))
+    found = verdict(device, session_of(delayed(lines, seed).map(at => lines[at])))
     expect (found is none) == shutter.explains(sent, true)
   }
 }
@@ -166,5 +166,5 @@ test "a shutter that falls behind the bench is never blamed" (seed: u64) {
   var rig = Rig { rng: random.new(seed) }
   for _ in 0..400 { rig.step() }
   recorded = session_of(rig.saved)
-  expect first_contradiction(read_description(shutter.description_xml(true)), recorded) is none
+  expect verdict(read_description(shutter.description_xml(true)), recorded) is none
 }
