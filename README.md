@@ -301,7 +301,7 @@ reach the report's first line from the supporting messages alone. The checker al
 messages itself, whenever it leaves any out. That other descriptions get the same answers as before
 (13) rests on their tests.
 
-src/overdue.tests holds up replies in both models' sessions. The checker has to pass just those that
+src/replies/overdue.tests holds up replies in both models' sessions. The checker has to pass just those that
 the models do, and blame the same message of the blind's. It also mustn't blame a simulated shutter
 that falls behind the bench. Pairing is compared with a model of its own on short sessions.
 

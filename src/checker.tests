@@ -1,5 +1,7 @@
 import ./samples { action, argument, describe, event, refusal, reply, request, session_of }
-import ./samples { initial_event, quiet, reads, set, sets, shutter, thermostat, variable }
+import ./samples {
+  events_at, initial_event, quiet, range, reads, set, sets, shutter, thermostat, variable,
+}
 
 fn verdict(device: Description, lines: [Text]) -> (Position, Breach)? {
   found = try first_contradiction(device, session_of(lines))
@@ -189,47 +191,46 @@ test "an output can be a variable's old value only if it's tied to a mere type" 
   expect verdict(device, lines + [event("Target=21")])?.0 == if related == "Target" { 2 } else { 3 }
 }
 
-fn announces(position: Int) -> List<Text> { [event("Position={position}")] }
-
 // The positions, in steps of 10, that an event could have after these messages.
 fn announceable_after(lines: List<Text>) -> List<Int> {
-  List.filled_by(11, n => n * 10).filter(n => verdict(shutter(), lines + announces(n)) is none)
+  List.filled_by(11, n => n * 10).filter(n => verdict(shutter(), lines + events_at([n])) is none)
 }
 
 test "events may be late, repeat or skip a value, but not go back" {
-  moves = announces(10) + sets(20) + sets(30) + sets(40)
+  moves = events_at([10]) + sets(20) + sets(30) + sets(40)
   expect announceable_after(moves) == [10, 20, 30, 40]
-  expect announceable_after(moves + announces(30)) == [30, 40]
-  expect possible_after(moves + announces(30)) == [40]
+  expect announceable_after(moves + events_at([30])) == [30, 40]
+  expect possible_after(moves + events_at([30])) == [40]
 }
 
 test "an event may come before its command's reply" {
-  expect verdict(shutter(), announces(10) + [set(20)] + announces(20) + [reply("SetPosition")])
+  expect verdict(shutter(), events_at([10]) + [set(20)] + events_at([20]) + [reply("SetPosition")])
     is none
 }
 
 test "an event shows what an unanswered or open-ended command did" {
-  expect possible_after(announces(10) + [set(20)] + announces(20)) == [20]
-  expect possible_after(announces(10) + [set(20)] + announces(10)) == [10, 20]
-  expect possible_after(announces(10) + [request("Reset"), reply("Reset")] + announces(70)) == [70]
-  expect announceable_after(announces(10) + [set(20)] + reads(10)) == [10]
+  expect possible_after(events_at([10]) + [set(20)] + events_at([20])) == [20]
+  expect possible_after(events_at([10]) + [set(20)] + events_at([10])) == [10, 20]
+  expect possible_after(events_at([10]) + [request("Reset"), reply("Reset")] + events_at([70]))
+    == [70]
+  expect announceable_after(events_at([10]) + [set(20)] + reads(10)) == [10]
 }
 
 test "an event can't announce a refused command, even ahead of the refusal" {
-  expect announceable_after(announces(10) + [set(20), refusal(501)]) == [10]
-  expect verdict(shutter(), announces(10) + [set(20)] + announces(20) + [refusal(501)])
+  expect announceable_after(events_at([10]) + [set(20), refusal(501)]) == [10]
+  expect verdict(shutter(), events_at([10]) + [set(20)] + events_at([20]) + [refusal(501)])
     is some((2, :wrong_value(_)))
 }
 
 test "a late event may have the value that the session began with" {
-  expect verdict(shutter(), sets(20) + announces(10) + announces(20) + [quiet]) is none
+  expect verdict(shutter(), sets(20) + events_at([10]) + events_at([20]) + [quiet]) is none
   expect announceable_after(sets(20)).size == 11
-  expect announceable_after(sets(20) + announces(10)) == [10, 20]
+  expect announceable_after(sets(20) + events_at([10])) == [10, 20]
   expect announceable_after(reads(10) + sets(20)) == [10, 20]
   expect announceable_after(sets(20) + [quiet]) == [20]
-  expect verdict(shutter(), sets(20) + announces(10) + [quiet]) is some((3, :missing_event(_)))
-  expect verdict(shutter(), sets(20) + [initial_event("Position=90")] + announces(20)) is none
-  expect verdict(shutter(), [set(20)] + announces(90) + [reply("SetPosition")]) is none
+  expect verdict(shutter(), sets(20) + events_at([10]) + [quiet]) is some((3, :missing_event(_)))
+  expect verdict(shutter(), sets(20) + [initial_event("Position=90")] + events_at([20])) is none
+  expect verdict(shutter(), [set(20)] + events_at([90]) + [reply("SetPosition")]) is none
 }
 
 test "the room's temperature is free to change from event to event" {
@@ -238,18 +239,18 @@ test "the room's temperature is free to change from event to event" {
 }
 
 test "a change has to be announced by the time the bench has waited for events" {
-  before = each(announces(10), reads(10), sets(10) + [quiet])
+  before = each(events_at([10]), reads(10), sets(10) + [quiet])
   expect verdict(shutter(), before + sets(20)) is none
-  expect verdict(shutter(), before + sets(20) + announces(20) + [quiet]) is none
+  expect verdict(shutter(), before + sets(20) + events_at([20]) + [quiet]) is none
   expect verdict(shutter(), before + sets(20) + [quiet]) is some((_, :missing_event(_)))
-  expect verdict(shutter(), before + sets(20) + announces(10) + [quiet])
+  expect verdict(shutter(), before + sets(20) + events_at([10]) + [quiet])
     is some((_, :missing_event(_)))
 }
 
 test "no event is owed unless an evented variable is known to differ" {
   expect verdict(shutter(), sets(20) + [quiet]) is none
-  expect verdict(shutter(), announces(10) + sets(20) + sets(10) + [quiet]) is none
-  expect verdict(shutter(), announces(10) + [set(20), refusal(501), quiet]) is none
+  expect verdict(shutter(), events_at([10]) + sets(20) + sets(10) + [quiet]) is none
+  expect verdict(shutter(), events_at([10]) + [set(20), refusal(501), quiet]) is none
 
   modes =
     ["Off", "Eco"].flat_map(mode => [request("SetMode", "NewMode={mode}"), reply("SetMode"), quiet])
@@ -260,17 +261,17 @@ test "no event is owed unless an evented variable is known to differ" {
 }
 
 test "a quiet spell shows that nothing changed, and that no late event is left" {
-  expect possible_after(announces(10) + [set(20), quiet]) == [10]
-  expect possible_after(announces(10) + [request("Reset"), reply("Reset"), quiet]) == [10]
-  expect announceable_after(announces(10) + sets(20) + sets(10) + [quiet]) == [10]
+  expect possible_after(events_at([10]) + [set(20), quiet]) == [10]
+  expect possible_after(events_at([10]) + [request("Reset"), reply("Reset"), quiet]) == [10]
+  expect announceable_after(events_at([10]) + sets(20) + sets(10) + [quiet]) == [10]
 }
 
 test "a quiet spell before any event leaves one value, even if it isn't known which" {
   before = each([set(20), quiet], sets(10) + [set(20), quiet])
-  expect announceable_after(before + announces(10)) == [10]
-  expect possible_after(before + announces(10)) == [10]
+  expect announceable_after(before + events_at([10])) == [10]
+  expect possible_after(before + events_at([10])) == [10]
   expect announceable_after(before + reads(20)) == [20]
-  expect verdict(shutter(), [set(20), quiet] + announces(10) + announces(20))
+  expect verdict(shutter(), [set(20), quiet] + events_at([10]) + events_at([20]))
     is some((3, :wrong_value(_)))
 }
 
@@ -296,7 +297,7 @@ test "a refused command is evidence only if nothing has shown the value since" {
 }
 
 test "an invalid command is evidence even if it wasn't refused" {
-  sent = announces(10) + [request("SetPosition", "NewPosition=20 Speed=1")] + announces(20)
+  sent = events_at([10]) + [request("SetPosition", "NewPosition=20 Speed=1")] + events_at([20])
   expect evidence_in(sent) == [0, 1]
   expect evidence_in(sent + [reply("SetPosition")]) == [0, 1]
 }
@@ -308,18 +309,18 @@ test "the likely cause is a valid command that gives the value, however it's spe
     (request("SetPosition", "NewPosition=100 Speed=1"), false),
     (request("MoveBy", "Distance=100"), false),
   )
-  lines = announces(10) + [sent, refusal(501), set(1), set(2), set(3)] + announces(100)
+  lines = events_at([10]) + [sent, refusal(501), set(1), set(2), set(3)] + events_at([100])
   expect evidence_in(lines).has(1) == is_cause
 }
 
 test "an event with two values of a variable is evidence with the command between them" {
   both = [event("Position=10 Position=20")]
-  expect evidence_in(sets(20) + sets(30) + both + announces(10)) == [0, 2, 4]
+  expect evidence_in(sets(20) + sets(30) + both + events_at([10])) == [0, 2, 4]
 }
 
 test "a quiet spell is evidence only while it rules something out" {
-  expect evidence_in(announces(10) + [set(20), quiet] + reads(20)) == [0, 2]
-  expect evidence_in(sets(10) + [quiet] + sets(20) + announces(20) + announces(10)) == [3, 5]
+  expect evidence_in(events_at([10]) + [set(20), quiet] + reads(20)) == [0, 2]
+  expect evidence_in(sets(10) + [quiet] + sets(20) + events_at([20]) + events_at([10])) == [3, 5]
 
   // Each spell that narrowed the value down is kept, with the commands that it went by.
   unsure = sets(10) + [set(20), set(30), quiet]
@@ -328,9 +329,9 @@ test "a quiet spell is evidence only while it rules something out" {
 }
 
 test "a variable that travels doesn't hide the one after it, or lend it any time" {
-  range = "<allowedValueRange><minimum>-1</minimum><maximum>1</maximum></allowedValueRange>"
   device = describe(
-    variable("Tilt", each("r4", "r8", "fixed.14.4"), range, "travels='yes'") + variable("V", "ui1"),
+    variable("Tilt", each("r4", "r8", "fixed.14.4"), range("-1", "1"), "travels='yes'")
+      + variable("V", "ui1"),
     action("Set", argument("Tilt", "in", "Tilt") + argument("V", "in", "V"))
       + action("Get", argument("Tilt", "out", "Tilt") + argument("V", "out", "V")),
   )

@@ -1,5 +1,5 @@
 import ./samples { action, argument, describe, event, refusal, reply, request, session_of }
-import ./samples { shutter, variable }
+import ./samples { range, shutter, variable }
 
 // What these messages take off the device's list.
 fn exercised_on(device: Description, lines: [Text]) -> List<Promise> {
@@ -29,10 +29,9 @@ test "a value is exercised by an output, an effect or an event" {
 }
 
 test "an argument that only borrows a variable's range doesn't exercise its values" {
-  range = "<allowedValueRange><minimum>0</minimum><maximum>30</maximum></allowedValueRange>"
   changes_v = "<effectList><effect><variable>V</variable></effect></effectList>"
   device = describe(
-    variable("V", "ui1", range),
+    variable("V", "ui1", range("0", "30")),
     action("Limits", argument("Low", "out", "V") + argument("High", "out", "V"))
       + action("Add", argument("More", "in", "V"), changes_v),
   )
@@ -46,9 +45,8 @@ test "an argument that only borrows a variable's range doesn't exercise its valu
 }
 
 test "a maximum that the steps miss isn't asked for" {
-  range =
-    "<allowedValueRange><minimum>0</minimum><maximum>10</maximum><step>3</step></allowedValueRange>"
-  expect Coverage.new(describe(variable("V", "ui1", range, "sendEvents='no'"))).unexercised()
+  expect Coverage.new(describe(variable("V", "ui1", range("0", "10", "3"), "sendEvents='no'")))
+      .unexercised()
     == [:value("V", "0")]
 }
 
@@ -70,9 +68,8 @@ test "a stop exercises no value, and outputs that only borrow a range exercise n
   roller = samples.read_description(samples.roller_xml)
   expect exercised_on(roller, [request("Stop"), reply("Stop")]) == [:action("Stop")]
 
-  range = "<allowedValueRange><minimum>0</minimum><maximum>30</maximum></allowedValueRange>"
   device = describe(
-    variable("V", "ui1", range, "travels='yes'"),
+    variable("V", "ui1", range("0", "30"), "travels='yes'"),
     action("Limits", argument("Low", "out", "V") + argument("High", "out", "V")),
   )
   lines =

@@ -1,5 +1,5 @@
 import decimal
-import ./samples { action, argument, describe, shutter, thermostat, variable }
+import ./samples { action, argument, describe, range, shutter, thermostat, variable }
 import ./xml { Unreadable, Xml }
 
 test "a variable's flags and domain are read" {
@@ -49,11 +49,6 @@ test "an input that isn't a variable's new value doesn't set it" {
 fn problem(variables: Str, actions: Str = "") -> Text {
   _ = describe(variables, actions) catch e { return e.reason }
   "none"
-}
-
-fn range(minimum: Str, maximum: Str, step: Str) -> Text {
-  "<allowedValueRange><minimum>{minimum}</minimum><maximum>{maximum}</maximum><step>{step}</step>"
-    + "</allowedValueRange>"
 }
 
 fn stepped(data_type: Str, minimum: Str, maximum: Str, step: Str) -> Domain {

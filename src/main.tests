@@ -3,7 +3,9 @@ import random
 import server/scenarios { CommandResult, run_command, start_command, write_file }
 import ./model { Level, Part, Reading, Step, Steps }
 import ./samples { enveloped, event, quiet, reads, refusal, reply, request, set, sets, with_ids }
-import ./samples { accepts, action, argument, asks, orders, tells, variable, with_id }
+import ./samples {
+  accepts, action, argument, asks, events_at, orders, range, tells, variable, with_id,
+}
 import ./shutter
 
 fn with_tool(scene: fn()) {
@@ -725,29 +727,29 @@ fn check_roller(lines: [Text], flags: Str = `sendEvents="yes"`) -> CommandResult
 
 fn roller_report(lines: [Text]) -> Text { check_roller(lines).stdout.cut_text("\n\n").0 }
 
-fn passes(positions: [Int]) -> List<Text> {
-  positions.map(position => event("Position={position}"))
-}
-
 const stops: List<Text> = [request("Stop"), reply("Stop")]
 
-const there_and_back = passes([0])
+const there_and_back = events_at([0])
   + sets(100)
-  + passes([25])
+  + events_at([25])
   + reads(40)
   + sets(0)
-  + passes([35, 60, 45])
+  + events_at([35, 60, 45])
   + stops
-  + passes([30])
+  + events_at([30])
   + [quiet]
   + reads(30)
 
-const lost_stop = passes([0]) + sets(100) + [request("Stop")] + passes([50, 100]) + [quiet]
-const turning_back = passes([0]) + sets(100) + passes([25, 50, 25, 100])
+const lost_stop = events_at([0]) + sets(100) + [request("Stop")] + events_at([50, 100]) + [quiet]
+const turning_back = events_at([0]) + sets(100) + events_at([25, 50, 25, 100])
 const overshooting = reads(20) + sets(60) + reads(65)
 
-const stalling =
-  passes([100]) + sets(0) + passes([75]) + [request("Stop"), refusal(701)] + passes([50]) + [quiet]
+const stalling = events_at([100])
+  + sets(0)
+  + events_at([75])
+  + [request("Stop"), refusal(701)]
+  + events_at([50])
+  + [quiet]
 
 const creeping = reads(0) + sets(100) + stops + reads(40) + reads(45)
 const falling_short = sets(100) + [quiet] + reads(95)
@@ -760,7 +762,7 @@ test "a shutter may travel, with late events and lost replies" with scenarios {
       == "s.xml: no contradiction in 7 messages (2 requests, 0 refused, 1 unanswered)"
 
     // The event overtakes the reply.
-    overtaken = passes([0]) + sets(100) + [reads(40)[0]] + passes([50]) + [reads(40)[1]]
+    overtaken = events_at([0]) + sets(100) + [reads(40)[0]] + events_at([50]) + [reads(40)[1]]
     expect check_roller(overtaken).exit_code == 0
     expect roller_report(overtaken + reads(45)).contains("should be between 50 and 100")
   })
@@ -822,7 +824,7 @@ test "a shutter has arrived by a quiet spell, whether or not it sends events" wi
 test "a shutter's possible values come in rising order, with stretches by their ends"
     with scenarios {
   with_tool(() => {
-    lines = passes([0]) + sets(100) + [set(55), set(20), set(50), quiet]
+    lines = events_at([0]) + sets(100) + [set(55), set(20), set(50), quiet]
     expect check_roller(lines).exit_code == 1
     expect check_roller(lines).stdout == """
       s.xml:8: contradiction: no event announced that Position went from 0 to 20 or between 50 and 55 or 100
@@ -851,7 +853,7 @@ test "a shutter's possible values come in rising order, with stretches by their 
 test "a shutter's refusals are chosen from all those since its latest accepted command"
     with scenarios {
   with_tool(() => {
-    lines = refused([5], 501) + sets(100) + refused([25, 1, 2, 3, 4], 501) + passes([50, 25])
+    lines = refused([5], 501) + sets(100) + refused([25, 1, 2, 3, 4], 501) + events_at([50, 25])
     expect roller_report(lines) == """
       s.xml:17: contradiction: Position is reported as 25, but should be between 50 and 100
           line 4: request SetPosition(NewPosition=100)
@@ -873,7 +875,8 @@ test "a shutter's refusals are chosen from all those since its latest accepted c
 
 test "a case that isn't plain is shown with what it needs, and not every step" with scenarios {
   with_tool(() => {
-    lines = passes([0]) + sets(60) + passes([5, 10, 15]) + stops + stops + passes([20, 25, 80])
+    lines =
+      events_at([0]) + sets(60) + events_at([5, 10, 15]) + stops + stops + events_at([20, 25, 80])
     expect roller_report(lines) == """
       s.xml:14: contradiction: Position is reported as 80, but should be between 25 and 60
           line 3: request SetPosition(NewPosition=60)
@@ -883,7 +886,7 @@ test "a case that isn't plain is shown with what it needs, and not every step" w
           line 13: event Position=25
         > line 14: event Position=80
       """
-    expect roller_report(sets(100) + reads(50) + reads(60) + passes([10, 20, 30, 25])) == """
+    expect roller_report(sets(100) + reads(50) + reads(60) + events_at([10, 20, 30, 25])) == """
       s.xml:11: contradiction: Position is reported as 25, but should be between 60 and 100
           line 2: request SetPosition(NewPosition=100)
           line 3: reply SetPositionResponse()
@@ -897,7 +900,7 @@ test "a case that isn't plain is shown with what it needs, and not every step" w
 
 test "a shutter can't both travel and change on its own" with scenarios {
   with_tool(() => {
-    expect check_roller(passes([0]), "changesOnItsOwn='yes'") == CommandResult {
+    expect check_roller(events_at([0]), "changesOnItsOwn='yes'") == CommandResult {
       exit_code: 2,
       stderr: "promises: shutter.xml:32: Position travels, so it can't change on its own\n",
     }
@@ -954,8 +957,8 @@ test "an honest shutter is never blamed, whenever its replies start to come late
 test "no travel is exercised from one session to the next" with scenarios {
   with_tool(() => {
     write_file("roller.xml", samples.roller_xml)
-    save_session("a.xml", "", passes([0]))
-    save_session("b.xml", "", passes([100]))
+    save_session("a.xml", "", events_at([0]))
+    save_session("b.xml", "", events_at([100]))
     expect run_command("-d roller.xml a.xml b.xml").stdout.contains("travel Position up")
   })
 }
@@ -963,7 +966,7 @@ test "no travel is exercised from one session to the next" with scenarios {
 test "an overdue reply is counted, and the rest of the session is checked" with scenarios {
   with_tool(() => {
     lines = [asks(1), asks(2), tells(1, 0), tells(2, 0), orders(3, 100), accepts(3)]
-    expect check_small_shutter(lines + passes([100]) + [quiet]) == CommandResult {
+    expect check_small_shutter(lines + events_at([100]) + [quiet]) == CommandResult {
       exit_code: 0,
       stdout: """
         s.xml: no contradiction in 8 messages (3 requests, 0 refused, 1 unanswered, 1 overdue reply)
@@ -979,7 +982,7 @@ test "an overdue reply is counted, and the rest of the session is checked" with 
 
 test "an overdue reply and its request exercise nothing" with scenarios {
   with_tool(() => {
-    sent = passes([0]) + [orders(1, 40), asks(2)] + passes([40]) + [asks(3)]
+    sent = events_at([0]) + [orders(1, 40), asks(2)] + events_at([40]) + [asks(3)]
     result = check_small_shutter(sent + [accepts(1), tells(2, 40), tells(3, 40), quiet])
     expect result.exit_code == 0
     expect result.stdout == """
@@ -997,7 +1000,7 @@ test "an overdue reply and its request exercise nothing" with scenarios {
 
 test "an overdue reply counts among the later messages" with scenarios {
   with_tool(() => {
-    before = passes([0]) + [asks(1), orders(2, 40), tells(1, 0), accepts(2)]
+    before = events_at([0]) + [asks(1), orders(2, 40), tells(1, 0), accepts(2)]
     later = [asks(4), asks(5), tells(4, 60), tells(5, 60)]
     result = check_small_shutter(before + [asks(3), tells(3, 60)] + later)
     expect result.exit_code == 1
@@ -1021,13 +1024,13 @@ test "an overdue reply counts among the later messages" with scenarios {
 
 test "a shutter may have travelled on by the time of an overdue reply" with scenarios {
   with_tool(() => {
-    lines = passes([0])
+    lines = events_at([0])
       + [orders(1, 100), accepts(1)]
-      + passes([25])
+      + events_at([25])
       + [asks(2), with_id(3, stops[0])]
-      + passes([50])
+      + events_at([50])
       + [tells(2, 30), with_id(3, stops[1])]
-      + passes([55])
+      + events_at([55])
       + [quiet, asks(4), tells(4, 55)]
     result = check_roller(lines)
     expect result.exit_code == 0
@@ -1074,7 +1077,7 @@ fn small_report(lines: [Text]) -> Text { check_small_shutter(lines).stdout.cut_t
 
 test "a command changes nothing if its refusal is overdue" with scenarios {
   with_tool(() => {
-    sent = passes([0]) + [orders(1, 40), asks(2), with_id(1, refusal(501))]
+    sent = events_at([0]) + [orders(1, 40), asks(2), with_id(1, refusal(501))]
     expect check_small_shutter(sent + [tells(2, 0)]).exit_code == 0
     expect small_report(sent + [tells(2, 60)]).contains("reported as 60, but should be 0\n")
     expect roller_report(sent + [tells(2, 20)]).contains("reported as 20, but should be 0\n")
@@ -1091,7 +1094,7 @@ test "a command changes nothing if its refusal is overdue" with scenarios {
 
 test "any other request with an overdue reply is shown as answered late" with scenarios {
   with_tool(() => {
-    sent = passes([0]) + [orders(1, 40), orders(2, 41), asks(3)]
+    sent = events_at([0]) + [orders(1, 40), orders(2, 41), asks(3)]
     expect small_report(sent + [accepts(1), with_id(2, refusal(601)), tells(3, 60)]) == """
       s.xml:8: contradiction: Position is reported as 60, but should be 0 or 40
           line 2: event Position=0
@@ -1128,11 +1131,11 @@ test "each request is shown with what became of it, wherever its reply comes" wi
     if one == "after" and two == "before" { return }
 
     answer = each(reply("SetPosition"), refusal(501))
-    var lines = passes([0]) + [orders(1, 20), orders(2, 40), asks(3)]
+    var lines = events_at([0]) + [orders(1, 20), orders(2, 40), asks(3)]
     for now in ["before", "after"] {
       if one == now { lines.push(with_id(1, answer)) }
       if two == now { lines.push(with_id(2, answer)) }
-      if now == "before" { lines.append(passes([60])) }
+      if now == "before" { lines.append(events_at([60])) }
     }
 
     report = small_report(lines) + "\n"
@@ -1159,8 +1162,8 @@ test "each request is shown with what became of it, wherever its reply comes" wi
 test "a request whose overdue reply is taken as lost is shown as never answered" with scenarios {
   with_tool(() => {
     // The second reply is sure, and the first may be the second request's.
-    sent = passes([0]) + [orders(1, 40), orders(1, 41), orders(2, 20), asks(3)]
-    report = small_report(sent + [with_id(1, refusal(501)), accepts(2)] + passes([40, 60]))
+    sent = events_at([0]) + [orders(1, 40), orders(1, 41), orders(2, 20), asks(3)]
+    report = small_report(sent + [with_id(1, refusal(501)), accepts(2)] + events_at([40, 60]))
     expect report.contains("(NewPosition=40), never answered\n")
     expect report.contains("(NewPosition=20), answered late\n")
   })
@@ -1168,7 +1171,7 @@ test "a request whose overdue reply is taken as lost is shown as never answered"
 
 test "an overdue reply that may be another request's gets nobody blamed" with scenarios {
   with_tool(() => {
-    sent = passes([0]) + [orders(1, 40), orders(1, 41), asks(2), with_id(1, refusal(501))]
+    sent = events_at([0]) + [orders(1, 40), orders(1, 41), asks(2), with_id(1, refusal(501))]
     expect check_small_shutter(sent + [tells(2, 0)]).exit_code == 0
     expect check_small_shutter(sent + [tells(2, 60)]).exit_code == 1
 
@@ -1188,7 +1191,7 @@ test "a device doesn't get away with a wrong reply because it was overdue" with 
       (asks(1), tells(1, 7), "the reply isn't as advertised"),
       (asks(1), tells(1, 60), "Position is reported as 60, but should be 0\n"),
     )
-    lines = passes([0]) + [sent, orders(2, 60)] + passes([60]) + [answer, accepts(2)]
+    lines = events_at([0]) + [sent, orders(2, 60)] + events_at([60]) + [answer, accepts(2)]
     expect small_report(lines).starts_with("s.xml:6: contradiction: {reason}")
     expect roller_report(lines).starts_with("s.xml:6: contradiction: {reason}")
   })
@@ -1215,7 +1218,7 @@ test "a contradiction is shown with the overdue replies that it rests on" with s
 
 test "an event that overtakes an overdue reply is judged first, and knowing it" with scenarios {
   with_tool(() => {
-    expect small_report([asks(1), asks(2)] + passes([10]) + [tells(1, 20)]) == """
+    expect small_report([asks(1), asks(2)] + events_at([10]) + [tells(1, 20)]) == """
       s.xml:4: contradiction: Position is reported as 10, but should be 20
           line 2: request GetPosition()
         > line 4: event Position=10
@@ -1224,16 +1227,14 @@ test "an event that overtakes an overdue reply is judged first, and knowing it" 
       """
 
     sent = [asks(1), orders(2, 200), asks(3), tells(1, 20)]
-    expect small_report(sent + passes([10]) + [accepts(2)]).starts_with("s.xml:6: contradiction")
-    expect small_report(sent + passes([20]) + [accepts(2)]).starts_with("s.xml:7: contradiction")
+    expect small_report(sent + events_at([10]) + [accepts(2)]).starts_with("s.xml:6: contradiction")
+    expect small_report(sent + events_at([20]) + [accepts(2)]).starts_with("s.xml:7: contradiction")
   })
 }
 
 // A shutter with a position and a lock.
 fn check_locking_shutter(lines: [Text]) -> CommandResult {
-  range = "<allowedValueRange><minimum>0</minimum><maximum>100</maximum><step>5</step>"
-    + "</allowedValueRange>"
-  variables = variable("Position", "ui1", range) + variable("Locked", "boolean")
+  variables = variable("Position", "ui1", range("0", "100", "5")) + variable("Locked", "boolean")
   actions = action("SetPosition", argument("NewPosition", "in", "Position"))
     + action("GetPosition", argument("CurrentPosition", "out", "Position"))
     + action("SetLock", argument("NewLocked", "in", "Locked"))

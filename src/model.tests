@@ -3,7 +3,7 @@
 // code.
 import ./checker
 import ./samples { action, argument, event, initial_event, quiet, refusal, reply, request }
-import ./samples { session_of, variable }
+import ./samples { range, session_of, variable }
 
 pub table Level | percent: Int {
   low           | 0
@@ -40,12 +40,10 @@ pub type Step = command(Command, Outcome, meanwhile: Event?) | event(Event) | qu
 pub type Steps = List<Step> where it.size <= 12
 
 pub fn blind_xml() -> Text {
-  range = "<allowedValueRange><minimum>0</minimum><maximum>100</maximum><step>50</step>"
-    + "</allowedValueRange>"
   var variables = "", actions = ""
   for part in Part.all {
     flags = "sendEvents='{part.sends_events}' changesOnItsOwn='{part.changes_on_its_own}'"
-    variables.add(variable(part.name, "ui1", range, flags))
+    variables.add(variable(part.name, "ui1", range("0", "100", "50"), flags))
     actions.add(action("set_{part.name}", arguments("in", [part])))
     actions.add(action("get_{part.name}", arguments("out", [part])))
   }

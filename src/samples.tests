@@ -27,6 +27,12 @@ pub fn variable(name: Str, data_type: Str, more: Str = "", attributes: Str = "")
     + "</stateVariable>"
 }
 
+pub fn range(minimum: Str, maximum: Str, step: Str = "") -> Text {
+  steps: Text = if step.is_empty() { "" } else { "<step>{step}</step>" }
+  "<allowedValueRange><minimum>{minimum}</minimum><maximum>{maximum}</maximum>{steps}"
+    + "</allowedValueRange>"
+}
+
 pub fn action(name: Str, arguments: Str, more: Str = "") -> Text {
   "<action><name>{name}</name><argumentList>{arguments}</argumentList>{more}</action>"
 }
@@ -87,6 +93,10 @@ pub fn sets(position: Int) -> List<Text> { [set(position), reply("SetPosition")]
 
 pub fn reads(position: Int) -> List<Text> {
   [request("GetPosition"), reply("GetPosition", "CurrentPosition={position}")]
+}
+
+pub fn events_at(positions: [Int]) -> List<Text> {
+  positions.map(position => event("Position={position}"))
 }
 
 // Gives each request an id of its own, and each reply that of the latest request.

@@ -1,10 +1,8 @@
-import ./samples { describe, variable }
+import ./samples { describe, range, variable }
 
 fn ranged(data_type: Str, minimum: Str, maximum: Str, step: Str = "", more: Str = "") -> Domain {
-  steps: Text = if step.is_empty() { "" } else { "<step>{step}</step>" }
-  range = "<allowedValueRange><minimum>{minimum}</minimum><maximum>{maximum}</maximum>{steps}"
-    + "</allowedValueRange>"
-  describe(variable("V", data_type, range + more)).variables.values()[0].domain
+  device = describe(variable("V", data_type, range(minimum, maximum, step) + more))
+  device.variables.values()[0].domain
 }
 
 fn worded(domain: Domain, spans: [Span]) -> Text {

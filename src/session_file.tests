@@ -1,5 +1,5 @@
 import ./samples { event, initial_event, quiet, refusal, reply, request, session_of }
-import ./samples { asks, read_session, tells, with_id }
+import ./samples { asks, enveloped, read_session, tells, with_id }
 import ./session { Answer, Call, Event, Field }
 import ./xml { Unreadable, Xml }
 
@@ -34,16 +34,12 @@ test "a request is unanswered if another, a quiet spell or the end comes first" 
     == [:missing, :refused("501"), :missing, :missing]
 }
 
-fn in_envelope(tag: Str, body: Str) -> Text {
-  "<{tag}><s:Envelope xmlns:s='urn:soap'><s:Header/><s:Body>{body}</s:Body></s:Envelope></{tag}>"
-}
-
 test "messages may be saved as they were sent" {
   fault = "<s:Fault><faultcode>s:Client</faultcode><detail><UPnPError><errorCode>601</errorCode>"
     + "</UPnPError></detail></s:Fault>"
   as_sent = session_of([
-    in_envelope("request", "<u:Set xmlns:u='urn:u'><X>1</X></u:Set>"),
-    in_envelope("reply", fault),
+    enveloped("<request><u:Set xmlns:u='urn:u'><X>1</X></u:Set></request>"),
+    enveloped("<reply>{fault}</reply>"),
     "<event><e:propertyset xmlns:e='urn:e'><e:property><A>1</A></e:property>"
       + "<e:property><B>2</B></e:property></e:propertyset></event>",
   ])

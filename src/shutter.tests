@@ -1,7 +1,7 @@
 // A slow model of a shutter that travels. It tries every way in which one could have moved, a level
 // at a time, and sent a session's events. It calls none of the checker's code.
 import random
-import ./samples { action, argument, variable }
+import ./samples { action, argument, range, variable }
 
 pub const top = 4
 pub type Level = Int where 0 <= it <= top
@@ -187,8 +187,6 @@ pub fn Bench.honest(edit self, tries: Int, sends_events: Bool) -> List<Message> 
 
 // The levels are 25 apart. Each order has a second action, which also gives the position.
 pub fn description_xml(sends_events: Bool) -> Text {
-  range = "<allowedValueRange><minimum>0</minimum><maximum>110</maximum><step>25</step>"
-    + "</allowedValueRange>"
   effect = "<effectList><effect><variable>P</variable><stop/></effect></effectList>"
   var actions = ""
   for (suffix, output) in [("", ""), ("_get", argument("P", "out", "P"))] {
@@ -199,7 +197,7 @@ pub fn description_xml(sends_events: Bool) -> Text {
   }
 
   flags = "travels='yes' sendEvents='{sends_events}'"
-  samples.description_xml(variable("P", "ui1", range, flags), actions)
+  samples.description_xml(variable("P", "ui1", range("0", "110", "25"), flags), actions)
 }
 
 fn Exchange.action_name(self) -> Text {
