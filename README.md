@@ -294,7 +294,7 @@ without ids, where the model works out for itself which replies may be late and 
 wrong without them. The model shares the decisions in NOTES.md, and no real device's files have been
 tried.
 
-src/shutter.tests tries every way in which a shutter with five positions could have travelled. On
+src/travel_model.tests tries every way in which a shutter with five positions could have travelled. On
 drawn sessions, and on every sequence of up to four steps with three of the positions, the checker
 has to blame the same message and give the same possible values. On drawn sessions, the model has to
 reach the report's first line from the supporting messages alone. The checker also replays those

@@ -6,7 +6,7 @@ import ./samples { enveloped, event, quiet, reads, refusal, reply, request, set,
 import ./samples {
   accepts, action, argument, asks, events_at, orders, range, tells, variable, with_id,
 }
-import ./shutter
+import ./travel_model
 
 fn with_tool(scene: fn()) {
   files: [(Str, [u8]); 2] = [
@@ -942,9 +942,9 @@ test "a shutter's travel up and down is listed until a session shows it" with sc
 test "an honest shutter is never blamed, whenever its replies start to come late" (seed: u64)
     with scenarios {
   with_tool(() => {
-    write_file("model.xml", shutter.description_xml(true))
-    var bench = shutter.Bench.new(seed), files = ""
-    lines = shutter.as_xml(bench.honest(16, true))
+    write_file("model.xml", travel_model.description_xml(true))
+    var bench = travel_model.Bench.new(seed), files = ""
+    lines = travel_model.as_xml(bench.honest(16, true))
     for start in 0..=lines.size {
       save_session("{start}.xml", "", with_late_replies(lines, start))
       files.add(" {start}.xml")

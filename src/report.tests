@@ -2,7 +2,7 @@
 import ./checker
 import ./model { Level, Move, Moves, Part, Run, Step, Steps }
 import ./samples { read_description, session_of }
-import ./shutter
+import ./travel_model
 
 // The position of each message that the report shows, and of the one that it marks.
 fn shown_in(report: Str) -> (List<Int>, List<Int>) {
@@ -224,17 +224,18 @@ fn in_stretches(levels: [Int]) -> Text {
 
 // What the model finds wrong with the last message, which has to be the first that it can't
 // explain.
-fn travel_verdict(messages: [shutter.Message], sends_events: Bool) -> Text {
+fn travel_verdict(messages: [travel_model.Message], sends_events: Bool) -> Text {
   earlier = messages[..messages.size - 1]
-  expect shutter.explains(earlier, sends_events) and not shutter.explains(messages, sends_events)
+  expect travel_model.explains(earlier, sends_events)
+    and not travel_model.explains(messages, sends_events)
   (level, expected) = match messages[earlier.size] {
     :reply(exchange) => (
       exchange.output else panic("only an output is blamed"),
-      shutter.readable_levels(earlier, sends_events),
+      travel_model.readable_levels(earlier, sends_events),
     )
-    :event(announced) => (announced, shutter.current_levels(earlier))
+    :event(announced) => (announced, travel_model.current_levels(earlier))
     else => {
-      (from, to) = (shutter.announced_levels(earlier), shutter.resting_levels(earlier))
+      (from, to) = (travel_model.announced_levels(earlier), travel_model.resting_levels(earlier))
       return "no event announced that P went from {in_stretches(from)} to {in_stretches(to)}"
     }
   }
@@ -245,15 +246,15 @@ fn travel_verdict(messages: [shutter.Message], sends_events: Bool) -> Text {
 test "a travel is blamed as the model blames it, from a few messages that are enough" (seed: u64) {
   set_time_limit(120s)
   sends_events = each(true, false)
-  device = read_description(shutter.description_xml(sends_events))
-  var bench = shutter.Bench.new(seed)
+  device = read_description(travel_model.description_xml(sends_events))
+  var bench = travel_model.Bench.new(seed)
   honest = bench.honest(Int(seed % 40), sends_events)
   for _ in 0..8 {
     messages =
       honest + bench.step().filter(message => sends_events or message is not :event(_)) + [:quiet]
-    recorded = session_of(shutter.as_xml(messages))
+    recorded = session_of(travel_model.as_xml(messages))
     found = checker.first_contradiction(device, recorded) else {
-      expect shutter.explains(messages, sends_events)
+      expect travel_model.explains(messages, sends_events)
       continue
     }
 

@@ -1,9 +1,9 @@
-import ./shutter { Bench, Exchange, Message, Order }
+import ./travel_model { Bench, Exchange, Message, Order }
 
-const whole = Span { low: 0, high: shutter.top }
+const whole = Span { low: 0, high: travel_model.top }
 
 fn levels(places: Places) -> List<Int> {
-  List.filled_by(shutter.top + 1, level => level).filter(level => places.has(level))
+  List.filled_by(travel_model.top + 1, level => level).filter(level => places.has(level))
 }
 
 // A travel, with the messages that it has accepted.
@@ -19,7 +19,7 @@ fn Trial.follow(edit self, step: [Message]) -> Bool {
   start = @session.size
   for message in step {
     is_accepted = @accepts(message, start)
-    expect is_accepted == shutter.explains(@session + [message], @sends_events)
+    expect is_accepted == travel_model.explains(@session + [message], @sends_events)
     if is_accepted {
       @session.push(message)
       continue
@@ -27,12 +27,12 @@ fn Trial.follow(edit self, step: [Message]) -> Bool {
 
     if message is :reply(_) {
       expect levels(@travel.readable_places(start))
-        == shutter.readable_levels(@session, @sends_events)
+        == travel_model.readable_levels(@session, @sends_events)
     } else if message is :event(_) {
-      expect levels(@travel.current_places()) == shutter.current_levels(@session)
+      expect levels(@travel.current_places()) == travel_model.current_levels(@session)
     } else {
-      expect levels(@travel.resting_places()) == shutter.resting_levels(@session)
-      expect levels(@travel.last_announced()) == shutter.announced_levels(@session)
+      expect levels(@travel.resting_places()) == travel_model.resting_levels(@session)
+      expect levels(@travel.last_announced()) == travel_model.announced_levels(@session)
     }
 
     return false
@@ -86,7 +86,7 @@ test "the same holds for every sequence of up to four steps with three levels" {
   set_time_limit(120s)
   var steps: List<List<Message>> = [[:quiet]], orders: List<Order> = [:stop, :move_by]
   for level in [0, 2, 3] {
-    steps.append([[:event(level)], shutter.reading(level).messages()])
+    steps.append([[:event(level)], travel_model.reading(level).messages()])
     orders.push(:set(level))
   }
 
@@ -107,7 +107,7 @@ test "a late event may be from before or after a reading, and each leaves its ow
     [:event(0)],
     Exchange { order: :set(4) }.messages(),
     lower.messages(),
-    shutter.reading(1).messages(),
+    travel_model.reading(1).messages(),
     [:event(3)],
   ]
   for step in steps { expect trial.follow(step) }
@@ -117,9 +117,12 @@ test "a late event may be from before or after a reading, and each leaves its ow
 test "an unknown goal may have been the way back from one trip, or the way out on a later one" {
   var trial = Trial { sends_events: true }
   orders: List<Order> = [:move_by, :set(1), :move_by]
-  steps = [shutter.reading(1).messages()]
+  steps = [travel_model.reading(1).messages()]
     + orders.map(order => Exchange { order, outcome: :unanswered }.messages())
-    + [shutter.reading(2).messages(), Exchange { order: :set(4), output: 2 }.messages([4, 3, 1])]
+    + [
+      travel_model.reading(2).messages(),
+      Exchange { order: :set(4), output: 2 }.messages([4, 3, 1]),
+    ]
   for step in steps { expect trial.follow(step) }
   expect trial.follow([:event(0)])
 }

@@ -2,7 +2,7 @@
 import random
 import ../model { Moves, Step, Steps }
 import ../samples { read_description, session_of, with_id, with_ids }
-import ../shutter { Level, Order }
+import ../travel_model { Level, Order }
 
 // The order in which a bench might see these lines if the device is slow. A reply that's held up
 // comes after the next request, but before any later reply or quiet spell. Unless `is_exact`, it
@@ -93,14 +93,14 @@ test "the same holds when every step is about one variable" (good: Moves, rest: 
 
 test "a session with overdue replies passes just when some travel explains it" (seed: u64) {
   set_time_limit(120s)
-  device = read_description(shutter.description_xml(true))
-  var bench = shutter.Bench.new(seed)
+  device = read_description(travel_model.description_xml(true))
+  var bench = travel_model.Bench.new(seed)
   honest = bench.honest(Int(seed % 20), true)
   for _ in 0..4 {
     sent = honest + bench.step() + bench.step()
-    lines = with_ids(shutter.as_xml(sent))
+    lines = with_ids(travel_model.as_xml(sent))
     found = verdict(device, session_of(delayed(lines, seed).map(at => lines[at])))
-    expect (found is none) == shutter.explains(sent, true)
+    expect (found is none) == travel_model.explains(sent, true)
   }
 }
 
@@ -110,35 +110,35 @@ type Rig {
   rng: random.Rng,
   level: Level = 0,
   goal: Level = 0,
-  requests: Deque<(Int, shutter.Exchange)> = Deque(),
+  requests: Deque<(Int, travel_model.Exchange)> = Deque(),
   replies: Deque<Text> = Deque(),
   events: Deque<Text> = Deque(),
   saved: List<Text> = [],
 }
 
-fn xml(message: shutter.Message) -> Text { shutter.as_xml([message])[0] }
+fn xml(message: travel_model.Message) -> Text { travel_model.as_xml([message])[0] }
 
 fn Rig.send(edit self) {
-  level: Level = @rng.below(shutter.top + 1)
+  level: Level = @rng.below(travel_model.top + 1)
   orders: List<Order> = [:set(level), :set(level), :stop, :move_by, :query]
-  asked = shutter.Exchange { order: orders[@rng.below(orders.size)], output: level }
+  asked = travel_model.Exchange { order: orders[@rng.below(orders.size)], output: level }
   if @rng.below(8) > 0 { @requests.push_back((@saved.size, asked)) }
   @saved.push(with_id(@saved.size, xml(:request(asked))))
 }
 
 fn Rig.serve(edit self) {
   (id, asked) = @requests.pop_front() else return
-  outcome: shutter.Outcome = if @rng.below(4) == 0 { :refused } else { :accepted }
+  outcome: travel_model.Outcome = if @rng.below(4) == 0 { :refused } else { :accepted }
   if outcome is :accepted {
     @goal = match asked.order {
       :set(level) => level
       :stop => @level
-      :move_by => @rng.below(shutter.top + 1)
+      :move_by => @rng.below(travel_model.top + 1)
       :query => @goal
     }
   }
 
-  answer = shutter.Exchange { ..asked, outcome, output: @level }
+  answer = travel_model.Exchange { ..asked, outcome, output: @level }
   if @rng.below(8) > 0 { @replies.push_back(with_id(id, xml(:reply(answer)))) }
 }
 
@@ -166,5 +166,5 @@ test "a shutter that falls behind the bench is never blamed" (seed: u64) {
   var rig = Rig { rng: random.new(seed) }
   for _ in 0..400 { rig.step() }
   recorded = session_of(rig.saved)
-  expect verdict(read_description(shutter.description_xml(true)), recorded) is none
+  expect verdict(read_description(travel_model.description_xml(true)), recorded) is none
 }

@@ -1,5 +1,5 @@
-// A slow model of a shutter that travels. It tries every way in which one could have moved, a level
-// at a time, and sent a session's events. It calls none of the checker's code.
+// A slow model of a roller, which is a shutter that travels. It tries every way in which one could
+// have moved, a level at a time, and sent a session's events. It calls none of the checker's code.
 import random
 import ./samples { action, argument, range, variable }
 
@@ -14,10 +14,10 @@ pub data Exchange { order: Order, outcome: Outcome = :accepted, output: Level? =
 
 pub type Message = request(Exchange) | reply(Exchange) | event(Level) | quiet
 
-// How far the shutter has got with the latest request.
+// How far the roller has got with the latest request.
 type Stage = received | took_hold | done
 
-data Shutter {
+data Roller {
   level: Level,
   goal: Level,
   stage: Stage = :done,
@@ -25,13 +25,13 @@ data Shutter {
   said: Level,     // the last of those, or the level that it began at
 }
 
-// What the shutter can do next, with this request in hand and this event as the next one to send.
-fn Shutter.moves(self, asked: Exchange, event: Level?) -> List<Shutter> {
-  var all: List<Shutter> = [Shutter { ..self, level: @level + (@goal - @level).sign() }]
-  if event == @level { all.push(Shutter { ..self, sent: @sent + 1, said: @level }) }
-  if asked.outcome is not :accepted { all.push(Shutter { ..self, stage: :done }) }
+// What the roller can do next, with this request in hand and this event as the next one to send.
+fn Roller.moves(self, asked: Exchange, event: Level?) -> List<Roller> {
+  var all: List<Roller> = [Roller { ..self, level: @level + (@goal - @level).sign() }]
+  if event == @level { all.push(Roller { ..self, sent: @sent + 1, said: @level }) }
+  if asked.outcome is not :accepted { all.push(Roller { ..self, stage: :done }) }
   if @stage is :took_hold and (asked.output else @level) == @level {
-    all.push(Shutter { ..self, stage: :done })
+    all.push(Roller { ..self, stage: :done })
   }
 
   if @stage is :received and asked.outcome is not :refused {
@@ -43,24 +43,24 @@ fn Shutter.moves(self, asked: Exchange, event: Level?) -> List<Shutter> {
         :query => goal == @goal
       }
 
-      if is_given { all.push(Shutter { ..self, goal, stage: :took_hold }) }
+      if is_given { all.push(Roller { ..self, goal, stage: :took_hold }) }
     }
   }
 
   all
 }
 
-// Every state that an honest shutter could be in, at the last message or at any time after it.
-fn states_after(messages: [Message], sends_events: Bool) -> List<Shutter> {
+// Every state that an honest roller could be in, at the last message or at any time after it.
+fn states_after(messages: [Message], sends_events: Bool) -> List<Roller> {
   events = messages.filter_map(message => if message is :event(level) { level } else { none })
-  var states = List<Shutter>(), asked = Exchange { order: :query }, heard = 0
-  for level in 0..=top { states.push(Shutter { level, goal: level, said: level }) }
+  var states = List<Roller>(), asked = Exchange { order: :query }, heard = 0
+  for level in 0..=top { states.push(Roller { level, goal: level, said: level }) }
   states = in_time(states, asked, events)
   for message in messages {
     match message {
       :request(exchange) => {
         asked = exchange
-        states = states.map(state => Shutter { ..state, stage: :received })
+        states = states.map(state => Roller { ..state, stage: :received })
       }
       :reply(_) => states.retain(state => state.stage is :done)
       :event(_) => {
@@ -81,8 +81,8 @@ fn states_after(messages: [Message], sends_events: Bool) -> List<Shutter> {
   states
 }
 
-fn in_time(states: [Shutter], asked: Exchange, events: [Level]) -> List<Shutter> {
-  var found = Set<Shutter>(), waiting: List<Shutter> = copy states
+fn in_time(states: [Roller], asked: Exchange, events: [Level]) -> List<Roller> {
+  var found = Set<Roller>(), waiting: List<Roller> = copy states
   while waiting.pop() is some(state) {
     if found.has(state) { continue }
     found.add(state)
@@ -97,7 +97,7 @@ pub fn explains(messages: [Message], sends_events: Bool) -> Bool {
 }
 
 // The levels, in rising order, that a field has in the states after these messages.
-fn levels_after(messages: [Message], field: fn(Shutter) -> Int) -> List<Int> {
+fn levels_after(messages: [Message], field: fn(Roller) -> Int) -> List<Int> {
   Set.of(states_after(messages, true).map(field)).keys().sorted()
 }
 
@@ -174,7 +174,7 @@ pub fn Bench.step(edit self) -> List<Message> {
   }
 }
 
-// A session that an honest shutter could have, from this many tries at a step.
+// A session that an honest roller could have, from this many tries at a step.
 pub fn Bench.honest(edit self, tries: Int, sends_events: Bool) -> List<Message> {
   var session = List<Message>()
   for _ in 0..tries {
