@@ -1,4 +1,3 @@
-// These tests run the real main, and the real Go code, on a simulated machine.
 import random
 import server/scenarios { CommandResult, run_command, start_command, write_file }
 import ./model { Level, Part, Reading, Step, Steps }
@@ -6,26 +5,10 @@ import ./samples { enveloped, event, quiet, reads, refusal, reply, request, set,
 import ./samples {
   accepts, action, argument, asks, events_at, orders, range, tells, variable, with_id,
 }
+import ./scenes/tool {
+  Device, blind, cut_report, roller, save_session, shutter, small_shutter, thermostat, with_tool,
+}
 import ./travel_model
-
-fn with_tool(scene: fn()) {
-  files: [(Str, [u8]); 2] = [
-    ("shutter.xml", samples.shutter_xml),
-    ("thermostat.xml", samples.thermostat_xml),
-  ]
-  scenarios.run(main, autostart: false, files: files, scene)
-}
-
-// The first message is on line 2.
-fn save_session(path: Str, attributes: Str, lines: [Text]) {
-  write_file(path, "<session {attributes}>\n{lines.join("\n")}\n</session>")
-}
-
-// Checks one session of the thermostat, and returns that session's part of the report.
-fn report_on(lines: [Text]) -> Text {
-  save_session("s.xml", "", lines)
-  run_command("-d thermostat.xml s.xml").stdout.cut_text("\n\n").0
-}
 
 test "each session is checked against its own device" with scenarios {
   with_tool(() => {
@@ -81,12 +64,12 @@ test "each session is checked against its own device" with scenarios {
 
 test "a refusal and an invalid reply are shown with their requests" with scenarios {
   with_tool(() => {
-    expect report_on([request("SetMode", "NewMode=Eco"), refusal(600)]) == """
+    expect thermostat.report_on([request("SetMode", "NewMode=Eco"), refusal(600)]) == """
       s.xml:3: contradiction: a valid request was refused with 600 Argument Value Invalid
           line 2: request SetMode(NewMode=Eco)
         > line 3: refusal with error 600
       """
-    expect report_on([request("GetMode"), reply("GetMode", "A=<b/> C=")]) == """
+    expect thermostat.report_on([request("GetMode"), reply("GetMode", "A=<b/> C=")]) == """
       s.xml:3: contradiction: the reply isn't as advertised: A isn't an advertised argument
           line 2: request GetMode()
         > line 3: reply GetModeResponse(A=<…>, C="")
@@ -96,7 +79,7 @@ test "a refusal and an invalid reply are shown with their requests" with scenari
 
 test "a device's text can't forge a line of the report" with scenarios {
   with_tool(() => {
-    expect report_on([event("Target=a&#10;b")]) == """
+    expect thermostat.report_on([event("Target=a&#10;b")]) == """
       s.xml:2: contradiction: the event isn't as advertised: Target="a\u{fffd}b" isn't a valid r4
         > line 2: event Target="a\u{fffd}b"
       """
@@ -127,16 +110,13 @@ test "a session that can't be used is nobody's pass, and doesn't stop the others
 test "a reply that may be a late one to an earlier request isn't blamed" with scenarios {
   with_tool(() => {
     (valid, invalid) = (request("SetTarget", "NewTarget=20"), request("SetTarget", "NewTarget=35"))
-    save_session(
-      "s.xml",
-      "",
+    result = thermostat.check(
       each(
         [invalid, valid, refusal(601)],
         [valid, invalid, reply("SetTarget")],
         [request("GetMode"), valid, reply("GetMode", "CurrentMode=Eco")],
-      ),
+      )
     )
-    result = run_command("-d thermostat.xml s.xml")
     expect result.exit_code == 2
     expect result.stderr
       == "promises: s.xml:4: can't tell whether this is a contradiction, since "
@@ -147,10 +127,11 @@ test "a reply that may be a late one to an earlier request isn't blamed" with sc
 test "a device is still blamed if ids settle the doubt, or if it doesn't matter" with scenarios {
   with_tool(() => {
     retried: List<Text> = [request("SetMode", "NewMode=Eco"), request("SetMode", "NewMode=Eco")]
-    expect report_on(with_ids(retried + [refusal(600)])).starts_with("s.xml:4: contradiction")
+    expect thermostat.report_on(with_ids(retried + [refusal(600)]))
+      .starts_with("s.xml:4: contradiction")
 
     lines = [event("Target=18")] + retried + [reply("SetMode"), event("Target=19")]
-    expect report_on(lines).starts_with("s.xml:6: contradiction")
+    expect thermostat.report_on(lines).starts_with("s.xml:6: contradiction")
   })
 }
 
@@ -194,7 +175,7 @@ test "a wrong value is shown with the messages that rule it out, and no others" 
       request("GetTarget"),
       reply("GetTarget", "CurrentTarget=21.0"),
     ]
-    expect report_on(with_ids(lines)) == """
+    expect thermostat.report_on(with_ids(lines)) == """
       s.xml:12: contradiction: Target is reported as 21, but should be 19 or 20
           line 4: request SetTarget(NewTarget=19)
           line 5: reply SetTargetResponse()
@@ -210,7 +191,7 @@ test "a wrong value is shown with the messages that rule it out, and no others" 
 test "a missing event is shown with the last one that came" with scenarios {
   with_tool(() => {
     lines = [event("Target=18"), request("SetTarget", "NewTarget=19"), reply("SetTarget"), quiet]
-    expect report_on(lines) == """
+    expect thermostat.report_on(lines) == """
       s.xml:5: contradiction: no event announced that Target went from 18 to 19
           line 2: event Target=18
           line 3: request SetTarget(NewTarget=19)
@@ -224,7 +205,7 @@ test "a missing event is shown with every value that it could have left" with sc
   with_tool(() => {
     set = [18, 19, 20].map(target => request("SetTarget", "NewTarget={target}"))
     lines = [set[0], reply("SetTarget"), set[1], quiet, set[2], reply("SetTarget"), quiet]
-    expect report_on(lines) == """
+    expect thermostat.report_on(lines) == """
       s.xml:8: contradiction: no event announced that Target went from 18 or 19 to 20
           line 2: request SetTarget(NewTarget=18)
           line 3: reply SetTargetResponse()
@@ -240,7 +221,7 @@ test "a missing event is shown with every value that it could have left" with sc
 test "a value that a quiet spell ruled out is shown with that spell" with scenarios {
   with_tool(() => {
     lines = [event("Target=18"), request("SetTarget", "NewTarget=19"), quiet, event("Target=19")]
-    expect report_on(lines) == """
+    expect thermostat.report_on(lines) == """
       s.xml:5: contradiction: Target is reported as 19, but should be 18
           line 2: event Target=18
           line 4: quiet
@@ -253,7 +234,7 @@ test "coverage adds up over sessions, each as far as its first contradiction" wi
   with_tool(() => {
     save_session("a.xml", "", [event("Position=0")])
     save_session("b.xml", "", [event("Locked=0"), event("Locked=1"), event("Position=100")])
-    report = run_command("-d shutter.xml a.xml b.xml").stdout
+    report = shutter.check_files("a.xml b.xml").stdout
     expect report.contains("shutter: 10 of 14 advertised behaviors never exercised\n")
     expect report.contains("Reset\n    value Position=100\n    value Locked=1\n    value A_ARG")
   })
@@ -319,7 +300,6 @@ test "the verdicts, the unexercised behavior and the exit code are the model's" 
   sessions: DrawnSessions,
 ) with scenarios {
   with_tool(() => {
-    write_file("blind.xml", model.blind_xml())
     var files = "", verdicts = List<Text>(), unexercised = blind_promises(), exit_code = 0
     for number, drawn in sessions {
       steps = model.honest(drawn.good) + drawn.rest
@@ -349,7 +329,7 @@ test "the verdicts, the unexercised behavior and the exit code are the model's" 
       unexercised.retain(promise => not checked.any(shown => shown.has(promise)))
     }
 
-    result = run_command("-d blind.xml{files}")
+    result = blind.check_files(files)
     expect result.exit_code == exit_code
 
     headlines = result.stdout.lines().filter(line => line.contains(".xml"))
@@ -381,7 +361,6 @@ fn with_late_replies(lines: [Text], start: Size) -> List<Text> {
 test "an honest device is never blamed, whenever its replies start to come late" (steps: Steps)
     with scenarios {
   with_tool(() => {
-    write_file("blind.xml", model.blind_xml())
     honest = model.honest(steps)
     lines = model.as_xml(honest)
     var files = ""
@@ -390,7 +369,7 @@ test "an honest device is never blamed, whenever its replies start to come late"
       files.add(" {start}.xml")
     }
 
-    report = run_command("-d blind.xml{files}").stdout
+    report = blind.check_files(files).stdout
     expect report.contains(" passed, 0 contradicted, ")
     expect report.contains("{lines.size}.xml: no contradiction") == not model.is_silent(honest)
   })
@@ -406,9 +385,7 @@ test "a slip in a description gets nobody passed or blamed" with scenarios {
       (samples.shutter_xml, "step", "Step", off_step, 62),
       (samples.shutter_xml, "effectList", "effectlist", stuck, 26),
     )
-    write_file("d.xml", document.replace(right, wrong))
-    save_session("s.xml", "", lines)
-    result = run_command("-d d.xml s.xml")
+    result = Device("d", document.replace(right, wrong)).check(lines)
     expect result.exit_code == 2 and result.stdout == ""
     expect result.stderr.starts_with("promises: d.xml:{line}: ") and result.stderr.contains(wrong)
   })
@@ -422,9 +399,7 @@ test "nor does stray text in one" with scenarios {
       (" changesOnItsOwn", "> changesOnItsOwn", warmer, "72: <stateVariable> can't hold text"),
       ("<step>0.5</step>", "0.5", off_step, "59: <allowedValueRange> can't hold text"),
     )
-    write_file("d.xml", samples.thermostat_xml.replace(right, wrong))
-    save_session("s.xml", "", lines)
-    expect run_command("-d d.xml s.xml")
+    expect Device("d", thermostat.xml.replace(right, wrong)).check(lines)
       == CommandResult { exit_code: 2, stderr: "promises: d.xml:{problem}\n" }
   })
 }
@@ -459,8 +434,7 @@ test "nor does a file that names two encodings, unless it's all ASCII" with scen
 
 // Checks a session that has no ids, and expects the model's verdict and unexercised behavior.
 fn compare_without_ids(steps: [Step]) {
-  save_session("s.xml", "", model.as_xml(steps))
-  result = run_command("-d blind.xml s.xml")
+  result = blind.check(model.as_xml(steps))
   certain = model.with_doubtful_replies_lost(steps)
   suspected = model.first_objection(steps)
   standing = model.first_objection(certain) else {
@@ -498,7 +472,6 @@ test "a session is blamed just where the model objects without its doubtful repl
   rest: Steps,
 ) with scenarios {
   with_tool(() => {
-    write_file("blind.xml", model.blind_xml())
     raise = model.Command.set(Reading { part: :position, level: :high })
     before = model.honest(good) + [:command(raise, :unanswered, none)]
     for command in [raise, :off_step(:position)] {
@@ -517,7 +490,6 @@ test "the same holds when one message may be wrong about two variables" (
   tilt: Level,
 ) with scenarios {
   with_tool(() => {
-    write_file("blind.xml", model.blind_xml())
     readings = [Reading { part: :position, level: position }, Reading { part: :tilt, level: tilt }]
     for [sure, unsure] in [readings, [readings[1], readings[0]]] {
       changes: List<Step> = [
@@ -535,52 +507,14 @@ test "the same holds when one message may be wrong about two variables" (
   })
 }
 
-// A shutter with only a position, whose description has each kind of name that's passed over.
-const small_shutter_xml = """
-  <scpd xmlns="urn:schemas-upnp-org:service-1-0" xmlns:m="urn:maker" configId="7">
-    <specVersion><major>1</major><minor>1</minor></specVersion>
-    <actionList>
-      <action>
-        <name>SetPosition</name>
-        <argumentList><argument>
-          <name>NewPosition</name><direction>in</direction>
-          <relatedStateVariable>Position</relatedStateVariable>
-        </argument></argumentList>
-      </action>
-      <action>
-        <Optional/><name>GetPosition</name><X_Help lang="it"><text>Posizione</text></X_Help>
-        <argumentList><argument>
-          <name>CurrentPosition</name><direction>out</direction><retval/>
-          <relatedStateVariable>Position</relatedStateVariable>
-        </argument></argumentList>
-      </action>
-    </actionList>
-    <serviceStateTable>
-      <stateVariable sendEvents="yes" multicast="no" m:unit="percent">
-        <name>Position</name><dataType>ui1</dataType><defaultValue>0</defaultValue>
-        <m:motor><watts>120</watts></m:motor>
-        <allowedValueRange>
-          <minimum>0</minimum><maximum>100</maximum><step>5</step>
-        </allowedValueRange>
-      </stateVariable>
-    </serviceStateTable>
-  </scpd>
-  """
-
-fn check_small_shutter(lines: [Text]) -> CommandResult {
-  write_file("shutter.xml", small_shutter_xml)
-  save_session("s.xml", "", lines)
-  run_command("-d shutter.xml s.xml")
-}
-
 test "a description may have UPnP's other names and a maker's extensions" with scenarios {
   with_tool(() => {
-    result = check_small_shutter(sets(100) + [event("Position=100")] + reads(100))
+    result = small_shutter.check(sets(100) + [event("Position=100")] + reads(100))
     expect result.exit_code == 0
     expect result.stdout == """
       s.xml: no contradiction in 5 messages (2 requests, 0 refused, 0 unanswered)
 
-      shutter: 1 of 5 advertised behaviors never exercised
+      small: 1 of 5 advertised behaviors never exercised
           value Position=0
 
       Sessions: 1 passed, 0 contradicted, 0 unreadable
@@ -593,7 +527,7 @@ test "a description may have UPnP's other names and a maker's extensions" with s
 const doubtful_refusal: List<Text> = [set(21), request("GetPosition"), refusal(601), quiet]
 
 const nothing_exercised = """
-  shutter: 5 of 5 advertised behaviors never exercised
+  small: 5 of 5 advertised behaviors never exercised
       action SetPosition
       action GetPosition
       value Position=0
@@ -603,7 +537,7 @@ const nothing_exercised = """
 
 test "a reply that may be late doesn't hide a contradiction that stands without it" with scenarios {
   with_tool(() => {
-    result = check_small_shutter(doubtful_refusal + sets(200) + [request("GetPosition")])
+    result = small_shutter.check(doubtful_refusal + sets(200) + [request("GetPosition")])
     expect result.exit_code == 1 and result.stderr == ""
     expect result.stdout == """
       s.xml:7: contradiction: an invalid request was accepted: NewPosition=200 is above the maximum of 100
@@ -621,7 +555,7 @@ test "a reply that may be late doesn't hide a contradiction that stands without 
 
 test "if none stands without it, the session is undecided and exercises nothing" with scenarios {
   with_tool(() => {
-    result = check_small_shutter(doubtful_refusal + sets(100))
+    result = small_shutter.check(doubtful_refusal + sets(100))
     expect result.exit_code == 2 and result.stderr.contains("late")
     expect result.stdout
       == "\n{nothing_exercised}\n\nSessions: 0 passed, 0 contradicted, 1 unreadable\n"
@@ -630,12 +564,12 @@ test "if none stands without it, the session is undecided and exercises nothing"
 
 test "a reply that's taken as lost supports nothing, and exercises nothing" with scenarios {
   with_tool(() => {
-    result = check_small_shutter(reads(20) + [set(0)] + sets(100) + reads(0) + reads(50))
+    result = small_shutter.check(reads(20) + [set(0)] + sets(100) + reads(0) + reads(50))
     expect result.stdout.starts_with("s.xml:10: contradiction: Position is reported as 50, but")
     expect result.stdout.contains("action SetPosition\n    value Position=100\n    event")
 
     lines = reads(20) + [set(21), set(40), refusal(601)] + reads(50)
-    expect check_small_shutter(lines).stdout.cut_text("\n\n").0 == """
+    expect small_shutter.report_on(lines) == """
       s.xml:8: contradiction: Position is reported as 50, but should be 20 or 40
           line 2: request GetPosition()
           line 3: reply GetPositionResponse(CurrentPosition=20)
@@ -648,12 +582,11 @@ test "a reply that's taken as lost supports nothing, and exercises nothing" with
 
 test "a session in which the device sent nothing is unreadable" with scenarios {
   with_tool(() => {
-    write_file("shutter.xml", small_shutter_xml)
     get = request("GetPosition")
     save_session("unplugged.xml", "", [set(20), get, get, quiet])
     save_session("empty.xml", "", [])
     save_session("refused.xml", "", [set(21), refusal(601)])
-    expect run_command("-d shutter.xml unplugged.xml empty.xml refused.xml") == CommandResult {
+    expect small_shutter.check_files("unplugged.xml empty.xml refused.xml") == CommandResult {
       exit_code: 2,
       stdout: """
         refused.xml: no contradiction in 2 messages (1 request, 1 refused, 0 unanswered)
@@ -679,7 +612,7 @@ fn refused(positions: [Int], code: Int) -> List<Text> {
 test "of many refusals, the latest three are shown, with the likely cause" with scenarios {
   with_tool(() => {
     lines = reads(20) + refused([50, 50], 501) + refused([1, 2, 3, 4], 601) + reads(50) + [quiet]
-    expect check_small_shutter(lines).stdout.cut_text("\n\n").0 == """
+    expect small_shutter.report_on(lines) == """
       s.xml:17: contradiction: Position is reported as 50, but should be 20
           line 2: request GetPosition()
           line 3: reply GetPositionResponse(CurrentPosition=20)
@@ -702,7 +635,7 @@ test "of many refusals, the latest three are shown, with the likely cause" with 
 test "of many refusals with no likely cause, just the latest three are shown" with scenarios {
   with_tool(() => {
     lines = sets(20) + refused([101, 102, 103, 104], 601) + reads(100)
-    expect check_small_shutter(lines).stdout.cut_text("\n\n").0 == """
+    expect small_shutter.report_on(lines) == """
       s.xml:13: contradiction: Position is reported as 100, but should be 20
           line 2: request SetPosition(NewPosition=20)
           line 3: reply SetPositionResponse()
@@ -719,13 +652,9 @@ test "of many refusals with no likely cause, just the latest three are shown" wi
   })
 }
 
-fn check_roller(lines: [Text], flags: Str = `sendEvents="yes"`) -> CommandResult {
-  write_file("shutter.xml", samples.roller_xml.replace(`sendEvents="yes"`, flags))
-  save_session("s.xml", "", lines)
-  run_command("-d shutter.xml s.xml")
+fn roller_with(flag: Str) -> Device {
+  Device { ..roller, xml: roller.xml.replace(`sendEvents="yes"`, flag) }
 }
-
-fn roller_report(lines: [Text]) -> Text { check_roller(lines).stdout.cut_text("\n\n").0 }
 
 const stops: List<Text> = [request("Stop"), reply("Stop")]
 
@@ -756,21 +685,21 @@ const falling_short = sets(100) + [quiet] + reads(95)
 
 test "a shutter may travel, with late events and lost replies" with scenarios {
   with_tool(() => {
-    expect roller_report(there_and_back)
+    expect roller.report_on(there_and_back)
       == "s.xml: no contradiction in 17 messages (5 requests, 0 refused, 0 unanswered)"
-    expect roller_report(lost_stop)
+    expect roller.report_on(lost_stop)
       == "s.xml: no contradiction in 7 messages (2 requests, 0 refused, 1 unanswered)"
 
     // The event overtakes the reply.
     overtaken = events_at([0]) + sets(100) + [reads(40)[0]] + events_at([50]) + [reads(40)[1]]
-    expect check_roller(overtaken).exit_code == 0
-    expect roller_report(overtaken + reads(45)).contains("should be between 50 and 100")
+    expect roller.check(overtaken).exit_code == 0
+    expect roller.report_on(overtaken + reads(45)).contains("should be between 50 and 100")
   })
 }
 
 test "a shutter may not turn back, pass its goal or move once it's stopped" with scenarios {
   with_tool(() => {
-    expect roller_report(turning_back) == """
+    expect roller.report_on(turning_back) == """
       s.xml:7: contradiction: Position is reported as 25, but should be between 50 and 100
           line 3: request SetPosition(NewPosition=100)
           line 4: reply SetPositionResponse()
@@ -778,7 +707,7 @@ test "a shutter may not turn back, pass its goal or move once it's stopped" with
         > line 7: event Position=25
           1 later message was not checked
       """
-    expect roller_report(overshooting) == """
+    expect roller.report_on(overshooting) == """
       s.xml:7: contradiction: Position is reported as 65, but should be between 20 and 60
           line 2: request GetPosition()
           line 3: reply GetPositionResponse(CurrentPosition=20)
@@ -787,7 +716,7 @@ test "a shutter may not turn back, pass its goal or move once it's stopped" with
           line 6: request GetPosition()
         > line 7: reply GetPositionResponse(CurrentPosition=65)
       """
-    expect roller_report(creeping) == """
+    expect roller.report_on(creeping) == """
       s.xml:11: contradiction: Position is reported as 45, but should be 40
           line 6: request Stop()
           line 7: reply StopResponse()
@@ -801,7 +730,7 @@ test "a shutter may not turn back, pass its goal or move once it's stopped" with
 
 test "a shutter has arrived by a quiet spell, whether or not it sends events" with scenarios {
   with_tool(() => {
-    expect roller_report(stalling) == """
+    expect roller.report_on(stalling) == """
       s.xml:9: contradiction: no event announced that Position went from 50 to 0
           line 3: request SetPosition(NewPosition=0)
           line 4: reply SetPositionResponse()
@@ -810,7 +739,7 @@ test "a shutter has arrived by a quiet spell, whether or not it sends events" wi
           line 8: event Position=50
         > line 9: quiet
       """
-    expect check_roller(falling_short, "sendEvents='no'").stdout.cut_text("\n\n").0 == """
+    expect roller_with("sendEvents='no'").report_on(falling_short) == """
       s.xml:6: contradiction: Position is reported as 95, but should be 100
           line 2: request SetPosition(NewPosition=100)
           line 3: reply SetPositionResponse()
@@ -825,8 +754,8 @@ test "a shutter's possible values come in rising order, with stretches by their 
     with scenarios {
   with_tool(() => {
     lines = events_at([0]) + sets(100) + [set(55), set(20), set(50), quiet]
-    expect check_roller(lines).exit_code == 1
-    expect check_roller(lines).stdout == """
+    expect roller.check(lines).exit_code == 1
+    expect roller.check(lines).stdout == """
       s.xml:8: contradiction: no event announced that Position went from 0 to 20 or between 50 and 55 or 100
           line 2: event Position=0
           line 3: request SetPosition(NewPosition=100)
@@ -836,7 +765,7 @@ test "a shutter's possible values come in rising order, with stretches by their 
           line 7: request SetPosition(NewPosition=50), never answered
         > line 8: quiet
 
-      shutter: 4 of 8 advertised behaviors never exercised
+      roller: 4 of 8 advertised behaviors never exercised
           action GetPosition
           action Stop
           travel Position up
@@ -845,7 +774,7 @@ test "a shutter's possible values come in rising order, with stretches by their 
       Sessions: 0 passed, 1 contradicted, 0 unreadable
 
       """
-    expect roller_report(sets(100) + reads(40) + [quiet])
+    expect roller.report_on(sets(100) + reads(40) + [quiet])
       .contains("went from between 0 and 40 to 100\n")
   })
 }
@@ -854,7 +783,7 @@ test "a shutter's refusals are chosen from all those since its latest accepted c
     with scenarios {
   with_tool(() => {
     lines = refused([5], 501) + sets(100) + refused([25, 1, 2, 3, 4], 501) + events_at([50, 25])
-    expect roller_report(lines) == """
+    expect roller.report_on(lines) == """
       s.xml:17: contradiction: Position is reported as 25, but should be between 50 and 100
           line 4: request SetPosition(NewPosition=100)
           line 5: reply SetPositionResponse()
@@ -877,7 +806,7 @@ test "a case that isn't plain is shown with what it needs, and not every step" w
   with_tool(() => {
     lines =
       events_at([0]) + sets(60) + events_at([5, 10, 15]) + stops + stops + events_at([20, 25, 80])
-    expect roller_report(lines) == """
+    expect roller.report_on(lines) == """
       s.xml:14: contradiction: Position is reported as 80, but should be between 25 and 60
           line 3: request SetPosition(NewPosition=60)
           line 4: reply SetPositionResponse()
@@ -886,7 +815,7 @@ test "a case that isn't plain is shown with what it needs, and not every step" w
           line 13: event Position=25
         > line 14: event Position=80
       """
-    expect roller_report(sets(100) + reads(50) + reads(60) + events_at([10, 20, 30, 25])) == """
+    expect roller.report_on(sets(100) + reads(50) + reads(60) + events_at([10, 20, 30, 25])) == """
       s.xml:11: contradiction: Position is reported as 25, but should be between 60 and 100
           line 2: request SetPosition(NewPosition=100)
           line 3: reply SetPositionResponse()
@@ -900,9 +829,9 @@ test "a case that isn't plain is shown with what it needs, and not every step" w
 
 test "a shutter can't both travel and change on its own" with scenarios {
   with_tool(() => {
-    expect check_roller(events_at([0]), "changesOnItsOwn='yes'") == CommandResult {
+    expect roller_with("changesOnItsOwn='yes'").check(events_at([0])) == CommandResult {
       exit_code: 2,
-      stderr: "promises: shutter.xml:32: Position travels, so it can't change on its own\n",
+      stderr: "promises: roller.xml:32: Position travels, so it can't change on its own\n",
     }
   })
 }
@@ -929,10 +858,10 @@ test "a shutter's travel up and down is listed until a session shows it" with sc
       listed =
         unexercised.split(',').filter(name => not name.is_empty()).map(name => "    {name}\n")
       total = if sends_events { 8 } else { 7 }
-      result = check_roller(lines, "sendEvents='{sends_events}'")
+      result = roller_with("sendEvents='{sends_events}'").check(lines)
       expect result.exit_code == blamed
       expect result.stdout.cut_text("\n\n").1
-        == "shutter: {listed.size} of {total} advertised behaviors never exercised\n"
+        == "roller: {listed.size} of {total} advertised behaviors never exercised\n"
           + listed.join("")
           + "\nSessions: {1 - blamed} passed, {blamed} contradicted, 0 unreadable\n"
     }
@@ -942,7 +871,7 @@ test "a shutter's travel up and down is listed until a session shows it" with sc
 test "an honest shutter is never blamed, whenever its replies start to come late" (seed: u64)
     with scenarios {
   with_tool(() => {
-    write_file("model.xml", travel_model.description_xml(true))
+    device = Device("model", travel_model.description_xml(true))
     var bench = travel_model.Bench.new(seed), files = ""
     lines = travel_model.as_xml(bench.honest(16, true))
     for start in 0..=lines.size {
@@ -950,28 +879,27 @@ test "an honest shutter is never blamed, whenever its replies start to come late
       files.add(" {start}.xml")
     }
 
-    expect run_command("-d model.xml{files}").stdout.contains(" passed, 0 contradicted, ")
+    expect device.check_files(files).stdout.contains(" passed, 0 contradicted, ")
   })
 }
 
 test "no travel is exercised from one session to the next" with scenarios {
   with_tool(() => {
-    write_file("roller.xml", samples.roller_xml)
     save_session("a.xml", "", events_at([0]))
     save_session("b.xml", "", events_at([100]))
-    expect run_command("-d roller.xml a.xml b.xml").stdout.contains("travel Position up")
+    expect roller.check_files("a.xml b.xml").stdout.contains("travel Position up")
   })
 }
 
 test "an overdue reply is counted, and the rest of the session is checked" with scenarios {
   with_tool(() => {
     lines = [asks(1), asks(2), tells(1, 0), tells(2, 0), orders(3, 100), accepts(3)]
-    expect check_small_shutter(lines + events_at([100]) + [quiet]) == CommandResult {
+    expect small_shutter.check(lines + events_at([100]) + [quiet]) == CommandResult {
       exit_code: 0,
       stdout: """
         s.xml: no contradiction in 8 messages (3 requests, 0 refused, 1 unanswered, 1 overdue reply)
 
-        shutter: 0 of 5 advertised behaviors never exercised
+        small: 0 of 5 advertised behaviors never exercised
 
         Sessions: 1 passed, 0 contradicted, 0 unreadable
 
@@ -983,12 +911,12 @@ test "an overdue reply is counted, and the rest of the session is checked" with 
 test "an overdue reply and its request exercise nothing" with scenarios {
   with_tool(() => {
     sent = events_at([0]) + [orders(1, 40), asks(2)] + events_at([40]) + [asks(3)]
-    result = check_small_shutter(sent + [accepts(1), tells(2, 40), tells(3, 40), quiet])
+    result = small_shutter.check(sent + [accepts(1), tells(2, 40), tells(3, 40), quiet])
     expect result.exit_code == 0
     expect result.stdout == """
       s.xml: no contradiction in 9 messages (3 requests, 0 refused, 2 unanswered, 2 overdue replies)
 
-      shutter: 2 of 5 advertised behaviors never exercised
+      small: 2 of 5 advertised behaviors never exercised
           action SetPosition
           value Position=100
 
@@ -1002,7 +930,7 @@ test "an overdue reply counts among the later messages" with scenarios {
   with_tool(() => {
     before = events_at([0]) + [asks(1), orders(2, 40), tells(1, 0), accepts(2)]
     later = [asks(4), asks(5), tells(4, 60), tells(5, 60)]
-    result = check_small_shutter(before + [asks(3), tells(3, 60)] + later)
+    result = small_shutter.check(before + [asks(3), tells(3, 60)] + later)
     expect result.exit_code == 1
     expect result.stdout == """
       s.xml:8: contradiction: Position is reported as 60, but should be 40
@@ -1012,7 +940,7 @@ test "an overdue reply counts among the later messages" with scenarios {
         > line 8: reply GetPositionResponse(CurrentPosition=60)
           4 later messages were not checked
 
-      shutter: 2 of 5 advertised behaviors never exercised
+      small: 2 of 5 advertised behaviors never exercised
           action GetPosition
           value Position=100
 
@@ -1032,12 +960,12 @@ test "a shutter may have travelled on by the time of an overdue reply" with scen
       + [tells(2, 30), with_id(3, stops[1])]
       + events_at([55])
       + [quiet, asks(4), tells(4, 55)]
-    result = check_roller(lines)
+    result = roller.check(lines)
     expect result.exit_code == 0
     expect result.stdout == """
       s.xml: no contradiction in 13 messages (4 requests, 0 refused, 1 unanswered, 1 overdue reply)
 
-      shutter: 1 of 8 advertised behaviors never exercised
+      roller: 1 of 8 advertised behaviors never exercised
           travel Position down
 
       Sessions: 1 passed, 0 contradicted, 0 unreadable
@@ -1054,7 +982,7 @@ test "a reply that no request is waiting for isn't overdue" with scenarios {
       ([asks(1), asks(2), tells(2, 0), asks(3), tells(1, 0), tells(3, 0)], 6),
       ([asks(1), quiet, asks(2), tells(1, 0), tells(2, 0)], 5),
     )
-    expect check_small_shutter(lines) == CommandResult {
+    expect small_shutter.check(lines) == CommandResult {
       exit_code: 2,
       stdout: "\n{nothing_exercised}\n\nSessions: 0 passed, 0 contradicted, 1 unreadable\n",
       stderr: "promises: s.xml:{line}: this reply's id isn't that of the latest request\n",
@@ -1065,23 +993,22 @@ test "a reply that no request is waiting for isn't overdue" with scenarios {
 test "a lost reply isn't overdue, and an overdue one is something that the device sent"
     with scenarios {
   with_tool(() => {
-    expect roller_report([asks(1), asks(2), tells(2, 0)])
+    expect roller.report_on([asks(1), asks(2), tells(2, 0)])
       == "s.xml: no contradiction in 3 messages (2 requests, 0 refused, 1 unanswered)"
-    expect roller_report([asks(1), asks(2), with_id(1, refusal(501))])
+    expect roller.report_on([asks(1), asks(2), with_id(1, refusal(501))])
       == "s.xml: no contradiction in 3 messages (2 requests, 0 refused, 2 unanswered, "
         + "1 overdue reply)"
   })
 }
 
-fn small_report(lines: [Text]) -> Text { check_small_shutter(lines).stdout.cut_text("\n\n").0 }
-
 test "a command changes nothing if its refusal is overdue" with scenarios {
   with_tool(() => {
     sent = events_at([0]) + [orders(1, 40), asks(2), with_id(1, refusal(501))]
-    expect check_small_shutter(sent + [tells(2, 0)]).exit_code == 0
-    expect small_report(sent + [tells(2, 60)]).contains("reported as 60, but should be 0\n")
-    expect roller_report(sent + [tells(2, 20)]).contains("reported as 20, but should be 0\n")
-    expect small_report(sent + [tells(2, 40)]) == """
+    expect small_shutter.check(sent + [tells(2, 0)]).exit_code == 0
+    expect small_shutter.report_on(sent + [tells(2, 60)])
+      .contains("reported as 60, but should be 0\n")
+    expect roller.report_on(sent + [tells(2, 20)]).contains("reported as 20, but should be 0\n")
+    expect small_shutter.report_on(sent + [tells(2, 40)]) == """
       s.xml:6: contradiction: Position is reported as 40, but should be 0
           line 2: event Position=0
           line 3: request SetPosition(NewPosition=40)
@@ -1095,14 +1022,15 @@ test "a command changes nothing if its refusal is overdue" with scenarios {
 test "any other request with an overdue reply is shown as answered late" with scenarios {
   with_tool(() => {
     sent = events_at([0]) + [orders(1, 40), orders(2, 41), asks(3)]
-    expect small_report(sent + [accepts(1), with_id(2, refusal(601)), tells(3, 60)]) == """
-      s.xml:8: contradiction: Position is reported as 60, but should be 0 or 40
-          line 2: event Position=0
-          line 3: request SetPosition(NewPosition=40), answered late
-          line 4: request SetPosition(NewPosition=41), answered late
-          line 5: request GetPosition()
-        > line 8: reply GetPositionResponse(CurrentPosition=60)
-      """
+    expect small_shutter.report_on(sent + [accepts(1), with_id(2, refusal(601)), tells(3, 60)])
+      == """
+        s.xml:8: contradiction: Position is reported as 60, but should be 0 or 40
+            line 2: event Position=0
+            line 3: request SetPosition(NewPosition=40), answered late
+            line 4: request SetPosition(NewPosition=41), answered late
+            line 5: request GetPosition()
+          > line 8: reply GetPositionResponse(CurrentPosition=60)
+        """
   })
 }
 
@@ -1114,7 +1042,7 @@ test "only a request whose reply isn't in the file is shown as never answered" w
       with_id(2, request("SetTarget", "NewTarget=20")),
       with_id(3, request("GetTarget")),
     ]
-    expect report_on(sent + [with_id(2, reply("SetTarget")), event("Target=25")]) == """
+    expect thermostat.report_on(sent + [with_id(2, reply("SetTarget")), event("Target=25")]) == """
       s.xml:7: contradiction: Target is reported as 25, but should be 10 or 15 or 20
           line 2: event Target=10
           line 3: request SetTarget(NewTarget=15), never answered
@@ -1138,7 +1066,7 @@ test "each request is shown with what became of it, wherever its reply comes" wi
       if now == "before" { lines.append(events_at([60])) }
     }
 
-    report = small_report(lines) + "\n"
+    report = small_shutter.report_on(lines) + "\n"
     for (position, comes) in [(20, one), (40, two)] {
       // A refusal from before the last supporting message isn't shown.
       if comes != "never" and two == "never" and answer == refusal(501) {
@@ -1163,7 +1091,8 @@ test "a request whose overdue reply is taken as lost is shown as never answered"
   with_tool(() => {
     // The second reply is sure, and the first may be the second request's.
     sent = events_at([0]) + [orders(1, 40), orders(1, 41), orders(2, 20), asks(3)]
-    report = small_report(sent + [with_id(1, refusal(501)), accepts(2)] + events_at([40, 60]))
+    report =
+      small_shutter.report_on(sent + [with_id(1, refusal(501)), accepts(2)] + events_at([40, 60]))
     expect report.contains("(NewPosition=40), never answered\n")
     expect report.contains("(NewPosition=20), answered late\n")
   })
@@ -1172,10 +1101,10 @@ test "a request whose overdue reply is taken as lost is shown as never answered"
 test "an overdue reply that may be another request's gets nobody blamed" with scenarios {
   with_tool(() => {
     sent = events_at([0]) + [orders(1, 40), orders(1, 41), asks(2), with_id(1, refusal(501))]
-    expect check_small_shutter(sent + [tells(2, 0)]).exit_code == 0
-    expect check_small_shutter(sent + [tells(2, 60)]).exit_code == 1
+    expect small_shutter.check(sent + [tells(2, 0)]).exit_code == 0
+    expect small_shutter.check(sent + [tells(2, 60)]).exit_code == 1
 
-    result = check_small_shutter(sent + [tells(2, 40)])
+    result = small_shutter.check(sent + [tells(2, 40)])
     expect result.exit_code == 2
     expect result.stderr
       == "promises: s.xml:7: can't tell whether this is a contradiction, since "
@@ -1192,15 +1121,15 @@ test "a device doesn't get away with a wrong reply because it was overdue" with 
       (asks(1), tells(1, 60), "Position is reported as 60, but should be 0\n"),
     )
     lines = events_at([0]) + [sent, orders(2, 60)] + events_at([60]) + [answer, accepts(2)]
-    expect small_report(lines).starts_with("s.xml:6: contradiction: {reason}")
-    expect roller_report(lines).starts_with("s.xml:6: contradiction: {reason}")
+    expect small_shutter.report_on(lines).starts_with("s.xml:6: contradiction: {reason}")
+    expect roller.report_on(lines).starts_with("s.xml:6: contradiction: {reason}")
   })
 }
 
 test "a contradiction is shown with the overdue replies that it rests on" with scenarios {
   with_tool(() => {
     lines = [orders(1, 100), asks(2), asks(3), accepts(1), tells(2, 0), tells(3, 100)]
-    expect check_small_shutter(lines).stdout == """
+    expect small_shutter.check(lines).stdout == """
       s.xml:6: contradiction: Position is reported as 0, but should be 100
           line 2: request SetPosition(NewPosition=100)
           line 3: request GetPosition()
@@ -1218,7 +1147,7 @@ test "a contradiction is shown with the overdue replies that it rests on" with s
 
 test "an event that overtakes an overdue reply is judged first, and knowing it" with scenarios {
   with_tool(() => {
-    expect small_report([asks(1), asks(2)] + events_at([10]) + [tells(1, 20)]) == """
+    expect small_shutter.report_on([asks(1), asks(2)] + events_at([10]) + [tells(1, 20)]) == """
       s.xml:4: contradiction: Position is reported as 10, but should be 20
           line 2: request GetPosition()
         > line 4: event Position=10
@@ -1227,43 +1156,46 @@ test "an event that overtakes an overdue reply is judged first, and knowing it" 
       """
 
     sent = [asks(1), orders(2, 200), asks(3), tells(1, 20)]
-    expect small_report(sent + events_at([10]) + [accepts(2)]).starts_with("s.xml:6: contradiction")
-    expect small_report(sent + events_at([20]) + [accepts(2)]).starts_with("s.xml:7: contradiction")
+    expect small_shutter.report_on(sent + events_at([10]) + [accepts(2)])
+      .starts_with("s.xml:6: contradiction")
+    expect small_shutter.report_on(sent + events_at([20]) + [accepts(2)])
+      .starts_with("s.xml:7: contradiction")
   })
 }
 
 // A shutter with a position and a lock.
-fn check_locking_shutter(lines: [Text]) -> CommandResult {
+fn locking_shutter() -> Device {
   variables = variable("Position", "ui1", range("0", "100", "5")) + variable("Locked", "boolean")
   actions = action("SetPosition", argument("NewPosition", "in", "Position"))
     + action("GetPosition", argument("CurrentPosition", "out", "Position"))
     + action("SetLock", argument("NewLocked", "in", "Locked"))
-  write_file("shutter.xml", samples.description_xml(variables, actions))
-  save_session("s.xml", "", [event("Position=0 Locked=0")] + lines)
-  run_command("-d shutter.xml s.xml")
+  Device("locking", samples.description_xml(variables, actions))
 }
+
+const unlocked: List<Text> = [event("Position=0 Locked=0")]
 
 test "a missing event is reported for the variable that's certain to lack one" with scenarios {
   with_tool(() => {
     locks: List<Text> = [request("SetLock", "NewLocked=1"), reply("SetLock")]
-    expect check_locking_shutter(locks + [set(0)] + sets(100) + [quiet]) == CommandResult {
-      exit_code: 1,
-      stdout: """
-        s.xml:8: contradiction: no event announced that Locked went from 0 to 1
-            line 2: event Position=0, Locked=0
-            line 3: request SetLock(NewLocked=1)
-            line 4: reply SetLockResponse()
-          > line 8: quiet
+    expect locking_shutter().check(unlocked + locks + [set(0)] + sets(100) + [quiet])
+      == CommandResult {
+        exit_code: 1,
+        stdout: """
+          s.xml:8: contradiction: no event announced that Locked went from 0 to 1
+              line 2: event Position=0, Locked=0
+              line 3: request SetLock(NewLocked=1)
+              line 4: reply SetLockResponse()
+            > line 8: quiet
 
-        shutter: 3 of 9 advertised behaviors never exercised
-            action SetPosition
-            action GetPosition
-            value Position=100
+          locking: 3 of 9 advertised behaviors never exercised
+              action SetPosition
+              action GetPosition
+              value Position=100
 
-        Sessions: 0 passed, 1 contradicted, 0 unreadable
+          Sessions: 0 passed, 1 contradicted, 0 unreadable
 
-        """,
-    }
+          """,
+      }
   })
 }
 
@@ -1274,24 +1206,25 @@ test "so is a wrong value, whether the other's reply may be late or has a reused
       [set(105), set(60), refusal(501), request("GetPosition")],
       [orders(1, 60), orders(1, 105), asks(2), with_id(1, refusal(501))],
     )
-    expect check_locking_shutter(doubtful + [event("Position=60 Locked=1")]) == CommandResult {
-      exit_code: 1,
-      stdout: """
-        s.xml:7: contradiction: Locked is reported as 1, but should be 0
-            line 2: event Position=0, Locked=0
-          > line 7: event Position=60, Locked=1
+    expect locking_shutter().check(unlocked + doubtful + [event("Position=60 Locked=1")])
+      == CommandResult {
+        exit_code: 1,
+        stdout: """
+          s.xml:7: contradiction: Locked is reported as 1, but should be 0
+              line 2: event Position=0, Locked=0
+            > line 7: event Position=60, Locked=1
 
-        shutter: 5 of 9 advertised behaviors never exercised
-            action SetPosition
-            action GetPosition
-            action SetLock
-            value Position=100
-            value Locked=1
+          locking: 5 of 9 advertised behaviors never exercised
+              action SetPosition
+              action GetPosition
+              action SetLock
+              value Position=100
+              value Locked=1
 
-        Sessions: 0 passed, 1 contradicted, 0 unreadable
+          Sessions: 0 passed, 1 contradicted, 0 unreadable
 
-        """,
-    }
+          """,
+      }
   })
 }
 
@@ -1303,9 +1236,12 @@ test "an event in a SOAP envelope is checked like any other" with scenarios {
   with_tool(() => {
     raised: List<Text> = [request("SetTarget", "NewTarget=30"), reply("SetTarget")]
     first = enveloped(in_propertyset("<Target>5</Target>"))
-    expect report_on([first] + raised + [enveloped(event("Target=30")), quiet])
+    expect thermostat.report_on([first] + raised + [enveloped(event("Target=30")), quiet])
       == "s.xml: no contradiction in 5 messages (1 request, 0 refused, 0 unanswered)"
-    expect report_on([event("Target=20"), enveloped(in_propertyset("<Target>25</Target>"))]) == """
+    expect thermostat.report_on([
+      event("Target=20"),
+      enveloped(in_propertyset("<Target>25</Target>")),
+    ]) == """
       s.xml:3: contradiction: Target is reported as 25, but should be 20
           line 2: event Target=20
         > line 3: event Target=25
@@ -1326,17 +1262,10 @@ test "a property or a body that was saved on its own isn't the device's fault" w
       ),
       (["<event><Body><Target>20</Target></Body></event>"], "<Body> has to be in an <Envelope>"),
     )
-    save_session("s.xml", "", lines)
-    result = run_command("-d thermostat.xml s.xml")
+    result = thermostat.check(lines)
     expect result.exit_code == 2 and result.stderr == "promises: s.xml:2: {problem}\n"
     expect result.stdout.ends_with("Sessions: 0 passed, 0 contradicted, 1 unreadable\n")
   })
-}
-
-fn check_against(document: Str, lines: [Text]) -> CommandResult {
-  write_file("d.xml", document)
-  save_session("s.xml", "", lines)
-  run_command("-d d.xml s.xml")
 }
 
 test "envelopes change no answer, whichever messages are in them" (
@@ -1353,16 +1282,17 @@ test "envelopes change no answer, whichever messages are in them" (
       else => enveloped(enveloped(line))
     })
 
-    expect check_against(model.blind_xml(), wrapped) == check_against(model.blind_xml(), lines)
+    expect blind.check(wrapped) == blind.check(lines)
   })
 }
 
 // A device whose one variable, action and argument have these names.
-fn device_with(variable_name: Str, action_name: Str, input: Str = "X") -> Text {
-  samples.description_xml(
+fn device_with(variable_name: Str, action_name: Str, input: Str = "X") -> Device {
+  xml = samples.description_xml(
     variable(variable_name, "ui1"),
     action(action_name, argument(input, "in", variable_name)),
   )
+  Device("d", xml)
 }
 
 test "a wrapper's name is the device's own just where it's advertised, in an envelope or not"
@@ -1371,7 +1301,7 @@ test "a wrapper's name is the device's own just where it's advertised, in an env
     (name, input) = (each("Envelope", "Body", "property"), each("X", "Body"))
     announced: List<Text> = [event("{name}=1")]
     asked: List<Text> = [request(name, "{input}=1"), reply(name)]
-    cases: List<(Text, List<Text>, Int)> = [
+    cases: List<(Device, List<Text>, Int)> = [
       (device_with(name, "A"), announced, 0),
       (device_with(name, "A"), announced + [event("{name}=2")], 1),
       (device_with(name, "A"), [event("")], 0),
@@ -1381,9 +1311,9 @@ test "a wrapper's name is the device's own just where it's advertised, in an env
       (device_with("V", "A"), [in_propertyset("<{name}>1</{name}>")], 1),
       (device_with(name, "A"), asked, if name == "property" { 1 } else { 2 }),
     ]
-    for (document, lines, exit_code) in cases {
-      bare = check_against(document, lines)
-      wrapped = check_against(document, lines.map(line => enveloped(line)))
+    for (device, lines, exit_code) in cases {
+      bare = device.check(lines)
+      wrapped = device.check(lines.map(line => enveloped(line)))
       expect bare.exit_code == exit_code
       expect wrapped.exit_code == exit_code and wrapped.stdout == bare.stdout
     }
@@ -1401,8 +1331,7 @@ test "an honest event is never blamed, whichever of its wrappers are left on" wi
 
     is_whole =
       kept.has("property") == kept.has("propertyset") and kept.has("Body") == kept.has("Envelope")
-    save_session("s.xml", "", ["<event>{inside}</event>"])
-    expect run_command("-d thermostat.xml s.xml").exit_code == if is_whole { 0 } else { 2 }
+    expect thermostat.check(["<event>{inside}</event>"]).exit_code == if is_whole { 0 } else { 2 }
   })
 }
 
@@ -1465,8 +1394,7 @@ test "only a plain request that's called invalid gets a refusal blamed" with sce
       request("SetTarget", "NewTarget={target}"),
       refusal(code),
     ])
-    save_session("s.xml", "", lines)
-    expect run_command("-d thermostat.xml s.xml") == CommandResult {
+    expect thermostat.check(lines) == CommandResult {
       exit_code: 1,
       stdout: """
         s.xml:7: contradiction: a valid request was refused with 601 Argument Value Out of Range
@@ -1500,7 +1428,7 @@ test "a reply or an event that isn't as advertised exercises nothing" with scena
   with_tool(() => {
     save_session("reply.xml", "", [request("GetTarget"), reply("GetTarget")])
     save_session("event.xml", "", [event("Target=5"), event("Target=5 Mode=Eco")])
-    expect run_command("-d thermostat.xml reply.xml event.xml") == CommandResult {
+    expect thermostat.check_files("reply.xml event.xml") == CommandResult {
       exit_code: 1,
       stdout: """
         reply.xml:3: contradiction: the reply isn't as advertised: CurrentTarget is missing
@@ -1547,7 +1475,7 @@ test "an overdue refusal or acceptance can show a contradiction" with scenarios 
     ]
     save_session("refusal.xml", "", refused_late)
     save_session("accepted.xml", "", accepted_late)
-    expect run_command("-d thermostat.xml refusal.xml accepted.xml") == CommandResult {
+    expect thermostat.check_files("refusal.xml accepted.xml") == CommandResult {
       exit_code: 1,
       stdout: """
         refusal.xml:6: contradiction: Target is reported as 20, but should be 10
@@ -1597,7 +1525,7 @@ test "a reused id leaves a session undecided, until a contradiction stands witho
     ]
     save_session("undecided.xml", "", doubtful)
     save_session("lost.xml", "", doubtful + [with_id(3, asked), with_id(3, told)])
-    expect run_command("-d thermostat.xml undecided.xml lost.xml") == CommandResult {
+    expect thermostat.check_files("undecided.xml lost.xml") == CommandResult {
       exit_code: 2,
       stdout: """
         lost.xml:9: contradiction: Target is reported as 25, but should be 20
@@ -1647,7 +1575,7 @@ test "a mistake in an effect is named with its line, ahead of stray text before 
       </effect></effectList></action></actionList>
       </scpd>
       """
-    expect check_against(document, [event("Position=0")])
+    expect Device("d", document).check([event("Position=0")])
       == CommandResult { exit_code: 2, stderr: "promises: d.xml:{problem}\n" }
   })
 }
