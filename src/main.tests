@@ -1,13 +1,12 @@
 import random
 import server/scenarios { CommandResult, run_command, start_command, write_file }
+import ./coverage_model { blind_promises, lists_just, shown_by }
 import ./model { Level, Part, Reading, Step, Steps }
-import ./samples { enveloped, event, quiet, reads, refusal, reply, request, set, sets, with_ids }
-import ./samples {
-  accepts, action, argument, asks, events_at, orders, range, tells, variable, with_id,
-}
-import ./scenes/tool {
-  Device, blind, cut_report, roller, save_session, shutter, small_shutter, thermostat, with_tool,
-}
+import ./samples { accepts, action, argument, asks, enveloped, event, events_at, orders, quiet }
+import ./samples { range, reads, refusal, reply, request, set, sets, tells, variable, with_id }
+import ./samples { with_ids }
+import ./scenes/tool { Device, blind, roller, save_session, shutter, small_shutter, thermostat }
+import ./scenes/tool { with_tool }
 import ./travel_model
 
 test "each session is checked against its own device" with scenarios {
@@ -238,58 +237,6 @@ test "coverage adds up over sessions, each as far as its first contradiction" wi
     expect report.contains("shutter: 10 of 14 advertised behaviors never exercised\n")
     expect report.contains("Reset\n    value Position=100\n    value Locked=1\n    value A_ARG")
   })
-}
-
-// The blind's promises, as the report words them and in its order.
-fn blind_promises() -> List<Text> {
-  actions = Part.all.flat_map(part => ["set_{part.name}", "get_{part.name}"])
-  var all = (actions + ["move", "open", "nudge", "reset"]).map(name => "action {name}")
-  for part in Part.all {
-    all.append(["value {part.name}=0", "value {part.name}=100"])
-    if part.sends_events { all.push("event {part.name}") }
-  }
-
-  all
-}
-
-fn value_promise(reading: Reading) -> Text { "value {reading.part.name}={reading.level.percent}" }
-
-fn shown_by_event(heard: model.Event) -> List<Text> {
-  heard.readings().flat_map(reading => ["event {reading.part.name}", value_promise(reading)])
-}
-
-fn shown_by_success(command: model.Command, output: Level) -> List<Text> {
-  var readings = command.outputs().map(part => Reading { part, level: output })
-  for part in Part.all {
-    if command.targets(part) is [level] { readings.push(Reading { part, level }) }
-  }
-
-  readings.map(reading => value_promise(reading)) + ["action {command.action_name()}"]
-}
-
-// What each of the step's messages shows.
-fn shown_by(step: Step) -> List<List<Text>> {
-  match step {
-    :command(command, outcome, meanwhile) => {
-      var shown: List<List<Text>> = [[]]
-      if meanwhile is some(heard) { shown.push(shown_by_event(heard)) }
-      match outcome {
-        :accepted(output) => shown.push(shown_by_success(command, output))
-        :refused | :called_invalid => shown.push([])
-        :unanswered => {}
-      }
-
-      shown
-    }
-    :event(heard) => [shown_by_event(heard)]
-    :quiet => [[]]
-  }
-}
-
-fn lists_just(report: Str, unexercised: [Text]) -> Bool {
-  listed = unexercised.map(promise => "    {promise}\n").join("")
-  title = "blind: {unexercised.size} of 23 advertised behaviors never exercised"
-  report.contains("\n{title}\n{listed}\nSessions: ")
 }
 
 // A session that starts honestly, goes on anyhow, and may end with something unreadable.
