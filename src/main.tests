@@ -5,8 +5,8 @@ import ./model { Level, Part, Reading, Step, Steps }
 import ./samples { accepts, action, argument, asks, enveloped, event, events_at, orders, quiet }
 import ./samples { range, reads, refusal, reply, request, set, sets, tells, variable, with_id }
 import ./samples { with_ids }
-import ./scenes/tool { Device, blind, roller, save_session, shutter, small_shutter, thermostat }
-import ./scenes/tool { with_tool }
+import ./scenes/tool { Device, blind, nothing_exercised, roller, save_session, shutter }
+import ./scenes/tool { small_shutter, thermostat, with_tool }
 import ./travel_model
 
 test "each session is checked against its own device" with scenarios {
@@ -322,63 +322,6 @@ test "an honest device is never blamed, whenever its replies start to come late"
   })
 }
 
-test "a slip in a description gets nobody passed or blamed" with scenarios {
-  with_tool(() => {
-    warmer: List<Text> = [event("Temperature=20"), event("Temperature=21")]
-    off_step: List<Text> = [request("SetPosition", "NewPosition=21"), refusal(601)]
-    stuck: List<Text> = [event("Position=0"), request("Open"), reply("Open"), quiet]
-    (document, right, wrong, lines, line) = each(
-      (samples.thermostat_xml, "changesOnItsOwn", "changesOnitsOwn", warmer, 72),
-      (samples.shutter_xml, "step", "Step", off_step, 62),
-      (samples.shutter_xml, "effectList", "effectlist", stuck, 26),
-    )
-    result = Device("d", document.replace(right, wrong)).check(lines)
-    expect result.exit_code == 2 and result.stdout == ""
-    expect result.stderr.starts_with("promises: d.xml:{line}: ") and result.stderr.contains(wrong)
-  })
-}
-
-test "nor does stray text in one" with scenarios {
-  with_tool(() => {
-    warmer: List<Text> = [event("Temperature=20"), event("Temperature=21")]
-    off_step: List<Text> = [request("SetTarget", "NewTarget=20.3"), reply("SetTarget")]
-    (right, wrong, lines, problem) = each(
-      (" changesOnItsOwn", "> changesOnItsOwn", warmer, "72: <stateVariable> can't hold text"),
-      ("<step>0.5</step>", "0.5", off_step, "59: <allowedValueRange> can't hold text"),
-    )
-    expect Device("d", thermostat.xml.replace(right, wrong)).check(lines)
-      == CommandResult { exit_code: 2, stderr: "promises: d.xml:{problem}\n" }
-  })
-}
-
-const latin1 = `<?xml version="1.0" encoding="ISO-8859-1"?>`
-
-test "nor does a file that names two encodings, unless it's all ASCII" with scenarios {
-  with_tool(() => {
-    advertised = samples.thermostat_xml.replace("Eco", "Metà")
-    write_file("it.xml", advertised)
-    write_file("marked-it.xml", concat(["\u{feff}", advertised.replace("UTF-8", "ISO-8859-1")]))
-
-    plain = "<session>{request("SetMode", "NewMode=Metà")}{reply("SetMode")}</session>"
-    write_file("plain.xml", plain)
-    write_file("marked.xml", "\u{feff}{latin1}{plain}")
-    inner = plain.replace("<request>", `<request><?xml version="1.0" encoding="utf-8"?>`)
-    write_file("inner.xml", latin1 + inner)
-    write_file("ascii.xml", "\u{feff}{latin1}{plain.replace("Metà", "Off")}")
-    expect run_command("-d it.xml plain.xml ascii.xml").exit_code == 0
-
-    (files, at_fault) = each(
-      ("it.xml marked.xml", "marked.xml"),
-      ("it.xml inner.xml", "inner.xml"),
-      ("marked-it.xml plain.xml", "marked-it.xml"),
-    )
-    result = run_command("-d {files}")
-    expect result.exit_code == 2 and not result.stdout.contains(".xml")
-    expect result.stderr.starts_with("promises: {at_fault}:1: ")
-    expect result.stderr.contains("encoding")
-  })
-}
-
 // Checks a session that has no ids, and expects the model's verdict and unexercised behavior.
 fn compare_without_ids(steps: [Step]) {
   result = blind.check(model.as_xml(steps))
@@ -454,33 +397,8 @@ test "the same holds when one message may be wrong about two variables" (
   })
 }
 
-test "a description may have UPnP's other names and a maker's extensions" with scenarios {
-  with_tool(() => {
-    result = small_shutter.check(sets(100) + [event("Position=100")] + reads(100))
-    expect result.exit_code == 0
-    expect result.stdout == """
-      s.xml: no contradiction in 5 messages (2 requests, 0 refused, 0 unanswered)
-
-      small: 1 of 5 advertised behaviors never exercised
-          value Position=0
-
-      Sessions: 1 passed, 0 contradicted, 0 unreadable
-
-      """
-  })
-}
-
 // The refusal is fair if it's the first request's, and a contradiction if it's the second's.
 const doubtful_refusal: List<Text> = [set(21), request("GetPosition"), refusal(601), quiet]
-
-const nothing_exercised = """
-  small: 5 of 5 advertised behaviors never exercised
-      action SetPosition
-      action GetPosition
-      value Position=0
-      value Position=100
-      event Position
-  """
 
 test "a reply that may be late doesn't hide a contradiction that stands without it" with scenarios {
   with_tool(() => {
@@ -524,31 +442,6 @@ test "a reply that's taken as lost supports nothing, and exercises nothing" with
           line 7: request GetPosition()
         > line 8: reply GetPositionResponse(CurrentPosition=50)
       """
-  })
-}
-
-test "a session in which the device sent nothing is unreadable" with scenarios {
-  with_tool(() => {
-    get = request("GetPosition")
-    save_session("unplugged.xml", "", [set(20), get, get, quiet])
-    save_session("empty.xml", "", [])
-    save_session("refused.xml", "", [set(21), refusal(601)])
-    expect small_shutter.check_files("unplugged.xml empty.xml refused.xml") == CommandResult {
-      exit_code: 2,
-      stdout: """
-        refused.xml: no contradiction in 2 messages (1 request, 1 refused, 0 unanswered)
-
-        {nothing_exercised}
-
-        Sessions: 1 passed, 0 contradicted, 2 unreadable
-
-        """,
-      stderr: """
-        promises: unplugged.xml: the device sent nothing
-        promises: empty.xml: the device sent nothing
-
-        """,
-    }
   })
 }
 
@@ -1502,27 +1395,5 @@ test "a reused id leaves a session undecided, until a contradiction stands witho
       stderr: "promises: undecided.xml:7: can't tell whether this is a contradiction, since "
         + "the reply on line 6 may be to another request with the same id\n",
     }
-  })
-}
-
-test "a mistake in an effect is named with its line, ahead of stray text before it" with scenarios {
-  with_tool(() => {
-    (mistake, problem) = each(
-      ("<stop>\n<X_soft/></stop>", "8: for Position, <stop> can't hold <X_soft>"),
-      ("100", "6: <effect> can only hold a <variable> and a <value>"),
-    )
-    document = """
-      <scpd>stray
-      <serviceStateTable><stateVariable travels="yes"><name>Position</name><dataType>ui1</dataType>
-      <allowedValueRange><minimum>0</minimum><maximum>100</maximum></allowedValueRange>
-      </stateVariable></serviceStateTable>
-      <actionList><action><name>Halt</name><effectList>
-      <effect><variable>Position</variable>
-      {mistake}
-      </effect></effectList></action></actionList>
-      </scpd>
-      """
-    expect Device("d", document).check([event("Position=0")])
-      == CommandResult { exit_code: 2, stderr: "promises: d.xml:{problem}\n" }
   })
 }

@@ -76,3 +76,13 @@ const small_shutter_xml = """
     </serviceStateTable>
   </scpd>
   """
+
+// How a report lists the small shutter's behavior if none of it was shown.
+pub const nothing_exercised = """
+  small: 5 of 5 advertised behaviors never exercised
+      action SetPosition
+      action GetPosition
+      value Position=0
+      value Position=100
+      event Position
+  """
