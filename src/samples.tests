@@ -95,6 +95,8 @@ pub fn reads(position: Int) -> List<Text> {
   [request("GetPosition"), reply("GetPosition", "CurrentPosition={position}")]
 }
 
+pub const stops: List<Text> = [request("Stop"), reply("Stop")]
+
 pub fn events_at(positions: [Int]) -> List<Text> {
   positions.map(position => event("Position={position}"))
 }
