@@ -1,7 +1,6 @@
-import ./samples { action, argument, describe, event, refusal, reply, request, session_of }
-import ./samples {
-  events_at, initial_event, quiet, range, reads, set, sets, shutter, thermostat, variable,
-}
+import ./samples { action, argument, describe, range, shutter, thermostat, variable }
+import ./samples { event, events_at, initial_event, quiet, reads, refusal, reply, request }
+import ./samples { session_of, set, sets }
 
 fn verdict(device: Description, lines: [Text]) -> (Position, Breach)? {
   found = try first_contradiction(device, session_of(lines))

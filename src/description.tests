@@ -286,7 +286,7 @@ test "UPnP's other names and extensions change nothing, but have no place in an 
   }
 }
 
-test "the same holds for attributes" {
+test "UPnP's other attributes and a maker's own change nothing, but have no place on an effect" {
   name = each("configId", "multicast", "type", "X_unit", "m:unit")
   added = "{name}='1' xmlns:m='urn:maker'"
   for tag in example_tags() {
@@ -343,7 +343,7 @@ test "what's passed over may hold text" {
   expect problem(variable("V", "ui1", added)) == "none"
 }
 
-test "any other mistake is named ahead of stray text" {
+test "an empty list or an unknown name is reported ahead of stray text" {
   expect problem(variable("V", "string", "<allowedValueList>Off</allowedValueList>"))
     == "<allowedValueList> has no <allowedValue>"
   expect problem(variable("V", "ui1", "5") + variable("W", "ui1", "<Step/>"))
@@ -355,7 +355,7 @@ test "a known name is read in any namespace" {
   expect device.variables.values()[0].changes_on_its_own
 }
 
-test "another kind of document is refused" {
+test "a document that isn't a description is refused" {
   expect Description.read(Xml.parse("<session/>")) fails Unreadable {
     line: 1,
     reason: "a description is an <scpd>, not <session>",

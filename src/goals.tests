@@ -18,7 +18,7 @@ fn compare(targets: [Small?]) {
 
 test "a search finds the goal that a plain scan does" (targets: List<Small?>) { compare(targets) }
 
-test "the same holds when that goal is a long way on" {
+test "a search finds a goal that's a long way on" {
   var targets = List<Small?>.filled(70, each(none, 5))
   targets[each(31, 32, 63, 64, 69)] = each(0, 9)
   compare(targets)

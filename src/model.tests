@@ -376,7 +376,7 @@ test "a message is blamed exactly when no honest device could have sent it" (ste
   compare(steps)
 }
 
-test "the same holds when every step is about one variable" (moves: Moves) {
+test "the checker blames what the model does when every step is about one variable" (moves: Moves) {
   compare(moves.map(move => move.step()))
 }
 

@@ -95,7 +95,7 @@ test "the supporting messages are enough to show the contradiction, and are all 
   examine(model.honest(steps))
 }
 
-test "the same holds when every step is about one variable" (moves: Moves) {
+test "the supporting messages are enough when every step is about one variable" (moves: Moves) {
   examine(model.honest(moves.map(move => move.step())))
 }
 
@@ -113,7 +113,7 @@ fn with_joined_events(steps: [Step]) -> List<Step> {
   joined
 }
 
-test "the same holds when an event has two values of that variable" (
+test "the supporting messages are enough when an event has two values of one variable" (
   before: Moves,
   first: Level,
   second: Level,

@@ -82,7 +82,7 @@ fn explore(trial: Trial, steps: [List<Message>], depth: Size) {
   }
 }
 
-test "the same holds for every sequence of up to four steps with three levels" {
+test "every travel of up to four steps with three levels is judged as the model judges it" {
   set_time_limit(120s)
   var steps: List<List<Message>> = [[:quiet]], orders: List<Order> = [:stop, :move_by]
   for level in [0, 2, 3] {

@@ -85,7 +85,11 @@ test "a blind is blamed just as the model blames it, whichever replies are overd
   compare(honest + rest, seed)
 }
 
-test "the same holds when every step is about one variable" (good: Moves, rest: Moves, seed: u64) {
+test "a blind's position alone is blamed as the model blames it, whichever replies are overdue" (
+  good: Moves,
+  rest: Moves,
+  seed: u64,
+) {
   honest = model.honest(good.map(move => move.step()))
   compare(honest, seed)
   compare(honest + rest.map(move => move.step()), seed)

@@ -1,7 +1,8 @@
 // Tries replies that may be late or may be another request's, and so may be taken as lost.
 import server/scenarios { CommandResult }
-import ./tool { Device, blind, nothing_exercised, save_session, small_shutter, thermostat }
-import ./tool { with_tool }
+import ./tool {
+  Device, blind, nothing_exercised, save_session, small_shutter, thermostat, with_tool,
+}
 import ../coverage_model { blind_promises, lists_just, shown_by }
 import ../model { Level, Part, Reading, Step, Steps }
 import ../samples { accepts, action, argument, asks, event, events_at, orders, quiet, range }
@@ -25,7 +26,8 @@ test "a reply that may be a late one to an earlier request isn't blamed" with sc
   })
 }
 
-test "a device is still blamed if ids settle the doubt, or if it doesn't matter" with scenarios {
+test "a device is blamed if ids show that a reply wasn't late, or if that doesn't matter"
+    with scenarios {
   with_tool(() => {
     retried: List<Text> = [request("SetMode", "NewMode=Eco"), request("SetMode", "NewMode=Eco")]
     expect thermostat.report_on(with_ids(retried + [refusal(600)]))
@@ -118,7 +120,7 @@ test "a reply that may be late doesn't hide a contradiction that stands without 
   })
 }
 
-test "if none stands without it, the session is undecided and exercises nothing" with scenarios {
+test "a session whose only contradiction rests on a doubtful reply is undecided" with scenarios {
   with_tool(() => {
     result = small_shutter.check(doubtful_refusal + sets(100))
     expect result.exit_code == 2 and result.stderr.contains("late")
@@ -192,8 +194,7 @@ test "a missing event is reported for the variable that's certain to lack one" w
   })
 }
 
-test "so is a wrong value, whether the other's reply may be late or has a reused id"
-    with scenarios {
+test "a wrong value is reported for the variable whose replies aren't in doubt" with scenarios {
   with_tool(() => {
     doubtful: List<Text> = each(
       [set(105), set(60), refusal(501), request("GetPosition")],
@@ -273,7 +274,7 @@ test "a session is blamed just where the model objects without its doubtful repl
   })
 }
 
-test "the same holds when one message may be wrong about two variables" (
+test "of two variables in one message, only one that's wrong without doubtful replies is blamed" (
   good: Steps,
   position: Level,
   tilt: Level,

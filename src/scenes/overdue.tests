@@ -103,7 +103,7 @@ test "a reply that no request is waiting for isn't overdue" with scenarios {
   })
 }
 
-test "a lost reply isn't overdue, and an overdue one is something that the device sent"
+test "a missing reply isn't overdue, and an overdue one is something that the device sent"
     with scenarios {
   with_tool(() => {
     expect roller.report_on([asks(1), asks(2), tells(2, 0)])
@@ -132,7 +132,7 @@ test "a command changes nothing if its refusal is overdue" with scenarios {
   })
 }
 
-test "any other request with an overdue reply is shown as answered late" with scenarios {
+test "a request is shown as answered late if its overdue reply isn't shown" with scenarios {
   with_tool(() => {
     sent = events_at([0]) + [orders(1, 40), orders(2, 41), asks(3)]
     expect small_shutter.report_on(sent + [accepts(1), with_id(2, refusal(601)), tells(3, 60)])
@@ -147,7 +147,8 @@ test "any other request with an overdue reply is shown as answered late" with sc
   })
 }
 
-test "only a request whose reply isn't in the file is shown as never answered" with scenarios {
+test "a request with no reply is shown as never answered, beside one that was answered late"
+    with scenarios {
   with_tool(() => {
     sent: List<Text> = [
       event("Target=10"),

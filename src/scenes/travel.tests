@@ -128,7 +128,8 @@ test "a shutter's possible values come in rising order, with stretches by their 
   })
 }
 
-test "a case that isn't plain is shown with what it needs, and not every step" with scenarios {
+test "a wrong travel is shown with the earlier messages that it needs, and not every step"
+    with scenarios {
   with_tool(() => {
     lines =
       events_at([0]) + sets(60) + events_at([5, 10, 15]) + stops + stops + events_at([20, 25, 80])

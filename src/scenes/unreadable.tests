@@ -35,7 +35,7 @@ test "a slip in a description gets nobody passed or blamed" with scenarios {
   })
 }
 
-test "nor does stray text in one" with scenarios {
+test "stray text in a description gets nobody passed or blamed" with scenarios {
   with_tool(() => {
     warmer: List<Text> = [event("Temperature=20"), event("Temperature=21")]
     off_step: List<Text> = [request("SetTarget", "NewTarget=20.3"), reply("SetTarget")]
@@ -72,7 +72,7 @@ test "a mistake in an effect is named with its line, ahead of stray text before 
 
 const latin1 = `<?xml version="1.0" encoding="ISO-8859-1"?>`
 
-test "nor does a file that names two encodings, unless it's all ASCII" with scenarios {
+test "a file that names two encodings is unreadable, unless it's all ASCII" with scenarios {
   with_tool(() => {
     advertised = samples.thermostat_xml.replace("Eco", "Metà")
     write_file("it.xml", advertised)
