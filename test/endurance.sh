@@ -2,32 +2,13 @@
 # Runs the built program, $PROGRAM, on long sessions with a shutter that travels. MESSAGES sets the
 # length of all but the first.
 set -eu
-roller=$(dirname "$0")/../examples/roller.xml
-
-# Checks a session whose messages are printed by an awk loop, and looks for a line of the report.
-check() {
-  awk "
-    function send(n) { print \"<request><SetPosition><NewPosition>\" n \"</NewPosition></SetPosition></request>\" }
-    function set(n) { send(n); print \"<reply><SetPositionResponse/></reply>\" }
-    function stop() { print \"<request><Stop/></request>\n<reply><StopResponse/></reply>\" }
-    function ask() { print \"<request><GetPosition/></request>\" }
-    function tell(n) { print \"<reply><GetPositionResponse><CurrentPosition>\" n \"</CurrentPosition></GetPositionResponse></reply>\" }
-    function get(n) { ask(); tell(n) }
-    function announce(n) { print \"<event><Position>\" n \"</Position></event>\" }
-    function rise() { announce(25); announce(50); announce(90) }
-    function fall() { announce(75); announce(50); announce(0) }
-    BEGIN { print \"<session>\"; n = $messages; $1; print \"</session>\" }" > session.xml
-  code=0
-  "$PROGRAM" -d "$roller" session.xml > out || code=$?
-  [ "$code" = "$2" ] && grep -qF -- "$3" out || { echo "exit code $code: $(head -5 out)"; exit 1; }
-  [ "$(wc -l < out)" -lt 30 ] || { echo "the report lists too many steps: $(head -1 out)"; exit 1; }
-}
+. "$(dirname "$0")/long_session.sh"
 
 # Up and down, with events on the way and no quiet spell.
-messages=1000000
+n=1000000
 check 'for (i = 0; i < n; i += 10) { set(90); rise(); set(0); fall() }' \
   0 'no contradiction in 1,000,000 messages'
-messages=${MESSAGES:-200000}
+n=${MESSAGES:-200000}
 
 # Every event is late, and has to fit in before a reading that only the last command explains.
 check 'for (i = 0; i < n; i += 10) { set(90); set(0) }; set(100); get(95); stop()
@@ -52,13 +33,12 @@ check 'announce(0); send(90)
 # The evidence is at both ends of the session.
 check 'announce(0); set(50); for (i = 0; i < n; i += 3) { stop(); announce(5) }; get(55)' \
   1 'reported as 55, but should be between 5 and 50'
-check 'announce(5); for (i = 0; i < n; i += 8) { set(90); get(50); set(0); get(25) }
-       print "<quiet/>"' \
+check 'announce(5); for (i = 0; i < n; i += 8) { set(90); get(50); set(0); get(25) }; quiet()' \
   1 'went from 5 to 0'
 
 # The range is far too wide to list, and each goal is a new one.
-sed 's/ui1/ui4/; s/>100</>4000000000</' "$roller" > wide.xml
-roller=wide.xml
+sed 's/ui1/ui4/; s/>100</>4000000000</' "$description" > wide.xml
+description=wide.xml
 check 'for (i = 0; i < n; i += 3) set(5 * i); set(5 * n); get(5 * n)
        for (i = 0; i < n; i += 3) announce(5 * i); announce(5)' \
-  1 "reported as 5, but should be $((5 * messages))"
+  1 "reported as 5, but should be $((5 * n))"
