@@ -1,5 +1,5 @@
 // Goes through a session, and finds the first message that contradicts the description.
-part terms, proofs/checker
+part proofs/checker, proofs/replay
 
 import ./description { Action, Description, Effect, Variable }
 import ./goals { Goal }

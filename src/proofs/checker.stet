@@ -1,80 +1,90 @@
-// Proves the rules that compare the verdicts on two sessions.
+// Defines the terms that the claims in checker.stet use.
 part of checker
 
-// A session that's cut short has the same contradiction if it still has that message, and otherwise
-// none. So no earlier message would have been reported, and no later one matters.
-pub proof fn reports_the_first(device: Description, whole: Session, cut: Session) {
-  require cut.messages.size <= whole.messages.size
-  require every at, message in cut.messages { identical(message, whole.messages[at]) }
+// Whether the message is either half of an exchange in which a request was refused.
+spec fn is_refused(message: Message) -> Bool {
+  message.content is :request(exchange) | :reply(exchange) and exchange.answer is :refused(_)
+}
 
-  claim if first_contradiction(device, whole) returns verdict
-      and first_contradiction(device, cut) returns sooner {
-    if passed_count(whole, verdict) < cut.messages.size {
-      is_same(verdict, sooner)
-    } else {
-      sooner is none
-    }
+// The same, for a request that's invalid.
+pub spec fn is_proper_refusal(device: Description, message: Message) -> Bool {
+  message.content is :request(exchange) | :reply(exchange)
+    and exchange.answer is :refused(_)
+    and not messages.is_valid_request(device, exchange.request)
+}
+
+// Whether the message is a refusal with a code that finds fault with a valid request.
+spec fn is_unfair_refusal(device: Description, message: Message) -> Bool {
+  message.content is :reply(exchange)
+    and exchange.answer is :refused(some(code))
+    and code is "401" | "402" | "600" | "601" | "602"
+    and messages.is_valid_request(device, exchange.request)
+}
+
+spec fn is_fair_refusal(device: Description, message: Message) -> Bool {
+  is_refused(message) and not is_unfair_refusal(device, message)
+}
+
+// Whether the message accepts an invalid request, or is a reply or an event that isn't advertised.
+pub spec fn breaks_description(device: Description, message: Message) -> Bool {
+  match message.content {
+    :reply(exchange) => exchange.answer is :accepted(response)
+      and not (messages.is_valid_request(device, exchange.request)
+        and device.actions.get(exchange.request.name) is some(action)
+        and messages.is_valid_response(action, response))
+    :event(event) => not messages.is_valid_event(device, event)
+    :request(_) | :overdue(_) | :lost | :quiet => false
   }
-
-  replays_agree(device, whole.messages, cut.messages, cut.messages.size)
 }
 
-// Swapping refused commands for any others leaves the verdict as it was, so what they asked for
-// never counts. A refusal that may itself be blamed has to stay.
-pub proof fn refused_commands_do_not_matter(device: Description, one: Session, other: Session) {
-  require one.messages.size == other.messages.size
-  require every at, message in one.messages { are_alike(device, message, other.messages[at]) }
-
-  claim if first_contradiction(device, one) returns verdict
-      and first_contradiction(device, other) returns swapped {
-    is_same(verdict, swapped)
+// Whether the message is guilty of this kind of breach, as far as it shows that by itself.
+spec fn is_grounded(device: Description, message: Message, breach: Breach) -> Bool {
+  match breach {
+    :accepted_invalid(_) | :invalid_reply(_) | :invalid_event(_) =>
+      breaks_description(device, message)
+    :refused_valid(_) => is_unfair_refusal(device, message)
+    :wrong_value(_) | :missing_event(_) => message.content is not :request(_) | :overdue(_) | :lost
+      and not is_refused(message)
+      and not breaks_description(device, message)
   }
-
-  replays_agree(device, one.messages, other.messages, one.messages.size)
 }
 
-// The evidence is left out, since it lists refused commands.
-spec fn is_same(one: Contradiction?, other: Contradiction?) -> Bool {
-  one?.at == other?.at and identical(one?.breach, other?.breach)
-}
-
-spec fn are_alike(device: Description, one: Message, other: Message) -> Bool {
-  identical(one, other) or is_fair_refusal(device, one) and is_fair_refusal(device, other)
-}
-
-// The state after some messages, and what was wrong with the last of them.
-data Progress { state: State, breach: Breach? }
-
-// Checks the first `count` messages, with no look at the refused commands among them. Returns none
-// if one before the last is a contradiction.
-spec fn replay(device: Description, all: [Message], count: Int) -> Progress? {
-  if count <= 0 or count > all.size { return Progress { state: State {}, breach: none } }
-  before = try replay(device, all, count - 1)
-  if before.breach is not none { return none }
-  if is_fair_refusal(device, all[count - 1]) { return before }
-  before.state.after(device, all[count - 1], try Position.of(count - 1))
-}
-
-fn State.after(self, device: Description, message: Message, at: Position) -> Progress? {
-  var state = self
-  breach = state.check(device, message, at)
-  Progress { state, breach }
-}
-
-// Whether the replay gets as far as the last of `count` messages, and finds this there.
-spec fn ends_with(device: Description, all: [Message], count: Int, breach: Breach?) -> Bool {
-  replay(device, all, count) is some(progress) and identical(progress.breach, breach)
-}
-
-proof fn replays_agree(device: Description, one: [Message], other: [Message], count: Int) {
-  require 0 <= count <= one.size, count <= other.size
-  require every at in 0..count { are_alike(device, one[at], other[at]) }
-
-  claim every done in 0..=count {
-    identical(replay(device, one, done), replay(device, other, done))
+// Whether the breach holds a variable that changes on its own to an earlier value.
+pub spec fn holds_free_variable(breach: Breach) -> Bool {
+  match breach {
+    :wrong_value(mismatch) | :missing_event(mismatch) => mismatch.variable.changes_on_its_own
+    :accepted_invalid(_) | :refused_valid(_) | :invalid_reply(_) | :invalid_event(_) => false
   }
+}
 
-  if count > 0 { replays_agree(device, one, other, count - 1) }
+// Whether the message has a bearing on the variable with this name.
+spec fn concerns(device: Description, message: Message, name: Str) -> Bool {
+  match message.content {
+    :request(exchange) =>
+      device.actions.get(exchange.request.name) is some(action) and changes(action, name)
+    :reply(exchange) =>
+      device.actions.get(exchange.request.name) is some(action) and reports(action, name)
+    :overdue(_) | :lost => false
+    :event(event) => announces(device, event, name)
+    :quiet => true
+  }
+}
+
+spec fn changes(action: Action, name: Str) -> Bool {
+  any effect in action.effects { effect.variable.name == name }
+}
+
+spec fn reports(action: Action, name: Str) -> Bool {
+  any output in action.outputs { output.variable.name == name }
+}
+
+spec fn announces(device: Description, event: Event, name: Str) -> Bool {
+  any field in event.fields { device.variables.get(field.name)?.name == name }
+}
+
+// How many of the session's messages come before its contradiction, if it has one.
+pub spec fn passed_count(recorded: Session, verdict: Contradiction?) -> Int {
+  verdict?.at else recorded.messages.size
 }
 
 spec fn State.cites(self, name: Str, at: Position) -> Bool {

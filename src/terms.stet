@@ -1,88 +1,0 @@
-// Defines the terms that the checker's claims use. None of this runs.
-part of checker
-
-// Whether the message is either half of an exchange in which a request was refused.
-spec fn is_refused(message: Message) -> Bool {
-  message.content is :request(exchange) | :reply(exchange) and exchange.answer is :refused(_)
-}
-
-// The same, for a request that's invalid.
-pub spec fn is_proper_refusal(device: Description, message: Message) -> Bool {
-  message.content is :request(exchange) | :reply(exchange)
-    and exchange.answer is :refused(_)
-    and not messages.is_valid_request(device, exchange.request)
-}
-
-// Whether the message is a refusal with a code that finds fault with a valid request.
-spec fn is_unfair_refusal(device: Description, message: Message) -> Bool {
-  message.content is :reply(exchange)
-    and exchange.answer is :refused(some(code))
-    and code is "401" | "402" | "600" | "601" | "602"
-    and messages.is_valid_request(device, exchange.request)
-}
-
-spec fn is_fair_refusal(device: Description, message: Message) -> Bool {
-  is_refused(message) and not is_unfair_refusal(device, message)
-}
-
-// Whether the message accepts an invalid request, or is a reply or an event that isn't advertised.
-pub spec fn breaks_description(device: Description, message: Message) -> Bool {
-  match message.content {
-    :reply(exchange) => exchange.answer is :accepted(response)
-      and not (messages.is_valid_request(device, exchange.request)
-        and device.actions.get(exchange.request.name) is some(action)
-        and messages.is_valid_response(action, response))
-    :event(event) => not messages.is_valid_event(device, event)
-    :request(_) | :overdue(_) | :lost | :quiet => false
-  }
-}
-
-// Whether the message is guilty of this kind of breach, as far as it shows that by itself.
-spec fn is_grounded(device: Description, message: Message, breach: Breach) -> Bool {
-  match breach {
-    :accepted_invalid(_) | :invalid_reply(_) | :invalid_event(_) =>
-      breaks_description(device, message)
-    :refused_valid(_) => is_unfair_refusal(device, message)
-    :wrong_value(_) | :missing_event(_) => message.content is not :request(_) | :overdue(_) | :lost
-      and not is_refused(message)
-      and not breaks_description(device, message)
-  }
-}
-
-// Whether the breach holds a variable that changes on its own to an earlier value.
-pub spec fn holds_free_variable(breach: Breach) -> Bool {
-  match breach {
-    :wrong_value(mismatch) | :missing_event(mismatch) => mismatch.variable.changes_on_its_own
-    :accepted_invalid(_) | :refused_valid(_) | :invalid_reply(_) | :invalid_event(_) => false
-  }
-}
-
-// Whether the message has a bearing on the variable with this name.
-spec fn concerns(device: Description, message: Message, name: Str) -> Bool {
-  match message.content {
-    :request(exchange) =>
-      device.actions.get(exchange.request.name) is some(action) and changes(action, name)
-    :reply(exchange) =>
-      device.actions.get(exchange.request.name) is some(action) and reports(action, name)
-    :overdue(_) | :lost => false
-    :event(event) => announces(device, event, name)
-    :quiet => true
-  }
-}
-
-spec fn changes(action: Action, name: Str) -> Bool {
-  any effect in action.effects { effect.variable.name == name }
-}
-
-spec fn reports(action: Action, name: Str) -> Bool {
-  any output in action.outputs { output.variable.name == name }
-}
-
-spec fn announces(device: Description, event: Event, name: Str) -> Bool {
-  any field in event.fields { device.variables.get(field.name)?.name == name }
-}
-
-// How many of the session's messages come before its contradiction, if it has one.
-pub spec fn passed_count(recorded: Session, verdict: Contradiction?) -> Int {
-  verdict?.at else recorded.messages.size
-}
