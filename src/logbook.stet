@@ -1,4 +1,6 @@
 // Keeps what a session says of a travelling variable, and picks the messages that show a conflict.
+part proofs/logbook
+
 import ./goals { Goal }
 import ./scale { Places, Rank, Span }
 import ./session { Position }
@@ -29,11 +31,6 @@ pub fn Logbook.new(whole: Span, sends_events: Bool) -> Logbook {
   claim every at: Position { not result.cites(at) }
 
   Logbook { whole, sends_events, travel: Travel.new(Places.of([whole])) }
-}
-
-// Whether the logbook keeps this message as evidence.
-pub spec fn Logbook.cites(self, at: Position) -> Bool {
-  any note in @notes { note.at == at }
 }
 
 // The message at `at` says this. If it's a reply, its request is at `began_at`.

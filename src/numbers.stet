@@ -1,4 +1,6 @@
 // Exact decimal numbers, so that 20.3 is a whole number of steps of 0.1.
+part proofs/numbers
+
 import big { Integer }
 import decimal
 
@@ -28,18 +30,11 @@ pub fn Number.sign(self) -> Int { @digits.sign() }
 
 pub fn Number.places(self) -> Size { max(-@exponent, 0) }
 
-// The number as a count of the finest unit, 10^-400.
-pub spec fn Number.exact(self) -> Int { @digits.value() * big.power(10, @exponent + 400) }
-
 pub fn Number.is_below(self, other: Number) -> Bool {
   claim result == (@exact() < other.exact())
 
   unit = min(@exponent, other.exponent)
   @in_units(unit).compare(other.in_units(unit)) < 0
-}
-
-pub spec fn is_multiple(distance: Int, step: Int) -> Bool {
-  if step == 0 { distance == 0 } else { distance % step == 0 }
 }
 
 // Whether a whole number of steps leads from `start` to this number.

@@ -1,4 +1,6 @@
 // Decides which values a state variable allows.
+part proofs/values
+
 import ./numbers { Number }
 
 // A value in its one standard spelling, so that "020.50" and "20.5" are the same, as are "yes" and
@@ -65,12 +67,6 @@ fn Bounds.has(self, number: Number) -> Bool {
   not number.is_below(@minimum) and not @maximum.is_below(number)
 }
 
-spec fn is_integer_within(text: Str, bounds: Bounds) -> Bool {
-  Number.read(text) is some(number)
-    and bounds.minimum.exact() <= number.exact() <= bounds.maximum.exact()
-    and every byte in text.trim_chars(signs) { '0' <= byte <= '9' }
-}
-
 // Returns none if the text isn't a number of this type. A float is rounded as the device would
 // store it, so an r4 that's set to 21.1 may read back as 21.100000381.
 pub fn DataType.number(self, text: Str) -> Number? {
@@ -100,37 +96,6 @@ const signs = ascii_set("+-")
 // An element's text has lost the white space at its ends, which is all of a `char` that's a space.
 pub fn DataType.restore(self, text: Str, is_padded: Bool) -> Str {
   if self is :character and text.is_empty() and is_padded { " " } else { text }
-}
-
-// The value that the text spells, if it's one of this type.
-pub spec fn DataType.spelled(self, text: Str) -> Value? {
-  match self {
-    :integer(_) | :single_float | :double_float | :fixed_point => (try @number(text)).text()
-    :boolean => match text.lower_ascii() {
-      "1" | "true" | "yes" => "1"
-      "0" | "false" | "no" => "0"
-      else => none
-    }
-    :character => if text.char_count() == 1 { text } else { none }
-    :string | :opaque => text
-  }
-}
-
-// Whether the text is of the variable's type, in its range, on a step and in its list.
-pub spec fn Domain.permits(self, text: Str) -> Bool {
-  opaque
-  value = @data_type.spelled(text) else return false
-  if @data_type.number(text) is some(number) and not @spans(number) { return false }
-  choices = @choices else return true
-  choices.has(value)
-}
-
-spec fn Domain.spans(self, number: Number) -> Bool {
-  range = @range else return true
-  (minimum, maximum) = (range.bounds.minimum.exact(), range.bounds.maximum.exact())
-  if not (minimum <= number.exact() <= maximum) { return false }
-  step = range.step else return true
-  numbers.is_multiple(number.exact() - minimum, step.exact()) or @is_rounded_step(number)
 }
 
 // Whether the number is what a float makes of a step, as an r4 makes 20.007812 of 20.0078125.

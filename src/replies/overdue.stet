@@ -3,6 +3,7 @@
 import ../checker { Contradiction }
 import ../description { Description }
 import ../messages
+import ../proofs/overdue as terms { are_same_but_requests, is_fair, says_the_same }
 import ../session { Exchange, Message, Position, Session }
 
 // The session's first contradiction, whether or not it takes overdue replies to show it. The
@@ -26,25 +27,6 @@ pub fn verdict(device: Description, recorded: Session) -> Contradiction? {
   with_replies(refused, passed_over)
 }
 
-// Whether the verdict keeps these rules, however overdue a reply is. A proper refusal isn't blamed,
-// a variable that changes on its own isn't held to a value, and no message that breaks the
-// description passes.
-spec fn is_fair(device: Description, saved: [Message], verdict: Contradiction?) -> Bool {
-  found = verdict else return every message in saved {
-    not checker.breaks_description(device, as_prompt(message))
-  }
-
-  found.at < saved.size
-    and saved[found.at].content is not :request(_)
-    and not checker.is_proper_refusal(device, as_prompt(saved[found.at]))
-    and not checker.holds_free_variable(found.breach)
-}
-
-spec fn as_prompt(message: Message) -> Message {
-  :overdue(exchange) = message.content else return message
-  Message { line: message.line, content: :reply(exchange) }
-}
-
 // The session as it is if the requests of these overdue replies know their answers.
 fn with_answers(recorded: Session, is_known: fn(Exchange) -> Bool) -> Session {
   claim are_same_but_requests(recorded.messages, result.messages)
@@ -59,13 +41,6 @@ fn with_answers(recorded: Session, is_known: fn(Exchange) -> Bool) -> Session {
   }
 
   Session { messages }
-}
-
-spec fn are_same_but_requests(saved: [Message], others: [Message]) -> Bool {
-  others.size == saved.size and every at, message in saved {
-    identical(others[at], message)
-      or others[at].content is :request(_) and message.content is :request(_)
-  }
 }
 
 // Taking such a request as unanswered would let it change the expected state.
@@ -112,13 +87,6 @@ fn check_in_turn(device: Description, saved: [Message]) -> Contradiction? {
 
   found = try checker.first_contradiction(device, Session { messages: moved })
   Contradiction { ..found, at: order[found.at], evidence: found.evidence.map(at => order[at]) }
-}
-
-spec fn says_the_same(moved: Message, saved: Message) -> Bool {
-  :reply(exchange) = as_prompt(saved).content else return identical(moved.content, saved.content)
-  moved.content is :reply(other)
-    and identical(other.request, exchange.request)
-    and identical(other.answer, exchange.answer)
 }
 
 // The messages' positions, with each overdue reply's brought forward.
