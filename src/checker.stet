@@ -1,7 +1,9 @@
 // Goes through a session, and finds the first message that contradicts the description.
 part proofs/checker, proofs/replay
 
-import ./description { Action, Description, Effect, Variable }
+import ./contradiction { Breach, Contradiction, Mismatch, Objection, holds_free_variable }
+import ./description { Description, Effect, Variable }
+import ./evidence { announces, changes, concerns, reports }
 import ./goals { Goal }
 import ./history { Candidates, History }
 import ./logbook { Fact, Logbook }
@@ -9,38 +11,6 @@ import ./messages { Command }
 import ./scale { Places, Rank, Span }
 import ./session { Call, Event, Exchange, Message, Position, Session }
 import ./values { Value }
-
-pub data Contradiction {
-  at: Position,
-  breach: Breach,
-  evidence: List<Position>,  // the earlier messages that show why the one at `at` is wrong
-  left_out: Size,            // how many refused or invalid commands the evidence does without
-}
-
-// The variable that it holds to another value, if it's a wrong value or a missing event.
-pub fn Contradiction.variable_name(self) -> Str? { mismatch_of(@breach)?.variable.name }
-
-pub type Breach =
-  | accepted_invalid(reason: Text)
-  | refused_valid(Objection)
-  | invalid_reply(reason: Text)
-  | invalid_event(reason: Text)
-  | wrong_value(Mismatch)
-  | missing_event(Mismatch)
-
-// The device's latest word on a variable is none of the values that it could have. That word is one
-// value, except for a missing event that had none before it.
-pub data Mismatch { variable: Frozen<Variable>, reported: Candidates, expected: Candidates }
-
-// UPnP's error codes that find fault with the request. Any other, such as 501 Action Failed or a
-// maker's own, says that the device couldn't do it just then.
-pub table Objection | code: Str | title: Str {
-  invalid_action    | "401"     | "Invalid Action"
-  invalid_arguments | "402"     | "Invalid Args"
-  invalid_value     | "600"     | "Argument Value Invalid"
-  out_of_range      | "601"     | "Argument Value Out of Range"
-  not_implemented   | "602"     | "Optional Action Not Implemented"
-}
 
 // What's expected of each variable, by name. One that travels has a logbook in place of a history.
 type State { histories: Map<Text, History> = Map(), logbooks: Map<Text, Logbook> = Map() }
@@ -57,7 +27,7 @@ pub fn first_contradiction(device: Description, recorded: Session) -> Contradict
   claim if result is some(found) {
     every at in found.evidence {
       at <= found.at
-        and mismatch_of(found.breach) is some(mismatch)
+        and found.breach.mismatch() is some(mismatch)
         and concerns(device, recorded.messages[at], mismatch.variable.name)
     }
   }
@@ -67,7 +37,7 @@ pub fn first_contradiction(device: Description, recorded: Session) -> Contradict
     not breaks_description(device, message)
   }
 
-  // The verdict is a replay's, from which proofs/checker.stet shows that it's the first, and that
+  // The verdict is a replay's, from which proofs/replay.stet shows that it's the first, and that
   // refused commands have no part in it.
   claim if result is some(found) {
     ends_with(device, recorded.messages, found.at + 1, found.breach)
@@ -93,8 +63,8 @@ pub fn first_contradiction(device: Description, recorded: Session) -> Contradict
     invariant every passed in recorded.messages[..at] { not breaks_description(device, passed) }
 
     if state.check(device, message, at) is some(breach) {
-      (evidence, left_out) = gather_evidence(device, recorded.messages[..at], breach)
-      return Contradiction { at, breach, evidence, left_out }
+      (shown, left_out) = evidence.gather(device, recorded.messages[..at], breach)
+      return Contradiction { at, breach, evidence: shown, left_out }
     }
   }
 
@@ -159,27 +129,15 @@ fn State.apply(edit self, device: Description, exchange: Exchange, at: Position)
       continue
     }
 
-    value = new_value(effect, command)
+    value = command.new_value(effect)
     edit history = @history_of(effect.variable)
     if exchange.answer is :missing { history.maybe_set(value, at) } else { history.set(value, at) }
   }
 }
 
-fn new_value(effect: Effect, command: Command) -> Value? {
-  match effect.new_value {
-    :input(name) => {
-      input = command.inputs.first_where(input => input.argument.name == name)
-        else panic("a valid request has all of its inputs")
-      input.value
-    }
-    :constant(value) => value
-    :anything | :stop => none
-  }
-}
-
 fn State.goal_of(edit self, effect: Effect, command: Command) -> Goal {
   if effect.new_value is :stop { return :stop }
-  value = new_value(effect, command) else return :within(@logbook_of(effect.variable).whole)
+  value = command.new_value(effect) else return :within(@logbook_of(effect.variable).whole)
   :within(Span.at(rank(effect.variable, value)))
 }
 
@@ -235,7 +193,7 @@ fn State.check_outputs(
 
     edit history = @history_of(variable)
     if not history.observe(output.value, at) {
-      return :wrong_value(Mismatch(variable, just(output.value, []), history))
+      return :wrong_value(mismatch_with(variable, just(output.value, []), history))
     }
   }
 
@@ -271,7 +229,7 @@ fn State.check_event(edit self, device: Description, event: Event, at: Position)
     edit history = @history_of(reading.variable)
     if not history.announce(reading.value, at) {
       reported = just(reading.value, last_announced(history).grounds)
-      return :wrong_value(Mismatch(reading.variable, reported, history))
+      return :wrong_value(mismatch_with(reading.variable, reported, history))
     }
   }
 
@@ -297,7 +255,7 @@ fn State.check_quiet(edit self, device: Description, at: Position) -> Breach? {
     if not variable.sends_events { continue }
     edit history = @history_of(variable)
     if not history.settle(at) {
-      return :missing_event(Mismatch(variable, last_announced(history), history))
+      return :missing_event(mismatch_with(variable, last_announced(history), history))
     }
   }
 
@@ -338,7 +296,7 @@ fn in_stretches(variable: Variable, places: Places, take grounds: List<Position>
   }
 }
 
-fn Mismatch.new(
+fn mismatch_with(
   variable: Frozen<Variable>,
   take reported: Candidates,
   history: History,
@@ -373,82 +331,4 @@ fn State.logbook_of(edit self, variable: Variable) -> edit Logbook {
   @logbooks.get_or_insert_by(variable.name, () => {
     Logbook.new(scale.whole(variable.domain), variable.sends_events)
   })
-}
-
-fn mismatch_of(breach: Breach) -> read Mismatch? {
-  match breach {
-    :wrong_value(mismatch) | :missing_event(mismatch) => mismatch
-    :accepted_invalid(_) | :refused_valid(_) | :invalid_reply(_) | :invalid_event(_) => none
-  }
-}
-
-// How many of the latest refused or invalid commands are shown.
-const ignored_shown = 3
-
-// Returns the messages that the expected values come from. Refused or invalid commands since then
-// may have changed the variable all the same, so it adds the latest few and the likely cause, and
-// counts the others.
-fn gather_evidence(
-  device: Description,
-  earlier: [Message],
-  breach: Breach,
-) -> (List<Position>, Size) {
-  claim every at in result.0 {
-    mismatch_of(breach) is some(mismatch)
-      and (mismatch.cites(at)
-        or at < earlier.size and concerns(device, earlier[at], mismatch.variable.name))
-  }
-
-  // No message that the values come from is left out.
-  claim if mismatch_of(breach) is some(mismatch) {
-    every at: Position { not mismatch.cites(at) or result.0.has(at) }
-  }
-
-  mismatch = mismatch_of(breach) else return ([], 0)
-  since = ignored_since(device, earlier, mismatch) else 0
-  var positions = mismatch.expected.grounds + mismatch.reported.grounds
-  var shown: Size = 0, left_out: Size = 0, lacks_cause = breach is :wrong_value(_)
-  for at, message in reverse earlier {
-    if at < since or not is_ignored_change(device, message, mismatch.variable) { continue }
-    is_cause = lacks_cause and would_explain(device, message, mismatch)
-    if is_cause { lacks_cause = false }
-    if is_cause or shown < ignored_shown {
-      positions.push(at)
-      shown += 1
-    } else {
-      left_out += 1
-    }
-  }
-
-  (positions, left_out)
-}
-
-// An ignored command from before this can't explain the mismatch. A travel that it started or
-// stopped may only show much later, so there it takes an accepted command to rule it out.
-fn ignored_since(device: Description, earlier: [Message], mismatch: Mismatch) -> Position? {
-  if not mismatch.variable.travels { return mismatch.expected.grounds.max() }
-  earlier.find_last_where(message => {
-    :request(exchange) = message.content else return false
-    exchange.answer is :accepted(_)
-      and messages.judge_request(device, exchange.request) is :valid(command)
-      and description.affects(command.action.effects, mismatch.variable)
-  })
-}
-
-// Whether the message is a valid request to set the variable to the value that was reported.
-fn would_explain(device: Description, message: Message, mismatch: Mismatch) -> Bool {
-  :request(exchange) = message.content else return false
-  :valid(command) = messages.judge_request(device, exchange.request) else return false
-  command.action.effects.any(effect => {
-    effect.variable.name == mismatch.variable.name
-      and new_value(effect, command) is some(value)
-      and mismatch.reported.values.has(value)
-  })
-}
-
-fn is_ignored_change(device: Description, message: Message, variable: Variable) -> Bool {
-  :request(exchange) = message.content else return false
-  action = device.actions.get(exchange.request.name) else return false
-  if not description.affects(action.effects, variable) { return false }
-  exchange.answer is :refused(_) or messages.judge_request(device, exchange.request) is :invalid(_)
 }

@@ -7,7 +7,8 @@ must only panic explicitly
 import cli
 import io
 import system
-import ./checker { Contradiction }
+import ./checker
+import ./contradiction { Contradiction }
 import ./coverage { Coverage, Promise }
 import ./description { Description }
 import ./replies/doubt

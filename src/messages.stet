@@ -1,7 +1,7 @@
 // Holds one message against the description, with no regard to what came before it.
 part proofs/messages
 
-import ./description { Action, Argument, Description, Variable }
+import ./description { Action, Argument, Description, Effect, Variable }
 import ./session { Call, Event, Field }
 import ./values { Allowed, Value }
 
@@ -12,6 +12,19 @@ pub data Binding { argument: Argument, value: Value }
 
 // A plain request is spelled and ordered so that a device has no excuse to misread it.
 pub data Command { action: read Action, inputs: List<Binding>, is_plain: Bool }
+
+// The value that one of its effects leaves. Returns none if it may leave any.
+pub fn Command.new_value(self, effect: Effect) -> Value? {
+  match effect.new_value {
+    :input(name) => {
+      input = @inputs.first_where(input => input.argument.name == name)
+        else panic("a valid request has all of its inputs")
+      input.value
+    }
+    :constant(value) => value
+    :anything | :stop => none
+  }
+}
 
 pub data Reading { variable: Frozen<Variable>, value: Value }
 

@@ -1,6 +1,6 @@
 // Words the results for an engineer.
 import printf
-import ./checker { Breach, Contradiction }
+import ./contradiction { Breach, Contradiction }
 import ./coverage { Coverage }
 import ./history { Candidates }
 import ./replies/doubt { Undecided }

@@ -49,39 +49,6 @@ spec fn is_grounded(device: Description, message: Message, breach: Breach) -> Bo
   }
 }
 
-// Whether the breach holds a variable that changes on its own to an earlier value.
-pub spec fn holds_free_variable(breach: Breach) -> Bool {
-  match breach {
-    :wrong_value(mismatch) | :missing_event(mismatch) => mismatch.variable.changes_on_its_own
-    :accepted_invalid(_) | :refused_valid(_) | :invalid_reply(_) | :invalid_event(_) => false
-  }
-}
-
-// Whether the message has a bearing on the variable with this name.
-spec fn concerns(device: Description, message: Message, name: Str) -> Bool {
-  match message.content {
-    :request(exchange) =>
-      device.actions.get(exchange.request.name) is some(action) and changes(action, name)
-    :reply(exchange) =>
-      device.actions.get(exchange.request.name) is some(action) and reports(action, name)
-    :overdue(_) | :lost => false
-    :event(event) => announces(device, event, name)
-    :quiet => true
-  }
-}
-
-spec fn changes(action: Action, name: Str) -> Bool {
-  any effect in action.effects { effect.variable.name == name }
-}
-
-spec fn reports(action: Action, name: Str) -> Bool {
-  any output in action.outputs { output.variable.name == name }
-}
-
-spec fn announces(device: Description, event: Event, name: Str) -> Bool {
-  any field in event.fields { device.variables.get(field.name)?.name == name }
-}
-
 // How many of the session's messages come before its contradiction, if it has one.
 pub spec fn passed_count(recorded: Session, verdict: Contradiction?) -> Int {
   verdict?.at else recorded.messages.size
@@ -97,10 +64,6 @@ spec fn State.cites_only(self, before: State, name: Str, latest: Position, may_a
   every at: Position {
     not @cites(name, at) or before.cites(name, at) or may_add and at == latest
   }
-}
-
-spec fn Mismatch.cites(self, at: Position) -> Bool {
-  @reported.grounds.has(at) or @expected.grounds.has(at)
 }
 
 // Whether the grounds of the breach, if it has any, are all from its variable's history.

@@ -1,6 +1,7 @@
 // Defines the terms that the claims in replies/overdue.stet use. It isn't a part of that module,
 // since a part can't be outside its module's folder.
-import ../checker { Contradiction }
+import ../checker
+import ../contradiction { Contradiction }
 import ../description { Description }
 import ../session { Message }
 
@@ -15,7 +16,7 @@ pub spec fn is_fair(device: Description, saved: [Message], verdict: Contradictio
   found.at < saved.size
     and saved[found.at].content is not :request(_)
     and not checker.is_proper_refusal(device, as_prompt(saved[found.at]))
-    and not checker.holds_free_variable(found.breach)
+    and not contradiction.holds_free_variable(found.breach)
 }
 
 spec fn as_prompt(message: Message) -> Message {

@@ -1,6 +1,7 @@
 // The checker passes over an overdue reply, and takes its request as unanswered. This keeps that
 // from hiding a contradiction.
-import ../checker { Contradiction }
+import ../checker
+import ../contradiction { Contradiction }
 import ../description { Description }
 import ../messages
 import ../proofs/overdue as terms { are_same_but_requests, is_fair, says_the_same }
