@@ -1,19 +1,18 @@
 // Goes through a session, and finds the first message that contradicts the description.
 part proofs/checker, proofs/replay
 
-import ./contradiction { Breach, Contradiction, Mismatch, Objection, holds_free_variable }
-import ./description { Description, Effect, Variable }
+import ./contradiction { Breach, Contradiction, Objection, holds_free_variable }
+import ./description { Description, Variable }
 import ./evidence { announces, changes, concerns, reports }
-import ./goals { Goal }
-import ./history { Candidates, History }
-import ./logbook { Fact, Logbook }
 import ./messages { Command }
-import ./scale { Places, Rank, Span }
 import ./session { Call, Event, Exchange, Message, Position, Session }
-import ./values { Value }
+import ./tracker { Tracker, heeds_quiet, is_tracked }
 
-// What's expected of each variable, by name. One that travels has a logbook in place of a history.
-type State { histories: Map<Text, History> = Map(), logbooks: Map<Text, Logbook> = Map() }
+// What's expected of each variable, by name.
+type State { trackers: Map<Text, Tracker> = Map() }
+  claim every name, followed in @trackers {
+    followed.variable.name == name and not followed.variable.changes_on_its_own
+  }
 
 pub fn first_contradiction(device: Description, recorded: Session) -> Contradiction? {
   claim if result is some(found) {
@@ -123,25 +122,9 @@ fn State.apply(edit self, device: Description, exchange: Exchange, at: Position)
     }
 
     if not is_tracked(effect.variable) { continue }
-    if effect.variable.travels {
-      fact = Fact.command(@goal_of(effect, command), exchange.answer is not :missing)
-      _ = @log(effect.variable, fact, at, at)
-      continue
-    }
-
-    value = command.new_value(effect)
-    edit history = @history_of(effect.variable)
-    if exchange.answer is :missing { history.maybe_set(value, at) } else { history.set(value, at) }
+    @tracker_of(effect.variable).apply(command, effect, exchange.answer is not :missing, at)
   }
 }
-
-fn State.goal_of(edit self, effect: Effect, command: Command) -> Goal {
-  if effect.new_value is :stop { return :stop }
-  value = command.new_value(effect) else return :within(@logbook_of(effect.variable).whole)
-  :within(Span.at(rank(effect.variable, value)))
-}
-
-fn rank(variable: Variable, value: Str) -> Rank { scale.rank_of(variable.domain.data_type, value) }
 
 fn State.check_reply(edit self, device: Description, exchange: Exchange, at: Position) -> Breach? {
   match (messages.judge_request(device, exchange.request), exchange.answer) {
@@ -186,15 +169,8 @@ fn State.check_outputs(
 
     variable = output.argument.variable
     if not output.argument.carries_state or not is_tracked(variable) { continue }
-    if variable.travels {
-      mismatch = @log(variable, :reading(rank(variable, output.value)), asked_at, at) else continue
-      return :wrong_value(mismatch)
-    }
-
-    edit history = @history_of(variable)
-    if not history.observe(output.value, at) {
-      return :wrong_value(mismatch_with(variable, just(output.value, []), history))
-    }
+    mismatch = @tracker_of(variable).observe(output.value, asked_at, at) else continue
+    return :wrong_value(mismatch)
   }
 
   none
@@ -220,17 +196,8 @@ fn State.check_event(edit self, device: Description, event: Event, at: Position)
     }
 
     if not is_tracked(reading.variable) { continue }
-    if reading.variable.travels {
-      place = rank(reading.variable, reading.value)
-      mismatch = @log(reading.variable, :event(place), at, at) else continue
-      return :wrong_value(mismatch)
-    }
-
-    edit history = @history_of(reading.variable)
-    if not history.announce(reading.value, at) {
-      reported = just(reading.value, last_announced(history).grounds)
-      return :wrong_value(mismatch_with(reading.variable, reported, history))
-    }
+    mismatch = @tracker_of(reading.variable).announce(reading.value, at) else continue
+    return :wrong_value(mismatch)
   }
 
   none
@@ -246,89 +213,14 @@ fn State.check_quiet(edit self, device: Description, at: Position) -> Breach? {
   for _, variable in device.variables {
     invariant every name: Text { @cites_only(old self, name, at, true) }
 
-    if not is_tracked(variable) { continue }
-    if variable.travels {
-      mismatch = @log(variable, :quiet, at, at) else continue
-      return :missing_event(mismatch)
-    }
-
-    if not variable.sends_events { continue }
-    edit history = @history_of(variable)
-    if not history.settle(at) {
-      return :missing_event(mismatch_with(variable, last_announced(history), history))
-    }
+    if not heeds_quiet(variable) { continue }
+    mismatch = @tracker_of(variable).settle(at) else continue
+    return :missing_event(mismatch)
   }
 
   none
 }
 
-// Enters a fact about a variable that travels. A command is never a mismatch.
-fn State.log(
-  edit self,
-  variable: Frozen<Variable>,
-  fact: Fact,
-  began_at: Position,
-  at: Position,
-) -> Mismatch? {
-  claim every name: Text { @cites_only(old self, name, at, name == variable.name) }
-  claim if result is some(mismatch) {
-    identical(mismatch.variable, variable)
-      and every cited: Position { not mismatch.cites(cited) or @cites(variable.name, cited) }
-  }
-
-  edit book = @logbook_of(variable)
-  conflict = try book.enter(fact, began_at, at)
-  Mismatch {
-    variable,
-    reported: in_stretches(variable, conflict.reported, []),
-    expected: in_stretches(variable, conflict.expected, book.grounds(conflict)),
-  }
-}
-
-fn in_stretches(variable: Variable, places: Places, take grounds: List<Position>) -> Candidates {
-  claim result.grounds == old grounds
-
-  stretches = scale.stretches(variable.domain, places)
-  Candidates {
-    values: Set.of(stretches.map(((first, _)) => first)),
-    up_to: Map.of_pairs(stretches.filter(((first, last)) => first != last)),
-    grounds,
-  }
-}
-
-fn mismatch_with(
-  variable: Frozen<Variable>,
-  take reported: Candidates,
-  history: History,
-) -> Mismatch {
-  expected = history.candidates() else panic("an unknown value matches any")
-  reported.grounds.append(history.commands_within(reported.grounds + expected.grounds))
-  Mismatch { variable, reported, expected }
-}
-
-fn just(value: Str, take grounds: List<Position>) -> Candidates {
-  var values = Set<Value>()
-  values.add(value)
-  Candidates { values, grounds }
-}
-
-fn last_announced(history: History) -> Candidates {
-  history.last_announced() else panic("an unknown value matches any")
-}
-
-// An opaque value may come back in another spelling, so it can't be compared.
-fn is_tracked(variable: Variable) -> Bool {
-  not variable.changes_on_its_own
-    and not variable.is_only_a_type()
-    and variable.domain.data_type is not :opaque
-}
-
-fn State.history_of(edit self, variable: Variable) -> edit History {
-  @histories.get_or_insert_by(variable.name, () => History.new())
-}
-
-fn State.logbook_of(edit self, variable: Variable) -> edit Logbook {
-  @logbooks.get_or_insert_by(variable.name, () => {
-    Logbook.new(scale.whole(variable.domain), variable.sends_events)
-  })
+fn State.tracker_of(edit self, variable: Frozen<Variable>) -> edit Tracker {
+  @trackers.get_or_insert_by(variable.name, () => Tracker.new(variable))
 }

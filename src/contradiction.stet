@@ -2,8 +2,8 @@
 part proofs/contradiction
 
 import ./description { Variable }
-import ./history { Candidates }
 import ./session { Position }
+import ./values { Stretch }
 
 pub data Contradiction {
   at: Position,
@@ -32,7 +32,10 @@ pub fn Breach.mismatch(self) -> read Mismatch? {
 
 // The device's latest word on a variable is none of the values that it could have. That word is one
 // value, except for a missing event that had none before it.
-pub data Mismatch { variable: Frozen<Variable>, reported: Candidates, expected: Candidates }
+pub data Mismatch { variable: Frozen<Variable>, reported: Alternatives, expected: Alternatives }
+
+// One side of a mismatch: its values, and the messages that they come from.
+pub data Alternatives { stretches: List<Stretch>, grounds: List<Position> }
 
 // UPnP's error codes that find fault with the request. Any other, such as 501 Action Failed or a
 // maker's own, says that the device couldn't do it just then.

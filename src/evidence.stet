@@ -62,7 +62,8 @@ fn would_explain(device: Description, message: Message, mismatch: Mismatch) -> B
   command.action.effects.any(effect => {
     effect.variable.name == mismatch.variable.name
       and command.new_value(effect) is some(value)
-      and mismatch.reported.values.has(value)
+      and mismatch.reported.stretches is [only]
+      and only.first == value
   })
 }
 

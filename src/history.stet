@@ -49,11 +49,7 @@ fn Entry.show(edit self, value: Str, at: Position) {
 }
 
 // Some values, and the messages that they come from.
-pub data Candidates {
-  values: Set<Value> = Set(),
-  up_to: Map<Value, Value> = Map(),  // for each value that begins a stretch of them, its last
-  grounds: List<Position> = [],
-}
+pub data Candidates { values: Set<Value> = Set(), grounds: List<Position> = [] }
 
 // The entries are in the order of their causes. Each from `current_from` on could be the current
 // one: the first is known to have happened, and the others come from unanswered requests.

@@ -1,8 +1,7 @@
 // Words the results for an engineer.
 import printf
-import ./contradiction { Breach, Contradiction }
+import ./contradiction { Alternatives, Breach, Contradiction }
 import ./coverage { Coverage }
-import ./history { Candidates }
 import ./replies/doubt { Undecided }
 import ./session { Answer, Content, Field, Position, Session }
 import ./values
@@ -120,10 +119,10 @@ fn explain(breach: Breach) -> Text {
   }
 }
 
-fn alternatives(candidates: Candidates) -> Text {
-  listed = candidates.values.map(value => {
-    last = candidates.up_to.get(value) else return values.shown(value)
-    "between {value} and {last}"
+fn alternatives(side: Alternatives) -> Text {
+  listed = side.stretches.map(stretch => {
+    if stretch.first == stretch.last { return values.shown(stretch.first) }
+    "between {stretch.first} and {stretch.last}"
   })
 
   listed.join(" or ")

@@ -1,7 +1,7 @@
 // Puts the values of a range in order, so that a stretch of them can be kept by its ends.
 import decimal
 import ./numbers { Number }
-import ./values { DataType, Domain, Range, Value }
+import ./values { DataType, Domain, Range, Stretch }
 
 // A number's place among all those of its type. Ranks are in the same order as their numbers, and
 // are far quicker to compare.
@@ -130,9 +130,8 @@ fn allowed_near(domain: Domain, number: Number) -> List<Rank> {
   })
 }
 
-// The first and last value of each unbroken stretch of allowed values, in rising order. The spans
-// have to end on allowed values.
-pub fn stretches(domain: Domain, places: Places) -> List<(Value, Value)> {
+// The places as unbroken stretches, in rising order. The spans have to end on allowed values.
+pub fn stretches(domain: Domain, places: Places) -> List<Stretch> {
   var unbroken = List<Span>()
   for span in places.spans {
     if edit unbroken.last() is some(last) and not allows_between(domain, last.high, span.low) {
@@ -142,7 +141,10 @@ pub fn stretches(domain: Domain, places: Places) -> List<(Value, Value)> {
     }
   }
 
-  unbroken.map(span => (number_in(domain, span.low).text(), number_in(domain, span.high).text()))
+  unbroken.map(span => Stretch {
+    first: number_in(domain, span.low).text(),
+    last: number_in(domain, span.high).text(),
+  })
 }
 
 fn allows_between(domain: Domain, low: Rank, high: Rank) -> Bool {

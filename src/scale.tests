@@ -6,7 +6,7 @@ fn ranged(data_type: Str, minimum: Str, maximum: Str, step: Str = "", more: Str 
 }
 
 fn worded(domain: Domain, spans: [Span]) -> Text {
-  stretches(domain, Places.of(spans)).map(((first, last)) => "{first}..{last}").join(" ")
+  stretches(domain, Places.of(spans)).map(stretch => "{stretch.first}..{stretch.last}").join(" ")
 }
 
 fn stretches_of(domain: Domain, listed: Str) -> Text {

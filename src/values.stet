@@ -7,6 +7,11 @@ import ./numbers { Number }
 // "1".
 pub type Value = Text
 
+// Every allowed value from the first to the last, which may be the same one.
+pub data Stretch { first: Value, last: Value }
+
+pub fn Stretch.at(value: Str) -> Stretch { Stretch { first: value, last: value } }
+
 pub data Bounds { minimum: Number, maximum: Number }
 
 pub type DataType =

@@ -54,9 +54,9 @@ pub spec fn passed_count(recorded: Session, verdict: Contradiction?) -> Int {
   verdict?.at else recorded.messages.size
 }
 
+// Whether the message is kept as evidence about the variable with this name.
 spec fn State.cites(self, name: Str, at: Position) -> Bool {
-  @histories.get(name) is some(history) and history.cites(at)
-    or @logbooks.get(name) is some(book) and book.cites(at)
+  @trackers.get(name) is some(followed) and followed.cites(at)
 }
 
 // Whether the variable's evidence is as it was `before`, but for the `latest` message if `may_add`.
@@ -66,7 +66,7 @@ spec fn State.cites_only(self, before: State, name: Str, latest: Position, may_a
   }
 }
 
-// Whether the grounds of the breach, if it has any, are all from its variable's history.
+// Whether the grounds of the breach, if it has any, are all from its variable's tracker.
 spec fn State.supports(self, breach: Breach?) -> Bool {
   some(:wrong_value(mismatch) | :missing_event(mismatch)) = breach else return true
   every at: Position { not mismatch.cites(at) or @cites(mismatch.variable.name, at) }
