@@ -350,6 +350,44 @@ test "an empty list or an unknown name is reported ahead of stray text" {
     == "<stateVariable> can't hold <Step>"
 }
 
+// In the order that they're reported, each with its place in `with_places` and its refusal.
+const mistakes: List<(Text, Text, Text)> = [
+  ("#last", "<Step/>", "9: <scpd> can't hold <Step>"),
+  ("#flags", "sendEvents='si'", "8: sendEvents has to be yes or no"),
+  ("#arguments", argument("X", "up", "V"), "7: the direction has to be in or out"),
+  ("#list", "x", "2: <effectList> can only hold <effect>s"),
+  ("#effect", "x", "3: <effect> can only hold a <variable> and a <value>"),
+  ("#variable", "2", "4: there is no state variable named V2"),
+  ("#child", "<X_soft/>", "6: for V, <stop> can't hold <X_soft>"),
+  ("#stop", "x", "5: for V, <stop> has to be empty"),
+  ("#value", "<value>5</value>", "3: for V, <effect> can't have both a <value> and a <stop>"),
+  ("#name", "<name>B</name>", "1: <action> has more than one <name>"),
+  ("#first", "x", "1: <scpd> can't hold text"),
+]
+
+const with_places = """
+  <scpd>#first<actionList><action><name>A</name>#name
+    <effectList>#list
+      <effect>#effect#value
+        <variable>V#variable</variable>
+        <stop>#stop
+          #child</stop></effect></effectList>
+    <argumentList>#arguments</argumentList></action></actionList><serviceStateTable>
+    {variable("V", "ui1", range("0", "9"), "{travels} #flags")}
+  </serviceStateTable>#last</scpd>
+  """
+
+test "of any two mistakes, the one that's looked for first is reported" {
+  first = each(0..mistakes.size)
+  made = [first, each(first..mistakes.size)]
+  var document: Text = with_places
+  for at, (place, mistake, _) in mistakes {
+    document = document.replace(place, if made.has(at) { mistake } else { "" })
+  }
+
+  expect samples.read_description(document) fails e and "{e.line}: {e.reason}" == mistakes[first].2
+}
+
 test "a known name is read in any namespace" {
   device = describe(variable("V", "ui1", "", "xmlns:m='urn:maker' m:changesOnItsOwn='yes'"))
   expect device.variables.values()[0].changes_on_its_own
