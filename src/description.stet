@@ -32,8 +32,11 @@ pub data Effect { variable: Frozen<Variable>, new_value: NewValue }
 pub type NewValue = input(name: Text) | constant(Value) | anything | stop
 
 // By UPnP's convention, such a variable is no part of the state, and only gives arguments a type.
-pub fn Variable.is_only_a_type(self) -> Bool { @name.starts_with("A_ARG_TYPE_") }
+pub fn Variable.is_only_a_type(self) -> Bool { names_only_a_type(@name) }
 
+fn names_only_a_type(name: Str) -> Bool { name.starts_with("A_ARG_TYPE_") }
+
+// The order of the steps decides which mistake is reported, as vocabulary.stet explains.
 pub fn Description.read(root: Element) -> Description {
   if root.name != "scpd" {
     fail root.unreadable("a description is an <scpd>, not <{root.name}>")
@@ -56,7 +59,6 @@ pub fn Description.read(root: Element) -> Description {
     actions[action.name] = action
   }
 
-  // This comes last, since any other refusal says more about what's wrong.
   vocabulary.refuse_stray_text(root)
 
   Description { variables, actions }
@@ -91,7 +93,7 @@ fn read_variable(element: Element) -> Variable {
   variable = Variable {
     name,
     domain: read_domain(element),
-    sends_events: read_flag(element, "sendEvents", not name.starts_with("A_ARG_TYPE_")),
+    sends_events: read_flag(element, "sendEvents", not names_only_a_type(name)),
     changes_on_its_own: read_flag(element, "changesOnItsOwn", false),
     travels: read_flag(element, "travels", false) catch e { fail naming(name, e) },
   }
@@ -180,16 +182,7 @@ fn read_action(element: Element, variables: Map<Text, Frozen<Variable>>) -> Acti
     }
   }
 
-  var effects = List<Effect>()
-  for item in effect_items(element) {
-    effect = read_effect(item, variables)
-    if affects(effects, effect.variable) {
-      fail item.unreadable("{effect.variable.name} has two effects")
-    }
-
-    effects.push(effect)
-  }
-
+  var effects = read_effects(element, variables)
   for edit input in inputs {
     // If an effect says what becomes of the variable, the input isn't its new value.
     if affects(effects, input.variable) { input.carries_state = false }
@@ -209,12 +202,21 @@ fn read_action(element: Element, variables: Map<Text, Frozen<Variable>>) -> Acti
   Action { name: read_name(element), inputs, outputs, effects }
 }
 
-// This list is ours and not UPnP's. Passing over a mistake in it would get the device blamed for
-// the change that it was meant to declare.
-fn effect_items(action: Element) -> List<Element> {
+fn read_effects(action: Element, variables: Map<Text, Frozen<Variable>>) -> List<Effect> {
   list = action.optional_child("effectList") else return []
-  if not list.text.is_empty() { fail list.unreadable("<effectList> can only hold <effect>s") }
-  list.children
+  vocabulary.refuse_unread_content(list)
+
+  var effects = List<Effect>()
+  for item in list.children {
+    effect = read_effect(item, variables)
+    if affects(effects, effect.variable) {
+      fail item.unreadable("{effect.variable.name} has two effects")
+    }
+
+    effects.push(effect)
+  }
+
+  effects
 }
 
 // A plain query or setter is taken to do just what its arguments say. An action such as Stop or
@@ -251,11 +253,7 @@ fn add_argument(
 fn read_effect(element: Element, variables: Map<Text, Frozen<Variable>>) -> Effect {
   claim if succeeds and result.new_value is :stop { result.variable.travels }
 
-  // If a misplaced value were passed over, the action could leave any value and not be blamed.
-  if not element.text.is_empty() {
-    fail element.unreadable("<effect> can only hold a <variable> and a <value>")
-  }
-
+  vocabulary.refuse_unread_content(element)
   variable = find_variable(element.child("variable"), variables)
   stops = has_stop(element, variable) catch e { fail naming(variable.name, e) }
   if stops { return Effect { variable, new_value: :stop } }
@@ -267,11 +265,7 @@ fn read_effect(element: Element, variables: Map<Text, Frozen<Variable>>) -> Effe
 fn has_stop(effect: Element, variable: Variable) -> Bool {
   stop = effect.optional_child("stop") else return false
   if not variable.travels { fail stop.unreadable("<stop> needs a variable that travels") }
-  if stop.children.first() is some(child) {
-    fail child.unreadable("<stop> can't hold <{child.name}>")
-  }
-
-  if not stop.text.is_empty() { fail stop.unreadable("<stop> has to be empty") }
+  vocabulary.refuse_unread_content(stop)
   if effect.optional_child("value") is not none {
     fail effect.unreadable("<effect> can't have both a <value> and a <stop>")
   }
