@@ -8,11 +8,12 @@ pub type Position = Size
 
 pub data Message { line: Line, content: Content }
 
-// A request and its reply share one Exchange, so that the outcome is known from the request on.
+// A request and its reply share one Exchange, so that the outcome is known from the request on. If
+// the reply is overdue, the request has an Exchange of its own, whose answer is missing.
 pub type Content =
   | request(Frozen<Exchange>)
   | reply(Frozen<Exchange>)
-  | overdue(Frozen<Exchange>)  // a reply that came after the next request; its own stays unanswered
+  | overdue(Frozen<Exchange>)  // a reply that came after the next request
   | lost                       // a reply that was in doubt, and is taken as never having come
   | event(Event)
   | quiet  // the bench waited until no more events came
@@ -25,8 +26,7 @@ pub data Exchange {
   is_in_doubt: Bool = false,  // whether the reply could also be a late one to another request
 }
 
-// What became of a request. One that was answered late has an overdue reply, which alone has the
-// answer.
+// What became of a request. One whose reply is taken as lost counts as never answered.
 pub type Fate = answered(reply_at: Position) | answered_late(reply_at: Position) | never_answered
 
 pub type Answer = accepted(Call) | refused(error_code: Text?) | missing

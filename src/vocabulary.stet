@@ -55,14 +55,14 @@ fn refuse_own_text(element: Element) {
 
 // There's none for an element that's meant to hold text.
 table objection_to_text(element: Str) -> Str? {
-  "name" or "direction" or "relatedStateVariable" => none
-  "variable" or "value"            => none
-  "dataType" or "allowedValue"     => none
-  "minimum" or "maximum" or "step" => none
-  "effectList"                     => "can only hold <effect>s"
-  "effect"                         => "can only hold a <variable> and a <value>"
-  "stop"                           => "has to be empty"
-  else                             => "can't hold text"
+  "name" or "direction" or "dataType"  => none
+  "relatedStateVariable" or "variable" => none
+  "value" or "allowedValue"            => none
+  "minimum" or "maximum" or "step"     => none
+  "effectList"                         => "can only hold <effect>s"
+  "effect"                             => "can only hold a <variable> and a <value>"
+  "stop"                               => "has to be empty"
+  else                                 => "can't hold text"
 }
 
 fn allows_attribute(element: Str, attribute: Attribute) -> Bool {
