@@ -1,12 +1,33 @@
 # Device Promise Checker
 
-Checks recorded XML conversations with shutters and thermostats against the actions, ranges and
-events that their own descriptions advertise. It reports the first contradiction in each session,
-with the messages that show it, and lists the advertised behavior that no session exercised.
+A shutter or a thermostat ships with an XML description of its actions, its variables and the events
+that it sends. This command checks whether a device keeps those promises. It reads the description,
+and sessions that a test bench has recorded with the device. It reports the first contradiction in
+each session, with the messages that show it, and lists the advertised behavior that no session
+exercised.
 
 ## Running it
 Build it with `stet build -o tmp/promises`, which needs Go 1.23 or later and a C compiler. The
 program needs the folder promises.foreign that's built beside it.
+
+In this session, a thermostat rightly refuses a target of 35, but then reports that its target has
+changed all the same:
+
+```
+$ cat examples/refused.xml
+<session device="thermostat">
+  <request><SetTarget><NewTarget>20</NewTarget></SetTarget></request>
+  <reply><SetTargetResponse/></reply>
+  <request><SetTarget><NewTarget>35</NewTarget></SetTarget></request>
+  <reply><Fault><errorCode>601</errorCode></Fault></reply>
+  <request><GetTarget/></request>
+  <reply><GetTargetResponse><CurrentTarget>30</CurrentTarget></GetTargetResponse></reply>
+  <quiet/>
+</session>
+```
+
+Give the command a description with `-d`, and then the sessions to check. This checks an honest
+session and the one above:
 
 ```
 $ tmp/promises -d examples/thermostat.xml examples/morning.xml examples/refused.xml
@@ -37,8 +58,22 @@ Repeat `-d` for each kind of device. The exit code is 0 if no session has a cont
 has, 2 if an input couldn't be used, and 3 if output was lost. A session that can't be read is named
 on standard error, and the others are still checked.
 
-A file that names UTF-8, by its byte order mark or in any declaration, and also ISO-8859-1 or
-Windows-1252, is unreadable. That doesn't apply if it's all ASCII apart from the mark.
+## What counts as a contradiction
+A device is blamed in these cases:
+
+- An invalid request is accepted: an unknown action, an argument that's missing, repeated or
+  unknown, or a value outside its type, range, step or list.
+- A valid request is refused as invalid, with error 401, 402, 600, 601 or 602.
+- A reply or an event doesn't fit the description.
+- A reply or an event gives a value that the variable can't have. After an unanswered command, each
+  variable may have its old value or its new one. Events may be late or skip values, but have to
+  keep their order.
+- At a `<quiet/>`, a variable that sends events differs from what it last announced.
+
+A wrong value or a missing event is shown with the messages that the expected values come from. Of
+the refused or invalid commands since then that would have changed the variable, the latest three
+are shown. For a wrong value, so is the latest valid one that would have set that value, as it's the
+likely cause. A line after the messages counts the others.
 
 ## Descriptions
 A description is a UPnP service description (`<scpd>`), such as examples/shutter.xml. It can have
@@ -85,24 +120,29 @@ A SOAP envelope may be left around any request, reply or event, and UPnP's `<pro
 event. A `<Body>` without its `<Envelope>`, or a `<property>` without its `<propertyset>`, makes the
 session unreadable, unless it's an action or a variable that the device advertises.
 
-A reply answers the latest request, and a request is unanswered if another, a `<quiet/>` or the end
-comes first. Requests and replies may have an `id`, which then has to match unless the reply is
-overdue.
-
-Without ids, a reply that follows an unanswered request may be a late one to that request. The first
-contradiction only stands without such replies if the same message is then wrong about the same
-variable. Otherwise they're all taken as lost, and the first contradiction that's left is reported.
-A lost reply exercises nothing, and its request is shown as never answered. If no contradiction is
-left, the session is undecided, and counts as unreadable.
-
 A session with no reply and no event counts as unreadable too, since the device sent nothing. A
 refusal is a reply, and so is an overdue one.
 
-## An overdue reply
-The bench may give up on a request, send the next, and still save the first one's reply. A reply is
-overdue if its id isn't the latest request's, but is that of an earlier request that's still
-waiting. A request waits until its own reply, a reply to a later request or a `<quiet/>` comes. If
-several waiting requests have that id, the reply is the earliest one's.
+A session or a description is unreadable if it names UTF-8, by its byte order mark or in any
+declaration, and also ISO-8859-1 or Windows-1252. That doesn't apply if it's all ASCII apart from
+the mark.
+
+## Late, overdue and lost replies
+A reply normally answers the latest request, and a request is unanswered if another, a `<quiet/>` or
+the end comes first. Requests and replies may have an `id`, which then has to match unless the reply
+is overdue.
+
+The bench may give up on a request, send the next, and still save the first one's reply. Three terms
+describe what the checker makes of that:
+
+- A reply is **overdue** if its id shows that it belongs to an earlier request.
+- A reply **may be late** if the session doesn't show which of several requests it belongs to.
+- A reply that may be late is **taken as lost** when the checker judges the session without it.
+
+### An overdue reply
+A reply is overdue if its id isn't the latest request's, but is that of an earlier request that's
+still waiting. A request waits until its own reply, a reply to a later request or a `<quiet/>`
+comes. If several waiting requests have that id, the reply is the earliest one's.
 
 An overdue reply is passed over, and the rest of the session is checked. Its request counts as
 unanswered, neither of them exercises anything, and the latest request goes on waiting. The reply
@@ -113,7 +153,6 @@ s.xml: no contradiction in 8 messages (3 requests, 0 refused, 1 unanswered, 1 ov
 ```
 
 A report that shows such a request without its reply says "answered late", wherever the reply comes.
-If the reply is taken as lost, it says "never answered".
 
 A device is never blamed for being slow, but being slow doesn't excuse a fault either:
 
@@ -121,27 +160,20 @@ A device is never blamed for being slow, but being slow doesn't excuse a fault e
 - If overdue replies show a contradiction sooner than the session does without them, it's reported,
   with those that it rests on. One may accept an invalid request, say, or give a wrong value. An
   event that comes after the next request and clashes with such a reply is blamed in its place.
-- If several waiting requests have the reply's id, the earliest one's may have been lost. So a
-  contradiction that rests on it leaves the session undecided, as for a reply that may be late.
 
 Any other reply that can't be paired leaves the session unreadable. That includes one with an id
 that no request has, a second reply to one request, and one that comes after a `<quiet/>` or after
 the reply to a later request.
 
-## What counts as a contradiction
-- An invalid request is accepted: an unknown action, an argument that's missing, repeated or
-  unknown, or a value outside its type, range, step or list.
-- A valid request is refused as invalid, with error 401, 402, 600, 601 or 602.
-- A reply or an event doesn't fit the description.
-- A reply or an event gives a value that the variable can't have. After an unanswered command, each
-  variable may have its old value or its new one. Events may be late or skip values, but have to
-  keep their order.
-- At a `<quiet/>`, a variable that sends events differs from what it last announced.
+### A reply that may be late, and is taken as lost
+Without ids, a reply that follows an unanswered request may be a late one to that request. An
+overdue reply is in the same doubt if several waiting requests have its id, since the earliest one's
+own reply may never have come.
 
-A wrong value or a missing event is shown with the messages that the expected values come from. Of
-the refused or invalid commands since then that would have changed the variable, the latest three
-are shown. For a wrong value, so is the latest valid one that would have set that value, as it's the
-likely cause. A line after the messages counts the others.
+The first contradiction is reported if it stands without such replies, which means that the same
+message is then wrong about the same variable. Otherwise they're all taken as lost, and the first
+contradiction that's left is reported. A lost reply exercises nothing, and its request is shown as
+"never answered". If no contradiction is left, the session is undecided, and counts as unreadable.
 
 ## A shutter that travels
 A real shutter replies long before it arrives. examples/roller.xml describes one, with these:
@@ -218,99 +250,119 @@ than the previous output. Travel down is the same with a lower one.
   </argument>
   ```
 
+- **A session is held in memory.** One of a million messages (52 MB) takes about 5 seconds and
+  0.5 GB. So does a shutter's endurance run of that length, even with every event late, events
+  between its polls and their replies, or every command unanswered. With ids and nearly every reply
+  overdue, it takes 5 to 9 seconds and up to 0.8 GB.
+- **A travel can take minutes to check** if unanswered commands leave tens of thousands of different
+  goals open at once.
+
 ## What's proved
-These hold for every description and session once they've been read, whenever the check finishes.
-They assume that each reply has been paired with the right request, and say nothing of a reply
-that's been taken as lost. If a session has an overdue reply, less is proved of refusals, refused
-commands, the first contradiction and supporting messages, as the last item says. The numbers are
-those of the rules in NOTES.md.
+The compiler proves the following of every description and session once they've been read, whenever
+the check finishes. The proofs assume that each reply has been paired with the right request, and
+say nothing of a reply that's been taken as lost. The next section names the other jobs that they
+leave to tests. The numbers are those of the rules in NOTES.md.
 
 - **What's valid.** A request is found valid just when its action is advertised, it has each input
   once and nothing else, and each value is of its type, in its range, on a step and in its list. The
   same goes for a reply's outputs, and for the values in an event, whose variables have to send
   events. Ranges and steps are compared exactly, but any text counts as a date, a time, a URI, a
-  UUID or binary data. Turning text into a number and back, each type's limits, and the rounding of
-  floats and their steps are only tested.
-- **Refusals (1).** A contradiction is never reported at an invalid request that was refused, or at
-  its refusal. A refusal is only ever blamed for calling a valid request invalid, with one of the
-  five codes. It's only tested that such a refusal is caught, and that refusing an oddly written
-  request, such as one with `+5`, isn't blamed.
+  UUID or binary data.
+- **Proper refusals (1).** A contradiction is never reported at an invalid request that was refused,
+  or at its refusal, even if that's overdue.
+- **Variables that change on their own (3).** No wrong value or missing event is reported for one.
+- **Honest devices (4).** The checker keeps a record of what each variable could be. For one that
+  doesn't travel, that record accepts all that an honest device can do, whichever requests or
+  replies go missing, and however late or sparse its events are.
+- **Passes (5, 8).** A session only counts as passed if it has a reply or an event, and the checker
+  finds no contradiction in it as it was read, with none of its replies taken as lost. It doesn't
+  pass if an event is invalid, or if any reply, even an overdue one, is invalid or accepts an
+  invalid request.
+- **Replies that may be late (4, 5).** A session is only left undecided if the checker finds no
+  contradiction once such replies, as far as it has found them, are taken as lost. If the
+  contradiction that's chosen comes at or after the request of one, the checker blames the same
+  message, for the same variable, without them.
+- **Unexercised behavior (6).** The list starts as each action, each variable's events, each value
+  of a list or a boolean, the allowed ends of each range, and travel up and down. A session takes
+  off just what its messages showed before its contradiction.
+- **Unusable sessions (7).** A session that's found unusable counts as neither a pass nor a
+  contradiction, and exercises nothing.
+
+These are also proved of a session that has no overdue reply:
+
+- **Other refusals (4).** A refusal is only ever blamed for calling a valid request invalid, with
+  one of the five codes.
 - **Refused commands (2).** Checking one leaves the expected state as it was. Swapping a session's
   refused commands for any others doesn't change whether, where or why it's contradicted, as long as
   none of the refusals calls a valid request invalid.
-- **Variables that change on their own (3).** No wrong value or missing event is reported for one.
-- **Honest devices (4).** The checker keeps a record of what each variable could be. For one
-  that doesn't travel, that record accepts all that an honest device can do, whichever requests or
-  replies are lost, and however late or sparse its events are. Giving each record the right
-  commands, readings and events is only tested. So is never blaming a device for a late reply, or a
-  shutter that travels as described.
 - **The first contradiction (5).** Cutting a session short never brings out an earlier one, and
   later messages don't move it. (A request is always judged together with its reply.) No accepted
-  invalid request, invalid reply or invalid event comes before it, or is in a session that passes.
-  That every wrong value and missing event is caught is only tested.
-- **Passes (5, 8).** A session only counts as passed if it has a reply or an event, and the checker
-  finds no contradiction in it as it was read, with none of its replies taken as lost.
-- **Late replies (4, 5).** A session is only left undecided if the checker finds no contradiction
-  once the replies that may be late are taken as lost. If the contradiction that's chosen comes at
-  or after the request of such a reply, the checker blames the same message, for the same variable,
-  without them. It's only tested that they're found and taken out, that one to a later request makes
-  no difference, and that a session which passes has no contradiction without them.
+  invalid request, invalid reply or invalid event comes before it.
 - **Supporting messages.** Each one that the checker picks is a `<quiet/>`, or may change or reports
-  the variable in question, and none comes after the contradiction. The report adds the other half
-  of each exchange, which may come later. That step is only tested, as are choosing and counting the
-  refused or invalid commands, and that the messages are enough to show the contradiction.
-- **Unexercised behavior (6).** The list starts as each action, each variable's events, each value
-  of a list or a boolean, the allowed ends of each range, and travel up and down. A session takes
-  off just what its messages showed before its contradiction. Telling an argument that's a
-  variable's value from one that only borrows its range is only tested, as is listing the places
-  that a travelling variable's events and outputs gave.
-- **Unusable sessions (7).** One counts as neither a pass nor a contradiction, and exercises
-  nothing. Telling which files are unusable is only tested.
-- **Overdue replies (1, 5).** The rules for them don't change the verdict on a session that has
-  none. In one that has some, the refusal of an invalid request is never blamed. The session doesn't
-  pass if an event is invalid, or if any reply, even an overdue one, is invalid or accepts an
-  invalid request. For such a session, it's only tested that:
-  - a device is never blamed for being slow
-  - a command whose refusal is overdue changes nothing
-  - a wrong value in an overdue reply is caught
-  - the first contradiction is the one reported, with the right supporting messages. An overdue
-    reply can get an earlier event blamed, so here a later message can move the contradiction.
+  the variable in question, and none comes after the contradiction.
 
 ## What's only tested
-Besides the jobs named above, that's reading the XML, refusing a description's unknown names (7),
-refusing stray text and clashing encodings (7), taking messages out of their envelopes (9),
-working out which variables an action changes, pairing replies with requests, telling which may be
-late or are overdue, the wording of the report and the exit code. Unknown, misplaced and passed-over
-names are tried in every kind of element, and text in every kind that holds others. Encodings are
-tried in pairs, and drawn sessions have to get the same answer in envelopes.
+No proof covers the jobs below, so they're only known to work on the sessions that the tests try.
 
-src/model.tests follows every run that an honest blind could make. The blind has commands with
-several effects, a variable without events and one that changes on its own. On drawn sessions, the
-checker has to blame the very message that the model does, and the command has to give the model's
-unexercised behavior and exit code. The model also has to find each wrong value or missing event
-from the supporting messages alone. For one variable with three values, every sequence of up to
-seven steps is compared. Honest sessions are also tried with their replies late, and faulty ones
-without ids, where the model works out for itself which replies may be late and which variables are
-wrong without them. The model shares the decisions in NOTES.md, and no real device's files have been
-tried.
-
-src/travel_model.tests tries every way in which a shutter with five positions could have travelled. On
-drawn sessions, and on every sequence of up to four steps with three of the positions, the checker
-has to blame the same message and give the same possible values. On drawn sessions, the model has to
-reach the report's first line from the supporting messages alone. The checker also replays those
-messages itself, whenever it leaves any out. That other descriptions get the same answers as before
-(13) rests on their tests.
-
-src/replies/overdue.tests holds up replies in both models' sessions. The checker has to pass just those that
-the models do, and blame the same message of the blind's. It also mustn't blame a simulated shutter
-that falls behind the bench. Pairing is compared with a model of its own on short sessions.
+- **Reading files (7, 9).** Tests cover reading the XML and telling which files are unusable, which
+  includes refusing unknown names, stray text and clashing encodings. They also cover taking
+  messages out of their envelopes, and working out which variables an action changes.
+- **Numbers.** Tests cover turning text into a number and back, each type's limits, and the rounding
+  of floats and their steps.
+- **Refusals.** Tests show that a refusal which calls a valid request invalid is caught, and that
+  refusing an oddly written request, such as one with `+5`, isn't blamed.
+- **Following variables (4, 5).** Tests show that each variable's record is given the right
+  commands, readings and events, that a shutter which travels as described is never blamed, and that
+  every wrong value and missing event is caught.
+- **Pairing (4, 5).** Tests cover pairing replies with requests, telling which are overdue or may be
+  late, and taking the latter as lost. They show that a device is never blamed for a late reply,
+  that one to a request after the contradiction makes no difference, and that a session which passes
+  has no contradiction without such replies.
+- **Sessions with overdue replies (2, 4, 5).** Tests show that a device is never blamed for being
+  slow, that a command whose refusal is overdue changes nothing, and that a wrong value in an
+  overdue reply is caught. They also show that the first contradiction is the one reported, with the
+  right supporting messages. An overdue reply can get an earlier event blamed, so here a later
+  message can move the contradiction.
+- **Unexercised behavior (6).** Tests cover telling an argument that's a variable's value from one
+  that only borrows its range, and listing the places that a travelling variable's events and
+  outputs gave.
+- **The report.** Tests cover adding the other half of each supporting exchange, which may come
+  after the contradiction, and choosing and counting the refused or invalid commands. They show that
+  the messages are enough to show the contradiction, and they check the wording and the exit code.
 
 A few assumptions, such as that an effect's input exists, are checked at run time, and would stop
 the program. The XML is read by Go's encoding/xml, in a sandbox with no access to your files or the
 network.
 
-A session is held in memory. One of a million messages (52 MB) took about 5 seconds and 0.5 GB. So
-did a shutter's endurance run of that length, even with every event late, events between its polls
-and their replies, or every command unanswered. With ids and nearly every reply overdue, it took 5
-to 9 seconds and up to 0.8 GB. A travel can take minutes, though, if unanswered commands leave tens
-of thousands of different goals open at once.
+## How it's checked
+`stet prove --thorough` checks the proofs. Each claim stands beside its code, and the terms that the
+claims use are in src/proofs/.
+
+`stet test --thorough --scripts` runs the tests. Those in src/scenes/ run the whole command, and the
+scripts in test/ run the built program on long sessions and on this page's examples. Unknown,
+misplaced and passed-over names are tried in every kind of element, and text in every kind that
+holds others. Encodings are tried in pairs, and randomly drawn sessions have to get the same answer
+in envelopes.
+
+Much of the testing compares the checker with slow models. They share the decisions in NOTES.md, and
+no real device's files have been tried.
+
+- src/model.tests follows every run that an honest blind could make. The blind has commands with
+  several effects, a variable without events and one that changes on its own. On drawn sessions, the
+  checker has to blame the very message that the model does, and the command has to give the model's
+  exit code. The model also has to find each wrong value or missing event from the supporting
+  messages alone. For one variable with three values, every sequence of up to seven steps is
+  compared. Honest sessions are also tried with their replies late, and faulty ones without ids,
+  where the model works out for itself which replies may be late and which variables are wrong
+  without them.
+- src/coverage_model.tests works out what the blind's sessions leave unexercised, and the command
+  has to give the same list.
+- src/travel_model.tests tries every way in which a shutter with five positions could have
+  travelled. On drawn sessions, and on every sequence of up to four steps with three of the
+  positions, the checker has to blame the same message and give the same possible values. On drawn
+  sessions, the model has to reach the report's first line from the supporting messages alone. The
+  checker also replays those messages itself, whenever it leaves any out.
+- src/replies/overdue.tests holds up replies in the blind's and the shutter's sessions. The checker
+  has to pass just those that the models do, and blame the same message of the blind's. It also
+  mustn't blame a simulated shutter that falls behind the bench.
+- src/session_file.tests compares pairing with a model of its own, on short sessions.

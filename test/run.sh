@@ -29,6 +29,7 @@ expect_text out "Position=7 isn't a whole number of steps of 5 from 0"
 
 # README.md's examples print just what it says.
 cp -R "$examples" examples
+sed -n '/^\$ cat/,/^<\/session>/p' "$examples/../README.md" | sed 1d | diff - examples/refused.xml
 expect_exit 1 "$PROGRAM" -d examples/thermostat.xml examples/morning.xml examples/refused.xml
 sed -n '/^\$ tmp.*thermostat/,/^Sessions:/p' "$examples/../README.md" | sed 1d | diff - out
 expect_exit 1 "$PROGRAM" -d examples/roller.xml examples/turning.xml
